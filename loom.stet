@@ -1,0 +1,3 @@
+// Weaves sequences of different lengths into full vector batches.
+
+pub module
