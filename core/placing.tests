@@ -1,0 +1,59 @@
+import random
+
+// The rule as SPEC.md words it, with NOTES.md's ties.
+fn plain_place(lengths: [Size], lane_count: Int) -> List<Placement> {
+  var loads = List.filled(lane_count, 0), placements = List<Placement>()
+  for sequence in lengths.sorted_indexes((a, b) => a > b) {
+    length = lengths[sequence]
+    if length == 0 { continue }
+    var lane = 0
+    for other, load in loads {
+      if load < loads[lane] { lane = other }
+    }
+
+    placements.push(Placement { sequence, length, lane, start: loads[lane] })
+    loads[lane] += length
+  }
+
+  placements
+}
+
+fn expect_plain_placements(lengths: [Size]) {
+  expect place<1>(lengths) == plain_place(lengths, 1)
+  expect place<3>(lengths) == plain_place(lengths, 3)
+  expect place<16>(lengths) == plain_place(lengths, 16)
+  expect place<64>(lengths) == plain_place(lengths, 64)
+}
+
+test "short sequences go end to end beside a long one" {
+  expect place<2>([2, 0, 5, 3]) == [
+    Placement { sequence: 2, length: 5, lane: 0, start: 0 },
+    Placement { sequence: 3, length: 3, lane: 1, start: 0 },
+    Placement { sequence: 0, length: 2, lane: 1, start: 3 },
+  ]
+}
+
+test "ties go to the earlier sequence and the lower lane" {
+  placed = place<2>([1, 1, 2, 1, 1]).map(placement => (placement.sequence, Int(placement.lane)))
+  expect placed == [(2, 0), (0, 1), (1, 1), (3, 0), (4, 1)]
+}
+
+test "empty sequences take no place" {
+  expect place<4>([]).is_empty()
+  expect place<4>([0]).is_empty()
+  expect place<4>([0, 0, 0]).is_empty()
+}
+
+test "any lengths are placed by the plain rule" (lengths: List<u32>) {
+  expect_plain_placements(lengths.map(length => Size(length)))
+}
+
+test "many close lengths are placed by the plain rule" (seed: u64, count: u8, longest: u8) {
+  var rng = random.new(seed)
+  expect_plain_placements(List.filled_by(2 * Int(count), _ => Size(rng.below(Int(longest) + 1))))
+}
+
+test "lengths on both sides of the last bucket are placed by the plain rule" {
+  var rng = random.new(1)
+  expect_plain_placements(List.filled_by(max_buckets + 100, _ => Size(4090 + rng.below(12))))
+}
