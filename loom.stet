@@ -1,3 +1,91 @@
-// Weaves sequences of different lengths into full vector batches.
+// Weaves sequences of different lengths into full vector batches, starting a new sequence in each
+// lane as the previous one ends.
+//
+// A batch has one item for each of n lanes, and its step is its index in the list of batches.
 
 pub module
+
+import ./core/placing
+
+pub const max_lanes = placing.max_lanes
+
+pub type Lane = placing.Lane
+pub type Placement = placing.Placement
+
+// Says which lane each sequence goes in, and when. It depends only on the sequences' lengths.
+pub type Plan<n> {
+  // The sequences that aren't empty, in order of their start and then of their lane.
+  pub readonly placements: List<Placement>,
+  // The number of items in each lane. Whatever follows them is padding.
+  pub readonly loads: [Size; n],
+  // The number of batches.
+  pub readonly steps: Size,
+  // The number of batches before the first that has padding.
+  full_steps: Size,
+  start_masks: List<u64>,
+}
+  claim every load in @loads { @full_steps <= load <= @steps }
+  claim @start_masks.size == @steps
+
+// Plans n lanes for these sequences, where n is from 1 to 64.
+pub fn Plan.new<n, T: Plain>(sequences: [[T]]) -> Plan<n> {
+  require 1 <= n <= max_lanes
+
+  placements = placing.place<n>(sequences.map(sequence => Size(sequence.size)))
+  var loads = [Size(0); n]
+  for placement in placements { loads[placement.lane] = placement.end() }
+  steps = loads.max() else panic("there is at least one lane")
+  full_steps = loads.min() else panic("there is at least one lane")
+
+  var start_masks = List.filled(steps, u64(0))
+  for placement in placements { start_masks[placement.start] |= u64(1) << placement.lane }
+  Plan { placements, loads, steps, full_steps, start_masks }
+}
+
+// Returns a mask of the lanes in which a sequence begins at this step. Bit k stands for lane k.
+pub fn Plan.starts<n>(self, step: Size) -> u64 {
+  require step < @steps
+
+  @start_masks[step]
+}
+
+// Returns a mask of the lanes that hold an item at this step, and not padding.
+pub fn Plan.valid<n>(self, step: Size) -> u64 {
+  require 1 <= n <= max_lanes, step < @steps
+  claim every lane in 0..max_lanes { has_bit(result, lane) == (lane < n and step < @loads[lane]) }
+
+  if step < @full_steps { return u64.max_value() >> (max_lanes - n) }
+  var mask: u64 = 0
+  for lane in 0..n { mask |= u64(step < @loads[lane]) << lane }
+  mask
+}
+
+// Says whether a mask from `starts` or `valid` marks this lane.
+pub inline fn has_lane(mask: u64, lane: Lane) -> Bool {
+  claim result == has_bit(mask, lane)
+
+  (mask & (u64(1) << lane)) != 0
+}
+
+// How full the lanes are: of all the batches' `slots`, `items` aren't padding.
+pub data Fullness { items: Size, slots: Size } where items <= slots
+
+pub fn Plan.fullness<n>(self) -> Fullness {
+  claim result.items == @loads.sum() and result.slots == @steps * n
+
+  Fullness { items: @loads.sum(load => Int(load)), slots: @steps * n }
+}
+
+// Returns the share of the slots that hold an item, from 0 to 1. With no slots, none is wasted, so
+// it's 1.
+pub fn Fullness.fraction(self) -> F64 {
+  if @slots == 0 { 1.0 } else { F64(@items) / F64(@slots) }
+}
+
+Fullness is Shown {
+  fn text(self) -> Text {
+    // This rounds down, so that lanes with any padding never show as 100% full.
+    tenths = if @slots == 0 { 1000 } else { Int(i128(@items) * 1000 / @slots) }
+    "{@items} of {@slots} slots filled ({tenths / 10}.{tenths % 10}%)"
+  }
+}

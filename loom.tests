@@ -1,0 +1,79 @@
+import random
+
+fn blank_plan<n>(lengths: [Int]) -> Plan<n> {
+  sequences = lengths.map(length => List.filled(length, u8(0)))
+  Plan<n>.new(sequences.map(sequence => sequence[..]))
+}
+
+test "masks mark where sequences start, and which entries are items" {
+  plan = Plan<2>.new<u8>(["ab", "", "cdefgh", "ijk"])
+  expect plan.steps == 6 and plan.loads == [6, 5]
+  expect List.filled_by(6, step => plan.starts(step)) == [0b11, 0, 0, 0b10, 0, 0]
+  expect List.filled_by(6, step => plan.valid(step)) == [0b11, 0b11, 0b11, 0b11, 0b11, 0b01]
+}
+
+test "a lane that has no sequence is never marked" {
+  plan = blank_plan<64>([2, 1])
+  expect plan.starts(0) == 0b11 and plan.valid(0) == 0b11 and plan.valid(1) == 0b01
+}
+
+test "the last of 64 lanes has the top bit" {
+  plan = blank_plan<64>(List.filled(64, 1))
+  expect plan.starts(0) == u64.max_value() and plan.valid(0) == u64.max_value()
+}
+
+test "fullness counts items and slots" {
+  fullness = blank_plan<2>([2, 0, 6, 3]).fullness()
+  expect fullness == Fullness { items: 11, slots: 12 }
+  expect fullness.fraction() == 11.0 / 12.0
+  expect "{fullness}" == "11 of 12 slots filled (91.6%)"
+}
+
+test "lanes with any padding don't show as full" {
+  expect "{Fullness { items: 99_999, slots: 100_000 }}" == "99999 of 100000 slots filled (99.9%)"
+}
+
+test "with no items there are no batches, and nothing is wasted" {
+  plan = blank_plan<8>(List.filled(each(0, 1, 20), 0))
+  expect plan.steps == 0 and plan.fullness().fraction() == 1.0
+  expect "{plan.fullness()}" == "0 of 0 slots filled (100.0%)"
+}
+
+// Up to 255 lengths, which are mostly short. Some are 0, and a few are far longer than the rest.
+fn uneven_lengths(seed: u64, count: u8) -> List<Int> {
+  var rng = random.new(seed)
+  longest = 1 + rng.below(40)
+  List.filled_by(count, _ => rng.below(if rng.below(60) == 0 { 1200 } else { longest + 1 }))
+}
+
+// Reads each lane by its masks alone, as a caller's calculation does.
+fn expect_masks_to_spell_lengths<n>(lengths: [Int]) {
+  plan = blank_plan<n>(lengths)
+  var found = List<Int>(), current = [0; max_lanes]
+  for step in 0..plan.steps {
+    (starts, valid) = (plan.starts(step), plan.valid(step))
+    expect valid != 0 and (starts & ~valid) == 0
+    for lane in 0..max_lanes {
+      if has_lane(starts, lane) {
+        current[lane] = found.size
+        found.push(0)
+      }
+
+      if has_lane(valid, lane) { found[current[lane]] += 1 }
+    }
+  }
+
+  expect found == lengths.filter(length => length > 0).sorted().reversed()
+  expect plan.fullness() == Fullness { items: lengths.sum(), slots: plan.steps * n }
+
+  // No lane is left idle for longer than the longest sequence takes.
+  expect plan.loads.all(load => plan.steps - load <= (lengths.max() else 0))
+}
+
+test "the masks spell out every length, longest first" (seed: u64, count: u8) {
+  lengths = uneven_lengths(seed, count)
+  expect_masks_to_spell_lengths<1>(lengths)
+  expect_masks_to_spell_lengths<5>(lengths)
+  expect_masks_to_spell_lengths<32>(lengths)
+  expect_masks_to_spell_lengths<64>(lengths)
+}
