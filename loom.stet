@@ -6,6 +6,7 @@
 pub module
 
 import ./core/placing
+import ./core/weaving
 
 pub const max_lanes = placing.max_lanes
 
@@ -23,6 +24,7 @@ pub type Plan<n> {
   // The number of batches before the first that has padding.
   full_steps: Size,
   start_masks: List<u64>,
+  lengths: List<Size>,
 }
   claim every load in @loads { @full_steps <= load <= @steps }
   claim @start_masks.size == @steps
@@ -31,7 +33,8 @@ pub type Plan<n> {
 pub fn Plan.new<n, T: Plain>(sequences: [[T]]) -> Plan<n> {
   require 1 <= n <= max_lanes
 
-  placements = placing.place<n>(sequences.map(sequence => Size(sequence.size)))
+  lengths = sequences.map(sequence => Size(sequence.size))
+  placements = placing.place<n>(lengths)
   var loads = [Size(0); n]
   for placement in placements { loads[placement.lane] = placement.end() }
   steps = loads.max() else panic("there is at least one lane")
@@ -39,7 +42,21 @@ pub fn Plan.new<n, T: Plain>(sequences: [[T]]) -> Plan<n> {
 
   var start_masks = List.filled(steps, u64(0))
   for placement in placements { start_masks[placement.start] |= u64(1) << placement.lane }
-  Plan { placements, loads, steps, full_steps, start_masks }
+  Plan { placements, loads, steps, full_steps, start_masks, lengths }
+}
+
+// Says whether these sequences have the lengths that were planned for, in the same order.
+pub fn Plan.fits<n, T: Plain>(self, sequences: [[T]]) -> Bool {
+  sequences.size == @lengths.size
+    and every i, sequence in sequences { sequence.size == @lengths[i] }
+}
+
+// Returns a batch for each step. The sequences needn't be the ones that were planned for, so long
+// as they fit, so one plan can weave both values and their weights.
+pub fn Plan.weave<n, T: Addable>(self, sequences: [[T]], padding: T = 0) -> List<[T; n]> {
+  require @fits(sequences)
+
+  weaving.weave(sequences, @placements, @loads, @steps, padding)
 }
 
 // Returns a mask of the lanes in which a sequence begins at this step. Bit k stands for lane k.

@@ -77,3 +77,76 @@ test "the masks spell out every length, longest first" (seed: u64, count: u8) {
   expect_masks_to_spell_lengths<32>(lengths)
   expect_masks_to_spell_lengths<64>(lengths)
 }
+
+test "a lane starts a new sequence as the last one ends" {
+  words: List<[u8]> = ["ab", "", "cdefgh", "ijk"]
+  batches = Plan<2>.new(words).weave(words, padding: '.')
+  expect batches.map(batch => batch.utf8_lossy()) == ["ci", "dj", "ek", "fa", "gb", "h."]
+}
+
+test "padding is 0 by default, and integers keep their extremes" {
+  sequences: List<[Int]> = [[Int.min_value()], [Int.max_value(), -1]]
+  batches = Plan<3>.new(sequences).weave(sequences)
+  expect batches == [[Int.max_value(), Int.min_value(), 0], [-1, 0, 0]]
+}
+
+test "a plan fits only sequences of its own lengths" {
+  plan = Plan<2>.new<u8>(["ab", "c"])
+  expect plan.weave<Int>([[1, 2], [3]]) == [[1, 3], [2, 0]]
+  expect not plan.fits<u8>(["a", "bc"]) and not plan.fits<u8>(["abc", "d"])
+  expect not plan.fits<u8>(["ab"]) and not plan.fits<u8>(["ab", "c", ""])
+}
+
+// Sequences in which no two items are the same, and none is negative.
+fn numbered(lengths: [Int]) -> List<List<Int>> {
+  List.filled_by(
+    lengths.size,
+    sequence => List.filled_by(lengths[sequence], i => sequence * 1_000_000 + i),
+  )
+}
+
+// SPEC.md's rule, an item at a time. Each lane lists its items, and whether each is a start.
+fn plain_lanes<T: Plain>(sequences: [[T]], lane_count: Int) -> List<List<(T, Bool)>> {
+  var lanes = List.filled(lane_count, List<(T, Bool)>())
+  for sequence in sequences.sorted_by(sequence => -sequence.size) {
+    least = lanes.find_min_by(lane => lane.size) else panic("there is at least one lane")
+    for i, item in sequence { lanes[least].push((item, i == 0)) }
+  }
+
+  lanes
+}
+
+fn expect_plain_batches<n, T: Addable>(lists: [List<T>], padding: T) {
+  sequences = lists.map(list => list[..])
+  plan = Plan<n>.new(sequences)
+  batches = plan.weave(sequences, padding)
+  lanes = plain_lanes(sequences, n)
+  expect lanes.map(lane => lane.size).max() == batches.size and batches.size == plan.steps
+  for step, batch in batches {
+    (starts, valid) = (plan.starts(step), plan.valid(step))
+    for lane in 0..n {
+      expect (batch[lane], has_lane(starts, lane)) == (lanes[lane].get(step) else (padding, false))
+      expect has_lane(valid, lane) == (step < lanes[lane].size)
+    }
+  }
+}
+
+test "integers are woven as the plain version does it" (seed: u64, count: u8) {
+  lists = numbered(uneven_lengths(seed, count))
+  expect_plain_batches<1, Int>(lists, -1)
+  expect_plain_batches<4, Int>(lists, -1)
+  expect_plain_batches<11, Int>(lists, -1)
+}
+
+test "bytes are woven as the plain version does it" (lists: List<List<u8>>, padding: u8) {
+  expect_plain_batches<2, u8>(lists, padding)
+  expect_plain_batches<16, u8>(lists, padding)
+  expect_plain_batches<64, u8>(lists, padding)
+}
+
+test "sequences that end at, before and after the edge of a block are woven whole" {
+  lists = numbered([each(511, 512, 513, 1024, 1600), 512, each(1, 511, 512), 0, 17, 1])
+  expect_plain_batches<1, Int>(lists, -1)
+  expect_plain_batches<2, Int>(lists, -1)
+  expect_plain_batches<17, Int>(lists, -1)
+}

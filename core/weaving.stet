@@ -1,0 +1,76 @@
+// Moves items between sequences and batches, a block of steps at a time. A block is staged with
+// each lane's items in a row, so that a sequence moves by plain copies, and the transposes stay in
+// the cache.
+
+import ./placing { Lane, Placement }
+import ./tiles
+
+const block_steps = 512
+
+// Rows that are a power of two apart would compete for the same cache sets.
+const row_size = block_steps + 16
+
+// Returns batches that hold each sequence at its placement, and padding after each lane's load.
+pub fn weave<T: Plain, n>(
+  sequences: [[T]],
+  placements: [Placement],
+  loads: [Size; n],
+  steps: Size,
+  padding: T,
+) -> List<[T; n]> {
+  var batches = List<[T; n]>(), rows = List.filled(n, [padding; row_size]), sweep = Sweep {}
+  batches.reserve_exact(steps)
+  for first in 0..steps by block_steps {
+    end = min(first + block_steps, steps)
+    sweep.each_piece(placements, first, end, piece => {
+      items = sequences[piece.sequence][piece.offset..piece.offset + piece.length]
+      rows[piece.lane][piece.column..piece.column + piece.length].copy_from(items)
+    })
+
+    for lane, load in loads {
+      if load < end { rows[lane][max(load - first, 0)..end - first].fill(padding) }
+    }
+
+    batches.grow_to(end, [padding; n])
+    tiles.transpose(rows, edit batches[first..end])
+  }
+
+  batches
+}
+
+// The part of a sequence that's in one block. It begins at `offset` in the sequence, and at
+// `column` in its lane's row.
+data Piece { sequence: Size, offset: Size, length: Size, lane: Lane, column: Size }
+
+// Cuts placements into pieces, block after block. They're in order of their start, so a block has
+// those that the last one left unfinished, and then some from `next` on.
+type Sweep { next: Size = 0, unfinished: List<Placement> = [] }
+
+// Visits the pieces in the steps `first..end`. Each call has to begin where the last one ended.
+inline fn Sweep.each_piece(
+  edit self,
+  placements: [Placement],
+  first: Size,
+  end: Size,
+  visit: fn(Piece),
+) {
+  for placement in @unfinished { visit(piece_of(placement, first, end)) }
+  @unfinished.retain(placement => placement.end() > end)
+
+  while placements.get(@next) is some(placement) and placement.start < end {
+    visit(piece_of(placement, first, end))
+    if placement.end() > end { @unfinished.push(placement) }
+    @next += 1
+  }
+}
+
+fn piece_of(placement: Placement, first: Size, end: Size) -> Piece {
+  start = max(placement.start, first)
+  Piece {
+    sequence: placement.sequence,
+    offset: start - placement.start,
+    length: min(placement.end(), end) - start,
+    lane: placement.lane,
+    column: start - first,
+  }
+}
