@@ -84,6 +84,37 @@ pub inline fn has_lane(mask: u64, lane: Lane) -> Bool {
   (mask & (u64(1) << lane)) != 0
 }
 
+// Takes a batch of results for each step, and returns each sequence's results, in the original
+// order. Results for padding are dropped.
+pub fn Plan.separate<n, R: Plain>(self, results: [[R; n]]) -> Separated<R> {
+  require n > 0, results.size == @steps
+
+  var offsets = List.filled(@lengths.size + 1, Size(0))
+  for i, length in @lengths { offsets[i + 1] = offsets[i] + length }
+  Separated { items: weaving.separate(results, @placements, offsets), offsets }
+}
+
+// A sequence of results for each original one. They share one list, to save an allocation for each.
+pub type Separated<R: Plain> {
+  // All of the results, end to end.
+  pub readonly items: List<R>,
+  // Sequence i's results are `items[offsets[i]..offsets[i + 1]]`.
+  pub readonly offsets: List<Size>,
+}
+
+// Returns the number of sequences, including empty ones.
+pub fn Separated.count(self) -> Size { @offsets.size - 1 }
+
+// Returns the results of the sequence that had this index.
+pub fn Separated.at(self, sequence: Size) -> [R] {
+  require sequence < @count()
+
+  @items[@offsets[sequence]..@offsets[sequence + 1]]
+}
+
+// Returns every sequence's results, without copying them, in the form that `Plan.weave` takes.
+pub fn Separated.slices(self) -> List<[R]> { List.filled_by(@count(), sequence => @at(sequence)) }
+
 // How full the lanes are: of all the batches' `slots`, `items` aren't padding.
 pub data Fullness { items: Size, slots: Size } where items <= slots
 

@@ -150,3 +150,51 @@ test "sequences that end at, before and after the edge of a block are woven whol
   expect_plain_batches<2, Int>(lists, -1)
   expect_plain_batches<17, Int>(lists, -1)
 }
+
+test "results come back in the original order, with the empty ones" {
+  words: List<[u8]> = ["", "ab", "", "cdefgh", "ijk", ""]
+  plan = Plan<2>.new(words)
+  results = plan.separate(plan.weave(words, 'z').map(batch => [batch[0] - 32, batch[1] - 32]))
+  expect results.slices().map(word => word.utf8_lossy()) == ["", "AB", "", "CDEFGH", "IJK", ""]
+  expect results.count() == 6 and results.at(4).utf8_lossy() == "IJK"
+  expect results.items.utf8_lossy() == "ABCDEFGHIJK" and results.offsets == [0, 0, 2, 2, 8, 11, 11]
+}
+
+test "results can have another type than the items" {
+  words: List<[u8]> = ["a1", "22b"]
+  plan = Plan<2>.new(words)
+  results =
+    plan.separate(plan.weave(words).map(batch => [batch[0].is_digit(), batch[1].is_digit()]))
+  expect results.slices() == [[false, true], [true, true, false]]
+}
+
+fn expect_round_trip<n, T: Addable>(lists: [List<T>], padding: T) {
+  sequences = lists.map(list => list[..])
+  plan = Plan<n>.new(sequences)
+  expect plan.separate(plan.weave(sequences, padding)).slices() == sequences
+}
+
+test "with no items, each sequence still gets its empty result" {
+  expect_round_trip<8, Int>(numbered(List.filled(each(0, 1, 20), 0)), -1)
+}
+
+test "separating undoes weaving, for integers" (seed: u64, count: u8) {
+  lists = numbered(uneven_lengths(seed, count))
+  expect_round_trip<1, Int>(lists, -1)
+  expect_round_trip<4, Int>(lists, -1)
+  expect_round_trip<11, Int>(lists, -1)
+  expect_round_trip<17, Int>(lists, -1)
+}
+
+test "separating undoes weaving, for bytes" (lists: List<List<u8>>, padding: u8) {
+  expect_round_trip<2, u8>(lists, padding)
+  expect_round_trip<16, u8>(lists, padding)
+  expect_round_trip<64, u8>(lists, padding)
+}
+
+test "sequences that end at, before and after the edge of a block come back whole" {
+  lists = numbered([each(511, 512, 513, 1024, 1600), 512, each(1, 511, 512), 0, 17, 1])
+  expect_round_trip<1, Int>(lists, -1)
+  expect_round_trip<2, Int>(lists, -1)
+  expect_round_trip<17, Int>(lists, -1)
+}

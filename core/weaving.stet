@@ -38,6 +38,32 @@ pub fn weave<T: Plain, n>(
   batches
 }
 
+// Undoes `weave`, into one list in which sequence i is at `offsets[i]..offsets[i + 1]`.
+pub fn separate<T: Plain, n>(
+  batches: [[T; n]],
+  placements: [Placement],
+  offsets: [Size],
+) -> List<T> {
+  require n > 0, offsets.size > 0
+
+  if batches.is_empty() { return [] }
+  filler = batches[0][0]  // Any T would do, since each one is overwritten.
+  var items = List.filled(offsets[offsets.size - 1], filler)
+  var rows = List.filled(n, [filler; row_size]), sweep = Sweep {}
+  for first in 0..batches.size by block_steps {
+    end = min(first + block_steps, batches.size)
+    tiles.transpose(batches[first..end], edit rows)
+    sweep.each_piece(placements, first, end, piece => {
+      at = offsets[piece.sequence] + piece.offset
+      items[at..at + piece.length].copy_from(
+        rows[piece.lane][piece.column..piece.column + piece.length]
+      )
+    })
+  }
+
+  items
+}
+
 // The part of a sequence that's in one block. It begins at `offset` in the sequence, and at
 // `column` in its lane's row.
 data Piece { sequence: Size, offset: Size, length: Size, lane: Lane, column: Size }
