@@ -94,6 +94,19 @@ pub fn Plan.separate<n, R: Plain>(self, results: [[R; n]]) -> Separated<R> {
   Separated { items: weaving.separate(results, @placements, offsets), offsets }
 }
 
+// Like `separate`, but returns only the result at each sequence's last item, which is all that's
+// wanted of a hash or a total. An empty sequence gets `if_empty`.
+pub fn Plan.last_results<n, R: Plain>(self, results: [[R; n]], if_empty: R) -> List<R> {
+  require results.size == @steps
+
+  var lasts = List.filled(@lengths.size, if_empty)
+  for placement in @placements {
+    lasts[placement.sequence] = results[placement.end() - 1][placement.lane]
+  }
+
+  lasts
+}
+
 // A sequence of results for each original one. They share one list, to save an allocation for each.
 pub type Separated<R: Plain> {
   // All of the results, end to end.

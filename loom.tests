@@ -198,3 +198,26 @@ test "sequences that end at, before and after the edge of a block come back whol
   expect_round_trip<2, Int>(lists, -1)
   expect_round_trip<17, Int>(lists, -1)
 }
+
+test "a total that restarts at each start is the sum of its own sequence" (lists: List<List<i32>>) {
+  sequences = lists.map(list => list[..])
+  plan = Plan<4>.new(sequences)
+  var totals = [0; 4], running = List<[Int; 4]>()
+  for step, batch in plan.weave(sequences, padding: 99) {
+    for lane in 0..4 {
+      totals[lane] = batch[lane] + if has_lane(plan.starts(step), lane) { 0 } else { totals[lane] }
+    }
+
+    running.push(totals)
+  }
+
+  expect plan.last_results(running, if_empty: 0) == lists.map(list => list.sum(item => Int(item)))
+}
+
+test "each sequence gets its last result, or the one for an empty sequence" (seed: u64, count: u8) {
+  lists = numbered(uneven_lengths(seed, count))
+  sequences = lists.map(list => list[..])
+  plan = Plan<11>.new(sequences)
+  lasts = plan.last_results(plan.weave(sequences, padding: -1), if_empty: -2)
+  expect lasts == lists.map(list => list.last() else -2)
+}
