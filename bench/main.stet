@@ -1,0 +1,58 @@
+// Times each stage on large inputs, and checks the answers against a loop over one sequence at a
+// time.
+import loom { Plan }
+import random
+
+const rounds = 5
+
+data WrongAnswer { stage: Text }
+
+// Returns the least time that `work` took, in milliseconds, and its answer.
+fn best_time<R: Owned>(work: fn() -> R) -> (Text, R) {
+  var best: Duration? = none, answer: R? = none
+  for _ in 0..rounds {
+    answer = none  // The last answer's memory is free again before the next is made.
+    start = Clock.monotonic()
+    answer = work()
+    elapsed = Clock.monotonic() - start
+    best = min(best else elapsed, elapsed)
+  }
+
+  time = best else panic("there is at least one round")
+  ((time.float_seconds() * 1000.0).to_fixed(1), answer else panic("there is at least one round"))
+}
+
+// Cuts items into sequences whose lengths are drawn evenly from 0 to `longest`.
+fn cut<T: Plain>(items: [T], longest: Size) -> List<[T]> {
+  var rng = random.new(1), sequences = List<[T]>(), at = 0
+  while at < items.size {
+    end = min(at + rng.below(longest + 1), items.size)
+    sequences.push(items[at..end])
+    at = end
+  }
+
+  sequences
+}
+
+fn time_stages<n, T: Addable>(name: Str, items: [T], longest: Size) {
+  sequences = cut(items, longest)
+  (planning, plan) = best_time(() => Plan<n>.new(sequences))
+  (weaving, batches) = best_time(() => plan.weave(sequences))
+  (separating, separated) = best_time(() => plan.separate(batches))
+  if separated.slices() != sequences { fail WrongAnswer { stage: "separate" } }
+
+  Console.print(
+    "{sequences.size} sequences of up to {longest} {name}, in {n} lanes: {plan.fullness()}"
+  )
+  Console.print("  plan {planning} ms, weave {weaving} ms, separate {separating} ms")
+}
+
+fn main() {
+  var rng = random.new(2)
+  bytes = List.filled_by(32_000_000, _ => u8(rng.below(256)))
+  time_stages<32, u8>("bytes", bytes, 16)
+  time_stages<32, u8>("bytes", bytes, 64)
+  time_stages<32, u8>("bytes", bytes, 10_000)
+  time_stages<16, u32>("u32s", List.filled_by(8_000_000, i => u32(i)), 64)
+  time_stages<4, Int>("Ints", List.filled_by(4_000_000, i => i), 64)
+}
