@@ -10,6 +10,11 @@ const block_steps = 512
 // Rows that are a power of two apart would compete for the same cache sets.
 const row_size = block_steps + 16
 
+// Sorting scatters the sequences, so each would cost two cache misses: one to learn where its items
+// are, and one for the items. The first is prefetched far ahead, and the second nearer.
+const far_ahead = 48
+const near_ahead = 24
+
 // Returns batches that hold each sequence at its placement, and padding after each lane's load.
 pub fn weave<T: Plain, n>(
   sequences: [[T]],
@@ -22,7 +27,14 @@ pub fn weave<T: Plain, n>(
   batches.reserve_exact(steps)
   for first in 0..steps by block_steps {
     end = min(first + block_steps, steps)
-    sweep.each_piece(placements, first, end, piece => {
+    sweep.each_piece(placements, first, end, (piece, upcoming) => {
+      if upcoming.size > far_ahead {
+        sequences.prefetch(upcoming[far_ahead].sequence)
+        soon = sequences[upcoming[near_ahead].sequence]
+        soon.prefetch(0)
+        soon.prefetch(soon.size - 1)
+      }
+
       items = sequences[piece.sequence][piece.offset..piece.offset + piece.length]
       rows[piece.lane][piece.column..piece.column + piece.length].copy_from(items)
     })
@@ -53,7 +65,14 @@ pub fn separate<T: Plain, n>(
   for first in 0..batches.size by block_steps {
     end = min(first + block_steps, batches.size)
     tiles.transpose(batches[first..end], edit rows)
-    sweep.each_piece(placements, first, end, piece => {
+    sweep.each_piece(placements, first, end, (piece, upcoming) => {
+      if upcoming.size > far_ahead {
+        offsets.prefetch(upcoming[far_ahead].sequence)
+        soon = upcoming[near_ahead]
+        items.prefetch(offsets[soon.sequence])
+        items.prefetch(offsets[soon.sequence] + soon.length - 1)
+      }
+
       at = offsets[piece.sequence] + piece.offset
       items[at..at + piece.length].copy_from(
         rows[piece.lane][piece.column..piece.column + piece.length]
@@ -72,19 +91,20 @@ data Piece { sequence: Size, offset: Size, length: Size, lane: Lane, column: Siz
 // those that the last one left unfinished, and then some from `next` on.
 type Sweep { next: Size = 0, unfinished: List<Placement> = [] }
 
-// Visits the pieces in the steps `first..end`. Each call has to begin where the last one ended.
+// Visits the pieces in the steps `first..end`, each with the placements that are coming up, if it's
+// the start of a sequence. Each call has to begin where the last one ended.
 inline fn Sweep.each_piece(
   edit self,
   placements: [Placement],
   first: Size,
   end: Size,
-  visit: fn(Piece),
+  visit: fn(Piece, [Placement]),
 ) {
-  for placement in @unfinished { visit(piece_of(placement, first, end)) }
+  for placement in @unfinished { visit(piece_of(placement, first, end), []) }
   @unfinished.retain(placement => placement.end() > end)
 
   while placements.get(@next) is some(placement) and placement.start < end {
-    visit(piece_of(placement, first, end))
+    visit(piece_of(placement, first, end), placements[@next..])
     if placement.end() > end { @unfinished.push(placement) }
     @next += 1
   }
