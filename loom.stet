@@ -12,17 +12,17 @@ pub const max_lanes = placing.max_lanes
 
 pub type Lane = placing.Lane
 pub type Placement = placing.Placement
+pub type Placements = placing.Placements
 
 // Says which lane each sequence goes in, and when. It depends only on the sequences' lengths.
 pub type Plan<n> {
-  // The sequences that aren't empty, in order of their start and then of their lane.
-  pub readonly placements: List<Placement>,
   // The number of items in each lane. Whatever follows them is padding.
   pub readonly loads: [Size; n],
   // The number of batches.
   pub readonly steps: Size,
   // The number of batches before the first that has padding.
   full_steps: Size,
+  schedule: placing.Schedule<n>,
   start_masks: List<u64>,
   lengths: List<Size>,
 }
@@ -34,16 +34,21 @@ pub fn Plan.new<n, T: Plain>(sequences: [[T]]) -> Plan<n> {
   require 1 <= n <= max_lanes
 
   lengths = sequences.map(sequence => Size(sequence.size))
-  placements = placing.place<n>(lengths)
-  var loads = [Size(0); n]
-  for placement in placements { loads[placement.lane] = placement.end() }
+  var start_masks = List<u64>()
+  schedule = placing.place<n>(lengths, (lane, start) => {
+    if start >= start_masks.size { start_masks.grow_to(start + 1, 0) }
+    start_masks[start] |= u64(1) << lane
+  })
+
+  loads = schedule.loads
   steps = loads.max() else panic("there is at least one lane")
   full_steps = loads.min() else panic("there is at least one lane")
-
-  var start_masks = List.filled(steps, u64(0))
-  for placement in placements { start_masks[placement.start] |= u64(1) << placement.lane }
-  Plan { placements, loads, steps, full_steps, start_masks, lengths }
+  start_masks.grow_to(steps, 0)
+  Plan { loads, steps, full_steps, schedule, start_masks, lengths }
 }
+
+// Goes through the sequences that aren't empty, in order of their start and then of their lane.
+pub fn Plan.placements<n>(self) -> Placements { @schedule.placements() }
 
 // Says whether these sequences have the lengths that were planned for, in the same order.
 pub fn Plan.fits<n, T: Plain>(self, sequences: [[T]]) -> Bool {
@@ -56,7 +61,7 @@ pub fn Plan.fits<n, T: Plain>(self, sequences: [[T]]) -> Bool {
 pub fn Plan.weave<n, T: Addable>(self, sequences: [[T]], padding: T = 0) -> List<[T; n]> {
   require @fits(sequences)
 
-  weaving.weave(sequences, @placements, @loads, @steps, padding)
+  weaving.weave(sequences, @schedule, @steps, padding)
 }
 
 // Returns a mask of the lanes in which a sequence begins at this step. Bit k stands for lane k.
@@ -91,7 +96,7 @@ pub fn Plan.separate<n, R: Plain>(self, results: [[R; n]]) -> Separated<R> {
 
   var offsets = List.filled(@lengths.size + 1, Size(0))
   for i, length in @lengths { offsets[i + 1] = offsets[i] + length }
-  Separated { items: weaving.separate(results, @placements, offsets), offsets }
+  Separated { items: weaving.separate(results, @schedule, offsets), offsets }
 }
 
 // Like `separate`, but returns only the result at each sequence's last item, which is all that's
@@ -100,7 +105,7 @@ pub fn Plan.last_results<n, R: Plain>(self, results: [[R; n]], if_empty: R) -> L
   require results.size == @steps
 
   var lasts = List.filled(@lengths.size, if_empty)
-  for placement in @placements {
+  for placement in @placements() {
     lasts[placement.sequence] = results[placement.end() - 1][placement.lane]
   }
 

@@ -18,15 +18,22 @@ fn plain_place(lengths: [Size], lane_count: Int) -> List<Placement> {
   placements
 }
 
+fn placed<n>(lengths: [Size]) -> List<Placement> {
+  var starts = List<(Lane, Size)>()
+  placements = place<n>(lengths, (lane, start) => starts.push((lane, start))).placements().list()
+  expect starts == placements.map(placement => (placement.lane, placement.start))
+  placements
+}
+
 fn expect_plain_placements(lengths: [Size]) {
-  expect place<1>(lengths) == plain_place(lengths, 1)
-  expect place<3>(lengths) == plain_place(lengths, 3)
-  expect place<16>(lengths) == plain_place(lengths, 16)
-  expect place<64>(lengths) == plain_place(lengths, 64)
+  expect placed<1>(lengths) == plain_place(lengths, 1)
+  expect placed<3>(lengths) == plain_place(lengths, 3)
+  expect placed<16>(lengths) == plain_place(lengths, 16)
+  expect placed<64>(lengths) == plain_place(lengths, 64)
 }
 
 test "short sequences go end to end beside a long one" {
-  expect place<2>([2, 0, 5, 3]) == [
+  expect placed<2>([2, 0, 5, 3]) == [
     Placement { sequence: 2, length: 5, lane: 0, start: 0 },
     Placement { sequence: 3, length: 3, lane: 1, start: 0 },
     Placement { sequence: 0, length: 2, lane: 1, start: 3 },
@@ -34,14 +41,14 @@ test "short sequences go end to end beside a long one" {
 }
 
 test "ties go to the earlier sequence and the lower lane" {
-  placed = place<2>([1, 1, 2, 1, 1]).map(placement => (placement.sequence, Int(placement.lane)))
-  expect placed == [(2, 0), (0, 1), (1, 1), (3, 0), (4, 1)]
+  order = placed<2>([1, 1, 2, 1, 1]).map(placement => (placement.sequence, Int(placement.lane)))
+  expect order == [(2, 0), (0, 1), (1, 1), (3, 0), (4, 1)]
 }
 
 test "empty sequences take no place" {
-  expect place<4>([]).is_empty()
-  expect place<4>([0]).is_empty()
-  expect place<4>([0, 0, 0]).is_empty()
+  expect placed<4>([]).is_empty()
+  expect placed<4>([0]).is_empty()
+  expect placed<4>([0, 0, 0]).is_empty()
 }
 
 test "any lengths are placed by the plain rule" (lengths: List<u32>) {
