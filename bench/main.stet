@@ -1,7 +1,7 @@
-// Times each stage on large inputs, and checks the answers against a loop over one sequence at a
-// time.
-import loom { Plan }
+// Times each stage on large inputs, and then a whole calculation. It fails if any answer is wrong.
+import loom { Placement, Plan }
 import random
+import ./search
 
 const rounds = 5
 
@@ -38,6 +38,12 @@ fn time_stages<n, T: Addable>(name: Str, items: [T], longest: Size) {
   sequences = cut(items, longest)
   (planning, plan) = best_time(() => Plan<n>.new(sequences))
   (weaving, batches) = best_time(() => plan.weave(sequences))
+  for Placement { sequence, lane, start, .. } in plan.placements() {
+    for i, item in sequences[sequence] {
+      if batches[start + i][lane] != item { fail WrongAnswer { stage: "weave" } }
+    }
+  }
+
   (separating, separated) = best_time(() => plan.separate(batches))
   if separated.slices() != sequences { fail WrongAnswer { stage: "separate" } }
 
@@ -47,12 +53,28 @@ fn time_stages<n, T: Addable>(name: Str, items: [T], longest: Size) {
   Console.print("  plan {planning} ms, weave {weaving} ms, separate {separating} ms")
 }
 
+fn time_search(bases: [u8], longest: Size) {
+  strands = cut(bases, longest)
+  (plain, expected) = best_time(() => search.one_by_one(strands))
+  (woven, found) = best_time(() => search.side_by_side(strands))
+  if found != expected { fail WrongAnswer { stage: "search" } }
+
+  Console.print("A search of {strands.size} strands of up to {longest} bases")
+  Console.print("  one by one {plain} ms, side by side {woven} ms with every stage")
+}
+
 fn main() {
   var rng = random.new(2)
   bytes = List.filled_by(32_000_000, _ => u8(rng.below(256)))
   time_stages<32, u8>("bytes", bytes, 16)
   time_stages<32, u8>("bytes", bytes, 64)
   time_stages<32, u8>("bytes", bytes, 10_000)
+  time_stages<64, u8>("bytes", bytes, 300)
+  time_stages<12, u16>("u16s", List.filled_by(16_000_000, i => u16.wrap(i)), 64)
   time_stages<16, u32>("u32s", List.filled_by(8_000_000, i => u32(i)), 64)
   time_stages<4, Int>("Ints", List.filled_by(4_000_000, i => i), 64)
+
+  bases = bytes.map(byte => byte % 4)
+  time_search(bases, 64)
+  time_search(bases, 300)
 }
