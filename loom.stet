@@ -27,11 +27,12 @@ pub type Plan<n> {
   lengths: List<Size>,
 }
   claim every load in @loads { @full_steps <= load <= @steps }
-  claim @start_masks.size == @steps
+  claim @steps <= @start_masks.size
 
 // Plans n lanes for these sequences, where n is from 1 to 64.
 pub fn Plan.new<n, T: Plain>(sequences: [[T]]) -> Plan<n> {
   require 1 <= n <= max_lanes
+  claim result.fits(sequences)
 
   lengths = sequences.map(sequence => Size(sequence.size))
   var start_masks = List<u64>()
@@ -102,7 +103,7 @@ pub fn Plan.separate<n, R: Plain>(self, results: [[R; n]]) -> Separated<R> {
 // Like `separate`, but returns only the result at each sequence's last item, which is all that's
 // wanted of a hash or a total. An empty sequence gets `if_empty`.
 pub fn Plan.last_results<n, R: Plain>(self, results: [[R; n]], if_empty: R) -> List<R> {
-  require results.size == @steps
+  require n > 0, results.size == @steps
 
   var lasts = List.filled(@lengths.size, if_empty)
   for placement in @placements() {

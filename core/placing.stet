@@ -135,6 +135,9 @@ fn extend_runs(edit runs: List<Run>, length: Size, end: Size) {
 // This beats a heap here. In a run of equal lengths the lanes soon take turns, and a lane that has
 // just been loaded goes straight to the back.
 type LaneQueue<n> { keys: [u64; max_lanes], front: Lane }
+  claim every rank in 0..n {
+    every ahead in 0..rank { @key(ahead) <= @key(rank) }
+  }
 
 fn LaneQueue.new<n>() -> LaneQueue<n> {
   require 1 <= n <= max_lanes
@@ -148,17 +151,34 @@ fn LaneQueue.new<n>() -> LaneQueue<n> {
 inline fn LaneQueue.add_to_least_loaded<n>(edit self, length: Size) -> (Lane, Size) {
   require 1 <= n <= max_lanes
 
+  // No lane had less than the one that's returned, and none with as little had a lower number.
+  claim (old self).key(0) == result.1 * max_lanes + result.0
+  claim every rank in 0..n { result.1 * max_lanes + result.0 <= (old self).key(rank) }
+
+  // That lane gains the length, and the others keep their loads.
+  claim any place in 0..n {
+    @key(place) == (old self).key(0) + length * max_lanes
+      and (every rank in 0..place { @key(rank) == (old self).key(rank + 1) })
+      and every rank in place + 1..n { @key(rank) == (old self).key(rank) }
+  }
+
   least = @keys[@front]
   loaded = least + u64(length) * max_lanes
   @front = (@front + 1) % max_lanes
 
   var rank = n - 1
-  while rank > 0 and @keys[@slot(rank - 1)] > loaded {
-    @keys[@slot(rank)] = @keys[@slot(rank - 1)]
+  while rank > 0 and @keys[slot(@front, rank - 1)] > loaded {
+    invariant 0 <= rank < n and @front == (old @front + 1) % max_lanes
+    invariant every ahead in 0..rank { @keys[slot(@front, ahead)] == (old self).key(ahead + 1) }
+    invariant every behind in rank + 1..n {
+      @keys[slot(@front, behind)] == (old self).key(behind) and loaded < (old self).key(behind)
+    }
+
+    @keys[slot(@front, rank)] = @keys[slot(@front, rank - 1)]
     rank -= 1
   }
 
-  @keys[@slot(rank)] = loaded
+  @keys[slot(@front, rank)] = loaded
   (Lane(least % max_lanes), Size(least / max_lanes))
 }
 
@@ -167,7 +187,7 @@ fn LaneQueue.loads<n>(self) -> [Size; n] {
 
   var loads = [Size(0); n]
   for rank in 0..n {
-    key = @keys[@slot(rank)]
+    key = @keys[slot(@front, rank)]
     loads[Int(key % max_lanes)] = Size(key / max_lanes)
   }
 
@@ -175,4 +195,6 @@ fn LaneQueue.loads<n>(self) -> [Size; n] {
 }
 
 // Where the ring keeps the lane that has `rank` others ahead of it.
-fn LaneQueue.slot<n>(self, rank: Lane) -> Lane { (@front + rank) % max_lanes }
+fn slot(front: Lane, rank: Lane) -> Lane { (front + rank) % max_lanes }
+
+spec fn LaneQueue.key<n>(self, rank: Lane) -> Int { @keys[slot(@front, rank)] }
