@@ -1,5 +1,5 @@
 // Times each stage on large inputs, and then a whole calculation. It fails if any answer is wrong.
-import loom { Placement, Plan }
+import loom { Placement, Plan, has_lane }
 import random
 import ./search
 
@@ -34,16 +34,30 @@ fn cut<T: Plain>(items: [T], longest: Size) -> List<[T]> {
   sequences
 }
 
+// Each item has to be where the plan says and be marked, and nothing else may be marked.
+fn check_batches<n, T: Addable>(plan: Plan<n>, sequences: [[T]], batches: [[T; n]]) {
+  for Placement { sequence, lane, start, .. } in plan.placements() {
+    for i, item in sequences[sequence] {
+      step = start + i
+      if batches[step][lane] != item { fail WrongAnswer { stage: "weave" } }
+      if has_lane(plan.starts(step), lane) != (i == 0) { fail WrongAnswer { stage: "starts" } }
+      if not has_lane(plan.valid(step), lane) { fail WrongAnswer { stage: "valid" } }
+    }
+  }
+
+  var marked = 0
+  for step in 0..plan.steps {
+    marked += (plan.valid(step) | plan.starts(step)).count_ones()
+  }
+
+  if marked != sequences.sum(sequence => sequence.size) { fail WrongAnswer { stage: "padding" } }
+}
+
 fn time_stages<n, T: Addable>(name: Str, items: [T], longest: Size) {
   sequences = cut(items, longest)
   (planning, plan) = best_time(() => Plan<n>.new(sequences))
   (weaving, batches) = best_time(() => plan.weave(sequences))
-  for Placement { sequence, lane, start, .. } in plan.placements() {
-    for i, item in sequences[sequence] {
-      if batches[start + i][lane] != item { fail WrongAnswer { stage: "weave" } }
-    }
-  }
-
+  check_batches(plan, sequences, batches)
   (separating, separated) = best_time(() => plan.separate(batches))
   if separated.slices() != sequences { fail WrongAnswer { stage: "separate" } }
 
