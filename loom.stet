@@ -58,9 +58,12 @@ pub fn Plan.fits<n, T: Plain>(self, sequences: [[T]]) -> Bool {
 }
 
 // Returns a batch for each step. The sequences needn't be the ones that were planned for, so long
-// as they fit, so one plan can weave both values and their weights.
+// as they fit, so one plan can weave both values and their weights. It panics if they don't.
 pub fn Plan.weave<n, T: Addable>(self, sequences: [[T]], padding: T = 0) -> List<[T; n]> {
-  require @fits(sequences)
+  // As a `require`, this would give every caller a warning about a guard that loops.
+  if not @fits(sequences) {
+    panic("the sequences don't have the lengths that were planned for")
+  }
 
   weaving.weave(sequences, @schedule, @steps, padding)
 }

@@ -1,4 +1,6 @@
 import random
+import sim
+import tasks
 
 fn blank_plan<n>(lengths: [Int]) -> Plan<n> {
   sequences = lengths.map(length => List.filled(length, u8(0)))
@@ -95,6 +97,20 @@ test "a plan fits only sequences of its own lengths" {
   expect plan.weave<Int>([[1, 2], [3]]) == [[1, 3], [2, 0]]
   expect not plan.fits<u8>(["a", "bc"]) and not plan.fits<u8>(["abc", "d"])
   expect not plan.fits<u8>(["ab"]) and not plan.fits<u8>(["ab", "c", ""])
+}
+
+test "sequences that don't fit the plan are refused, and never cut short" {
+  sim.allow_panics(1)
+  plan = Plan<2>.new<u8>(["ab", "c"])
+  expect tasks.isolated(() => plan.weave<u8>(["abc", "d"])) fails tasks.StopReport { .. }
+}
+
+test "results for the wrong number of steps are refused" {
+  sim.allow_panics(2)
+  plan = Plan<2>.new<u8>(["ab", "c"])
+  results = List.filled(each(0, 1, 3), [0; 2])
+  expect tasks.isolated(() => plan.separate(results)) fails tasks.StopReport { .. }
+  expect tasks.isolated(() => plan.last_results(results, 0)) fails tasks.StopReport { .. }
 }
 
 // Sequences in which no two items are the same, and none is negative.

@@ -60,7 +60,12 @@ pub type Placements {
 }
 
 pub Placements is Iterator {
-  fn next(edit self) -> Placement? { @next_before(Int.max_value()) }
+  fn next(edit self) -> Placement? {
+    claim result is none or old @index < @index <= @entries.size
+    claim @entries.size == old @entries.size
+
+    @next_before(Int.max_value())
+  }
 }
 
 // Like `next`, but stops at a placement that starts at this step or later.
