@@ -18,3 +18,5 @@
 ## Other rules
 - Sequences of the same length are placed in the caller's order.
 - Of lanes with the same load, the one with the lowest number is chosen.
+- With no items at all there are no batches, and the lanes count as 100% full.
+- A printed percentage is rounded down, so lanes with any padding never show as 100% full.

@@ -1,3 +1,103 @@
 # loom
+Weaves sequences of different lengths into full vector batches, so that you can work on many short
+sequences side by side without losing the gain to padding. Each lane starts a new sequence as its
+last one ends. Here nine words, one of them empty, share four lanes. A capital marks a start, a dot
+is padding, and each column is one batch.
 
-Weaves sequences of different lengths into full vector batches. SPEC.md says what it has to do.
+    lane 0  Herringbone
+    lane 1  ShuttleYarn
+    lane 2  FoobarWeft.
+    lane 3  TwillWarpA.
+    42 of 44 slots filled (95.4%)
+
+Sequences are placed longest first, each in the least loaded lane, and each stays whole and in order.
+Results come back in your original order, including those of empty sequences.
+
+## Using it
+Add the package with `stet add PATH/TO/loom me/loom`. Then plan, weave, calculate and separate:
+
+```stet
+import me/loom { Plan, has_lane }
+
+fn main() {
+  sequences: List<[Int]> = [[1, 2], [], [10, 20, 30, 40], [5]]
+  plan = Plan<2>.new(sequences)
+
+  // A running total in each lane, which begins again at each start.
+  var totals = [0; 2], results = List<[Int; 2]>()
+  for step, batch in plan.weave(sequences) {
+    starts = plan.starts(step)
+    for lane in 0..2 {
+      totals[lane] = batch[lane] + if has_lane(starts, lane) { 0 } else { totals[lane] }
+    }
+
+    results.push(totals)
+  }
+
+  Console.print("{plan.separate(results).slices()}")  // [[1, 3], [], [10, 30, 60, 100], [5]]
+  Console.print("{plan.last_results(results, if_empty: 0)}")  // [3, 0, 100, 5]
+  Console.print("{plan.fullness()}")  // 7 of 8 slots filled (87.5%)
+}
+```
+
+The sequences are slices of bytes or integers, so planning copies none of your items. Make them with
+`lists.map(list => list[..])` or `words.map(word => word.bytes)`. For speed, put your calculation in
+a `simd fn`, as demo/main.stet and bench/search.stet do.
+
+| Call | What it gives |
+|-|-|
+| `Plan<n>.new(sequences)` | A plan for 1 to 64 lanes. `steps` is its number of batches, and `loads` the items in each lane. |
+| `plan.weave(sequences, padding)` | A `[T; n]` for each step. Padding is 0 unless you choose. Any sequences of the planned lengths will do, which `plan.fits(sequences)` tests. |
+| `plan.starts(step)` | A mask of the lanes in which a sequence begins. Bit k is lane k, and `has_lane(mask, k)` reads it. |
+| `plan.valid(step)` | A mask of the lanes that hold an item, and not padding. |
+| `plan.separate(results)` | Each sequence's results, from an `[R; n]` for each step, where R is any plain type. Read them by `at(i)`, `count()` and `slices()`, or as flat `items` and `offsets`. |
+| `plan.last_results(results, if_empty)` | Only each sequence's last result, as for a hash or a total. |
+| `plan.fullness()` | The number of `items` and of `slots`, and their `fraction()`. |
+| `plan.placements()` | An iterator over the `sequence`, `length`, `lane` and `start` of each one that isn't empty, in the order that they start. |
+
+A lane's padding comes after all of its items, and results for it are dropped. So most calculations
+can ignore `valid`, so long as the padding can't make them panic.
+
+## Speed
+Each row is 32 MB of items, with lengths drawn evenly from 0 up, on one core of a 2.1 GHz Xeon.
+Times vary by about a quarter from run to run.
+
+| Sequences | Lanes | Plan | Weave | Separate |
+|-|-:|-:|-:|-:|
+| 4,000,000 of up to 16 bytes | 32 | 40 ms | 60 ms | 50 ms |
+| 1,000,000 of up to 64 bytes | 32 | 10 ms | 20 ms | 22 ms |
+| 6,400 of up to 10,000 bytes | 32 | 1 ms | 9 ms | 11 ms |
+| 250,000 of up to 64 u32s | 16 | 3 ms | 20 ms | 15 ms |
+
+An edit-distance search of 32 million bases of DNA takes 145 ms one strand at a time. Side by side,
+counting every stage, it takes 60 ms for strands of up to 64 bases, and 37 ms for up to 300. A
+calculation as cheap as one multiply for each byte won't repay the weaving.
+
+Choose enough lanes to fill a vector: at least 16 for bytes. Nothing is split, so a sequence that's
+longer than a lane's fair share leaves the other lanes padded, which `fullness` shows.
+
+    stet build demo/main.stet -o tmp/demo && tmp/demo
+    stet build bench/main.stet -o tmp/bench && tmp/bench
+
+## What's proved
+- The tile transposes put every item in the right row and column. Copying sequences to and from those
+  rows is only tested.
+- The queue of lanes hands out the one with the least load, and the lowest number in a tie. It adds
+  the length to that lane alone. Sorting the sequences and recording their lanes are only tested.
+- `valid` marks a lane exactly when the step is before the end of that lane's load, and `fullness`
+  reports the sum of the loads, out of steps times lanes. That the loads match your sequences is only
+  tested.
+- A plan fits the sequences that it was made from.
+
+The proofs are checked for the types and lane counts in bench/main.stet: bytes in 32 and 64 lanes,
+u16s in 12, u32s in 16 and Ints in 4.
+
+## What's only tested
+That sequences stay whole and in order, that the longest go first, that starts are marked, and that
+results return in the original order. The tests compare these with plain versions on generated
+inputs, and test/large.sh runs millions of sequences through the real vector instructions.
+
+## What's checked at run time
+A call panics if the number of lanes isn't from 1 to 64, the sequences don't fit the plan, there
+isn't one batch of results for each step, or a step or an index is out of range. The package's own
+indexes and sums keep their guards wherever they aren't proved.
