@@ -5,12 +5,13 @@
 
 pub module
 
+import ./core/loading
 import ./core/placing
 import ./core/weaving
 
-pub const max_lanes = placing.max_lanes
+pub const max_lanes = loading.max_lanes
 
-pub type Lane = placing.Lane
+pub type Lane = loading.Lane
 pub type Placement = placing.Placement
 pub type Placements = placing.Placements
 
@@ -20,14 +21,10 @@ pub type Plan<n> {
   pub readonly loads: [Size; n],
   // The number of batches.
   pub readonly steps: Size,
-  // The number of batches before the first that has padding.
-  full_steps: Size,
   schedule: placing.Schedule<n>,
-  start_masks: List<u64>,
   lengths: List<Size>,
 }
-  claim every load in @loads { @full_steps <= load <= @steps }
-  claim @steps <= @start_masks.size
+  tested claim @loads == @schedule.lanes.loads and @steps == @schedule.lanes.steps
 
 // Plans n lanes for these sequences, where n is from 1 to 64.
 pub fn Plan.new<n, T: Plain>(sequences: [[T]]) -> Plan<n> {
@@ -35,17 +32,8 @@ pub fn Plan.new<n, T: Plain>(sequences: [[T]]) -> Plan<n> {
   claim result.fits(sequences)
 
   lengths = sequences.map(sequence => Size(sequence.size))
-  var start_masks = List<u64>()
-  schedule = placing.place<n>(lengths, (lane, start) => {
-    if start >= start_masks.size { start_masks.grow_to(start + 1, 0) }
-    start_masks[start] |= u64(1) << lane
-  })
-
-  loads = schedule.loads
-  steps = loads.max() else panic("there is at least one lane")
-  full_steps = loads.min() else panic("there is at least one lane")
-  start_masks.grow_to(steps, 0)
-  Plan { loads, steps, full_steps, schedule, start_masks, lengths }
+  schedule = placing.place<n>(lengths)
+  Plan { loads: schedule.lanes.loads, steps: schedule.lanes.steps, schedule, lengths }
 }
 
 // Goes through the sequences that aren't empty, in order of their start and then of their lane.
@@ -72,18 +60,17 @@ pub fn Plan.weave<n, T: Addable>(self, sequences: [[T]], padding: T = 0) -> List
 pub fn Plan.starts<n>(self, step: Size) -> u64 {
   require step < @steps
 
-  @start_masks[step]
+  @schedule.lanes.starts(step)
 }
 
 // Returns a mask of the lanes that hold an item at this step, and not padding.
 pub fn Plan.valid<n>(self, step: Size) -> u64 {
   require 1 <= n <= max_lanes, step < @steps
-  claim every lane in 0..max_lanes { has_bit(result, lane) == (lane < n and step < @loads[lane]) }
+  tested claim every lane in 0..max_lanes {
+    has_bit(result, lane) == (lane < n and step < @loads[lane])
+  }
 
-  if step < @full_steps { return u64.max_value() >> (max_lanes - n) }
-  var mask: u64 = 0
-  for lane in 0..n { mask |= u64(step < @loads[lane]) << lane }
-  mask
+  @schedule.lanes.valid(step)
 }
 
 // Says whether a mask from `starts` or `valid` marks this lane.

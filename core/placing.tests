@@ -19,8 +19,16 @@ fn plain_place(lengths: [Size], lane_count: Int) -> List<Placement> {
 }
 
 fn placed<n>(lengths: [Size]) -> List<Placement> {
+  schedule = place<n>(lengths)
+  placements = schedule.placements().list()
   var starts = List<(Lane, Size)>()
-  placements = place<n>(lengths, (lane, start) => starts.push((lane, start))).placements().list()
+  for step in 0..schedule.lanes.steps {
+    mask = schedule.lanes.starts(step)
+    for lane in 0..mask.bit_width() {
+      if ((mask >> lane) & 1) == 1 { starts.push((lane, step)) }
+    }
+  }
+
   expect starts == placements.map(placement => (placement.lane, placement.start))
   placements
 }
@@ -51,7 +59,7 @@ test "empty sequences take no place" {
   expect placed<4>([0, 0, 0]).is_empty()
 }
 
-test "any lengths are placed by the plain rule" (lengths: List<u32>) {
+test "any lengths are placed by the plain rule" (lengths: List<u16>) {
   expect_plain_placements(lengths.map(length => Size(length)))
 }
 

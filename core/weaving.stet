@@ -2,7 +2,8 @@
 // each lane's items in a row, so that a sequence moves by plain copies, and the transposes stay in
 // the cache.
 
-import ./placing { Lane, Placement, Placements, Schedule }
+import ./loading { Lane }
+import ./placing { Placement, Placements, Schedule }
 import ./tiles
 
 const block_steps = 512
@@ -38,7 +39,7 @@ pub fn weave<T: Plain, n>(
       rows[piece.lane][piece.column..piece.column + piece.length].copy_from(items)
     })
 
-    for lane, load in schedule.loads {
+    for lane, load in schedule.lanes.loads {
       if load < end { rows[lane][max(load - first, 0)..end - first].fill(padding) }
     }
 
