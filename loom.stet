@@ -53,7 +53,7 @@ pub fn Plan.weave<n, T: Addable>(self, sequences: [[T]], padding: T = 0) -> List
     panic("the sequences don't have the lengths that were planned for")
   }
 
-  weaving.weave(sequences, @schedule, @steps, padding)
+  weaving.weave(sequences, @schedule, padding)
 }
 
 // Returns a mask of the lanes in which a sequence begins at this step. Bit k stands for lane k.
@@ -95,12 +95,7 @@ pub fn Plan.separate<n, R: Plain>(self, results: [[R; n]]) -> Separated<R> {
 pub fn Plan.last_results<n, R: Plain>(self, results: [[R; n]], if_empty: R) -> List<R> {
   require n > 0, results.size == @steps
 
-  var lasts = List.filled(@lengths.size, if_empty)
-  for placement in @placements() {
-    lasts[placement.sequence] = results[placement.end() - 1][placement.lane]
-  }
-
-  lasts
+  weaving.last_results(results, @schedule, @lengths.size, if_empty)
 }
 
 // A sequence of results for each original one. They share one list, to save an allocation for each.

@@ -215,6 +215,12 @@ test "sequences that end at, before and after the edge of a block come back whol
   expect_round_trip<17, Int>(lists, -1)
 }
 
+test "every size of piece is woven and comes back whole" {
+  lists = numbered(List.filled_by(700, i => i * 37 % 700))
+  expect_plain_batches<5, Int>(lists, -1)
+  expect_round_trip<5, Int>(lists, -1)
+}
+
 test "a total that restarts at each start is the sum of its own sequence" (lists: List<List<i32>>) {
   sequences = lists.map(list => list[..])
   plan = Plan<4>.new(sequences)

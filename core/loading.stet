@@ -12,7 +12,7 @@ pub type Lane = Int where 0 <= it < max_lanes
 pub type LaneQueue<n> {
   masks: List<u64>,
   // No lane's load is less than this step.
-  step: Size,
+  pub readonly step: Size,
   // The lanes in this step's mask that haven't been handed out yet.
   waiting: u64,
 }
@@ -27,18 +27,33 @@ pub fn LaneQueue.new<n>(items: Size, longest: Size) -> LaneQueue<n> {
   LaneQueue { masks, step: 0, waiting: all_lanes<n>() }
 }
 
-// Adds a length to each of the least loaded lanes, or to the first `most` of them, and returns a
-// mask of those lanes.
-pub inline fn LaneQueue.add_to_least_loaded<n>(edit self, length: Size, most: Size) -> u64 {
-  while @waiting == 0 {
-    @step += 1
-    @waiting = @masks[@step]
+// Adds a length to the least loaded lane, `most` times, but stops once no load is below `limit`.
+// Returns how many times it did.
+pub simd fn LaneQueue.add_to_least_loaded<n>(
+  edit self,
+  length: Size,
+  most: Size,
+  limit: Size,
+) -> Size {
+  edit masks = @masks[..]
+  var step = @step, waiting = @waiting, left = most
+  while step < limit {
+    if waiting.count_ones() >= left {
+      lanes = first_lanes(waiting, left)
+      masks[step + length] |= lanes
+      (waiting, left) = (waiting ^ lanes, 0)
+      break
+    }
+
+    // Skipping an empty mask would cost a branch that's hard to predict.
+    masks[step + length] |= waiting
+    left -= waiting.count_ones()
+    step += 1
+    waiting = masks[step]
   }
 
-  lanes = first_lanes(@waiting, most)
-  @waiting ^= lanes
-  @masks[@step + length] |= lanes
-  lanes
+  (@step, @waiting) = (step, waiting)
+  most - left
 }
 
 pub fn LaneQueue.finish<n>(take self) -> Lanes<n> {
@@ -70,7 +85,7 @@ pub type Lanes<n> {
   // The greatest load.
   pub readonly steps: Size,
   // No sequence starts after this step, and there's no padding before it.
-  last_start: Size,
+  pub readonly last_start: Size,
   // The masks of starts up to `last_start`, and then the valid masks from `last_start` on.
   masks: List<u64>,
 }
@@ -80,6 +95,8 @@ pub type Lanes<n> {
       has_bit(@masks[step + 1], lane) == (lane < n and step < @loads[lane])
     }
   }
+
+pub fn Lanes.start_masks<n>(self) -> [u64] { @masks[..@last_start + 1] }
 
 pub inline fn Lanes.starts<n>(self, step: Size) -> u64 {
   if step <= @last_start { @masks[step] } else { 0 }
@@ -99,7 +116,6 @@ fn all_lanes<n>() -> u64 {
 
 // Keeps at most `count` of a mask's lanes, starting with the lowest.
 inline fn first_lanes(mask: u64, count: Size) -> u64 {
-  if mask.count_ones() <= count { return mask }
   var rest = mask
   for _ in 0..count { rest &= rest - 1 }
   mask ^ rest

@@ -10,13 +10,54 @@ pub data Placement { sequence: Size, length: Size, lane: Lane, start: Size }
 // The step after the sequence's last item.
 pub fn Placement.end(self) -> Int { @start + @length }
 
-// The placements in the order that they were made. The least load never falls, so that's also the
-// order in which they start.
-//
-// Short sequences are limited by memory traffic, so each takes only one word here,
-// `sequence * max_lanes + lane`. Its length comes from its run, and its start from adding up its
-// lane's lengths.
-pub type Schedule<n> { entries: List<u64>, runs: List<Run>, pub readonly lanes: Lanes<n> }
+// A sequence's lane and the low bits of its start, as `start % block_steps * max_lanes + lane`. Its
+// group has the rest.
+pub type Spot = u16
+
+pub inline fn lane_of(spot: Spot) -> Lane { spot % max_lanes }
+pub inline fn step_of(spot: Spot) -> Size { spot / max_lanes }
+
+// The sequences in a group start in one block of this many steps.
+pub const block_steps = 64
+
+// Longer sequences are copied in pieces, so that the rows that they pass through stay in the cache.
+const max_piece = 320
+
+// The same piece of each of several sequences, which have the same length and start close together.
+pub data Group {
+  // The sequences are `first..first + count` in the order that they were placed.
+  first: Size,
+  count: Size,
+  length: Size,
+  // The piece is a sequence's items `offset..offset + size`.
+  offset: Size,
+  size: Size,
+  // A piece begins at the step `origin + step_of(spot)`.
+  origin: Size,
+  // All of the pieces are within these steps.
+  first_step: Size,
+  end_step: Size,
+}
+
+pub type Schedule<n> {
+  // The sequences that aren't empty, in the order that they were placed. The least load never
+  // falls, so that's also the order in which they start.
+  order: List<Size>,
+  spots: List<Spot>,
+  // These are in order of their first step.
+  pub readonly groups: List<Group>,
+  // The most steps that any group covers.
+  pub readonly reach: Size,
+  pub readonly lanes: Lanes<n>,
+}
+
+pub inline fn Schedule.sequences_in<n>(self, group: Group) -> [Size] {
+  @order[group.first..group.first + group.count]
+}
+
+pub inline fn Schedule.spots_in<n>(self, group: Group) -> [Spot] {
+  @spots[group.first..group.first + group.count]
+}
 
 // Entries that have the same length. They follow the last run's, and stop before `end`.
 data Run { length: Size, end: Size }
@@ -25,68 +66,102 @@ data Run { length: Size, end: Size }
 pub fn place<n>(lengths: [Size]) -> Schedule<n> {
   require 1 <= n <= max_lanes
 
-  var (entries, runs) = longest_first(lengths)
-  longest = runs.first()?.length else 0
-  var queue = LaneQueue<n>.new(lengths.sum(length => Int(length)), longest), next: Size = 0
-  for run in runs {
-    while next < run.end {
-      var lanes = queue.add_to_least_loaded(run.length, run.end - next)
-      while lanes != 0 {
-        entries[next] += u64(masks.first_set_bit(lanes))
-        lanes = masks.clear_first_set_bit(lanes)
-        next += 1
-      }
+  (order, runs) = longest_first(lengths)
+  (groups, lanes) = place_runs<n>(runs, lengths.sum(length => Int(length)))
+  var reach: Size = 0
+  for group in groups { reach = max(reach, group.end_step - group.first_step) }
+  var spots = List.filled(order.size, Spot(0))
+  list_spots<n>(lanes.start_masks(), edit spots)
+  Schedule { order, spots, groups, reach, lanes }
+}
+
+simd fn place_runs<n>(runs: [Run], items: Size) -> (List<Group>, Lanes<n>) {
+  require 1 <= n <= max_lanes
+
+  var queue = LaneQueue<n>.new(items, runs.first()?.length else 0)
+  var groups = List<Group>(), continued: Size = 0, first: Size = 0
+  for Run { length, end } in runs {
+    size = min(length, max_piece)
+    while first < end {
+      first_step = queue.step
+      limit = first_step - first_step % block_steps + block_steps
+      count = queue.add_to_least_loaded(length, end - first, limit)
+      if count == 0 { continue }
+
+      add_later_pieces(edit groups, edit continued, first_step)
+      origin = first_step - first_step % block_steps
+      end_step = min(queue.step, limit - 1) + size
+      groups.push(Group { first, count, length, offset: 0, size, origin, first_step, end_step })
+      first += count
     }
   }
 
-  Schedule { entries, runs, lanes: queue.finish() }
+  add_later_pieces(edit groups, edit continued, Int.max_value())
+  (groups, queue.finish())
 }
 
-pub fn Schedule.placements<n>(self) -> Placements { Placements { entries: @entries, runs: @runs } }
+// Adds the next piece of each group from `continued` on, so long as it begins before this step.
+fn add_later_pieces(edit groups: List<Group>, edit continued: Size, step: Int) {
+  while groups.get(continued) is some(group) {
+    offset = group.offset + group.size
+    if offset < group.length {
+      first_step = group.first_step + group.size
+      if first_step >= step { return }
+      size = min(group.length - offset, max_piece)
+      (origin, end_step) = (group.origin + group.size, group.end_step + size)
+      groups.push(Group { ..group, offset, size, origin, first_step, end_step })
+    }
 
-// Reads a schedule's placements in order.
-pub type Placements {
-  entries: [u64],
-  runs: [Run],
-  index: Size = 0,
-  run: Size = 0,
-  loads: [Size; max_lanes] = [0; max_lanes],
-}
-
-pub Placements is Iterator {
-  fn next(edit self) -> Placement? {
-    claim result is none or old @index < @index <= @entries.size
-    claim @entries.size == old @entries.size
-
-    @next_before(Int.max_value())
+    continued += 1
   }
 }
 
-// Like `next`, but stops at a placement that starts at this step or later.
-internal inline fn Placements.next_before(edit self, step: Int) -> Placement? {
-  entry = try @entries.get(@index)
-  lane = Lane(entry % max_lanes)
-  start = @loads[lane]
-  if start >= step { return none }
-
-  if @index == @runs[@run].end { @run += 1 }
-  length = @runs[@run].length
-  @loads[lane] += length
-  @index += 1
-  Placement { sequence: Size(entry / max_lanes), length, lane, start }
+// Writes a spot for each bit of the masks.
+simd fn list_spots<n>(start_masks: [u64], edit spots: [Spot]) {
+  var next = 0
+  for step, mask in start_masks {
+    var rest = mask
+    while rest != 0 {
+      spots[next] = Spot(step % block_steps * max_lanes + masks.first_set_bit(rest))
+      rest = masks.clear_first_set_bit(rest)
+      next += 1
+    }
+  }
 }
 
-// Returns the sequence that will come after `distance` others.
-internal fn Placements.sequence_ahead(self, distance: Size) -> Int? {
-  Int((try @entries.get(@index + distance)) / max_lanes)
+pub fn Schedule.placements<n>(self) -> Placements {
+  Placements { order: @order, spots: @spots, groups: @groups }
+}
+
+// Reads a schedule's placements in order.
+pub type Placements { order: [Size], spots: [Spot], groups: [Group], index: Size = 0 }
+
+pub Placements is Iterator {
+  fn next(edit self) -> Placement? {
+    claim result is none or old @index < @index <= @spots.size
+    claim @spots.size == old @spots.size
+
+    index = @index
+    spot = try @spots.get(index)
+    passed = @groups.find_where(group => index < group.first + group.count)
+      else panic("every spot is in a group")
+    @groups = @groups[passed..]
+    @index += 1
+    Placement {
+      sequence: @order[index],
+      length: @groups[0].length,
+      lane: lane_of(spot),
+      start: @groups[0].origin + step_of(spot),
+    }
+  }
 }
 
 // Lengths from here up share one bucket of the counting sort, which keeps its table in the cache.
 const max_buckets = 4096
 
 // Returns entries for the sequences that aren't empty, longest first, with ties in their original
-// order, and all in lane 0.
-fn longest_first(lengths: [Size]) -> (List<u64>, List<Run>) {
+// order.
+fn longest_first(lengths: [Size]) -> (List<Size>, List<Run>) {
   // A few sequences aren't worth a large table.
   shared_bucket = min(lengths.size, max_buckets)
   var positions = List.filled(shared_bucket + 1, 0)
@@ -95,20 +170,18 @@ fn longest_first(lengths: [Size]) -> (List<u64>, List<Run>) {
   // Each bucket's count becomes the position of its first sequence, and then moves to its end.
   var count = 0
   for bucket in reverse 1..=shared_bucket { count += replace(edit positions[bucket], count) }
-  var entries = List.filled(count, u64(0))
+  var entries = List.filled(count, Size(0))
   for sequence, length in lengths {
     if length == 0 { continue }
     edit position = positions[min(length, shared_bucket)]
-    entries[position] = u64(sequence) * max_lanes
+    entries[position] = sequence
     position += 1
   }
 
   var runs = List<Run>()
   edit longest = entries[..positions[shared_bucket]]
-  longest.sort_by_int(entry => -lengths[Int(entry / max_lanes)])
-  for i, entry in longest {
-    extend_runs(edit runs, lengths[Int(entry / max_lanes)], i + 1)
-  }
+  longest.sort_by_int(entry => -lengths[entry])
+  for i, entry in longest { extend_runs(edit runs, lengths[entry], i + 1) }
 
   for length in reverse 1..shared_bucket {
     if positions[length] > positions[length + 1] {

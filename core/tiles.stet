@@ -1,96 +1,102 @@
-// Transposes rows of items, a square tile at a time, in vector registers.
+// Transposes items between batches and rows, a tile at a time, in vector registers. There's a row
+// for each lane, and they're `stride` apart in one slice.
 
-// Sets `target[column][row]` to `source[row][column]`, for each row of source and each row of
-// target. Whatever is past those in target's rows is left alone.
-pub fn transpose<T: Plain, a, b>(source: [[T; a]], edit target: [[T; b]]) {
-  require source.size <= b, target.size <= a
-  claim is_transposed(source, target)
+import hint
+import cpu/simd512
 
-  // A tile of 16 bytes a side fills AVX2's 16 registers, so a larger one would spill.
-  if min(a, b) >= 16 {
-    transpose_by_tiles<T, a, b, 16>(source, edit target)
-  } else if min(a, b) >= 8 {
-    transpose_by_tiles<T, a, b, 8>(source, edit target)
-  } else if min(a, b) >= 4 {
-    transpose_by_tiles<T, a, b, 4>(source, edit target)
-  } else if min(a, b) >= 2 {
-    transpose_by_tiles<T, a, b, 2>(source, edit target)
-  } else {
-    transpose_by_items(source, edit target)
+// A call is fastest for a multiple of this many batches.
+pub const tile_steps = 16
+
+pub type Stride = Int where 0 <= it < 1 << 16
+
+// Sets `batches[step][lane]` to `rows[lane * stride + step]`.
+pub simd fn to_batches<T: Plain, n>(rows: [T], stride: Stride, edit batches: [[T; n]]) {
+  require n > 0, (n - 1) * stride + batches.size <= rows.size
+
+  hint.no_inline()
+  simd512.enable()
+  if batches.size < tile_steps { return to_batches_by_items(rows, stride, edit batches) }
+
+  // A tile that would cross the edge is moved back, and writes some items a second time.
+  for next_step in 0..batches.size by tile_steps {
+    step = min(next_step, batches.size - tile_steps)
+    tile_to_batches(rows[step..], stride, edit batches[step..][..tile_steps])
   }
 }
 
-simd fn transpose_by_tiles<T: Plain, a, b, side>(source: [[T; a]], edit target: [[T; b]]) {
-  require source.size <= b, target.size <= a
-  claim is_transposed(source, target)
+fn to_batches_by_items<T: Plain, n>(rows: [T], stride: Stride, edit batches: [[T; n]]) {
+  require n > 0, (n - 1) * stride + batches.size <= rows.size
 
-  if min(source.size, target.size) < side { return transpose_by_items(source, edit target) }
+  for step in 0..batches.size {
+    for lane in 0..n { batches[step][lane] = rows[lane * stride + step] }
+  }
+}
 
-  // A tile that would cross an edge is moved back, and writes some items a second time.
-  for next_column in 0..target.size by side {
-    invariant is_transposed(source, target[..next_column])
+inline fn tile_to_batches<T: Plain, n>(rows: [T], stride: Stride, edit batches: [[T; n]]) {
+  require n > 0, batches.size == tile_steps, (n - 1) * stride + tile_steps <= rows.size
 
-    column = min(next_column, target.size - side)
-    for next_row in 0..source.size by side {
-      invariant is_transposed(source, target[..next_column])
-      invariant every c in column..column + side {
-        every r in 0..next_row { identical(target[c][r], source[r][c]) }
-      }
+  var tile = [[rows[0]; tile_steps]; n], flipped = [[rows[0]; n]; tile_steps]
+  for i in 0..n {
+    for k in 0..tile_steps { tile[i][k] = rows[i * stride + k] }
+  }
 
-      row = min(next_row, source.size - side)
-      transpose_tile<T, a, b, side>(
-        source[row..row + side],
-        column,
-        edit target[column..column + side],
-        row,
+  for i in 0..tile_steps {
+    for k in 0..n { flipped[i][k] = tile[k][i] }
+  }
+
+  for i in 0..tile_steps {
+    for k in 0..n { batches[i][k] = flipped[i][k] }
+  }
+}
+
+// Sets `rows[lane * stride + step]` to `batches[step][lane]`, for at least the first `lanes`.
+pub simd fn to_rows<T: Plain, n>(batches: [[T; n]], lanes: Size, edit rows: [T], stride: Stride) {
+  require n > 0, lanes <= n, (n - 1) * stride + batches.size <= rows.size
+
+  hint.no_inline()
+  simd512.enable()
+  if batches.size < tile_steps {
+    for lane in 0..lanes {
+      for step in 0..batches.size { rows[lane * stride + step] = batches[step][lane] }
+    }
+
+    return
+  }
+
+  for next_step in 0..batches.size by tile_steps {
+    step = min(next_step, batches.size - tile_steps)
+    for next_lane in 0..lanes by min(n, 16) {
+      lane = min(next_lane, n - min(n, 16))
+      tile_to_rows<T, n, min(n, 16)>(
+        batches[step..step + tile_steps],
+        lane,
+        edit rows[lane * stride + step..],
+        stride,
       )
     }
   }
 }
 
-// The compiler turns the middle loop into shuffles, so long as the loads and stores are apart from
-// it.
-inline fn transpose_tile<T: Plain, a, b, side>(
-  source: [[T; a]],
-  column: Size,
-  edit target: [[T; b]],
-  row: Size,
+inline fn tile_to_rows<T: Plain, n, width>(
+  batches: [[T; n]],
+  lane: Size,
+  edit rows: [T],
+  stride: Stride,
 ) {
-  require side > 0, source.size == side, target.size == side, column + side <= a, row + side <= b
-  claim every i in 0..side {
-    every k in 0..b {
-      identical(
-        target[i][k],
-        if row <= k < row + side { source[k - row][column + i] } else { (old target)[i][k] },
-      )
-    }
+  require width > 0, batches.size == tile_steps, lane + width <= n
+  require (width - 1) * stride + tile_steps <= rows.size
+
+  var tile = [[rows[0]; width]; tile_steps], flipped = [[rows[0]; tile_steps]; width]
+  for i in 0..tile_steps {
+    for k in 0..width { tile[i][k] = batches[i][lane + k] }
   }
 
-  var tile = [[source[0][column]; side]; side], flipped = [[source[0][column]; side]; side]
-  for i in 0..side {
-    for k in 0..side { tile[i][k] = source[i][column + k] }
+  for i in 0..width {
+    for k in 0..tile_steps { flipped[i][k] = tile[k][i] }
   }
 
-  for i in 0..side {
-    for k in 0..side { flipped[i][k] = tile[k][i] }
-  }
-
-  for i in 0..side {
-    for k in 0..side { target[i][row + k] = flipped[i][k] }
-  }
-}
-
-fn transpose_by_items<T: Plain, a, b>(source: [[T; a]], edit target: [[T; b]]) {
-  require source.size <= b, target.size <= a
-  claim is_transposed(source, target)
-
-  for row in 0..source.size {
-    for column in 0..target.size { target[column][row] = source[row][column] }
-  }
-}
-
-spec fn is_transposed<T: Exact, a, b>(source: [[T; a]], target: [[T; b]]) -> Bool {
-  every column in 0..target.size {
-    every row in 0..source.size { identical(target[column][row], source[row][column]) }
+  for i in 0..width {
+    edit row = rows[i * stride..][..tile_steps]
+    for k in 0..tile_steps { row[k] = flipped[i][k] }
   }
 }

@@ -1,111 +1,185 @@
-// Moves items between sequences and batches, a block of steps at a time. A block is staged with
-// each lane's items in a row, so that a sequence moves by plain copies, and the transposes stay in
-// the cache.
+// Moves items between sequences and batches. They pass through a window that has each lane's items
+// in a row, so that a sequence moves by plain copies, and the transposes stay in the cache.
 
-import ./loading { Lane }
-import ./placing { Placement, Placements, Schedule }
-import ./tiles
+import ./copying
+import ./loading { Lanes, max_lanes }
+import ./placing { Schedule, block_steps, lane_of, step_of }
+import ./tiles { Stride, tile_steps }
 
-const block_steps = 512
+// Up to about this many items stay in the cache, so they needn't be prefetched a group at a time.
+const cached_items = 300_000
 
-// Rows that are a power of two apart would compete for the same cache sets.
-const row_size = block_steps + 16
+// Holds up to `stride` steps in a row, with an item at `lane * stride + step - origin`. As the
+// steps go on, each row slides over what the next row has finished with, so nothing has to wrap or
+// move.
+type Window<T: Plain> { cells: List<T>, stride: Stride, origin: Int }
 
-// Sorting scatters the sequences, so each would cost two cache misses: one to learn where its items
-// are, and one for the items. The first is prefetched far ahead, and the second nearer.
-const far_ahead = 48
-const near_ahead = 24
+// Makes a window that's wide enough for any of the schedule's groups, and can slide `steps` steps.
+fn Window.new<T: Plain, n>(
+  schedule: Schedule<n>,
+  origin: Int,
+  steps: Size,
+  filler: T,
+) -> Window<T> {
+  // Rows that are a power of two apart would compete for the same cache sets.
+  stride = ((schedule.reach.ceil_div(tile_steps) + 2) | 1) * tile_steps
+  Window { cells: List.filled(n * stride + steps, filler), stride, origin }
+}
 
 // Returns batches that hold each sequence at its placement, and padding after each lane's load.
-pub fn weave<T: Plain, n>(
-  sequences: [[T]],
-  schedule: Schedule<n>,
-  steps: Size,
-  padding: T,
-) -> List<[T; n]> {
-  var batches = List<[T; n]>(), rows = List.filled(n, [padding; row_size])
-  var sweep = Sweep { upcoming: schedule.placements() }
-  batches.reserve_exact(steps)
-  for first in 0..steps by block_steps {
-    end = min(first + block_steps, steps)
-    sweep.each_piece(first, end, (piece, upcoming) => {
-      if upcoming.sequence_ahead(far_ahead) is some(far) { sequences.prefetch(far) }
-      if upcoming.sequence_ahead(near_ahead) is some(near) {
-        sequences[near].prefetch(0)
-        sequences[near].prefetch(sequences[near].size - 1)
-      }
-
-      items = sequences[piece.sequence][piece.offset..piece.offset + piece.length]
-      rows[piece.lane][piece.column..piece.column + piece.length].copy_from(items)
-    })
-
-    for lane, load in schedule.lanes.loads {
-      if load < end { rows[lane][max(load - first, 0)..end - first].fill(padding) }
-    }
-
-    batches.grow_to(end, [padding; n])
-    tiles.transpose(rows, edit batches[first..end])
-  }
-
+pub fn weave<T: Plain, n>(sequences: [[T]], schedule: Schedule<n>, padding: T) -> List<[T; n]> {
+  var batches = List.filled(schedule.lanes.steps, [padding; n])
+  weave_steps(sequences, schedule, 0, edit batches, padding)
   batches
 }
 
+simd fn weave_steps<T: Plain, n>(
+  sequences: [[T]],
+  schedule: Schedule<n>,
+  first: Size,
+  edit batches: [[T; n]],
+  padding: T,
+) {
+  var window = Window.new(schedule, first - block_steps, batches.size + block_steps, padding)
+  var done = first
+  edit cells = window.cells[..]
+  stride = window.stride
+  is_large = schedule.lanes.steps * n > cached_items
+  if not is_large {
+    for sequence in sequences {
+      sequence.prefetch(0)
+      sequence.prefetch(sequence.size / 2)
+    }
+  }
+
+  for g, group in schedule.groups {
+    if is_large {
+      if schedule.groups.get(g + 2) is some(far) {
+        for sequence in schedule.sequences_in(far) { sequences.prefetch(sequence) }
+      }
+
+      if schedule.groups.get(g + 1) is some(near) {
+        for sequence in schedule.sequences_in(near) {
+          prefetch_all(sequences[sequence][near.offset..near.offset + near.size])
+        }
+      }
+    }
+
+    ready = group.first_step - group.first_step % tile_steps
+    if group.end_step > done + stride - tile_steps {
+      tiles.to_batches(
+        cells[done - window.origin..],
+        stride,
+        edit batches[done - first..ready - first],
+      )
+      done = ready
+    }
+
+    copying.to_rows(
+      sequences,
+      group,
+      schedule.sequences_in(group),
+      schedule.spots_in(group),
+      edit cells[group.origin - window.origin..],
+      stride,
+    )
+  }
+
+  done = max(done - tile_steps, first)
+  tiles.to_batches(cells[done - window.origin..], stride, edit batches[done - first..])
+  pad(schedule.lanes, first, edit batches, padding)
+}
+
+simd fn pad<T: Plain, n>(lanes: Lanes<n>, first: Size, edit batches: [[T; n]], padding: T) {
+  require 1 <= n <= max_lanes
+
+  for step in max(lanes.last_start, first)..first + batches.size {
+    valid = lanes.valid(step)
+    var batch = batches[step - first]
+    for k in 0..n {
+      batch[k] = if (valid & (u64(1) << k)) != 0 { batch[k] } else { padding }
+    }
+
+    batches[step - first] = batch
+  }
+}
+
 // Undoes `weave`, into one list in which sequence i is at `offsets[i]..offsets[i + 1]`.
-pub fn separate<T: Plain, n>(batches: [[T; n]], schedule: Schedule<n>, offsets: [Size]) -> List<T> {
+pub simd fn separate<T: Plain, n>(
+  batches: [[T; n]],
+  schedule: Schedule<n>,
+  offsets: [Size],
+) -> List<T> {
   require n > 0, offsets.size > 0
 
   if batches.is_empty() { return [] }
   filler = batches[0][0]  // Any T would do, since each one is overwritten.
   var items = List.filled(offsets[offsets.size - 1], filler)
-  var rows = List.filled(n, [filler; row_size])
-  var sweep = Sweep { upcoming: schedule.placements() }
-  for first in 0..batches.size by block_steps {
-    end = min(first + block_steps, batches.size)
-    tiles.transpose(batches[first..end], edit rows)
-    sweep.each_piece(first, end, (piece, upcoming) => {
-      if upcoming.sequence_ahead(far_ahead) is some(far) { offsets.prefetch(far) }
-      if upcoming.sequence_ahead(near_ahead) is some(near) {
-        items.prefetch(offsets[near])
-        items.prefetch(offsets[near + 1] - 1)
+  slide = block_steps + min(batches.size, 16 * schedule.reach)
+  var window = Window.new(schedule, 0, slide, filler), done: Size = 0
+  edit cells = window.cells[..]
+  stride = window.stride
+  is_large = schedule.lanes.steps * n > cached_items
+  for g, group in schedule.groups {
+    if is_large {
+      if schedule.groups.get(g + 2) is some(far) {
+        for sequence in schedule.sequences_in(far) { offsets.prefetch(sequence) }
       }
 
-      at = offsets[piece.sequence] + piece.offset
-      items[at..at + piece.length].copy_from(
-        rows[piece.lane][piece.column..piece.column + piece.length]
-      )
-    })
+      if schedule.groups.get(g + 1) is some(near) {
+        for sequence in schedule.sequences_in(near) {
+          prefetch_all(items[offsets[sequence] + near.offset..][..near.size])
+        }
+      }
+    }
+
+    if group.end_step > done {
+      first = group.first_step - group.first_step % tile_steps
+      end = min(first + stride - tile_steps, batches.size)
+      if first > done or end > window.origin + stride + slide {
+        (window.origin, done) = (first - block_steps, first)
+      }
+
+      done = max(min(done, end - tile_steps), 0)
+      lanes = schedule.lanes.valid(done).bit_width()
+      tiles.to_rows(batches[done..end], lanes, edit cells[done - window.origin..], stride)
+      done = end
+    }
+
+    copying.from_rows(
+      cells[group.origin - window.origin..],
+      stride,
+      group,
+      schedule.sequences_in(group),
+      schedule.spots_in(group),
+      offsets,
+      edit items,
+    )
   }
 
   items
 }
 
-// The part of a sequence that's in one block. It begins at `offset` in the sequence, and at
-// `column` in its lane's row.
-data Piece { sequence: Size, offset: Size, length: Size, lane: Lane, column: Size }
-
-// Cuts placements into pieces, block after block. They're in order of their start, so a block has
-// those that the last one left unfinished, and then some that were upcoming.
-type Sweep { upcoming: Placements, unfinished: List<Placement> = [] }
-
-// Visits the pieces in the steps `first..end`, and shows what's upcoming so that it can be
-// prefetched. Each call has to begin where the last one ended.
-inline fn Sweep.each_piece(edit self, first: Size, end: Size, visit: fn(Piece, Placements)) {
-  for placement in @unfinished { visit(piece_of(placement, first, end), @upcoming) }
-  @unfinished.retain(placement => placement.end() > end)
-
-  while @upcoming.next_before(end) is some(placement) {
-    visit(piece_of(placement, first, end), @upcoming)
-    if placement.end() > end { @unfinished.push(placement) }
+pub fn last_results<T: Plain, n>(
+  batches: [[T; n]],
+  schedule: Schedule<n>,
+  count: Size,
+  if_empty: T,
+) -> List<T> {
+  var lasts = List.filled(count, if_empty)
+  for group in schedule.groups {
+    if group.offset > 0 { continue }
+    spots = schedule.spots_in(group)
+    ends = batches[group.origin + group.length - 1..]
+    for i, sequence in schedule.sequences_in(group) {
+      lasts[sequence] = ends[step_of(spots[i])][lane_of(spots[i])]
+    }
   }
+
+  lasts
 }
 
-fn piece_of(placement: Placement, first: Size, end: Size) -> Piece {
-  start = max(placement.start, first)
-  Piece {
-    sequence: placement.sequence,
-    offset: start - placement.start,
-    length: min(placement.end(), end) - start,
-    lane: placement.lane,
-    column: start - first,
-  }
+inline fn prefetch_all<T: Plain>(items: [T]) {
+  for i in 0..items.size by 16 { items.prefetch(i) }
+  items.prefetch(items.size - 1)
 }
