@@ -7,6 +7,8 @@ pub module
 
 import ./core/loading
 import ./core/placing
+import ./core/separating
+import ./core/sorting
 import ./core/weaving
 
 pub const max_lanes = loading.max_lanes
@@ -22,18 +24,16 @@ pub type Plan<n> {
   // The number of batches.
   pub readonly steps: Size,
   schedule: placing.Schedule<n>,
-  lengths: List<Size>,
 }
   tested claim @loads == @schedule.lanes.loads and @steps == @schedule.lanes.steps
 
 // Plans n lanes for these sequences, where n is from 1 to 64.
 pub fn Plan.new<n, T: Plain>(sequences: [[T]]) -> Plan<n> {
   require 1 <= n <= max_lanes
-  claim result.fits(sequences)
+  tested claim result.fits(sequences)
 
-  lengths = sequences.map(sequence => Size(sequence.size))
-  schedule = placing.place<n>(lengths)
-  Plan { loads: schedule.lanes.loads, steps: schedule.lanes.steps, schedule, lengths }
+  schedule = placing.place<n, T>(sequences, sorting.section_size_for(sequences, n))
+  Plan { loads: schedule.lanes.loads, steps: schedule.lanes.steps, schedule }
 }
 
 // Goes through the sequences that aren't empty, in order of their start and then of their lane.
@@ -41,15 +41,14 @@ pub fn Plan.placements<n>(self) -> Placements { @schedule.placements() }
 
 // Says whether these sequences have the lengths that were planned for, in the same order.
 pub fn Plan.fits<n, T: Plain>(self, sequences: [[T]]) -> Bool {
-  sequences.size == @lengths.size
-    and every i, sequence in sequences { sequence.size == @lengths[i] }
+  @schedule.sorted.matches(sequences, Int.max_value())
 }
 
 // Returns a batch for each step. The sequences needn't be the ones that were planned for, so long
 // as they fit, so one plan can weave both values and their weights. It panics if they don't.
 pub fn Plan.weave<n, T: Addable>(self, sequences: [[T]], padding: T = 0) -> List<[T; n]> {
-  // As a `require`, this would give every caller a warning about a guard that loops.
-  if not @fits(sequences) {
+  // The sequences that aren't empty are checked as they're copied.
+  if not @schedule.sorted.matches(sequences, 0) {
     panic("the sequences don't have the lengths that were planned for")
   }
 
@@ -85,9 +84,8 @@ pub inline fn has_lane(mask: u64, lane: Lane) -> Bool {
 pub fn Plan.separate<n, R: Plain>(self, results: [[R; n]]) -> Separated<R> {
   require n > 0, results.size == @steps
 
-  var offsets = List.filled(@lengths.size + 1, Size(0))
-  for i, length in @lengths { offsets[i + 1] = offsets[i] + length }
-  Separated { items: weaving.separate(results, @schedule, offsets), offsets }
+  (items, offsets) = separating.separate(results, @schedule)
+  Separated { items, offsets }
 }
 
 // Like `separate`, but returns only the result at each sequence's last item, which is all that's
@@ -95,7 +93,7 @@ pub fn Plan.separate<n, R: Plain>(self, results: [[R; n]]) -> Separated<R> {
 pub fn Plan.last_results<n, R: Plain>(self, results: [[R; n]], if_empty: R) -> List<R> {
   require n > 0, results.size == @steps
 
-  weaving.last_results(results, @schedule, @lengths.size, if_empty)
+  separating.last_results(results, @schedule, if_empty)
 }
 
 // A sequence of results for each original one. They share one list, to save an allocation for each.

@@ -105,6 +105,21 @@ test "sequences that don't fit the plan are refused, and never cut short" {
   expect tasks.isolated(() => plan.weave<u8>(["abc", "d"])) fails tasks.StopReport { .. }
 }
 
+test "a sequence that's shorter, was empty, or is missing or extra is refused too" {
+  sim.allow_panics(1)
+  plan = Plan<2>.new<u8>(["ab", "", "c"])
+  misfits: List<List<[u8]>> = [
+    ["a", "", "c"],
+    ["ab", "", ""],
+    ["ab", "x", "c"],
+    ["ab", ""],
+    ["ab", "", "c", ""],
+  ]
+  sequences = misfits[each(0..misfits.size)]
+  expect not plan.fits(sequences)
+  expect tasks.isolated(() => plan.weave(sequences)) fails tasks.StopReport { .. }
+}
+
 test "results for the wrong number of steps are refused" {
   sim.allow_panics(2)
   plan = Plan<2>.new<u8>(["ab", "c"])
@@ -242,4 +257,30 @@ test "each sequence gets its last result, or the one for an empty sequence" (see
   plan = Plan<11>.new(sequences)
   lasts = plan.last_results(plan.weave(sequences, padding: -1), if_empty: -2)
   expect lasts == lists.map(list => list.last() else -2)
+}
+
+fn expect_same_in_parts<n>(lists: [List<Int>], section_size: Size, part_steps: Size) {
+  sequences = lists.map(list => list[..])
+  schedule = placing.place<n, Int>(sequences, section_size)
+  plan = Plan { loads: schedule.lanes.loads, steps: schedule.lanes.steps, schedule }
+  batches = weaving.weave(sequences, plan.schedule, -1, part_steps)
+  for lane, items in plain_lanes(sequences, n) {
+    expect batches.map(batch => batch[lane])
+      == List.filled_by(plan.steps, step => (items.get(step) else (-1, false)).0)
+  }
+
+  expect plan.fits(sequences) and plan.separate(batches).slices() == sequences
+  expect plan.last_results(batches, if_empty: -2) == lists.map(list => list.last() else -2)
+}
+
+test "the answers are the same however the work is divided among cores" (
+  seed: u64,
+  count: u8,
+  section_size: u8,
+  part_steps: u8,
+) {
+  lists = numbered(uneven_lengths(seed, count))
+  expect_same_in_parts<1>(lists, 1 + section_size % 70, 1 + Int(part_steps))
+  expect_same_in_parts<4>(lists, 1 + section_size % 70, 1 + Int(part_steps))
+  expect_same_in_parts<17>(lists, 1 + section_size % 70, 1 + Int(part_steps))
 }

@@ -19,8 +19,12 @@ fn plain_place(lengths: [Size], lane_count: Int) -> List<Placement> {
 }
 
 fn placed<n>(lengths: [Size]) -> List<Placement> {
-  schedule = place<n>(lengths)
+  blank = List.filled(lengths.max() else 0, u8(0))
+  sequences = lengths.map(length => blank[..length])
+  schedule = place<n, u8>(sequences, section_size: 1 << 20)
   placements = schedule.placements().list()
+  expect place<n, u8>(sequences, section_size: 37).placements().list() == placements
+
   var starts = List<(Lane, Size)>()
   for step in 0..schedule.lanes.steps {
     mask = schedule.lanes.starts(step)
@@ -70,5 +74,7 @@ test "many close lengths are placed by the plain rule" (seed: u64, count: u8, lo
 
 test "lengths on both sides of the last bucket are placed by the plain rule" {
   var rng = random.new(1)
-  expect_plain_placements(List.filled_by(max_buckets + 100, _ => Size(4090 + rng.below(12))))
+  expect_plain_placements(
+    List.filled_by(2 * sorting.max_buckets + 100, _ => Size(4090 + rng.below(12)))
+  )
 }

@@ -1,98 +1,143 @@
-// Moves items between sequences and batches. They pass through a window that has each lane's items
-// in a row, so that a sequence moves by plain copies, and the transposes stay in the cache.
+// Moves items from sequences to batches. Each core takes a range of steps.
 
-import ./copying
+import hint
+import cpu/simd512
+import ./copying { copy_by, prefetch_range }
 import ./loading { Lanes, max_lanes }
-import ./placing { Schedule, block_steps, lane_of, step_of }
+import ./placing { Group, Schedule }
+import ./sorting { Member }
+import ./spots { Spot, block_steps, lane_of, step_of }
 import ./tiles { Stride, tile_steps }
+import ./window { Window }
 
-// Up to about this many items stay in the cache, so they needn't be prefetched a group at a time.
-const cached_items = 300_000
-
-// Holds up to `stride` steps in a row, with an item at `lane * stride + step - origin`. As the
-// steps go on, each row slides over what the next row has finished with, so nothing has to wrap or
-// move.
-type Window<T: Plain> { cells: List<T>, stride: Stride, origin: Int }
-
-// Makes a window that's wide enough for any of the schedule's groups, and can slide `steps` steps.
-fn Window.new<T: Plain, n>(
+// Returns batches that hold each sequence at its placement, and padding after each lane's load. It
+// panics if a sequence that's placed has another length.
+pub fn weave<T: Plain, n>(
+  sequences: [[T]],
   schedule: Schedule<n>,
-  origin: Int,
-  steps: Size,
-  filler: T,
-) -> Window<T> {
-  // Rows that are a power of two apart would compete for the same cache sets.
-  stride = ((schedule.reach.ceil_div(tile_steps) + 2) | 1) * tile_steps
-  Window { cells: List.filled(n * stride + steps, filler), stride, origin }
-}
+  padding: T,
+  part_steps: Size = 1 << 14,
+) -> List<[T; n]> {
+  require 1 <= n <= max_lanes, part_steps > 0
 
-// Returns batches that hold each sequence at its placement, and padding after each lane's load.
-pub fn weave<T: Plain, n>(sequences: [[T]], schedule: Schedule<n>, padding: T) -> List<[T; n]> {
   var batches = List.filled(schedule.lanes.steps, [padding; n])
-  weave_steps(sequences, schedule, 0, edit batches, padding)
+  batches.parallel_chunks(part_steps, (first, edit part) => {
+    weave_part(sequences, schedule, first, edit part, padding)
+    pad(schedule.lanes, first, edit part, padding)
+  })
+
   batches
 }
 
-simd fn weave_steps<T: Plain, n>(
+// Writes the items of the batches from step `first` on. It leaves junk where their padding goes.
+fn weave_part<T: Plain, n>(
   sequences: [[T]],
   schedule: Schedule<n>,
   first: Size,
   edit batches: [[T; n]],
-  padding: T,
+  filler: T,
 ) {
-  var window = Window.new(schedule, first - block_steps, batches.size + block_steps, padding)
-  var done = first
-  edit cells = window.cells[..]
-  stride = window.stride
-  is_large = schedule.lanes.steps * n > cached_items
-  if not is_large {
-    for sequence in sequences {
-      sequence.prefetch(0)
-      sequence.prefetch(sequence.size / 2)
-    }
-  }
+  require 1 <= n <= max_lanes
 
-  for g, group in schedule.groups {
-    if is_large {
-      if schedule.groups.get(g + 2) is some(far) {
-        for sequence in schedule.sequences_in(far) { sequences.prefetch(sequence) }
-      }
+  // Groups that began before this part may reach into it.
+  earliest = max(first - schedule.reach, 0)
+  end = first + batches.size
+  begun = schedule.groups[..schedule.groups.partition_point(group => group.first_step < end)]
+  groups = begun[begun.partition_point(group => group.first_step < earliest)..]
 
-      if schedule.groups.get(g + 1) is some(near) {
-        for sequence in schedule.sequences_in(near) {
-          prefetch_all(sequences[sequence][near.offset..near.offset + near.size])
-        }
-      }
-    }
-
-    ready = group.first_step - group.first_step % tile_steps
-    if group.end_step > done + stride - tile_steps {
-      tiles.to_batches(
-        cells[done - window.origin..],
-        stride,
-        edit batches[done - first..ready - first],
-      )
+  origin = earliest - earliest % block_steps
+  var window = Window.new(n, schedule.reach, origin, end - origin, filler), done = first
+  (stride, section_size) = (window.stride, schedule.sorted.section_size)
+  for index, group in groups {
+    if schedule.sorted.sections.size > 1 { prefetch_after(index, groups, sequences, schedule) }
+    if group.end_step() > done + stride {
+      ready = group.first_step - group.first_step % tile_steps
+      tiles.to_batches(window.rows(done), stride, edit batches[done - first..ready - first])
       done = ready
     }
 
-    copying.to_rows(
-      sequences,
+    copy_group(
+      sequences[group.section * section_size..],
       group,
-      schedule.sequences_in(group),
-      schedule.spots_in(group),
-      edit cells[group.origin - window.origin..],
+      schedule.members_of(group),
+      schedule.spots_of(group),
+      edit window.rows(group.origin()),
       stride,
     )
   }
 
-  done = max(done - tile_steps, first)
-  tiles.to_batches(cells[done - window.origin..], stride, edit batches[done - first..])
-  pad(schedule.lanes, first, edit batches, padding)
+  tiles.to_batches(window.rows(done), stride, edit batches[done - first..])
+}
+
+// Sorting scatters the sequences, so each would cost two cache misses: one to learn where its items
+// are, and one for the items. The first is prefetched far ahead, and the second nearer.
+fn prefetch_after<T: Plain, n>(
+  index: Size,
+  groups: [Group],
+  sequences: [[T]],
+  schedule: Schedule<n>,
+) {
+  hint.no_inline()
+  if groups.get(index + 2) is some(far) {
+    section = sequences[far.section * schedule.sorted.section_size..]
+    for member in schedule.members_of(far) { section.prefetch(member) }
+  }
+
+  if groups.get(index + 1) is some(near) {
+    section = sequences[near.section * schedule.sorted.section_size..]
+    for member in schedule.members_of(near) {
+      prefetch_range(section[member], near.offset, near.size)
+    }
+  }
+}
+
+inline fn copy_group<T: Plain>(
+  section: [[T]],
+  group: Group,
+  members: [Member],
+  spots: [Spot],
+  edit rows: [T],
+  stride: Stride,
+) {
+  match group.size {
+    0..=1 => copy_group_by<T, 1>(section, group, members, spots, edit rows, stride)
+    2..=3 => copy_group_by<T, 2>(section, group, members, spots, edit rows, stride)
+    4..=7 => copy_group_by<T, 4>(section, group, members, spots, edit rows, stride)
+    8..=16 => copy_group_by<T, 8>(section, group, members, spots, edit rows, stride)
+    17..=32 => copy_group_by<T, 16>(section, group, members, spots, edit rows, stride)
+    else => copy_group_by<T, 32>(section, group, members, spots, edit rows, stride)
+  }
+}
+
+simd fn copy_group_by<T: Plain, width>(
+  section: [[T]],
+  group: Group,
+  members: [Member],
+  spots: [Spot],
+  edit rows: [T],
+  stride: Stride,
+) {
+  require 0 < width <= group.size, width == 32 or group.size <= 2 * width
+  require members.size == spots.size, group.offset + group.size <= group.length
+
+  hint.no_inline()
+  simd512.enable()
+  (length, offset, size) = (group.length, group.offset, Size(group.size))
+  for i, spot in spots {
+    sequence = section[members[i]]
+    if sequence.size != length {
+      panic("the sequences don't have the lengths that were planned for")
+    }
+
+    at = lane_of(spot) * stride + step_of(spot)
+    copy_by<T, width, 32>(sequence[offset..offset + size], edit rows[at..at + size], size)
+  }
 }
 
 simd fn pad<T: Plain, n>(lanes: Lanes<n>, first: Size, edit batches: [[T; n]], padding: T) {
   require 1 <= n <= max_lanes
 
+  simd512.enable()
   for step in max(lanes.last_start, first)..first + batches.size {
     valid = lanes.valid(step)
     var batch = batches[step - first]
@@ -102,84 +147,4 @@ simd fn pad<T: Plain, n>(lanes: Lanes<n>, first: Size, edit batches: [[T; n]], p
 
     batches[step - first] = batch
   }
-}
-
-// Undoes `weave`, into one list in which sequence i is at `offsets[i]..offsets[i + 1]`.
-pub simd fn separate<T: Plain, n>(
-  batches: [[T; n]],
-  schedule: Schedule<n>,
-  offsets: [Size],
-) -> List<T> {
-  require n > 0, offsets.size > 0
-
-  if batches.is_empty() { return [] }
-  filler = batches[0][0]  // Any T would do, since each one is overwritten.
-  var items = List.filled(offsets[offsets.size - 1], filler)
-  slide = block_steps + min(batches.size, 16 * schedule.reach)
-  var window = Window.new(schedule, 0, slide, filler), done: Size = 0
-  edit cells = window.cells[..]
-  stride = window.stride
-  is_large = schedule.lanes.steps * n > cached_items
-  for g, group in schedule.groups {
-    if is_large {
-      if schedule.groups.get(g + 2) is some(far) {
-        for sequence in schedule.sequences_in(far) { offsets.prefetch(sequence) }
-      }
-
-      if schedule.groups.get(g + 1) is some(near) {
-        for sequence in schedule.sequences_in(near) {
-          prefetch_all(items[offsets[sequence] + near.offset..][..near.size])
-        }
-      }
-    }
-
-    if group.end_step > done {
-      first = group.first_step - group.first_step % tile_steps
-      end = min(first + stride - tile_steps, batches.size)
-      if first > done or end > window.origin + stride + slide {
-        (window.origin, done) = (first - block_steps, first)
-      }
-
-      done = max(min(done, end - tile_steps), 0)
-      lanes = schedule.lanes.valid(done).bit_width()
-      tiles.to_rows(batches[done..end], lanes, edit cells[done - window.origin..], stride)
-      done = end
-    }
-
-    copying.from_rows(
-      cells[group.origin - window.origin..],
-      stride,
-      group,
-      schedule.sequences_in(group),
-      schedule.spots_in(group),
-      offsets,
-      edit items,
-    )
-  }
-
-  items
-}
-
-pub fn last_results<T: Plain, n>(
-  batches: [[T; n]],
-  schedule: Schedule<n>,
-  count: Size,
-  if_empty: T,
-) -> List<T> {
-  var lasts = List.filled(count, if_empty)
-  for group in schedule.groups {
-    if group.offset > 0 { continue }
-    spots = schedule.spots_in(group)
-    ends = batches[group.origin + group.length - 1..]
-    for i, sequence in schedule.sequences_in(group) {
-      lasts[sequence] = ends[step_of(spots[i])][lane_of(spots[i])]
-    }
-  }
-
-  lasts
-}
-
-inline fn prefetch_all<T: Plain>(items: [T]) {
-  for i in 0..items.size by 16 { items.prefetch(i) }
-  items.prefetch(items.size - 1)
 }

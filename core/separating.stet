@@ -1,0 +1,187 @@
+// Moves results from batches back to their sequences. Each core takes whole sections.
+
+import hint
+import parallel
+import cpu/simd512
+import ./copying { copy_by, prefetch_range }
+import ./loading { max_lanes }
+import ./placing { Schedule }
+import ./sorting { Member, Sorted }
+import ./spots { Spot, block_steps, lane_of, step_of }
+import ./tiles { Stride, tile_steps }
+import ./window { Window }
+
+// Undoes `weave`. It returns all of the items, and where each sequence begins and the last one
+// ends.
+pub fn separate<T: Plain, n>(batches: [[T; n]], schedule: Schedule<n>) -> (List<T>, List<Size>) {
+  require 1 <= n <= max_lanes
+
+  sorted = schedule.sorted
+  var bounds: List<Int> = [0], total = 0
+  for runs in sorted.sections {
+    total += runs.sum(run => run.length * run.count)
+    bounds.push(total)
+  }
+
+  var offsets = List.filled(sorted.members.size + 1, Size(0))
+  if batches.is_empty() { return ([], offsets) }
+  offsets[1..].parallel_chunks(sorted.section_size, (first, edit ends) => {
+    section = first / sorted.section_size
+    write_ends(sorted, section, bounds[section], edit ends)
+  })
+
+  filler = batches[0][0]  // Any T would do, since each one is overwritten.
+  var items = if sorted.sections.size > 1 {
+    parallel.filled_by(total, _ => filler)
+  } else {
+    List.filled(total, filler)
+  }
+
+  parallel.parts(edit items, bounds, (section, edit own) => {
+    separate_section(batches, schedule, section, offsets[section * sorted.section_size..], edit own)
+  })
+
+  (items, offsets)
+}
+
+fn write_ends(sorted: Sorted, section: Size, start: Size, edit ends: [Size]) {
+  hint.no_inline()
+  for run in sorted.sections[section] {
+    for member in sorted.members_of(run) { ends[member] = run.length }
+  }
+
+  var total = start
+  for edit end in ends {
+    total += end
+    end = total
+  }
+}
+
+// The offsets and the items both begin at the section's first sequence.
+fn separate_section<T: Plain, n>(
+  batches: [[T; n]],
+  schedule: Schedule<n>,
+  section: Size,
+  offsets: [Size],
+  edit items: [T],
+) {
+  require 1 <= n <= max_lanes, batches.size > 0
+
+  slide = 2 * block_steps + min(batches.size, 16 * Int(schedule.reach))
+  var window = Window.new(n, schedule.reach, 0, slide, batches[0][0]), done: Size = 0
+  stride = window.stride
+  indexes = schedule.section_groups[section]
+  for i, index in indexes {
+    if schedule.sorted.sections.size > 1 { prefetch_after(i, indexes, schedule, offsets, items) }
+    group = schedule.groups[index]
+    if group.end_step() > done {
+      first = group.first_step - group.first_step % tile_steps
+      end = min(group.end_step().round_up(tile_steps), batches.size)
+      if first > done or end > window.origin + stride + slide {
+        (window.origin, done) = (first - block_steps, first)
+      }
+
+      done = max(min(done, end - tile_steps), 0)
+      lanes = schedule.lanes.valid(done).bit_width()
+      tiles.to_rows(batches[done..end], lanes, edit window.rows(done), stride)
+      done = end
+    }
+
+    copy_group(
+      window.rows(group.origin()),
+      stride,
+      group.size,
+      schedule.members_of(group),
+      schedule.spots_of(group),
+      offsets,
+      edit items[group.offset..],
+    )
+  }
+}
+
+fn prefetch_after<T: Plain, n>(
+  i: Size,
+  indexes: [Size],
+  schedule: Schedule<n>,
+  offsets: [Size],
+  items: [T],
+) {
+  hint.no_inline()
+  if indexes.get(i + 2) is some(far) {
+    for member in schedule.members_of(schedule.groups[far]) { offsets.prefetch(member) }
+  }
+
+  if indexes.get(i + 1) is some(index) {
+    near = schedule.groups[index]
+    for member in schedule.members_of(near) {
+      prefetch_range(items, offsets[member] - offsets[0] + near.offset, near.size)
+    }
+  }
+}
+
+inline fn copy_group<T: Plain>(
+  rows: [T],
+  stride: Stride,
+  size: u16,
+  members: [Member],
+  spots: [Spot],
+  offsets: [Size],
+  edit items: [T],
+) {
+  match size {
+    0..=1 => copy_group_by<T, 1>(rows, stride, size, members, spots, offsets, edit items)
+    2..=3 => copy_group_by<T, 2>(rows, stride, size, members, spots, offsets, edit items)
+    4..=7 => copy_group_by<T, 4>(rows, stride, size, members, spots, offsets, edit items)
+    8..=16 => copy_group_by<T, 8>(rows, stride, size, members, spots, offsets, edit items)
+    else => copy_group_by<T, 16>(rows, stride, size, members, spots, offsets, edit items)
+  }
+}
+
+simd fn copy_group_by<T: Plain, width>(
+  rows: [T],
+  stride: Stride,
+  size: u16,
+  members: [Member],
+  spots: [Spot],
+  offsets: [Size],
+  edit items: [T],
+) {
+  require 0 < width <= size, width == 16 or size <= 2 * width
+  require members.size == spots.size, offsets.size > 0
+
+  hint.no_inline()
+  simd512.enable()
+  start = offsets[0]
+  for i, spot in spots {
+    (at, to) = (lane_of(spot) * stride + step_of(spot), offsets[members[i]] - start)
+    copy_by<T, width, 16>(rows[at..at + size], edit items[to..to + size], size)
+  }
+}
+
+// Returns the item of the batches that's at the end of each sequence.
+pub fn last_results<T: Plain, n>(batches: [[T; n]], schedule: Schedule<n>, if_empty: T) -> List<T> {
+  var lasts = List.filled(schedule.sorted.members.size, if_empty)
+  lasts.parallel_chunks(schedule.sorted.section_size, (first, edit own) => {
+    write_lasts(batches, schedule, first / schedule.sorted.section_size, edit own)
+  })
+
+  lasts
+}
+
+fn write_lasts<T: Plain, n>(
+  batches: [[T; n]],
+  schedule: Schedule<n>,
+  section: Size,
+  edit lasts: [T],
+) {
+  hint.no_inline()
+  for index in schedule.section_groups[section] {
+    group = schedule.groups[index]
+    if group.offset > 0 { continue }
+    members = schedule.members_of(group)
+    ends = batches[group.origin() + group.length - 1..]
+    for i, spot in schedule.spots_of(group) {
+      lasts[members[i]] = ends[step_of(spot)][lane_of(spot)]
+    }
+  }
+}
