@@ -50,6 +50,9 @@ pub type Schedule<n> {
   pub readonly reach: u16,
 }
 
+// Says whether there are too many items to stay in one core's cache.
+pub fn Schedule.is_large<n>(self) -> Bool { @lanes.steps * n >= sorting.large_items }
+
 pub inline fn Schedule.members_of<n>(self, group: Group) -> [Member] {
   @sorted.members[group.first_member..][..group.count]
 }
@@ -72,6 +75,7 @@ pub fn place<n, T: Plain>(sequences: [[T]], section_size: SectionSize) -> Schedu
   }
 
   var reach: u16 = 0, section_groups = List.filled(sorted.sections.size, List<Size>())
+  for edit indexes in section_groups { indexes.reserve(groups.size / sorted.sections.size) }
   for index, group in groups {
     reach = max(reach, group.steps)
     section_groups[group.section].push(index)
@@ -91,8 +95,11 @@ simd fn place_runs<n>(runs: [Run]) -> (List<Group>, Lanes<n>) {
   require 1 <= n <= max_lanes
 
   items = runs.sum(run => run.length * run.count)
-  var queue = LaneQueue<n>.new(items, runs.first()?.length else 0)
+  longest = runs.first()?.length else 0
+  has_pieces = longest > max_piece
+  var queue = LaneQueue<n>.new(items, longest)
   var groups = List<Group>(), continued: Size = 0, placed: Size = 0
+  groups.reserve(runs.size + items / (n * block_steps) + 32)
   for run in runs {
     if run.length == 0 { break }
     size = min(run.length, max_piece)
@@ -103,7 +110,7 @@ simd fn place_runs<n>(runs: [Run]) -> (List<Group>, Lanes<n>) {
       count = queue.add_to_least_loaded(run.length, left, limit)
       if count == 0 { continue }
 
-      add_later_pieces(edit groups, edit continued, first_step)
+      if has_pieces { add_later_pieces(edit groups, edit continued, first_step) }
       groups.push(Group {
         section: run.section,
         first_member: run.first + run.count - left,
@@ -120,7 +127,10 @@ simd fn place_runs<n>(runs: [Run]) -> (List<Group>, Lanes<n>) {
     }
   }
 
-  add_later_pieces(edit groups, edit continued, Int.max_value())
+  if has_pieces {
+    add_later_pieces(edit groups, edit continued, Int.max_value())
+  }
+
   (groups, queue.finish())
 }
 

@@ -31,7 +31,7 @@ pub fn separate<T: Plain, n>(batches: [[T; n]], schedule: Schedule<n>) -> (List<
   })
 
   filler = batches[0][0]  // Any T would do, since each one is overwritten.
-  var items = if sorted.sections.size > 1 {
+  var items = if schedule.is_large() {
     parallel.filled_by(total, _ => filler)
   } else {
     List.filled(total, filler)
@@ -44,15 +44,18 @@ pub fn separate<T: Plain, n>(batches: [[T; n]], schedule: Schedule<n>) -> (List<
   (items, offsets)
 }
 
+// Writes the offset at which each of a section's sequences ends. `ends` has to hold zeros.
 fn write_ends(sorted: Sorted, section: Size, start: Size, edit ends: [Size]) {
   hint.no_inline()
   for run in sorted.sections[section] {
-    for member in sorted.members_of(run) { ends[member] = run.length }
+    if run.length <= sorting.max_short_length { break }
+    for member in sorted.members_of(run) { ends[member] = run.length - sorting.max_short_length }
   }
 
   var total = start
-  for edit end in ends {
-    total += end
+  short_lengths = sorted.short_lengths[section * sorted.section_size..][..ends.size]
+  for i, edit end in ends {
+    total += end + short_lengths[i]
     end = total
   }
 }
@@ -72,7 +75,7 @@ fn separate_section<T: Plain, n>(
   stride = window.stride
   indexes = schedule.section_groups[section]
   for i, index in indexes {
-    if schedule.sorted.sections.size > 1 { prefetch_after(i, indexes, schedule, offsets, items) }
+    if schedule.is_large() { prefetch_after(i, indexes, schedule, offsets, items) }
     group = schedule.groups[index]
     if group.end_step() > done {
       first = group.first_step - group.first_step % tile_steps

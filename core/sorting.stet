@@ -1,6 +1,7 @@
 // Sorts sequences by length, a section at a time. A section is a range of the caller's sequences.
 // Each core takes whole sections, so it reads and writes memory that's close together.
 
+import hint
 import parallel
 
 // A sequence's index within its section.
@@ -17,18 +18,29 @@ pub data Sorted {
   members: List<Member>,
   // The runs of each section, longest first.
   sections: List<List<Run>>,
+  // The lengths in their original order, but none above `max_short_length`.
+  short_lengths: List<u8>,
 }
+
+pub const max_short_length = 255
 
 pub fn longest_first<T: Plain>(sequences: [[T]], section_size: SectionSize) -> Sorted {
   var members = List.filled(sequences.size, Member(0))
+  var short_lengths = List.filled(sequences.size, u8(0))
   var sections = List.filled(sequences.size.ceil_div(section_size), List<Run>())
   parallel.each_index(sections.size, section => {
     edit own = members.chunk_up_to(section, section_size)
     first = section * section_size
-    sections[section] = sort_section(sequences[first..][..own.size], edit own, section, first)
+    sections[section] = sort_section(
+      sequences[first..][..own.size],
+      section,
+      first,
+      edit own,
+      edit short_lengths.chunk_up_to(section, section_size),
+    )
   })
 
-  Sorted { section_size, members, sections }
+  Sorted { section_size, members, sections, short_lengths }
 }
 
 pub inline fn Sorted.members_of(self, run: Run) -> [Member] { @members[run.first..][..run.count] }
@@ -36,42 +48,67 @@ pub inline fn Sorted.members_of(self, run: Run) -> [Member] { @members[run.first
 // Lengths from here up share one bucket of the counting sort, which keeps its table in the cache.
 pub const max_buckets = 4096
 
-simd fn sort_section<T: Plain>(
+// A page of sequences is over before the processor would notice that it's read in order.
+const read_ahead = 256
+
+fn sort_section<T: Plain>(
   sequences: [[T]],
-  edit members: [Member],
   section: Size,
   first: Size,
+  edit members: [Member],
+  edit short_lengths: [u8],
 ) -> List<Run> {
-  require members.size == sequences.size, sequences.size <= 1 << 20
+  require members.size == sequences.size,
+    short_lengths.size == sequences.size,
+    sequences.size <= 1 << 20
 
-  var longest = 0
-  if sequences.size < 4096 {
-    for sequence in sequences {
-      longest = max(longest, sequence.size)
-      sequence.prefetch(0)
-    }
-  } else {
-    longest = 4096
-  }
+  hint.no_inline()
+  for i in 0..min(read_ahead, sequences.size) by 4 { sequences.prefetch(i) }
 
   // A few sequences aren't worth a large table.
-  shared_bucket = min(min(longest, sequences.size / 2) + 1, max_buckets)
-  var positions = List.filled(shared_bucket + 1, 0)
-  for sequence in sequences { positions[min(sequence.size, shared_bucket)] += 1 }
+  shared_bucket = min(sequences.size / 2, max_buckets)
+  var positions = List.filled(shared_bucket + 1, u32(0)), top_bucket = 0
+  for i, sequence in sequences {
+    sequences.prefetch(i + read_ahead)
+    bucket = min(sequence.size, shared_bucket)
+    positions[bucket] += 1
+    top_bucket = max(top_bucket, bucket)
+    short_lengths[i] = u8(min(sequence.size, max_short_length))
+  }
 
   // Each bucket's count becomes the position of its first sequence, and then moves to its end.
-  var count = 0
-  for bucket in reverse 0..=shared_bucket { count += replace(edit positions[bucket], count) }
+  var runs = List<Run>(), total = replace(edit positions[shared_bucket], 0)
+  runs.reserve(min(top_bucket, 64) + 1)
+  for length in reverse 0..min(top_bucket + 1, shared_bucket) {
+    count = positions[length]
+    if count == 0 { continue }
+    runs.push(Run { section, length, first: first + total, count })
+    positions[length] = total
+    total += count
+  }
+
+  // The items will be woven next, so a few of them can be loading while this loop runs.
+  is_small = sequences.size < 4096
   for member, sequence in sequences {
+    if is_small { sequence.prefetch(0) }
     edit position = positions[min(sequence.size, shared_bucket)]
     members[position] = Member(member)
     position += 1
   }
 
-  var runs = List<Run>()
   edit shared = members[..positions[shared_bucket]]
-  shared.sort_by_int(member => -sequences[member].size)
-  for i, member in shared {
+  if shared.is_empty() { runs } else { sort_long(sequences, section, first, edit shared) + runs }
+}
+
+fn sort_long<T: Plain>(
+  sequences: [[T]],
+  section: Size,
+  first: Size,
+  edit members: [Member],
+) -> List<Run> {
+  var runs = List<Run>()
+  members.sort_by_int(member => -sequences[member].size)
+  for i, member in members {
     length = sequences[member].size
     if edit runs.last() is some(last) and last.length == length {
       last.count += 1
@@ -80,32 +117,25 @@ simd fn sort_section<T: Plain>(
     }
   }
 
-  for length in reverse 0..shared_bucket {
-    (start, end) = (positions[length + 1], positions[length])
-    if start < end {
-      runs.push(Run { section, length, first: first + start, count: end - start })
-    }
-  }
-
   runs
 }
 
-// Less work than this isn't worth sharing among cores.
-const min_shared_items = 1 << 18
+// Fewer items than this stay in one core's cache, and aren't worth sharing among cores.
+pub const large_items = 1 << 18
 
 // Chooses from a sample of the lengths. The choice affects only speed.
 pub fn section_size_for<T: Plain>(sequences: [[T]], lanes: Size) -> SectionSize {
   gap = max(sequences.size / 1024, 64)
   var longest = 0, work = 0
   for i in 0..sequences.size by gap {
-    length = min(sequences[i].size, min_shared_items)
+    length = min(sequences[i].size, large_items)
     longest = max(longest, length)
     work += (length + 1) * min(gap, sequences.size - i)
   }
 
   // Small sections stay in the cache. But batches at the ends of a run hold other sections' items
   // too, and are read again for those, so each length should fill the lanes many times over.
-  fewest = if work < min_shared_items { 1 } else { 4 }
+  fewest = if work < large_items { 1 } else { 4 }
   min(sequences.size.ceil_div(fewest), max(16 * lanes * longest, 1 << 14)).clamp(1, 1 << 20)
 }
 

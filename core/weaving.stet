@@ -20,6 +20,7 @@ pub fn weave<T: Plain, n>(
 ) -> List<[T; n]> {
   require 1 <= n <= max_lanes, part_steps > 0
 
+  if not schedule.is_large() { prefetch_all(sequences, schedule) }
   var batches = List.filled(schedule.lanes.steps, [padding; n])
   batches.parallel_chunks(part_steps, (first, edit part) => {
     weave_part(sequences, schedule, first, edit part, padding)
@@ -49,7 +50,7 @@ fn weave_part<T: Plain, n>(
   var window = Window.new(n, schedule.reach, origin, end - origin, filler), done = first
   (stride, section_size) = (window.stride, schedule.sorted.section_size)
   for index, group in groups {
-    if schedule.sorted.sections.size > 1 { prefetch_after(index, groups, sequences, schedule) }
+    if schedule.is_large() { prefetch_after(index, groups, sequences, schedule) }
     if group.end_step() > done + stride {
       ready = group.first_step - group.first_step % tile_steps
       tiles.to_batches(window.rows(done), stride, edit batches[done - first..ready - first])
@@ -67,6 +68,19 @@ fn weave_part<T: Plain, n>(
   }
 
   tiles.to_batches(window.rows(done), stride, edit batches[done - first..])
+}
+
+// Loads a small input into the cache in its original order, which is usually its order in memory.
+// Planning has asked for each sequence's first line. The count is the same for every sequence,
+// since a prefetch that's wasted costs less than a branch that's mispredicted.
+fn prefetch_all<T: Plain, n>(sequences: [[T]], schedule: Schedule<n>) {
+  line = max(n, 16)  // Callers choose enough lanes to fill a vector, so this is about a cache line.
+  mean_length = schedule.lanes.last_start * n / max(sequences.size, 1)
+  if mean_length < line { return }
+  lines = mean_length * 3 / 2 / line
+  for sequence in sequences {
+    for i in 1..=lines { sequence.prefetch(i * line) }
+  }
 }
 
 // Sorting scatters the sequences, so each would cost two cache misses: one to learn where its items
