@@ -52,7 +52,7 @@ pub fn Plan.weave<n, T: Addable>(self, sequences: [[T]], padding: T = 0) -> List
     panic("the sequences don't have the lengths that were planned for")
   }
 
-  weaving.weave(sequences, @schedule, padding)
+  weaving.weave(sequences, @schedule, padding, @schedule.access())
 }
 
 // Returns a mask of the lanes in which a sequence begins at this step. Bit k stands for lane k.
@@ -84,7 +84,7 @@ pub inline fn has_lane(mask: u64, lane: Lane) -> Bool {
 pub fn Plan.separate<n, R: Plain>(self, results: [[R; n]]) -> Separated<R> {
   require n > 0, results.size == @steps
 
-  (items, offsets) = separating.separate(results, @schedule)
+  (items, offsets) = separating.separate(results, @schedule, @schedule.access())
   Separated { items, offsets }
 }
 
@@ -93,7 +93,7 @@ pub fn Plan.separate<n, R: Plain>(self, results: [[R; n]]) -> Separated<R> {
 pub fn Plan.last_results<n, R: Plain>(self, results: [[R; n]], if_empty: R) -> List<R> {
   require n > 0, results.size == @steps
 
-  separating.last_results(results, @schedule, if_empty)
+  separating.last_results(results, @schedule, @schedule.access(), if_empty)
 }
 
 // A sequence of results for each original one. They share one list, to save an allocation for each.

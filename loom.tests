@@ -262,15 +262,19 @@ test "each sequence gets its last result, or the one for an empty sequence" (see
 fn expect_same_in_parts<n>(lists: [List<Int>], section_size: Size, part_steps: Size) {
   sequences = lists.map(list => list[..])
   schedule = placing.place<n, Int>(sequences, section_size)
-  plan = Plan { loads: schedule.lanes.loads, steps: schedule.lanes.steps, schedule }
-  batches = weaving.weave(sequences, plan.schedule, -1, part_steps)
+  expect schedule.sorted.matches(sequences, Int.max_value())
+  var batches = List.filled(schedule.lanes.steps, [-1; n])
   for lane, items in plain_lanes(sequences, n) {
-    expect batches.map(batch => batch[lane])
-      == List.filled_by(plan.steps, step => (items.get(step) else (-1, false)).0)
+    for step, (item, _) in items { batches[step][lane] = item }
   }
 
-  expect plan.fits(sequences) and plan.separate(batches).slices() == sequences
-  expect plan.last_results(batches, if_empty: -2) == lists.map(list => list.last() else -2)
+  for access in placing.Access.all {
+    expect weaving.weave(sequences, schedule, -1, access, part_steps) == batches
+    (items, offsets) = separating.separate(batches, schedule, access)
+    expect Separated { items, offsets }.slices() == sequences
+    expect separating.last_results(batches, schedule, access, if_empty: -2)
+      == lists.map(list => list.last() else -2)
+  }
 }
 
 test "the answers are the same however the work is divided among cores" (

@@ -50,8 +50,34 @@ pub type Schedule<n> {
   pub readonly reach: u16,
 }
 
-// Says whether there are too many items to stay in one core's cache.
-pub fn Schedule.is_large<n>(self) -> Bool { @lanes.steps * n >= sorting.large_items }
+// How best to reach the sequences' memory. The choice affects only speed.
+pub type Access =
+  // All of it fits in one core's cache.
+  | cached
+  // Sequences are so short that they share cache lines, so a whole section is prefetched at once.
+  | by_section
+  // Each sequence is prefetched just before its group's turn.
+  | by_group
+
+pub fn Schedule.access<n>(self) -> Access {
+  if @lanes.steps * n < sorting.large_items { return :cached }
+  if @usual_length() <= 16 and @sorted.section_size <= sorting.cached_sequences {
+    :by_section
+  } else {
+    :by_group
+  }
+}
+
+// Returns about the mean length, leaving out what sticks out past the other lanes.
+pub fn Schedule.usual_length<n>(self) -> Int { @lanes.last_start * n / max(@spots.size, 1) }
+
+pub fn Schedule.placed_count<n>(self) -> Size { @spots.size }
+
+// Returns the groups whose first step is in `first..end`.
+pub fn Schedule.groups_in<n>(self, first: Int, end: Int) -> [Group] {
+  begun = @groups[..@groups.partition_point(group => group.first_step < end)]
+  begun[begun.partition_point(group => group.first_step < first)..]
+}
 
 pub inline fn Schedule.members_of<n>(self, group: Group) -> [Member] {
   @sorted.members[group.first_member..][..group.count]

@@ -5,7 +5,7 @@ import parallel
 import cpu/simd512
 import ./copying { copy_by, prefetch_range }
 import ./loading { max_lanes }
-import ./placing { Schedule }
+import ./placing { Access, Schedule }
 import ./sorting { Member, Sorted }
 import ./spots { Spot, block_steps, lane_of, step_of }
 import ./tiles { Stride, tile_steps }
@@ -13,7 +13,11 @@ import ./window { Window }
 
 // Undoes `weave`. It returns all of the items, and where each sequence begins and the last one
 // ends.
-pub fn separate<T: Plain, n>(batches: [[T; n]], schedule: Schedule<n>) -> (List<T>, List<Size>) {
+pub fn separate<T: Plain, n>(
+  batches: [[T; n]],
+  schedule: Schedule<n>,
+  access: Access,
+) -> (List<T>, List<Size>) {
   require 1 <= n <= max_lanes
 
   sorted = schedule.sorted
@@ -31,14 +35,21 @@ pub fn separate<T: Plain, n>(batches: [[T; n]], schedule: Schedule<n>) -> (List<
   })
 
   filler = batches[0][0]  // Any T would do, since each one is overwritten.
-  var items = if schedule.is_large() {
+  var items = if access is not :cached {
     parallel.filled_by(total, _ => filler)
   } else {
     List.filled(total, filler)
   }
 
   parallel.parts(edit items, bounds, (section, edit own) => {
-    separate_section(batches, schedule, section, offsets[section * sorted.section_size..], edit own)
+    separate_section(
+      batches,
+      schedule,
+      access,
+      section,
+      offsets[section * sorted.section_size..],
+      edit own,
+    )
   })
 
   (items, offsets)
@@ -64,6 +75,7 @@ fn write_ends(sorted: Sorted, section: Size, start: Size, edit ends: [Size]) {
 fn separate_section<T: Plain, n>(
   batches: [[T; n]],
   schedule: Schedule<n>,
+  access: Access,
   section: Size,
   offsets: [Size],
   edit items: [T],
@@ -74,8 +86,13 @@ fn separate_section<T: Plain, n>(
   var window = Window.new(n, schedule.reach, 0, slide, batches[0][0]), done: Size = 0
   stride = window.stride
   indexes = schedule.section_groups[section]
+  if access is :by_section {
+    for i in 0..items.size by 16 { items.prefetch(i) }
+    for i in 0..schedule.sorted.section_size by 8 { offsets.prefetch(i) }
+  }
+
   for i, index in indexes {
-    if schedule.is_large() { prefetch_after(i, indexes, schedule, offsets, items) }
+    if access is :by_group { prefetch_after(i, indexes, schedule, offsets, items) }
     group = schedule.groups[index]
     if group.end_step() > done {
       first = group.first_step - group.first_step % tile_steps
@@ -162,10 +179,15 @@ simd fn copy_group_by<T: Plain, width>(
 }
 
 // Returns the item of the batches that's at the end of each sequence.
-pub fn last_results<T: Plain, n>(batches: [[T; n]], schedule: Schedule<n>, if_empty: T) -> List<T> {
+pub fn last_results<T: Plain, n>(
+  batches: [[T; n]],
+  schedule: Schedule<n>,
+  access: Access,
+  if_empty: T,
+) -> List<T> {
   var lasts = List.filled(schedule.sorted.members.size, if_empty)
   lasts.parallel_chunks(schedule.sorted.section_size, (first, edit own) => {
-    write_lasts(batches, schedule, first / schedule.sorted.section_size, edit own)
+    write_lasts(batches, schedule, access, first / schedule.sorted.section_size, edit own)
   })
 
   lasts
@@ -174,11 +196,20 @@ pub fn last_results<T: Plain, n>(batches: [[T; n]], schedule: Schedule<n>, if_em
 fn write_lasts<T: Plain, n>(
   batches: [[T; n]],
   schedule: Schedule<n>,
+  access: Access,
   section: Size,
   edit lasts: [T],
 ) {
   hint.no_inline()
-  for index in schedule.section_groups[section] {
+  indexes = schedule.section_groups[section]
+  for position, index in indexes {
+    if access is not :cached and indexes.get(position + 1) is some(next) {
+      near = schedule.groups[next]
+      if near.length <= 16 {  // Then most of its batches have a result that's wanted.
+        for step in near.first_step + near.size - 1..near.end_step() { batches.prefetch(step) }
+      }
+    }
+
     group = schedule.groups[index]
     if group.offset > 0 { continue }
     members = schedule.members_of(group)

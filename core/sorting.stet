@@ -123,6 +123,12 @@ fn sort_long<T: Plain>(
 // Fewer items than this stay in one core's cache, and aren't worth sharing among cores.
 pub const large_items = 1 << 18
 
+// A section of this many short sequences stays in a core's cache.
+pub const cached_sequences = 1 << 14
+
+// Where each further part would repeat some of the work, a large input is divided into this many.
+pub const shares = 4
+
 // Chooses from a sample of the lengths. The choice affects only speed.
 pub fn section_size_for<T: Plain>(sequences: [[T]], lanes: Size) -> SectionSize {
   gap = max(sequences.size / 1024, 64)
@@ -135,8 +141,9 @@ pub fn section_size_for<T: Plain>(sequences: [[T]], lanes: Size) -> SectionSize 
 
   // Small sections stay in the cache. But batches at the ends of a run hold other sections' items
   // too, and are read again for those, so each length should fill the lanes many times over.
-  fewest = if work < large_items { 1 } else { 4 }
-  min(sequences.size.ceil_div(fewest), max(16 * lanes * longest, 1 << 14)).clamp(1, 1 << 20)
+  fewest = if work < large_items { 1 } else { shares }
+  min(sequences.size.ceil_div(fewest), max(16 * lanes * longest, cached_sequences))
+    .clamp(1, 1 << 20)
 }
 
 // Says whether there are as many sequences as were sorted, and each whose length was at most

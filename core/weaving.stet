@@ -1,10 +1,11 @@
 // Moves items from sequences to batches. Each core takes a range of steps.
 
 import hint
+import parallel
 import cpu/simd512
 import ./copying { copy_by, prefetch_range }
 import ./loading { Lanes, max_lanes }
-import ./placing { Group, Schedule }
+import ./placing { Access, Group, Schedule }
 import ./sorting { Member }
 import ./spots { Spot, block_steps, lane_of, step_of }
 import ./tiles { Stride, tile_steps }
@@ -16,58 +17,123 @@ pub fn weave<T: Plain, n>(
   sequences: [[T]],
   schedule: Schedule<n>,
   padding: T,
+  access: Access,
   part_steps: Size = 1 << 14,
 ) -> List<[T; n]> {
   require 1 <= n <= max_lanes, part_steps > 0
 
-  if not schedule.is_large() { prefetch_all(sequences, schedule) }
   var batches = List.filled(schedule.lanes.steps, [padding; n])
-  batches.parallel_chunks(part_steps, (first, edit part) => {
-    weave_part(sequences, schedule, first, edit part, padding)
-    pad(schedule.lanes, first, edit part, padding)
-  })
+  match access {
+    :cached => {
+      prefetch_all(sequences, schedule)
+      weave_steps(sequences, schedule, access, 0, edit batches, padding)
+    }
+    :by_group => batches.parallel_chunks(part_steps, (first, edit part) => {
+      weave_steps(sequences, schedule, access, first, edit part, padding)
+    })
+    :by_section => {
+      bounds = bounds_of_equal_parts(schedule)
+      parallel.parts(edit batches, bounds, (k, edit part) => {
+        weave_by_section(sequences, schedule, bounds[k], edit part, padding)
+      })
+    }
+  }
 
   batches
 }
 
-// Writes the items of the batches from step `first` on. It leaves junk where their padding goes.
-fn weave_part<T: Plain, n>(
+// Divides the steps into parts in which about the same number of sequences start.
+fn bounds_of_equal_parts<n>(schedule: Schedule<n>) -> List<Int> {
+  var bounds: List<Int> = [0]
+  for group in schedule.groups {
+    if group.first_spot * sorting.shares >= schedule.placed_count() * bounds.size {
+      bounds.push(group.first_step)
+    }
+  }
+
+  bounds.push(schedule.lanes.steps)
+  bounds
+}
+
+// Steps that mostly hold one section's sequences.
+data Stretch { section: Size, first: Size, end: Size }
+
+// Does what `weave_steps` does, but reads each section from memory once, and not once for each
+// length.
+fn weave_by_section<T: Plain, n>(
   sequences: [[T]],
   schedule: Schedule<n>,
   first: Size,
   edit batches: [[T; n]],
-  filler: T,
+  padding: T,
 ) {
   require 1 <= n <= max_lanes
 
-  // Groups that began before this part may reach into it.
+  var stretches = stretches_in(schedule, first, first + batches.size), loaded: Size? = none
+  stretches.sort_by_int(stretch => stretch.section)
+  for stretch in stretches {
+    if loaded != stretch.section {
+      section = sequences.chunk_up_to(stretch.section, schedule.sorted.section_size)
+      for i in 0..section.size by 4 { section[i].prefetch(0) }
+      loaded = stretch.section
+    }
+
+    edit part = batches[stretch.first - first..stretch.end - first]
+    weave_steps(sequences, schedule, :by_section, stretch.first, edit part, padding)
+  }
+}
+
+fn stretches_in<n>(schedule: Schedule<n>, first: Size, end: Size) -> List<Stretch> {
+  var stretches = List<Stretch>(), start = first, section: Size = 0
+  for group in schedule.groups_in(first, end) {
+    // The sequences that cross a cut are copied twice, so a short stretch isn't worth one.
+    if group.section != section and group.first_step - start >= 8 * group.length {
+      stretches.push(Stretch { section, first: start, end: group.first_step })
+      start = group.first_step
+    }
+
+    section = group.section
+  }
+
+  stretches.push(Stretch { section, first: start, end })
+  stretches
+}
+
+// Writes the batches from step `first` on.
+fn weave_steps<T: Plain, n>(
+  sequences: [[T]],
+  schedule: Schedule<n>,
+  access: Access,
+  first: Size,
+  edit batches: [[T; n]],
+  padding: T,
+) {
+  require 1 <= n <= max_lanes
+
+  // Groups that began before these steps may reach into them.
   earliest = max(first - schedule.reach, 0)
   end = first + batches.size
-  begun = schedule.groups[..schedule.groups.partition_point(group => group.first_step < end)]
-  groups = begun[begun.partition_point(group => group.first_step < earliest)..]
+  groups = schedule.groups_in(earliest, end)
 
   origin = earliest - earliest % block_steps
-  var window = Window.new(n, schedule.reach, origin, end - origin, filler), done = first
+  var window = Window.new(n, schedule.reach, origin, end - origin, padding), done = first
   (stride, section_size) = (window.stride, schedule.sorted.section_size)
   for index, group in groups {
-    if schedule.is_large() { prefetch_after(index, groups, sequences, schedule) }
+    if access is :by_group { prefetch_after(index, groups, sequences, schedule) }
+    if group.end_step() <= first { continue }
     if group.end_step() > done + stride {
-      ready = group.first_step - group.first_step % tile_steps
+      ready = group.first_step - (group.first_step - done) % tile_steps
       tiles.to_batches(window.rows(done), stride, edit batches[done - first..ready - first])
       done = ready
     }
 
-    copy_group(
-      sequences[group.section * section_size..],
-      group,
-      schedule.members_of(group),
-      schedule.spots_of(group),
-      edit window.rows(group.origin()),
-      stride,
-    )
+    section = sequences[group.section * section_size..]
+    (members, spots) = (schedule.members_of(group), schedule.spots_of(group))
+    copy_group(section, group, members, spots, edit window.rows(group.origin()), stride)
   }
 
   tiles.to_batches(window.rows(done), stride, edit batches[done - first..])
+  pad(schedule.lanes, first, edit batches, padding)
 }
 
 // Loads a small input into the cache in its original order, which is usually its order in memory.
@@ -75,9 +141,9 @@ fn weave_part<T: Plain, n>(
 // since a prefetch that's wasted costs less than a branch that's mispredicted.
 fn prefetch_all<T: Plain, n>(sequences: [[T]], schedule: Schedule<n>) {
   line = max(n, 16)  // Callers choose enough lanes to fill a vector, so this is about a cache line.
-  mean_length = schedule.lanes.last_start * n / max(sequences.size, 1)
-  if mean_length < line { return }
-  lines = mean_length * 3 / 2 / line
+  length = schedule.usual_length()
+  if length < line { return }
+  lines = length * 3 / 2 / line
   for sequence in sequences {
     for i in 1..=lines { sequence.prefetch(i * line) }
   }
@@ -148,6 +214,7 @@ simd fn copy_group_by<T: Plain, width>(
   }
 }
 
+// Replaces whatever the window held after the end of each lane.
 simd fn pad<T: Plain, n>(lanes: Lanes<n>, first: Size, edit batches: [[T; n]], padding: T) {
   require 1 <= n <= max_lanes
 
