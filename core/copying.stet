@@ -24,11 +24,11 @@ inline fn copy_at<T: Plain, width>(source: [T], edit target: [T], at: Size) {
   target[at..][..width].copy_from(source[at..][..width])
 }
 
-pub inline fn prefetch_range<T: Plain>(items: [T], first: Size, size: u16) {
+pub inline fn prefetch_range<T: Plain>(items: [T], first: Size, size: u16, gap: Size) {
   var at = first
   while at < first + size {
     items.prefetch(at)
-    at += 16
+    at += gap
   }
 
   items.prefetch(first + size - 1)

@@ -1,5 +1,6 @@
 // Decides where each sequence goes: the longest first, each at the end of the least loaded lane.
 
+import ./lists
 import ./loading { Lane, LaneQueue, Lanes, max_lanes }
 import ./sorting { Member, Run, SectionSize, Sorted }
 import ./spots { Spot, block_steps, lane_of, step_of }
@@ -60,7 +61,7 @@ pub type Access =
   | by_group
 
 pub fn Schedule.access<n>(self) -> Access {
-  if @lanes.steps * n < sorting.large_items { return :cached }
+  if @lanes.steps * n < lists.large_items { return :cached }
   if @usual_length() <= 16 and @sorted.section_size <= sorting.cached_sequences {
     :by_section
   } else {

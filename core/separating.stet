@@ -4,12 +4,16 @@ import hint
 import parallel
 import cpu/simd512
 import ./copying { copy_by, prefetch_range }
+import ./lists
 import ./loading { max_lanes }
 import ./placing { Access, Schedule }
 import ./sorting { Member, Sorted }
 import ./spots { Spot, block_steps, lane_of, step_of }
 import ./tiles { Stride, tile_steps }
 import ./window { Window }
+
+// A cache line has this many 32-bit results.
+const prefetch_gap = 16
 
 // Undoes `weave`. It returns all of the items, and where each sequence begins and the last one
 // ends.
@@ -35,21 +39,10 @@ pub fn separate<T: Plain, n>(
   })
 
   filler = batches[0][0]  // Any T would do, since each one is overwritten.
-  var items = if access is not :cached {
-    parallel.filled_by(total, _ => filler)
-  } else {
-    List.filled(total, filler)
-  }
-
+  var items = lists.filled(total, filler)
   parallel.parts(edit items, bounds, (section, edit own) => {
-    separate_section(
-      batches,
-      schedule,
-      access,
-      section,
-      offsets[section * sorted.section_size..],
-      edit own,
-    )
+    own_offsets = offsets[section * sorted.section_size..]
+    separate_section(batches, schedule, access, section, own_offsets, edit own)
   })
 
   (items, offsets)
@@ -87,7 +80,7 @@ fn separate_section<T: Plain, n>(
   stride = window.stride
   indexes = schedule.section_groups[section]
   if access is :by_section {
-    for i in 0..items.size by 16 { items.prefetch(i) }
+    for i in 0..items.size by prefetch_gap { items.prefetch(i) }
     for i in 0..schedule.sorted.section_size by 8 { offsets.prefetch(i) }
   }
 
@@ -97,28 +90,25 @@ fn separate_section<T: Plain, n>(
     if group.end_step() > done {
       first = group.first_step - group.first_step % tile_steps
       end = min(group.end_step().round_up(tile_steps), batches.size)
+
+      // The window starts again after other sections' steps, or when it can slide no further.
       if first > done or end > window.origin + stride + slide {
         (window.origin, done) = (first - block_steps, first)
       }
 
-      done = max(min(done, end - tile_steps), 0)
+      done = max(min(done, end - tile_steps), 0)  // A whole tile is faster than part of one.
       lanes = schedule.lanes.valid(done).bit_width()
       tiles.to_rows(batches[done..end], lanes, edit window.rows(done), stride)
       done = end
     }
 
-    copy_group(
-      window.rows(group.origin()),
-      stride,
-      group.size,
-      schedule.members_of(group),
-      schedule.spots_of(group),
-      offsets,
-      edit items[group.offset..],
-    )
+    rows = window.rows(group.origin())
+    (members, spots) = (schedule.members_of(group), schedule.spots_of(group))
+    copy_group(rows, stride, group.size, members, spots, offsets, edit items[group.offset..])
   }
 }
 
+// Prefetches the offsets of the group after next, and then the items of the next.
 fn prefetch_after<T: Plain, n>(
   i: Size,
   indexes: [Size],
@@ -134,7 +124,7 @@ fn prefetch_after<T: Plain, n>(
   if indexes.get(i + 1) is some(index) {
     near = schedule.groups[index]
     for member in schedule.members_of(near) {
-      prefetch_range(items, offsets[member] - offsets[0] + near.offset, near.size)
+      prefetch_range(items, offsets[member] - offsets[0] + near.offset, near.size, prefetch_gap)
     }
   }
 }

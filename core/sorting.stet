@@ -3,6 +3,7 @@
 
 import hint
 import parallel
+import ./lists
 
 // A sequence's index within its section.
 pub type Member = u32
@@ -120,9 +121,6 @@ fn sort_long<T: Plain>(
   runs
 }
 
-// Fewer items than this stay in one core's cache, and aren't worth sharing among cores.
-pub const large_items = 1 << 18
-
 // A section of this many short sequences stays in a core's cache.
 pub const cached_sequences = 1 << 14
 
@@ -134,14 +132,14 @@ pub fn section_size_for<T: Plain>(sequences: [[T]], lanes: Size) -> SectionSize 
   gap = max(sequences.size / 1024, 64)
   var longest = 0, work = 0
   for i in 0..sequences.size by gap {
-    length = min(sequences[i].size, large_items)
+    length = min(sequences[i].size, lists.large_items)
     longest = max(longest, length)
     work += (length + 1) * min(gap, sequences.size - i)
   }
 
   // Small sections stay in the cache. But batches at the ends of a run hold other sections' items
   // too, and are read again for those, so each length should fill the lanes many times over.
-  fewest = if work < large_items { 1 } else { shares }
+  fewest = if work < lists.large_items { 1 } else { shares }
   min(sequences.size.ceil_div(fewest), max(16 * lanes * longest, cached_sequences))
     .clamp(1, 1 << 20)
 }

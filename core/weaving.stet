@@ -136,16 +136,21 @@ fn weave_steps<T: Plain, n>(
   pad(schedule.lanes, first, edit batches, padding)
 }
 
-// Loads a small input into the cache in its original order, which is usually its order in memory.
-// Planning has asked for each sequence's first line. The count is the same for every sequence,
-// since a prefetch that's wasted costs less than a branch that's mispredicted.
+// Loads a small input into the cache, mostly in its original order, which is usually its order in
+// memory.
 fn prefetch_all<T: Plain, n>(sequences: [[T]], schedule: Schedule<n>) {
-  line = max(n, 16)  // Callers choose enough lanes to fill a vector, so this is about a cache line.
-  length = schedule.usual_length()
-  if length < line { return }
-  lines = length * 3 / 2 / line
+  (gap, length) = (prefetch_gap<n>(), schedule.usual_length())
+  for group in schedule.groups {
+    if group.length > 2 * max(length, gap) { prefetch_items(sequences, schedule, group) }
+  }
+
+  // Planning has already asked for each sequence's first items.
+  if length < gap { return }
+
+  // The rest all get the same count, since a wasted prefetch costs less than a mispredicted branch.
+  count = length * 3 / 2 / gap + 1
   for sequence in sequences {
-    for i in 1..=lines { sequence.prefetch(i * line) }
+    for i in 0..count { sequence.prefetch(i * gap) }
   }
 }
 
@@ -163,13 +168,19 @@ fn prefetch_after<T: Plain, n>(
     for member in schedule.members_of(far) { section.prefetch(member) }
   }
 
-  if groups.get(index + 1) is some(near) {
-    section = sequences[near.section * schedule.sorted.section_size..]
-    for member in schedule.members_of(near) {
-      prefetch_range(section[member], near.offset, near.size)
-    }
+  if groups.get(index + 1) is some(near) { prefetch_items(sequences, schedule, near) }
+}
+
+fn prefetch_items<T: Plain, n>(sequences: [[T]], schedule: Schedule<n>, group: Group) {
+  section = sequences[group.section * schedule.sorted.section_size..]
+  for member in schedule.members_of(group) {
+    prefetch_range(section[member], group.offset, group.size, prefetch_gap<n>())
   }
 }
+
+// Callers choose enough lanes to fill a vector, so this is about half a cache line. Asking twice
+// for each line is faster, probably because a busy processor drops some prefetches.
+fn prefetch_gap<n>() -> Size { max(n / 2, 8) }
 
 inline fn copy_group<T: Plain>(
   section: [[T]],

@@ -1,6 +1,7 @@
 // Items pass between sequences and batches through a window, which has each lane's items in a row.
 // So a sequence moves by plain copies, and the transposes stay in the cache.
 
+import ./lists
 import ./tiles { Stride, tile_steps }
 
 // Holds any `stride` consecutive steps, with an item at `lane * stride + step - origin`. As the
@@ -19,7 +20,7 @@ pub fn Window.new<T: Plain>(
 ) -> Window<T> {
   // Rows that are a power of two apart would compete for the same cache sets.
   stride = ((Int(reach).ceil_div(tile_steps) + 2) | 1) * tile_steps
-  Window { cells: List.filled(lanes * stride + slide, filler), stride, origin }
+  Window { cells: lists.filled(lanes * stride + slide, filler), stride, origin }
 }
 
 // Returns the rows from this step on.
