@@ -52,7 +52,12 @@ pub fn Plan.weave<n, T: Addable>(self, sequences: [[T]], padding: T = 0) -> List
     panic("the sequences don't have the lengths that were planned for")
   }
 
-  weaving.weave(sequences, @schedule, padding, @schedule.access())
+  // As a `require`, this would be asked of every caller that's generic in n.
+  if n > 0 {
+    weaving.weave(sequences, @schedule, padding, @schedule.access())
+  } else {
+    panic("there is at least one lane")
+  }
 }
 
 // Returns a mask of the lanes in which a sequence begins at this step. Bit k stands for lane k.

@@ -176,7 +176,8 @@ test "bytes are woven as the plain version does it" (lists: List<List<u8>>, padd
 }
 
 test "sequences that end at, before and after the edge of a block are woven whole" {
-  lists = numbered([each(511, 512, 513, 1024, 1600), 512, each(1, 511, 512), 0, 17, 1])
+  lists =
+    numbered([each(511, 512, 513, 1023, 1024, 1025, 1600, 2049), 512, each(1, 511, 512), 0, 17, 1])
   expect_plain_batches<1, Int>(lists, -1)
   expect_plain_batches<2, Int>(lists, -1)
   expect_plain_batches<17, Int>(lists, -1)
@@ -224,14 +225,16 @@ test "separating undoes weaving, for bytes" (lists: List<List<u8>>, padding: u8)
 }
 
 test "sequences that end at, before and after the edge of a block come back whole" {
-  lists = numbered([each(511, 512, 513, 1024, 1600), 512, each(1, 511, 512), 0, 17, 1])
+  lists =
+    numbered([each(511, 512, 513, 1023, 1024, 1025, 1600, 2049), 512, each(1, 511, 512), 0, 17, 1])
   expect_round_trip<1, Int>(lists, -1)
   expect_round_trip<2, Int>(lists, -1)
   expect_round_trip<17, Int>(lists, -1)
 }
 
 test "every size of piece is woven and comes back whole" {
-  lists = numbered(List.filled_by(700, i => i * 37 % 700))
+  // Many short sequences make the pieces shorter.
+  lists = numbered(List.filled_by(700, i => i * 37 % 700) + List.filled(each(0, 200), 1))
   expect_plain_batches<5, Int>(lists, -1)
   expect_round_trip<5, Int>(lists, -1)
 }

@@ -13,8 +13,10 @@ pub data Placement { sequence: Size, length: Size, lane: Lane, start: Size }
 pub fn Placement.end(self) -> Int { @start + @length }
 
 // Longer sequences are copied in pieces, so that the rows that they pass through stay in the cache.
-// It's a whole number of blocks, so every piece of a sequence has the same spot.
-const max_piece = 5 * block_steps
+// A piece is a whole number of blocks, so every piece of a sequence has the same spot.
+fn max_piece_for(mean_length: Int) -> Size {
+  if mean_length <= 5 * block_steps { 5 * block_steps } else { 16 * block_steps }
+}
 
 // The same piece of each of several sequences, which are from one run and start in one block.
 pub data Group {
@@ -123,6 +125,7 @@ simd fn place_runs<n>(runs: [Run]) -> (List<Group>, Lanes<n>) {
 
   items = runs.sum(run => run.length * run.count)
   longest = runs.first()?.length else 0
+  max_piece = max_piece_for(items / max(runs.sum(run => Int(run.count)), 1))
   has_pieces = longest > max_piece
   var queue = LaneQueue<n>.new(items, longest)
   var groups = List<Group>(), continued: Size = 0, placed: Size = 0
@@ -169,7 +172,7 @@ fn add_later_pieces(edit groups: List<Group>, edit continued: Size, step: Int) {
     if offset < group.length {
       first_step = group.first_step + group.size
       if first_step >= step { return }
-      size = u16(min(group.length - offset, max_piece))
+      size = u16(min(group.length - offset, group.size))
       groups.push(Group {
         ..group,
         offset,

@@ -51,15 +51,19 @@ pub fn separate<T: Plain, n>(
 // Writes the offset at which each of a section's sequences ends. `ends` has to hold zeros.
 fn write_ends(sorted: Sorted, section: Size, start: Size, edit ends: [Size]) {
   hint.no_inline()
+  var has_long = false
   for run in sorted.sections[section] {
     if run.length <= sorting.max_short_length { break }
+    has_long = true
     for member in sorted.members_of(run) { ends[member] = run.length - sorting.max_short_length }
   }
 
   var total = start
   short_lengths = sorted.short_lengths[section * sorted.section_size..][..ends.size]
   for i, edit end in ends {
-    total += end + short_lengths[i]
+    // Reading a new page before writing it would cost a second fault.
+    if has_long { total += end }
+    total += short_lengths[i]
     end = total
   }
 }

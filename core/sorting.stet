@@ -139,7 +139,8 @@ pub fn section_size_for<T: Plain>(sequences: [[T]], lanes: Size) -> SectionSize 
 
   // Small sections stay in the cache. But batches at the ends of a run hold other sections' items
   // too, and are read again for those, so each length should fill the lanes many times over.
-  fewest = if work < lists.large_items { 1 } else { shares }
+  has_thin_runs = sequences.size < 8 * longest
+  fewest = if work < lists.large_items or has_thin_runs { 1 } else { shares }
   min(sequences.size.ceil_div(fewest), max(16 * lanes * longest, cached_sequences))
     .clamp(1, 1 << 20)
 }
