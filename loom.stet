@@ -25,14 +25,17 @@ pub type Plan<n> {
   pub readonly steps: Size,
   schedule: placing.Schedule<n>,
 }
-  tested claim @loads == @schedule.lanes.loads and @steps == @schedule.lanes.steps
+  claim @loads == @schedule.lanes.loads and @steps == @schedule.lanes.steps
 
 // Plans n lanes for these sequences, where n is from 1 to 64.
 pub fn Plan.new<n, T: Plain>(sequences: [[T]]) -> Plan<n> {
   require 1 <= n <= max_lanes
   tested claim result.fits(sequences)
 
-  schedule = placing.place<n, T>(sequences, sorting.section_size_for(sequences, n))
+  Plan.of(placing.place<n, T>(sequences, sorting.section_size_for(sequences, n)))
+}
+
+fn Plan.of<n>(take schedule: placing.Schedule<n>) -> Plan<n> {
   Plan { loads: schedule.lanes.loads, steps: schedule.lanes.steps, schedule }
 }
 

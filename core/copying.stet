@@ -5,11 +5,14 @@
 pub inline fn copy_by<T: Plain, width, widest>(source: [T], edit target: [T], size: Size) {
   require 0 < width <= size, source.size == size, target.size == size
   require width == widest or size <= 2 * width
+  claim every i in 0..size { identical(target[i], source[i]) }
 
   copy_at<T, width>(source, edit target, 0)
   if width == widest {
     var at = width
     while at < size - width {
+      invariant every i in 0..at { identical(target[i], source[i]) }
+
       copy_at<T, width>(source, edit target, at)
       at += width
     }
@@ -20,6 +23,9 @@ pub inline fn copy_by<T: Plain, width, widest>(source: [T], edit target: [T], si
 
 inline fn copy_at<T: Plain, width>(source: [T], edit target: [T], at: Size) {
   require at + width <= source.size, source.size == target.size
+  claim every i in 0..target.size {
+    identical(target[i], if at <= i < at + width { source[i] } else { (old target)[i] })
+  }
 
   target[at..][..width].copy_from(source[at..][..width])
 }

@@ -12,6 +12,7 @@ pub type Stride = Int where 0 <= it < 1 << 16
 // Sets `batches[step][lane]` to `rows[lane * stride + step]`.
 pub simd fn to_batches<T: Plain, n>(rows: [T], stride: Stride, edit batches: [[T; n]]) {
   require n > 0, (n - 1) * stride + batches.size <= rows.size
+  claim are_transposed(batches, n, rows, stride)
 
   hint.no_inline()
   simd512.enable()
@@ -19,6 +20,8 @@ pub simd fn to_batches<T: Plain, n>(rows: [T], stride: Stride, edit batches: [[T
 
   // A tile that would cross the edge is moved back, and writes some items a second time.
   for next_step in 0..batches.size by tile_steps {
+    invariant are_transposed(batches[..next_step], n, rows, stride)
+
     step = min(next_step, batches.size - tile_steps)
     tile_to_batches(rows[step..], stride, edit batches[step..][..tile_steps])
   }
@@ -26,14 +29,22 @@ pub simd fn to_batches<T: Plain, n>(rows: [T], stride: Stride, edit batches: [[T
 
 fn to_batches_by_items<T: Plain, n>(rows: [T], stride: Stride, edit batches: [[T; n]]) {
   require n > 0, (n - 1) * stride + batches.size <= rows.size
+  claim are_transposed(batches, n, rows, stride)
 
   for step in 0..batches.size {
-    for lane in 0..n { batches[step][lane] = rows[lane * stride + step] }
+    invariant are_transposed(batches[..step], n, rows, stride)
+
+    var batch = batches[step]
+    for lane in 0..n { batch[lane] = rows[lane * stride + step] }
+    batches[step] = batch
   }
 }
 
+// The compiler turns the middle loop into shuffles, so long as the loads and stores are apart from
+// it. A tile spans every lane, since storing parts of batches is many times slower.
 inline fn tile_to_batches<T: Plain, n>(rows: [T], stride: Stride, edit batches: [[T; n]]) {
   require n > 0, batches.size == tile_steps, (n - 1) * stride + tile_steps <= rows.size
+  claim are_transposed(batches, n, rows, stride)
 
   var tile = [[rows[0]; tile_steps]; n], flipped = [[rows[0]; n]; tile_steps]
   for i in 0..n {
@@ -51,7 +62,8 @@ inline fn tile_to_batches<T: Plain, n>(rows: [T], stride: Stride, edit batches: 
 
 // Sets `rows[lane * stride + step]` to `batches[step][lane]`, for at least the first `lanes`.
 pub simd fn to_rows<T: Plain, n>(batches: [[T; n]], lanes: Size, edit rows: [T], stride: Stride) {
-  require n > 0, lanes <= n, (n - 1) * stride + batches.size <= rows.size
+  require n > 0, lanes <= n, batches.size <= stride, (n - 1) * stride + batches.size <= rows.size
+  tested claim are_transposed(batches, lanes, rows, stride)
 
   hint.no_inline()
   simd512.enable()
@@ -98,5 +110,16 @@ inline fn tile_to_rows<T: Plain, n, width>(
   for i in 0..width {
     edit row = rows[i * stride..][..tile_steps]
     for k in 0..tile_steps { row[k] = flipped[i][k] }
+  }
+}
+
+spec fn are_transposed<T: Exact, n>(
+  batches: [[T; n]],
+  lanes: Size,
+  rows: [T],
+  stride: Stride,
+) -> Bool {
+  every step in 0..batches.size {
+    every lane in 0..lanes { identical(batches[step][lane], rows[lane * stride + step]) }
   }
 }
