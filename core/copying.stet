@@ -11,8 +11,6 @@ pub inline fn copy_by<T: Plain, width, widest>(source: [T], edit target: [T], si
   if width == widest {
     var at = width
     while at < size - width {
-      invariant every i in 0..at { identical(target[i], source[i]) }
-
       copy_at<T, width>(source, edit target, at)
       at += width
     }

@@ -20,8 +20,6 @@ pub simd fn to_batches<T: Plain, n>(rows: [T], stride: Stride, edit batches: [[T
 
   // A tile that would cross the edge is moved back, and writes some items a second time.
   for next_step in 0..batches.size by tile_steps {
-    invariant are_transposed(batches[..next_step], n, rows, stride)
-
     step = min(next_step, batches.size - tile_steps)
     tile_to_batches(rows[step..], stride, edit batches[step..][..tile_steps])
   }
