@@ -1,13 +1,11 @@
 // Makes the lists that the other modules then overwrite.
 
-import hint
 import parallel
-import cpu/simd512
 
 // Fewer items than this stay in one core's cache, and aren't worth sharing among cores.
 pub const large_items = 1 << 18
 
-// Does what `List.filled` does, but with the widest vectors, or on every core if the list is large.
+// Does what `List.filled` does, but with wider vectors, or on every core if the list is large.
 // A list of zeros is faster from `List.filled`.
 pub fn filled<T: Plain>(count: Size, value: T) -> List<T> {
   claim result.size == count
@@ -22,7 +20,5 @@ pub fn filled<T: Plain>(count: Size, value: T) -> List<T> {
 simd fn filled_here<T: Plain>(count: Size, value: T) -> List<T> {
   claim result.size == count
 
-  hint.no_inline()
-  simd512.enable()
   List.filled(count, value)
 }

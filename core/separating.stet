@@ -1,8 +1,6 @@
 // Moves results from batches back to their sequences. Each core takes whole sections.
 
-import hint
 import parallel
-import cpu/simd512
 import ./copying { copy_by, prefetch_range }
 import ./lists
 import ./loading { max_lanes }
@@ -50,7 +48,6 @@ pub fn separate<T: Plain, n>(
 
 // Writes the offset at which each of a section's sequences ends. `ends` has to hold zeros.
 fn write_ends(sorted: Sorted, section: Size, start: Size, edit ends: [Size]) {
-  hint.no_inline()
   var has_long = false
   for run in sorted.sections[section] {
     if run.length <= sorting.max_short_length { break }
@@ -120,7 +117,6 @@ fn prefetch_after<T: Plain, n>(
   offsets: [Size],
   items: [T],
 ) {
-  hint.no_inline()
   if indexes.get(i + 2) is some(far) {
     for member in schedule.members_of(schedule.groups[far]) { offsets.prefetch(member) }
   }
@@ -163,8 +159,6 @@ simd fn copy_group_by<T: Plain, width>(
   require 0 < width <= size, width == 16 or size <= 2 * width
   require members.size == spots.size, offsets.size > 0
 
-  hint.no_inline()
-  simd512.enable()
   start = offsets[0]
   for i, spot in spots {
     (at, to) = (lane_of(spot) * stride + step_of(spot), offsets[members[i]] - start)
@@ -194,7 +188,6 @@ fn write_lasts<T: Plain, n>(
   section: Size,
   edit lasts: [T],
 ) {
-  hint.no_inline()
   indexes = schedule.section_groups[section]
   for position, index in indexes {
     if access is not :cached and indexes.get(position + 1) is some(next) {

@@ -1,7 +1,6 @@
 // Sorts sequences by length, a section at a time. A section is a range of the caller's sequences.
 // Each core takes whole sections, so it reads and writes memory that's close together.
 
-import hint
 import parallel
 import ./lists
 
@@ -63,7 +62,6 @@ fn sort_section<T: Plain>(
     short_lengths.size == sequences.size,
     sequences.size <= 1 << 20
 
-  hint.no_inline()
   for i in 0..min(read_ahead, sequences.size) by 4 { sequences.prefetch(i) }
 
   // A few sequences aren't worth a large table.

@@ -1,9 +1,6 @@
 // Transposes items between batches and rows, a tile at a time, in vector registers. There's a row
 // for each lane, and they're `stride` apart in one slice.
 
-import hint
-import cpu/simd512
-
 // A call is fastest for a multiple of this many batches.
 pub const tile_steps = 16
 
@@ -14,8 +11,6 @@ pub simd fn to_batches<T: Plain, n>(rows: [T], stride: Stride, edit batches: [[T
   require n > 0, (n - 1) * stride + batches.size <= rows.size
   claim are_transposed(batches, n, rows, stride)
 
-  hint.no_inline()
-  simd512.enable()
   if batches.size < tile_steps { return to_batches_by_items(rows, stride, edit batches) }
 
   // A tile that would cross the edge is moved back, and writes some items a second time.
@@ -63,8 +58,6 @@ pub simd fn to_rows<T: Plain, n>(batches: [[T; n]], lanes: Size, edit rows: [T],
   require n > 0, lanes <= n, batches.size <= stride, (n - 1) * stride + batches.size <= rows.size
   tested claim are_transposed(batches, lanes, rows, stride)
 
-  hint.no_inline()
-  simd512.enable()
   if batches.size < tile_steps {
     for lane in 0..lanes {
       for step in 0..batches.size { rows[lane * stride + step] = batches[step][lane] }

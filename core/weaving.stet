@@ -1,8 +1,6 @@
 // Moves items from sequences to batches. Each core takes a range of steps.
 
-import hint
 import parallel
-import cpu/simd512
 import ./copying { copy_by, prefetch_range }
 import ./loading { Lanes, max_lanes }
 import ./placing { Access, Group, Schedule }
@@ -162,7 +160,6 @@ fn prefetch_after<T: Plain, n>(
   sequences: [[T]],
   schedule: Schedule<n>,
 ) {
-  hint.no_inline()
   if groups.get(index + 2) is some(far) {
     section = sequences[far.section * schedule.sorted.section_size..]
     for member in schedule.members_of(far) { section.prefetch(member) }
@@ -211,8 +208,6 @@ simd fn copy_group_by<T: Plain, width>(
   require 0 < width <= group.size, width == 32 or group.size <= 2 * width
   require members.size == spots.size, group.offset + group.size <= group.length
 
-  hint.no_inline()
-  simd512.enable()
   (length, offset, size) = (group.length, group.offset, Size(group.size))
   for i, spot in spots {
     sequence = section[members[i]]
@@ -229,7 +224,6 @@ simd fn copy_group_by<T: Plain, width>(
 simd fn pad<T: Plain, n>(lanes: Lanes<n>, first: Size, edit batches: [[T; n]], padding: T) {
   require 1 <= n <= max_lanes
 
-  simd512.enable()
   for step in max(lanes.last_start, first)..first + batches.size {
     valid = lanes.valid(step)
     var batch = batches[step - first]
