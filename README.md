@@ -59,43 +59,50 @@ A lane's padding comes after all of its items, and results for it are dropped. S
 can ignore `valid`, so long as the padding can't make them panic.
 
 ## Speed
-Each row is 32 MB of items, with lengths drawn evenly from 0 up, on one core of a 2.1 GHz Xeon.
+Each row is 32 MB of items, with lengths drawn evenly from 0 up, on four cores of an AMD EPYC.
 Times vary by about a quarter from run to run.
 
 | Sequences | Lanes | Plan | Weave | Separate |
 |-|-:|-:|-:|-:|
-| 4,000,000 of up to 16 bytes | 32 | 40 ms | 60 ms | 50 ms |
-| 1,000,000 of up to 64 bytes | 32 | 10 ms | 20 ms | 22 ms |
-| 6,400 of up to 10,000 bytes | 32 | 1 ms | 9 ms | 11 ms |
-| 250,000 of up to 64 u32s | 16 | 3 ms | 20 ms | 15 ms |
+| 4,000,000 of up to 16 bytes | 32 | 5 ms | 10 ms | 7 ms |
+| 1,000,000 of up to 64 bytes | 32 | 3 ms | 4 ms | 4 ms |
+| 6,400 of up to 10,000 bytes | 32 | 2 ms | 2 ms | 6 ms |
+| 250,000 of up to 64 u32s | 16 | 1 ms | 2 ms | 3 ms |
 
-An edit-distance search of 32 million bases of DNA takes 145 ms one strand at a time. Side by side,
-counting every stage, it takes 60 ms for strands of up to 64 bases, and 37 ms for up to 300. A
-calculation as cheap as one multiply for each byte won't repay the weaving.
+An edit-distance search of 32 million bases of DNA takes 100 ms one strand at a time. Side by side,
+counting every stage, it takes 15 ms for strands of up to 64 bases, and 11 ms for up to 300, or about
+twice that on one core. A calculation as cheap as one multiply for each byte may not repay the
+weaving.
+
+From about 250,000 items, a call shares its work among the cores, with the same answers on any number
+of them. `STET_CORES` limits how many. A smaller input stays on your thread, where 1,000 short words
+take about 10 microseconds to plan, weave and separate. A plan keeps about 7 bytes for each sequence
+and 10 for each step.
 
 Choose enough lanes to fill a vector: at least 16 for bytes. Nothing is split, so a sequence that's
 longer than a lane's fair share leaves the other lanes padded, which `fullness` shows.
 
     stet build demo/main.stet -o tmp/demo && tmp/demo
     stet build bench/main.stet -o tmp/bench && tmp/bench
+    stet build bench/totals.stet -o tmp/totals && tmp/totals
 
 ## What's proved
-- The tile transposes put every item in the right row and column. Copying sequences to and from those
-  rows is only tested.
-- The queue of lanes hands out the one with the least load, and the lowest number in a tie. It adds
-  the length to that lane alone. Sorting the sequences and recording their lanes are only tested.
-- `valid` marks a lane exactly when the step is before the end of that lane's load, and `fullness`
-  reports the sum of the loads, out of steps times lanes. That the loads match your sequences is only
-  tested.
-- A plan fits the sequences that it was made from.
+- The transpose from lanes' rows into batches puts every item in the right batch and lane, and the
+  copy of one piece of a sequence copies all of it, in order. Choosing which pieces and steps to give
+  them is only tested.
+- `fullness` reports the sum of the loads, out of steps times lanes. That the loads match your
+  sequences is only tested.
+- `has_lane` reads the bit of the lane that you ask for.
 
-The proofs are checked for the types and lane counts in bench/main.stet: bytes in 32 and 64 lanes,
-u16s in 12, u32s in 16 and Ints in 4.
+The proofs are checked for the types and lane counts in bench/: bytes in 32 and 64 lanes, u16s in 12,
+u32s and i32s in 16, and Ints in 4.
 
 ## What's only tested
-That sequences stay whole and in order, that the longest go first, that starts are marked, and that
-results return in the original order. The tests compare these with plain versions on generated
-inputs, and test/large.sh runs millions of sequences through the real vector instructions.
+That sequences stay whole and in order, that the longest go first and each to the least loaded lane,
+that starts and valid entries are marked and padding isn't, that a plan fits the sequences that it
+was made from, and that results are transposed back and return in the original order. The tests
+compare these with plain versions on generated inputs, with the work divided in many ways, and
+test/large.sh runs millions of sequences through the real vector instructions and threads.
 
 ## What's checked at run time
 A call panics if the number of lanes isn't from 1 to 64, the sequences don't fit the plan, there
