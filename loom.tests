@@ -128,6 +128,35 @@ test "results for the wrong number of steps are refused" {
   expect tasks.isolated(() => plan.last_results(results, 0)) fails tasks.StopReport { .. }
 }
 
+test "a number of lanes that isn't from 1 to 64 is refused" {
+  sim.allow_panics(2)
+  expect tasks.isolated(() => blank_plan<0>([2, 1]).steps) fails tasks.StopReport { .. }
+  expect tasks.isolated(() => blank_plan<65>([2, 1]).steps) fails tasks.StopReport { .. }
+}
+
+test "a step that's out of range is refused" {
+  sim.allow_panics(2)
+  plan = blank_plan<2>([each(0, 1, 3)])
+  step = each(-1, plan.steps, plan.steps + 1, 1 << 40)
+  expect tasks.isolated(() => plan.starts(step)) fails tasks.StopReport { .. }
+  expect tasks.isolated(() => plan.valid(step)) fails tasks.StopReport { .. }
+}
+
+test "an index of a sequence that's out of range is refused" {
+  sim.allow_panics(1)
+  count = each(0, 3)
+  plan = blank_plan<2>(List.filled(count, each(0, 2)))
+  results = plan.separate(List.filled(plan.steps, [0; 2]))
+  index = each(-1, count, count + 1)
+  expect tasks.isolated(() => results.at(index).size) fails tasks.StopReport { .. }
+}
+
+test "a lane that's out of range is refused" {
+  sim.allow_panics(1)
+  lane = each(-1, max_lanes)
+  expect tasks.isolated(() => has_lane(u64.max_value(), lane)) fails tasks.StopReport { .. }
+}
+
 // Sequences in which no two items are the same, and none is negative.
 fn numbered(lengths: [Int]) -> List<List<Int>> {
   List.filled_by(
