@@ -7,6 +7,7 @@ pub module
 
 import ./core/loading
 import ./core/placing
+import ./core/rules { Span, are_least_loaded, has_item, has_start, load_of }
 import ./core/separating
 import ./core/sorting
 import ./core/weaving
@@ -26,6 +27,14 @@ pub type Plan<n> {
   schedule: placing.Schedule<n>,
 }
   claim @loads == @schedule.lanes.loads and @steps == @schedule.lanes.steps
+  // Each sequence is at the end of the lane that was least loaded when its turn came.
+  claim are_least_loaded(@schedule.lanes.spans, n)
+  // The loads count the sequences' items, and there's a batch for each item of the fullest lane.
+  claim every lane in 0..n { @loads[lane] == load_of(@schedule.lanes.spans, lane) }
+  claim @loads.has(@steps) and every load in @loads { load <= @steps }
+
+// Where the sequences that aren't empty are, in the order that they were placed.
+spec fn Plan.spans<n>(self) -> [Span] { @schedule.lanes.spans }
 
 // Plans n lanes for these sequences, where n is from 1 to 64.
 pub fn Plan.new<n, T: Plain>(sequences: [[T]]) -> Plan<n> {
@@ -66,6 +75,7 @@ pub fn Plan.weave<n, T: Addable>(self, sequences: [[T]], padding: T = 0) -> List
 // Returns a mask of the lanes in which a sequence begins at this step. Bit k stands for lane k.
 pub fn Plan.starts<n>(self, step: Size) -> u64 {
   require step < @steps
+  claim every lane in 0..max_lanes { has_bit(result, lane) == has_start(@spans(), step, lane) }
 
   @schedule.lanes.starts(step)
 }
@@ -73,8 +83,11 @@ pub fn Plan.starts<n>(self, step: Size) -> u64 {
 // Returns a mask of the lanes that hold an item at this step, and not padding.
 pub fn Plan.valid<n>(self, step: Size) -> u64 {
   require 1 <= n <= max_lanes, step < @steps
-  tested claim every lane in 0..max_lanes {
-    has_bit(result, lane) == (lane < n and step < @loads[lane])
+  claim every lane in 0..max_lanes { has_bit(result, lane) == (lane < n and step < @loads[lane]) }
+
+  // Padding is never marked valid, and every item is.
+  claim every lane in 0..max_lanes { has_bit(result, lane) == has_item(@spans(), step, lane) } by {
+    rules.items_fill_load(@spans(), n, step, lane)
   }
 
   @schedule.lanes.valid(step)

@@ -1,5 +1,10 @@
 // Keeps track of the lanes' loads, and of the masks that follow from them.
 
+part proofs/loading
+
+import ./proofs/bits { ones_below }
+import ./rules { Span, are_least_loaded, has_start, load_of }
+
 // A mask has one bit for each lane, and is a u64.
 pub const max_lanes = 64
 
@@ -15,6 +20,32 @@ pub type LaneQueue<n> {
   pub readonly step: Size,
   // The lanes in this step's mask that haven't been handed out yet.
   waiting: u64,
+  // What has been handed out, in order.
+  pub readonly spans: ProofOnly<List<Span>> = proof_only([]),
+}
+  claim is_queue(@masks, @step, @waiting, @spans, n)
+
+spec fn is_queue(masks: [u64], step: Int, waiting: u64, spans: [Span], lane_count: Int) -> Bool {
+  opaque
+
+  1 <= lane_count <= max_lanes
+    and are_least_loaded(spans, lane_count)
+    and are_loaded_to(waiting, step, spans, lane_count)
+    and (every span in spans { span.start <= step })
+    and (every lane in 0..lane_count { step <= load_of(spans, lane) < masks.size })
+    and every at in 0..masks.size {
+      every lane in 0..max_lanes {
+        has_bit(masks[at], lane)
+          == (has_start(spans, at, lane) or (lane < lane_count and load_of(spans, lane) == at))
+      }
+    }
+}
+
+// The mask has just the lanes that have this load.
+spec fn are_loaded_to(mask: u64, load: Int, spans: [Span], lane_count: Int) -> Bool {
+  every lane in 0..max_lanes {
+    has_bit(mask, lane) == (lane < lane_count and load_of(spans, lane) == load)
+  }
 }
 
 // Makes empty lanes for sequences that have this many items in all, and this longest length.
@@ -35,47 +66,109 @@ pub simd fn LaneQueue.add_to_least_loaded<n>(
   most: Size,
   limit: Size,
 ) -> Size {
+  require length > 0
+  claim result <= most and old @step <= @step and (result == most or @step >= limit)
+  claim @spans.size == old @spans.size + result
+  claim every k in 0..old @spans.size { @spans[k] == (old @spans)[k] }
+  claim every k in old @spans.size..@spans.size {
+    @spans[k].length == length and old @step <= @spans[k].start <= min(@step, limit - 1)
+  }
+
+  spec earlier = @spans
+  spec first_step = @step
+  spec var spans = earlier
   edit masks = @masks[..]
   var step = @step, waiting = @waiting, left = most
   while step < limit {
+    invariant first_step <= step and left <= most
+    invariant is_queue(masks, step, waiting, spans, n) and spans.size == earlier.size + most - left
+    invariant every k in 0..earlier.size { spans[k] == earlier[k] }
+    invariant every k in earlier.size..spans.size {
+      spans[k].length == length and first_step <= spans[k].start < min(step, limit)
+    }
+
     if waiting.count_ones() >= left {
       lanes = first_lanes(waiting, left)
+      proof handing_out(masks, step, waiting, spans, n, lanes, length)
+      spec spans = with_spans(spans, lanes, max_lanes, step, length)
       masks[step + length] |= lanes
       (waiting, left) = (waiting ^ lanes, 0)
       break
     }
 
+    proof handing_out(masks, step, waiting, spans, n, waiting, length)
+    spec spans = with_spans(spans, waiting, max_lanes, step, length)
+
     // Skipping an empty mask would cost a branch that's hard to predict.
     masks[step + length] |= waiting
+    proof moving_on(masks, step, spans, n)
     left -= waiting.count_ones()
     step += 1
     waiting = masks[step]
   }
 
-  (@step, @waiting) = (step, waiting)
+  (@step, @waiting, @spans) = (step, waiting, proof_only(spans))
   most - left
 }
 
 pub fn LaneQueue.finish<n>(take self) -> Lanes<n> {
   require 1 <= n <= max_lanes
+  claim result.spans == old @spans
 
+  spec (queued, spans, last_start, waiting) = (@masks, @spans, @step, @waiting)
+  proof unfold is_queue(@masks, @step, @waiting, @spans, n)
   var masks = take @masks, loads = [Size(0); n], step = @step, ending = @waiting
+  proof bits.bits_of_difference(masks[step], ending)
   masks[step] ^= ending
   var unfinished = all_lanes<n>()
   loop {
-    unfinished ^= ending
-    while ending != 0 {
-      loads[ending.trailing_zeros()] = step
-      ending &= ending - 1
+    invariant masks.size == queued.size and last_start <= step < masks.size
+    invariant every at in 0..masks.size {
+      if at < last_start or at > step { masks[at] == queued[at] }
     }
 
+    invariant masks[last_start] == queued[last_start] ^ waiting
+    invariant are_loaded_to(ending, step, spans, n) and unfinished != 0
+    invariant are_loaded_past(unfinished, step - 1, spans, n)
+    invariant every at in last_start..step { are_loaded_past(masks[at + 1], at, spans, n) }
+    invariant every lane in 0..n {
+      if load_of(spans, lane) < step { loads[lane] == load_of(spans, lane) }
+    }
+
+    proof bits.bits_of_difference(unfinished, ending)
+    proof bits.lowest_bit(unfinished)
+    unfinished ^= ending
+    set_loads(edit loads, ending, step)
     if unfinished == 0 { break }
     step += 1
     ending = replace(edit masks[step], unfinished)
   }
 
+  proof rules.spans_are_stacked(spans, n)
   masks.truncate(step + 1)
-  Lanes { loads, steps: step, last_start: @step, masks }
+  Lanes { loads, steps: step, last_start: @step, masks, spans: @spans }
+}
+
+inline fn set_loads(edit loads: [Size], lanes: u64, load: Size) {
+  claim every lane in 0..loads.size {
+    loads[lane] == if has_bit(lanes, lane) { load } else { (old loads)[lane] }
+  }
+
+  var rest = lanes
+  while rest != 0 {
+    invariant every lane in 0..max_lanes {
+      if has_bit(rest, lane) { has_bit(lanes, lane) }
+    }
+
+    invariant every lane in 0..loads.size {
+      loads[lane]
+        == if has_bit(lanes, lane) and not has_bit(rest, lane) { load } else { (old loads)[lane] }
+    }
+
+    proof bits.lowest_bit(rest)
+    loads[rest.trailing_zeros()] = load
+    rest &= rest - 1
+  }
 }
 
 // The lanes, once every sequence has been placed.
@@ -88,9 +181,17 @@ pub type Lanes<n> {
   pub readonly last_start: Size,
   // The masks of starts up to `last_start`, and then the valid masks from `last_start` on.
   masks: List<u64>,
+  pub readonly spans: ProofOnly<List<Span>>,
 }
-  tested claim @masks.size == @steps + 1 and every load in @loads { @last_start <= load <= @steps }
-  tested claim every step in @last_start..@steps {
+  claim 1 <= n <= max_lanes and are_least_loaded(@spans, n)
+  claim every lane in 0..n { @loads[lane] == load_of(@spans, lane) }
+  claim @loads.has(@steps)
+  claim @masks.size == @steps + 1 and every load in @loads { @last_start <= load <= @steps }
+  claim every span in @spans { span.start <= @last_start }
+  claim every step in 0..@last_start + 1 {
+    every lane in 0..max_lanes { has_bit(@masks[step], lane) == has_start(@spans, step, lane) }
+  }
+  claim every step in @last_start..@steps {
     every lane in 0..max_lanes {
       has_bit(@masks[step + 1], lane) == (lane < n and step < @loads[lane])
     }
@@ -110,13 +211,31 @@ pub inline fn Lanes.valid<n>(self, step: Size) -> u64 {
 
 fn all_lanes<n>() -> u64 {
   require 1 <= n <= max_lanes
+  claim every lane in 0..max_lanes { has_bit(result, lane) == (lane < n) }
 
   u64.max_value() >> (max_lanes - n)
 }
 
-// Keeps at most `count` of a mask's lanes, starting with the lowest.
+// Keeps `count` of a mask's lanes, starting with the lowest.
 inline fn first_lanes(mask: u64, count: Size) -> u64 {
+  require count <= mask.count_ones()
+  claim are_lowest(result, mask) and result.count_ones() == count
+
   var rest = mask
-  for _ in 0..count { rest &= rest - 1 }
+  for done in 0..count {
+    invariant rest.count_ones() == mask.count_ones() - done
+    invariant are_lowest(mask ^ rest, mask)
+
+    proof bits.lowest_bit(rest)
+    rest &= rest - 1
+  }
+
+  proof bits.ones_of_parts(mask, rest, max_lanes)
+  proof {
+    bits.all_ones_are_counted(mask)
+    bits.all_ones_are_counted(rest)
+    bits.all_ones_are_counted(mask ^ rest)
+  }
+
   mask ^ rest
 }

@@ -1,0 +1,43 @@
+// Facts about the bits of a mask.
+
+// The number of a mask's lanes that are below this one.
+pub spec fn ones_below(mask: u64, lane: Int) -> Int {
+  claim 0 <= result <= max(lane, 0)
+
+  if lane <= 0 { 0 } else { ones_below(mask, lane - 1) + Int(has_bit(mask, lane - 1)) }
+}
+
+pub proof fn all_ones_are_counted(mask: u64) { claim mask.count_ones() == ones_below(mask, 64) }
+
+pub proof fn bits_of_union(a: u64, b: u64) {
+  claim every k in 0..64 { has_bit(a | b, k) == (has_bit(a, k) or has_bit(b, k)) }
+}
+
+pub proof fn bits_of_difference(a: u64, b: u64) {
+  claim every k in 0..64 { has_bit(a ^ b, k) == (has_bit(a, k) != has_bit(b, k)) }
+}
+
+pub proof fn lowest_bit(mask: u64) {
+  require mask != 0
+  claim has_bit(mask, mask.trailing_zeros())
+  claim every k in 0..64 {
+    if has_bit(mask, k) { mask.trailing_zeros() <= k }
+  }
+
+  claim every k in 0..64 {
+    has_bit(mask & (mask - 1), k) == (has_bit(mask, k) and k != mask.trailing_zeros())
+  }
+
+  claim (mask & (mask - 1)).count_ones() == mask.count_ones() - 1
+}
+
+pub proof fn ones_of_parts(mask: u64, part: u64, lane: Int) {
+  require every k in 0..64 {
+    if has_bit(part, k) { has_bit(mask, k) }
+  }
+
+  claim ones_below(mask, lane) == ones_below(part, lane) + ones_below(mask ^ part, lane)
+
+  bits_of_difference(mask, part)
+  if lane > 0 { ones_of_parts(mask, part, lane - 1) }
+}

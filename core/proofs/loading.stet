@@ -1,0 +1,133 @@
+part of loading
+
+// These are some of a mask's lanes, and the rest of its lanes are all above them.
+spec fn are_lowest(lanes: u64, mask: u64) -> Bool {
+  every lane in 0..max_lanes {
+    if has_bit(lanes, lane) {
+      has_bit(mask, lane)
+        and every lower in 0..lane { has_bit(lanes, lower) == has_bit(mask, lower) }
+    }
+  }
+}
+
+// The mask has just the lanes whose load is above this one.
+spec fn are_loaded_past(mask: u64, load: Int, spans: [Span], lane_count: Int) -> Bool {
+  every lane in 0..max_lanes {
+    has_bit(mask, lane) == (lane < lane_count and load_of(spans, lane) > load)
+  }
+}
+
+// Adds a span for each of a mask's lanes below `end`.
+spec fn with_spans(spans: [Span], lanes: u64, end: Int, start: Int, length: Int) -> [Span] {
+  decreases end
+  claim result.size == spans.size + ones_below(lanes, end)
+  claim every k in 0..spans.size { result[k] == spans[k] }
+  claim every k in spans.size..result.size {
+    result[k].start == start and result[k].length == length
+  }
+
+  if end <= 0 { return spans }
+  lower = with_spans(spans, lanes, end - 1, start, length)
+  if has_bit(lanes, end - 1) { lower + [Span { lane: end - 1, start, length }] } else { lower }
+}
+
+proof fn one_more_span(spans: [Span], span: Span, lane_count: Int) {
+  require are_least_loaded(spans, lane_count), rules.is_least_loaded(spans, span, lane_count)
+  claim are_least_loaded(spans + [span], lane_count)
+  claim every lane in 0..max_lanes {
+    load_of(spans + [span], lane)
+      == load_of(spans, lane) + if lane == span.lane { span.length } else { 0 }
+  }
+
+  prove every turn in 0..spans.size { (spans + [span])[..turn] == spans[..turn] }
+  prove (spans + [span])[..spans.size] == spans
+}
+
+proof fn new_starts(
+  spans: [Span],
+  lanes: u64,
+  end: Int,
+  start: Int,
+  length: Int,
+  step: Int,
+  lane: Int,
+) {
+  decreases end
+  claim has_start(with_spans(spans, lanes, end, start, length), step, lane)
+    == (has_start(spans, step, lane) or (step == start and lane < end and has_bit(lanes, lane)))
+
+  if end > 0 { new_starts(spans, lanes, end - 1, start, length, step, lane) }
+}
+
+// Handing out several lanes at once is the same as handing them out one by one.
+proof fn new_loads(
+  spans: [Span],
+  lanes: u64,
+  end: Int,
+  start: Int,
+  length: Int,
+  waiting: u64,
+  lane_count: Int,
+) {
+  require 0 <= end <= max_lanes, lane_count <= max_lanes, length > 0, are_lowest(lanes, waiting)
+  require are_least_loaded(spans, lane_count), are_loaded_to(waiting, start, spans, lane_count)
+  require every lane in 0..lane_count { start <= load_of(spans, lane) }
+  decreases end
+  claim are_least_loaded(with_spans(spans, lanes, end, start, length), lane_count)
+  claim every lane in 0..max_lanes {
+    load_of(with_spans(spans, lanes, end, start, length), lane)
+      == load_of(spans, lane) + if lane < end and has_bit(lanes, lane) { length } else { 0 }
+  }
+
+  if end > 0 {
+    new_loads(spans, lanes, end - 1, start, length, waiting, lane_count)
+    if has_bit(lanes, end - 1) {
+      lower = with_spans(spans, lanes, end - 1, start, length)
+      one_more_span(lower, Span { lane: end - 1, start, length }, lane_count)
+    }
+  }
+}
+
+proof fn handing_out(
+  masks: [u64],
+  step: Int,
+  waiting: u64,
+  spans: [Span],
+  lane_count: Int,
+  lanes: u64,
+  length: Int,
+) {
+  spec more = with_spans(spans, lanes, max_lanes, step, length)
+  spec end = step + length
+
+  require is_queue(masks, step, waiting, spans, lane_count), are_lowest(lanes, waiting)
+  require step >= 0, length > 0
+
+  claim more.size == spans.size + lanes.count_ones()
+  claim if end < masks.size {
+    is_queue(masks.with_item_at(end, masks[end] | lanes), step, waiting ^ lanes, more, lane_count)
+  }
+
+  bits.all_ones_are_counted(lanes)
+  if end < masks.size {
+    unfold is_queue(masks, step, waiting, spans, lane_count)
+    bits.bits_of_union(masks[end], lanes)
+    bits.bits_of_difference(waiting, lanes)
+    new_loads(spans, lanes, max_lanes, step, length, waiting, lane_count)
+    prove every at in 0..masks.size {
+      every lane in 0..max_lanes {
+        has_start(more, at, lane)
+          == (has_start(spans, at, lane) or (at == step and has_bit(lanes, lane)))
+      }
+    } by {
+      new_starts(spans, lanes, max_lanes, step, length, at, lane)
+    }
+  }
+}
+
+proof fn moving_on(masks: [u64], step: Int, spans: [Span], lane_count: Int) {
+  require step >= 0, is_queue(masks, step, 0, spans, lane_count)
+  claim if step + 1 < masks.size {
+    is_queue(masks, step + 1, masks[step + 1], spans, lane_count)
+  }
+}

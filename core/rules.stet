@@ -1,0 +1,88 @@
+// States the rules of SPEC.md and NOTES.md, for claims to use. None of this is compiled, and it
+// shares nothing with the code that it describes.
+
+// The steps `start..start + length` of one lane, which hold one sequence.
+pub spec data Span { lane: Int, start: Int, length: Int }
+
+// The number of items that these spans put in a lane.
+pub spec fn load_of(spans: [Span], lane: Int) -> Int {
+  spans.sum(span => if span.lane == lane { span.length } else { 0 })
+}
+
+// The span is at the end of the least loaded lane, and of the lowest one if several tie.
+pub spec fn is_least_loaded(earlier: [Span], span: Span, lane_count: Int) -> Bool {
+  0 <= span.lane < lane_count
+    and span.length > 0
+    and span.start == load_of(earlier, span.lane)
+    and every lane in 0..lane_count {
+      span.start < load_of(earlier, lane)
+        or (span.start == load_of(earlier, lane) and span.lane <= lane)
+    }
+}
+
+// Each span went to the lane that was least loaded when its turn came.
+pub spec fn are_least_loaded(spans: [Span], lane_count: Int) -> Bool {
+  opaque
+
+  every turn in 0..spans.size { is_least_loaded(spans[..turn], spans[turn], lane_count) }
+}
+
+// A sequence's first item is here.
+pub spec fn has_start(spans: [Span], step: Int, lane: Int) -> Bool {
+  any span in spans { span.lane == lane and span.start == step }
+}
+
+// One of a sequence's items is here, and not padding.
+pub spec fn has_item(spans: [Span], step: Int, lane: Int) -> Bool {
+  any span in spans {
+    span.lane == lane and span.start <= step < span.start + span.length
+  }
+}
+
+// Following that rule does no harm: no two sequences share an entry, and a lane has no gaps.
+pub proof fn spans_are_stacked(spans: [Span], lane_count: Int) {
+  require are_least_loaded(spans, lane_count)
+  claim every span in spans {
+    0 <= span.lane < lane_count
+      and 0 <= span.start
+      and 0 < span.length
+      and span.start + span.length <= load_of(spans, span.lane)
+  }
+
+  claim every lane in 0..lane_count { load_of(spans, lane) >= 0 }
+  claim every j in 0..spans.size {
+    every i in 0..j {
+      spans[i].lane != spans[j].lane or spans[i].start + spans[i].length <= spans[j].start
+    }
+  }
+
+  if spans.size > 0 {
+    without_last(spans, lane_count)
+    spans_are_stacked(spans[..spans.size - 1], lane_count)
+  }
+}
+
+pub proof fn items_fill_load(spans: [Span], lane_count: Int, step: Int, lane: Int) {
+  require are_least_loaded(spans, lane_count)
+  claim has_item(spans, step, lane) == (0 <= lane < lane_count and 0 <= step < load_of(spans, lane))
+
+  if spans.size > 0 {
+    without_last(spans, lane_count)
+    spans_are_stacked(spans, lane_count)
+    items_fill_load(spans[..spans.size - 1], lane_count, step, lane)
+  }
+}
+
+proof fn without_last(spans: [Span], lane_count: Int) {
+  spec earlier = spans[..spans.size - 1]
+  spec last = spans[spans.size - 1]
+
+  require spans.size > 0, are_least_loaded(spans, lane_count)
+
+  claim are_least_loaded(earlier, lane_count), is_least_loaded(earlier, last, lane_count)
+  claim every lane in 0..lane_count {
+    load_of(spans, lane) == load_of(earlier, lane) + if lane == last.lane { last.length } else { 0 }
+  }
+
+  prove every turn in 0..earlier.size { earlier[..turn] == spans[..turn] }
+}
