@@ -56,28 +56,78 @@ inline fn tile_to_batches<T: Plain, n>(rows: [T], stride: Stride, edit batches: 
 // Sets `rows[lane * stride + step]` to `batches[step][lane]`, for at least the first `lanes`.
 pub simd fn to_rows<T: Plain, n>(batches: [[T; n]], lanes: Size, edit rows: [T], stride: Stride) {
   require n > 0, lanes <= n, batches.size <= stride, (n - 1) * stride + batches.size <= rows.size
-  tested claim are_transposed(batches, lanes, rows, stride)
+  claim are_transposed(batches, lanes, rows, stride)
+  claim are_same_from(rows, old rows, stride, n, batches.size)
 
+  spec before = rows
   if batches.size < tile_steps {
     for lane in 0..lanes {
-      for step in 0..batches.size { rows[lane * stride + step] = batches[step][lane] }
+      invariant are_transposed(batches, lane, rows, stride)
+      invariant are_same_from(rows, before, stride, n, batches.size)
+
+      for step in 0..batches.size {
+        invariant are_transposed(batches, lane, rows, stride)
+        invariant every done in 0..step {
+          identical(batches[done][lane], rows[lane * stride + done])
+        }
+
+        invariant are_same_from(rows, before, stride, n, batches.size)
+
+        rows[lane * stride + step] = batches[step][lane]
+      }
     }
 
     return
   }
 
   for next_step in 0..batches.size by tile_steps {
+    invariant are_transposed(batches[..next_step], lanes, rows, stride)
+    invariant are_same_from(rows, before, stride, n, batches.size)
+
     step = min(next_step, batches.size - tile_steps)
     for next_lane in 0..lanes by min(n, 16) {
+      invariant are_transposed(batches[..step], lanes, rows, stride)
+      invariant are_transposed(batches[..step + tile_steps], next_lane, rows, stride)
+      invariant are_same_from(rows, before, stride, n, batches.size)
+
       lane = min(next_lane, n - min(n, 16))
+      spec earlier = rows
       tile_to_rows<T, n, min(n, 16)>(
         batches[step..step + tile_steps],
         lane,
         edit rows[lane * stride + step..],
         stride,
       )
+
+      prove every row in 0..n {
+        every at in 0..stride {
+          if row * stride + at < rows.size {
+            identical(
+              rows[row * stride + at],
+              if lane <= row < lane + min(n, 16) and step <= at < step + tile_steps {
+                batches[at][row]
+              } else {
+                earlier[row * stride + at]
+              },
+            )
+          }
+        }
+      } by {
+        if row * stride + at >= lane * stride + step {
+          cell_of(
+            row - lane - Int(at < step),
+            at - step + if at < step { stride } else { 0 },
+            stride,
+          )
+        }
+      }
     }
   }
+}
+
+proof fn cell_of(row: Int, step: Int, stride: Int) {
+  require 0 <= row, 0 <= step < stride
+  claim (row * stride + step) / stride == row and (row * stride + step) % stride == step
 }
 
 inline fn tile_to_rows<T: Plain, n, width>(
@@ -87,7 +137,14 @@ inline fn tile_to_rows<T: Plain, n, width>(
   stride: Stride,
 ) {
   require width > 0, batches.size == tile_steps, lane + width <= n
-  require (width - 1) * stride + tile_steps <= rows.size
+  require tile_steps <= stride, (width - 1) * stride + tile_steps <= rows.size
+  claim every cell in 0..rows.size {
+    (row, step) = (cell / stride, cell % stride)
+    identical(
+      rows[cell],
+      if row < width and step < tile_steps { batches[step][lane + row] } else { (old rows)[cell] },
+    )
+  }
 
   var tile = [[rows[0]; width]; tile_steps], flipped = [[rows[0]; tile_steps]; width]
   for i in 0..tile_steps {
@@ -98,7 +155,16 @@ inline fn tile_to_rows<T: Plain, n, width>(
     for k in 0..tile_steps { flipped[i][k] = tile[k][i] }
   }
 
+  spec before = rows
   for i in 0..width {
+    invariant every cell in 0..rows.size {
+      (row, step) = (cell / stride, cell % stride)
+      identical(
+        rows[cell],
+        if row < i and step < tile_steps { flipped[row][step] } else { before[cell] },
+      )
+    }
+
     edit row = rows[i * stride..][..tile_steps]
     for k in 0..tile_steps { row[k] = flipped[i][k] }
   }
@@ -112,5 +178,21 @@ spec fn are_transposed<T: Exact, n>(
 ) -> Bool {
   every step in 0..batches.size {
     every lane in 0..lanes { identical(batches[step][lane], rows[lane * stride + step]) }
+  }
+}
+
+// Each row has the same items as before, from this step on.
+spec fn are_same_from<T: Exact>(
+  rows: [T],
+  before: [T],
+  stride: Stride,
+  lanes: Size,
+  first: Size,
+) -> Bool {
+  rows.size == before.size and every lane in 0..lanes {
+    every step in first..stride {
+      cell = lane * stride + step
+      cell >= rows.size or identical(rows[cell], before[cell])
+    }
   }
 }
