@@ -27,8 +27,6 @@ pub type Plan<n> {
   schedule: placing.Schedule<n>,
 }
   claim @loads == @schedule.lanes.loads and @steps == @schedule.lanes.steps
-  // Each sequence is at the end of the lane that was least loaded when its turn came.
-  claim are_least_loaded(@schedule.lanes.spans, n)
   // The loads count the sequences' items, and there's a batch for each item of the fullest lane.
   claim every lane in 0..n { @loads[lane] == load_of(@schedule.lanes.spans, lane) }
   claim @loads.has(@steps) and every load in @loads { load <= @steps }
@@ -40,6 +38,9 @@ spec fn Plan.spans<n>(self) -> [Span] { @schedule.lanes.spans }
 pub fn Plan.new<n, T: Plain>(sequences: [[T]]) -> Plan<n> {
   require 1 <= n <= max_lanes
   tested claim result.fits(sequences)
+
+  // Each sequence is at the end of the lane that was least loaded when its turn came.
+  claim are_least_loaded(result.spans(), n)
 
   Plan.of(placing.place<n, T>(sequences, sorting.section_size_for(sequences, n)))
 }

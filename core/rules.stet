@@ -1,6 +1,20 @@
 // States the rules of SPEC.md and NOTES.md, for claims to use. None of this is compiled, and it
 // shares nothing with the code that it describes.
 
+pub spec fn lengths_of<T: Exact>(sequences: [[T]]) -> [Int] {
+  claim result.size == sequences.size
+  claim every i in 0..result.size { result[i] == sequences[i].size }
+
+  sequences.map(sequence => sequence.size)
+}
+
+// Sequence a is longer than b, or as long and earlier in the caller's list.
+pub spec fn goes_before(lengths: [Int], a: Int, b: Int) -> Bool {
+  require 0 <= a < lengths.size, 0 <= b < lengths.size
+
+  lengths[a] > lengths[b] or (lengths[a] == lengths[b] and a < b)
+}
+
 // The steps `start..start + length` of one lane, which hold one sequence.
 pub spec data Span { lane: Int, start: Int, length: Int }
 

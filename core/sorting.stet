@@ -1,8 +1,11 @@
 // Sorts sequences by length, a section at a time. A section is a range of the caller's sequences.
 // Each core takes whole sections, so it reads and writes memory that's close together.
 
+part proofs/sorting
+
 import parallel
 import ./lists
+import ./rules { goes_before, lengths_of }
 
 // A sequence's index within its section.
 pub type Member = u32
@@ -20,6 +23,12 @@ pub data Sorted {
   sections: List<List<Run>>,
   // The lengths in their original order, but none above `max_short_length`.
   short_lengths: List<u8>,
+}
+
+spec fn get_shorter(runs: [Run]) -> Bool {
+  every j in 0..runs.size {
+    every i in 0..j { runs[i].length > runs[j].length }
+  }
 }
 
 pub const max_short_length = 255
@@ -61,13 +70,23 @@ fn sort_section<T: Plain>(
   require members.size == sequences.size,
     short_lengths.size == sequences.size,
     sequences.size <= 1 << 20
+  claim are_section_runs(result, members, lengths_of(sequences), section, first)
+  claim every i in 0..sequences.size {
+    short_lengths[i] == min(sequences[i].size, max_short_length)
+  }
 
   for i in 0..min(read_ahead, sequences.size) by 4 { sequences.prefetch(i) }
 
   // A few sequences aren't worth a large table.
   shared_bucket = min(sequences.size / 2, max_buckets)
+  spec buckets = buckets_of(sequences, shared_bucket)
   var positions = List.filled(shared_bucket + 1, u32(0)), top_bucket = 0
   for i, sequence in sequences {
+    invariant positions.size == shared_bucket + 1
+    invariant every b in 0..positions.size { positions[b] == count_in(buckets, b, i) }
+    invariant every k in 0..i { buckets[k] <= top_bucket }
+    invariant every k in 0..i { short_lengths[k] == min(sequences[k].size, max_short_length) }
+
     sequences.prefetch(i + read_ahead)
     bucket = min(sequence.size, shared_bucket)
     positions[bucket] += 1
@@ -75,10 +94,85 @@ fn sort_section<T: Plain>(
     short_lengths[i] = u8(min(sequence.size, max_short_length))
   }
 
-  // Each bucket's count becomes the position of its first sequence, and then moves to its end.
+  runs = runs_of_buckets(edit positions, top_bucket, section, first, proof_only(buckets))
+  fill_buckets(sequences, edit positions, edit members)
+
+  proof bucket_fills_its_range(buckets, shared_bucket)
+  prove every run in runs {
+    positions[shared_bucket] <= run.first - first
+      and is_section_run(run, members, lengths_of(sequences), first)
+  } by {
+    bucket_fills_its_range(buckets, run.length)
+    higher_buckets_come_first(buckets, shared_bucket, run.length)
+  }
+
+  long_count = positions[shared_bucket]
+  if long_count == 0 { return runs }
+  spec before = members
+  long = sort_long(sequences, section, first, edit members[..long_count])
+  prove every run in long {
+    run.length >= shared_bucket and is_section_run(run, members, lengths_of(sequences), first)
+  }
+
+  prove every run in runs { is_section_run(run, members, lengths_of(sequences), first) }
+  long + runs
+}
+
+// Turns each bucket's count into the position of its first sequence. Returns a run for each bucket
+// that isn't empty, apart from the shared one, which is the last.
+inline fn runs_of_buckets(
+  edit positions: [u32],
+  top_bucket: Size,
+  section: Size,
+  first: Size,
+  buckets: ProofOnly<List<Int>>,
+) -> List<Run> {
+  require positions.size > 0
+  proved require every bucket in buckets { 0 <= bucket <= top_bucket and bucket < positions.size }
+  proved require every b in 0..positions.size { positions[b] == count_in(buckets, b, buckets.size) }
+  claim every b in 0..positions.size {
+    count_in(buckets, b, buckets.size) == 0 or positions[b] == start_of(buckets, b)
+  }
+
+  claim positions[positions.size - 1] == 0
+  claim every run in result {
+    run.section == section and run.length < positions.size - 1 and is_bucket(run, buckets, first)
+  }
+
+  claim get_shorter(result) and start_of(buckets, positions.size - 1) == 0
+  claim start_of(buckets, positions.size - 2) + result.sum(run => run.count) == buckets.size
+
+  shared_bucket = positions.size - 1
+  prove every b in min(top_bucket, shared_bucket)..positions.size { start_of(buckets, b) == 0 } by {
+    unfold start_of(buckets, b)
+  }
+
+  prove start_of(buckets, -1) == buckets.size by { unfold start_of(buckets, -1) }
+  prove every b in 0..positions.size {
+    start_of(buckets, b) + positions[b] == start_of(buckets, b - 1)
+  } by {
+    bucket_fills_its_range(buckets, b)
+  }
+
+  spec counts = positions
   var runs = List<Run>(), total = replace(edit positions[shared_bucket], 0)
   runs.reserve(min(top_bucket, 64) + 1)
   for length in reverse 0..min(top_bucket + 1, shared_bucket) {
+    invariant total == start_of(buckets, length - 1)
+    invariant total == start_of(buckets, shared_bucket - 1) + runs.sum(run => run.count)
+    invariant every b in 0..length { positions[b] == counts[b] }
+    invariant every b in length..positions.size {
+      counts[b] == 0 or positions[b] == start_of(buckets, b)
+    }
+
+    invariant every run in runs {
+      run.section == section
+        and length <= run.length < shared_bucket
+        and is_bucket(run, buckets, first)
+    }
+
+    invariant get_shorter(runs) and positions[shared_bucket] == 0
+
     count = positions[length]
     if count == 0 { continue }
     runs.push(Run { section, length, first: first + total, count })
@@ -86,17 +180,44 @@ fn sort_section<T: Plain>(
     total += count
   }
 
-  // The items will be woven next, so a few of them can be loading while this loop runs.
-  is_small = sequences.size < 4096
-  for member, sequence in sequences {
-    if is_small { sequence.prefetch(0) }
-    edit position = positions[min(sequence.size, shared_bucket)]
-    members[position] = Member(member)
-    position += 1
+  runs
+}
+
+// Puts each sequence in its bucket, whose position moves to its end.
+inline fn fill_buckets<T: Plain>(sequences: [[T]], edit positions: [u32], edit members: [Member]) {
+  spec buckets = buckets_of(sequences, old positions.size - 1)
+
+  require positions.size > 0, members.size == sequences.size
+  proved require every b in 0..positions.size {
+    count_in(buckets, b, buckets.size) == 0 or positions[b] == start_of(buckets, b)
   }
 
-  edit shared = members[..positions[shared_bucket]]
-  if shared.is_empty() { runs } else { sort_long(sequences, section, first, edit shared) + runs }
+  claim every b in 0..positions.size {
+    positions[b] == (old positions)[b] + count_in(buckets, b, buckets.size)
+  }
+
+  claim every b in 0..positions.size { is_filled(members, buckets, b, buckets.size) }
+
+  // The items will be woven next, so a few of them can be loading while this loop runs.
+  is_small = sequences.size < 4096
+  spec starts = positions
+  for member, sequence in sequences {
+    invariant every b in 0..positions.size {
+      positions[b] == starts[b] + count_in(buckets, b, member)
+    }
+
+    invariant every b in 0..positions.size { is_filled(members, buckets, b, member) }
+
+    proof counts_rise(buckets, buckets[member], member + 1, buckets.size)
+    spec before = members
+    if is_small { sequence.prefetch(0) }
+    edit position = positions[min(sequence.size, positions.size - 1)]
+    members[position] = Member(member)
+    position += 1
+    prove every b in 0..positions.size { is_filled(members, buckets, b, member + 1) } by {
+      one_more_member(before, members, buckets, b, Member(member))
+    }
+  }
 }
 
 fn sort_long<T: Plain>(
@@ -105,10 +226,40 @@ fn sort_long<T: Plain>(
   first: Size,
   edit members: [Member],
 ) -> List<Run> {
+  spec lengths = lengths_of(sequences)
+
+  proved require every j in 0..members.size {
+    members[j] < sequences.size and every i in 0..j { members[i] < members[j] }
+  }
+
+  claim are_section_runs(result, members, lengths, section, first)
+  claim every run in result {
+    any member in old members { lengths[member] == run.length }
+  }
+
   var runs = List<Run>()
+  spec before = members
   members.sort_by_int(member => -sequences[member].size)
+  prove every member in members { member < sequences.size and before.has(member) }
+  prove every j in 0..members.size {
+    every i in 0..j { goes_before(lengths, members[i], members[j]) }
+  }
+
   for i, member in members {
+    invariant every run in runs {
+      run.section == section
+        and run.first + run.count <= first + i
+        and is_section_run(run, members, lengths, first)
+    }
+
+    invariant get_shorter(runs) and runs.sum(run => run.count) == i
+    invariant if runs.last() is some(last) { last.first + last.count == first + i }
+
     length = sequences[member].size
+    prove every run in runs {
+      run.length == lengths[members[run.first - first]] and run.length >= length
+    }
+
     if edit runs.last() is some(last) and last.length == length {
       last.count += 1
     } else {
@@ -116,6 +267,7 @@ fn sort_long<T: Plain>(
     }
   }
 
+  prove every run in runs { run.length == lengths[members[run.first - first]] }
   runs
 }
 
