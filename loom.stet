@@ -7,7 +7,7 @@ pub module
 
 import ./core/loading
 import ./core/placing
-import ./core/rules { Span, are_least_loaded, has_item, has_start, load_of }
+import ./core/rules { Span, are_least_loaded, has_item, has_start, lengths_of, load_of }
 import ./core/separating
 import ./core/sorting
 import ./core/weaving
@@ -31,13 +31,16 @@ pub type Plan<n> {
   claim every lane in 0..n { @loads[lane] == load_of(@schedule.lanes.spans, lane) }
   claim @loads.has(@steps) and every load in @loads { load <= @steps }
 
+// The lengths that were planned for, in the caller's order.
+spec fn Plan.lengths<n>(self) -> [Int] { @schedule.sorted.lengths }
+
 // Where the sequences that aren't empty are, in the order that they were placed.
 spec fn Plan.spans<n>(self) -> [Span] { @schedule.lanes.spans }
 
 // Plans n lanes for these sequences, where n is from 1 to 64.
 pub fn Plan.new<n, T: Plain>(sequences: [[T]]) -> Plan<n> {
   require 1 <= n <= max_lanes
-  tested claim result.fits(sequences)
+  claim result.lengths() == lengths_of(sequences) and result.fits(sequences)
 
   // Each sequence is at the end of the lane that was least loaded when its turn came.
   claim are_least_loaded(result.spans(), n)
@@ -54,6 +57,8 @@ pub fn Plan.placements<n>(self) -> Placements { @schedule.placements() }
 
 // Says whether these sequences have the lengths that were planned for, in the same order.
 pub fn Plan.fits<n, T: Plain>(self, sequences: [[T]]) -> Bool {
+  claim result == (lengths_of(sequences) == @lengths())
+
   @schedule.sorted.matches(sequences, Int.max_value())
 }
 

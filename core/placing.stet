@@ -2,6 +2,7 @@
 
 import ./lists
 import ./loading { Lane, LaneQueue, Lanes, max_lanes }
+import ./rules
 import ./sorting { Member, Run, SectionSize, Sorted }
 import ./spots { Spot, block_steps, lane_of, step_of }
 
@@ -93,14 +94,13 @@ pub inline fn Schedule.spots_of<n>(self, group: Group) -> [Spot] {
 // Places each sequence that isn't empty in one of n lanes.
 pub fn place<n, T: Plain>(sequences: [[T]], section_size: SectionSize) -> Schedule<n> {
   require 1 <= n <= max_lanes
+  claim result.sorted.lengths == rules.lengths_of(sequences)
 
   sorted = sorting.longest_first(sequences, section_size)
   (groups, lanes) = if sorted.sections is [runs] {
     place_runs<n>(runs)
   } else {
-    var runs = sorted.sections.flatten()
-    runs.sort_by_int(run => -run.length)
-    place_runs<n>(runs)
+    place_runs<n>(sorted.merged_runs())
   }
 
   var reach: u16 = 0, section_groups = List.filled(sorted.sections.size, List<Size>())

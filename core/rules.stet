@@ -15,6 +15,25 @@ pub spec fn goes_before(lengths: [Int], a: Int, b: Int) -> Bool {
   lengths[a] > lengths[b] or (lengths[a] == lengths[b] and a < b)
 }
 
+// These are indexes of sequences, and each goes before all of the later ones.
+pub spec fn are_in_order(order: [Int], lengths: [Int]) -> Bool {
+  (every sequence in order { 0 <= sequence < lengths.size }) and every j in 0..order.size {
+    every i in 0..j { goes_before(lengths, order[i], order[j]) }
+  }
+}
+
+// The order has every sequence once, longest first.
+pub spec fn is_longest_first(order: [Int], lengths: [Int]) -> Bool {
+  are_in_order(order, lengths)
+    and order.size == lengths.size
+    and every sequence in 0..lengths.size { order.has(sequence) }
+}
+
+// The number of items in these sequences.
+pub spec fn items_in(sequences: [Int], lengths: [Int]) -> Int {
+  sequences.sum(sequence => lengths.get(sequence) else 0)
+}
+
 // The steps `start..start + length` of one lane, which hold one sequence.
 pub spec data Span { lane: Int, start: Int, length: Int }
 

@@ -1,11 +1,11 @@
 // Sorts sequences by length, a section at a time. A section is a range of the caller's sequences.
 // Each core takes whole sections, so it reads and writes memory that's close together.
 
-part proofs/sorting
+part proofs/sorting, proofs/runs
 
 import parallel
 import ./lists
-import ./rules { goes_before, lengths_of }
+import ./rules { are_in_order, goes_before, lengths_of }
 
 // A sequence's index within its section.
 pub type Member = u32
@@ -15,17 +15,87 @@ pub type SectionSize = Int where 1 <= it <= 1 << 20
 // The sequences of one section that have the same length, which are `members[first..][..count]`.
 pub data Run { section: Size, length: Size, first: Size, count: Size }
 
-pub data Sorted {
-  section_size: SectionSize,
+pub type Sorted {
+  pub readonly section_size: SectionSize,
   // Each section's sequences in turn, longest first, with ties in their original order.
-  members: List<Member>,
+  pub readonly members: List<Member>,
   // The runs of each section, longest first.
-  sections: List<List<Run>>,
+  pub readonly sections: List<List<Run>>,
   // The lengths in their original order, but none above `max_short_length`.
-  short_lengths: List<u8>,
+  pub readonly short_lengths: List<u8>,
+  // The caller's lengths.
+  pub readonly lengths: ProofOnly<List<Int>>,
+}
+  claim @members.size == @lengths.size and @short_lengths.size == @lengths.size
+  claim @sections.size == @lengths.size.ceil_div(@section_size)
+  claim every i, length in @lengths { @short_lengths[i] == min(length, max_short_length) }
+  claim every section, runs in @sections {
+    get_shorter(runs)
+      and runs.sum(run => run.count)
+        == bound(section + 1, @section_size, @lengths.size)
+          - bound(section, @section_size, @lengths.size)
+      and every run in runs {
+        run.section == section and is_run(run, @members, @lengths, @section_size)
+      }
+  }
+
+// Where a section begins among this many sequences, and the one before it ends.
+pub spec fn bound(section: Int, section_size: Int, count: Int) -> Int {
+  min(section * section_size, count)
 }
 
-spec fn get_shorter(runs: [Run]) -> Bool {
+pub spec fn Sorted.bound(self, section: Int) -> Int { bound(section, @section_size, @lengths.size) }
+
+// The run's members are in its section, have its length, and are in their original order.
+pub spec fn is_run(run: Run, members: [Member], lengths: [Int], section_size: SectionSize) -> Bool {
+  opaque
+
+  run.count > 0
+    and run.first + run.count <= members.size
+    and every at in run.first..run.first + run.count {
+      sequence = run.section * section_size + members[at]
+      members[at] < section_size
+        and sequence < lengths.size
+        and lengths[sequence] == run.length
+        and every earlier in run.first..at { members[earlier] < members[at] }
+    }
+}
+
+// The caller's indexes of the runs' sequences, in order.
+pub spec fn Sorted.order_of(self, runs: [Run]) -> [Int] {
+  decreases runs.size
+  claim result.size == runs.sum(run => run.count)
+
+  last = runs.last() else return []
+  @order_of(runs[..runs.size - 1]) + @sequences_of(last)
+}
+
+pub spec fn Sorted.sequences_of(self, run: Run) -> [Int] {
+  opaque
+
+  claim result.size == run.count
+  claim every i in 0..run.count {
+    if run.first + i < @members.size {
+      result[i] == run.section * @section_size + @members[run.first + i]
+    }
+  }
+
+  range_list(run.first, run.first + run.count)
+    .map(at => run.section * @section_size + (@members.get(at) else 0))
+}
+
+// These are runs, longest first, with ties in the order of their sections.
+pub spec fn Sorted.are_merged(self, runs: [Run]) -> Bool {
+  (every run in runs { is_run(run, @members, @lengths, @section_size) })
+    and every j in 0..runs.size {
+      every i in 0..j {
+        runs[i].length > runs[j].length
+          or (runs[i].length == runs[j].length and runs[i].section < runs[j].section)
+      }
+    }
+}
+
+pub spec fn get_shorter(runs: [Run]) -> Bool {
   every j in 0..runs.size {
     every i in 0..j { runs[i].length > runs[j].length }
   }
@@ -34,12 +104,24 @@ spec fn get_shorter(runs: [Run]) -> Bool {
 pub const max_short_length = 255
 
 pub fn longest_first<T: Plain>(sequences: [[T]], section_size: SectionSize) -> Sorted {
+  claim result.lengths == lengths_of(sequences)
+
+  spec lengths = lengths_of(sequences)
   var members = List.filled(sequences.size, Member(0))
   var short_lengths = List.filled(sequences.size, u8(0))
   var sections = List.filled(sequences.size.ceil_div(section_size), List<Run>())
   parallel.each_index(sections.size, section => {
+    invariant every done in 0..section {
+      is_section(sections[done], members, lengths, done, section_size)
+    }
+
+    invariant every i in 0..bound(section, section_size, lengths.size) {
+      short_lengths[i] == min(lengths[i], max_short_length)
+    }
+
     edit own = members.chunk_up_to(section, section_size)
     first = section * section_size
+    prove lengths_of(sequences[first..][..own.size]) == lengths[first..first + own.size]
     sections[section] = sort_section(
       sequences[first..][..own.size],
       section,
@@ -49,7 +131,29 @@ pub fn longest_first<T: Plain>(sequences: [[T]], section_size: SectionSize) -> S
     )
   })
 
-  Sorted { section_size, members, sections, short_lengths }
+  prove every section, runs in sections {
+    get_shorter(runs)
+      and runs.sum(run => run.count)
+        == bound(section + 1, section_size, lengths.size)
+          - bound(section, section_size, lengths.size)
+      and every run in runs {
+        run.section == section and is_run(run, members, lengths, section_size)
+      }
+  } by {
+    section_has_runs(runs, members, lengths, section, section_size)
+  }
+
+  Sorted { section_size, members, sections, short_lengths, lengths: proof_only(lengths) }
+}
+
+// Returns the runs of all of the sections, longest first.
+pub fn Sorted.merged_runs(self) -> List<Run> {
+  claim @are_merged(result) and result.sum(run => run.count) == @lengths.size
+
+  var runs = @sections.flatten()
+  proof sections_in_turn(self, @sections.size)
+  runs.sort_by_int(run => -run.length)
+  runs
 }
 
 pub inline fn Sorted.members_of(self, run: Run) -> [Member] { @members[run.first..][..run.count] }
@@ -298,12 +402,51 @@ pub fn section_size_for<T: Plain>(sequences: [[T]], lanes: Size) -> SectionSize 
 // Says whether there are as many sequences as were sorted, and each whose length was at most
 // `longest` has the same length here.
 pub fn Sorted.matches<T: Plain>(self, sequences: [[T]], longest: Int) -> Bool {
+  claim result
+    == (sequences.size == @lengths.size
+      and every i, length in @lengths { length > longest or sequences[i].size == length })
+
   if sequences.size != @members.size { return false }
-  answers = parallel.map(@sections, runs => runs.all(run => {
-    if run.length > longest { return true }
-    section = sequences[run.section * @section_size..]
-    @members_of(run).all(member => section[member].size == run.length)
-  }))
+  answers =
+    parallel.filled_by(@sections.size, section => @section_matches(section, sequences, longest))
+  prove every i, length in @lengths {
+    answers.has(false) or length > longest or sequences[i].size == length
+  } by {
+    section_of(self, i)
+    prove answers.has(false) or answers[i / @section_size]
+  }
 
   not answers.has(false)
+}
+
+inline fn Sorted.section_matches<T: Plain>(
+  self,
+  section: Size,
+  sequences: [[T]],
+  longest: Int,
+) -> Bool {
+  require section < @sections.size, sequences.size == @members.size
+  claim result == every i in @bound(section)..@bound(section + 1) {
+    @lengths[i] > longest or sequences[i].size == @lengths[i]
+  }
+
+  proof section_is_covered(self, section)
+  own = sequences[section * @section_size..]
+  for done, run in @sections[section] {
+    invariant every earlier in @sections[section][..done] {
+      earlier.length > longest
+        or every i in @sequences_of(earlier) { sequences.get(i)?.size == earlier.length }
+    }
+
+    if run.length > longest { continue }
+    proof run_has_sequences(self, run)
+    for at, member in @members_of(run) {
+      invariant every k in 0..at { sequences[@sequences_of(run)[k]].size == run.length }
+
+      prove @sequences_of(run)[at] == section * @section_size + member
+      if own[member].size != run.length { return false }
+    }
+  }
+
+  true
 }

@@ -30,6 +30,42 @@ spec fn are_section_runs(
     and runs.sum(run => run.count) == members.size
 }
 
+// The same, of a section's part of all the members and lengths.
+spec fn is_section(
+  runs: [Run],
+  members: [Member],
+  lengths: [Int],
+  section: Size,
+  section_size: SectionSize,
+) -> Bool {
+  from = section * section_size
+  to = min(from + section_size, lengths.size)
+  members.size == lengths.size
+    and from <= to
+    and are_section_runs(runs, members[from..to], lengths[from..to], section, from)
+}
+
+proof fn section_has_runs(
+  runs: [Run],
+  members: [Member],
+  lengths: [Int],
+  section: Size,
+  section_size: SectionSize,
+) {
+  require is_section(runs, members, lengths, section, section_size)
+  claim get_shorter(runs)
+  claim runs.sum(run => run.count)
+    == bound(section + 1, section_size, lengths.size) - bound(section, section_size, lengths.size)
+  claim every run in runs {
+    run.section == section and is_run(run, members, lengths, section_size)
+  }
+
+  from = section * section_size
+  to = min(from + section_size, lengths.size)
+  unfold are_section_runs(runs, members[from..to], lengths[from..to], section, from)
+  prove every at in from..to { members[at] == members[from..to][at - from] }
+}
+
 // Each sequence's bucket in the counting sort.
 spec fn buckets_of<T: Exact>(sequences: [[T]], shared_bucket: Int) -> [Int] {
   opaque
