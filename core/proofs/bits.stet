@@ -41,3 +41,27 @@ pub proof fn ones_of_parts(mask: u64, part: u64, lane: Int) {
   bits_of_difference(mask, part)
   if lane > 0 { ones_of_parts(mask, part, lane - 1) }
 }
+
+pub proof fn ones_rise(mask: u64, lane: Int, higher: Int) {
+  require lane <= higher
+  decreases higher - lane
+  claim ones_below(mask, lane) <= ones_below(mask, higher)
+
+  if lane < higher { ones_rise(mask, lane, higher - 1) }
+}
+
+pub proof fn low_ones_are_counted(mask: u64, lane: Int) {
+  require 0 <= lane < 64
+  decreases lane
+  claim (mask & ~(u64.max_value() <<% lane)).count_ones() == ones_below(mask, lane)
+
+  if lane > 0 { low_ones_are_counted(mask, lane - 1) }
+}
+
+pub proof fn zeros_add_no_ones(mask: u64, lane: Int, higher: Int) {
+  require lane <= higher, every k in lane..higher { not has_bit(mask, k) }
+  decreases higher - lane
+  claim ones_below(mask, lane) == ones_below(mask, higher)
+
+  if lane < higher { zeros_add_no_ones(mask, lane, higher - 1) }
+}
