@@ -7,7 +7,7 @@ pub module
 
 import ./core/loading
 import ./core/placing
-import ./core/rules { Span, are_least_loaded, has_item, has_start, lengths_of, load_of }
+import ./core/rules { Span, has_item, has_start, lengths_of, load_of }
 import ./core/separating
 import ./core/sorting
 import ./core/weaving
@@ -34,6 +34,9 @@ pub type Plan<n> {
 // The lengths that were planned for, in the caller's order.
 spec fn Plan.lengths<n>(self) -> [Int] { @schedule.sorted.lengths }
 
+// The caller's index of each sequence, in the order that they were placed.
+spec fn Plan.order<n>(self) -> [Int] { @schedule.order }
+
 // Where the sequences that aren't empty are, in the order that they were placed.
 spec fn Plan.spans<n>(self) -> [Span] { @schedule.lanes.spans }
 
@@ -42,8 +45,10 @@ pub fn Plan.new<n, T: Plain>(sequences: [[T]]) -> Plan<n> {
   require 1 <= n <= max_lanes
   claim result.lengths() == lengths_of(sequences) and result.fits(sequences)
 
-  // Each sequence is at the end of the lane that was least loaded when its turn came.
-  claim are_least_loaded(result.spans(), n)
+  // Sequences go longest first, each whole, to the end of the lane that's least loaded then.
+  claim rules.is_longest_first(result.order(), lengths_of(sequences))
+    and rules.are_whole(result.spans(), result.order(), lengths_of(sequences))
+    and rules.are_least_loaded(result.spans(), n)
 
   Plan.of(placing.place<n, T>(sequences, sorting.section_size_for(sequences, n)))
 }
@@ -150,6 +155,10 @@ pub data Fullness { items: Size, slots: Size } where items <= slots
 pub fn Plan.fullness<n>(self) -> Fullness {
   claim result.items == @loads.sum() and result.slots == @steps * n
 
+  // It counts the caller's items, and no padding.
+  claim result.items == @lengths().sum()
+
+  proof rules.loads_add_up(@loads, @spans(), @order(), @lengths())
   Fullness { items: @loads.sum(load => Int(load)), slots: @steps * n }
 }
 

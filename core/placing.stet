@@ -1,10 +1,13 @@
 // Decides where each sequence goes: the longest first, each at the end of the least loaded lane.
 
+part proofs/placing
+
 import ./lists
 import ./loading { Lane, LaneQueue, Lanes, max_lanes }
-import ./rules
+import ./proofs/bits
+import ./rules { Span, are_whole, is_longest_first }
 import ./sorting { Member, Run, SectionSize, Sorted }
-import ./spots { Spot, block_steps, lane_of, step_of }
+import ./spots { Spot, block_steps, lane_of, spot_of, starts_before, step_of }
 
 // Where a sequence is: its item i is in batch `start + i`, at position `lane`. `sequence` is its
 // index in the caller's list.
@@ -52,7 +55,14 @@ pub type Schedule<n> {
   pub readonly section_groups: List<List<Size>>,
   // The most steps that any group covers.
   pub readonly reach: u16,
+  // The caller's index of each sequence, in the order that they were placed. A sequence's position
+  // here is its *turn*, which is also that of its span and its spot.
+  pub readonly order: ProofOnly<List<Int>>,
 }
+  claim is_longest_first(@order, @sorted.lengths)
+    and are_whole(@lanes.spans, @order, @sorted.lengths)
+  claim @spots.size == @lanes.spans.size
+    and every turn, span in @lanes.spans { @spots[turn] == spot_of(span.start, span.lane) }
 
 // How best to reach the sequences' memory. The choice affects only speed.
 pub type Access =
@@ -97,10 +107,10 @@ pub fn place<n, T: Plain>(sequences: [[T]], section_size: SectionSize) -> Schedu
   claim result.sorted.lengths == rules.lengths_of(sequences)
 
   sorted = sorting.longest_first(sequences, section_size)
-  (groups, lanes) = if sorted.sections is [runs] {
-    place_runs<n>(runs)
+  (groups, lanes, order) = if sorted.sections is [runs] {
+    place_runs<n>(runs, proof_only(sorted))
   } else {
-    place_runs<n>(sorted.merged_runs())
+    place_runs<n>(sorted.merged_runs(), proof_only(sorted))
   }
 
   var reach: u16 = 0, section_groups = List.filled(sorted.sections.size, List<Size>())
@@ -110,19 +120,22 @@ pub fn place<n, T: Plain>(sequences: [[T]], section_size: SectionSize) -> Schedu
     section_groups[group.section].push(index)
   }
 
-  Schedule {
-    spots: spots.of_starts<n>(lanes.start_masks()),
-    sorted,
-    lanes,
-    groups,
-    section_groups,
-    reach,
-  }
+  all_spots = spots.of_starts<n>(lanes.start_masks())
+  proof spots_are_spans(all_spots, lanes.start_masks(), lanes.spans, n)
+  Schedule { sorted, lanes, spots: all_spots, groups, section_groups, reach, order }
 }
 
-simd fn place_runs<n>(runs: [Run]) -> (List<Group>, Lanes<n>) {
+simd fn place_runs<n>(
+  runs: [Run],
+  sorted: ProofOnly<Sorted>,
+) -> (List<Group>, Lanes<n>, ProofOnly<List<Int>>) {
   require 1 <= n <= max_lanes
+  proved require sorted.are_merged(runs) and runs.sum(run => run.count) == sorted.lengths.size
+  claim is_longest_first(result.2, sorted.lengths)
+    and are_whole(result.1.spans, result.2, sorted.lengths)
 
+  spec order = sorted.order_of(runs)
+  proof sorting.runs_cover(sorted, runs, 0, sorted.lengths.size)
   items = runs.sum(run => run.length * run.count)
   longest = runs.first()?.length else 0
   max_piece = max_piece_for(items / max(runs.sum(run => Int(run.count)), 1))
@@ -130,11 +143,28 @@ simd fn place_runs<n>(runs: [Run]) -> (List<Group>, Lanes<n>) {
   var queue = LaneQueue<n>.new(items, longest)
   var groups = List<Group>(), continued: Size = 0, placed: Size = 0
   groups.reserve(runs.size + items / (n * block_steps) + 32)
-  for run in runs {
+  for index, run in runs {
+    invariant placed == queue.spans.size and placed == runs[..index].sum(earlier => earlier.count)
+    invariant placed <= order.size
+      and every turn, span in queue.spans { span.length == sorted.lengths[order[turn]] }
+
+    proof sorting.order_has_run(sorted, runs, index)
+    proof sorting.run_has_sequences(sorted, run)
+    spec first_turn = placed
+    prove every turn in first_turn..first_turn + run.count {
+      sorted.lengths[order[turn]] == run.length
+    }
+
     if run.length == 0 { break }
     size = min(run.length, max_piece)
     var left = run.count
     while left > 0 {
+      invariant placed == queue.spans.size
+        and left <= run.count
+        and placed + left == first_turn + run.count
+      invariant every turn, span in queue.spans { span.length == sorted.lengths[order[turn]] }
+      decreases (left, Int.max_value() - queue.step)
+
       first_step = queue.step
       limit = first_step - first_step % block_steps + block_steps
       count = queue.add_to_least_loaded(run.length, left, limit)
@@ -161,7 +191,7 @@ simd fn place_runs<n>(runs: [Run]) -> (List<Group>, Lanes<n>) {
     add_later_pieces(edit groups, edit continued, Int.max_value())
   }
 
-  (groups, queue.finish())
+  (groups, queue.finish(), proof_only(order))
 }
 
 // Adds the next piece of each group from `continued` on, so long as it begins before this step.

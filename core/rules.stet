@@ -37,6 +37,13 @@ pub spec fn items_in(sequences: [Int], lengths: [Int]) -> Int {
 // The steps `start..start + length` of one lane, which hold one sequence.
 pub spec data Span { lane: Int, start: Int, length: Int }
 
+// Taken in this order, each sequence that isn't empty has one span, of its own length.
+pub spec fn are_whole(spans: [Span], order: [Int], lengths: [Int]) -> Bool {
+  spans.size <= order.size and every turn, sequence in order {
+    lengths.get(sequence) == if turn < spans.size { spans[turn].length } else { 0 }
+  }
+}
+
 // The number of items that these spans put in a lane.
 pub spec fn load_of(spans: [Span], lane: Int) -> Int {
   spans.sum(span => if span.lane == lane { span.length } else { 0 })
@@ -106,7 +113,7 @@ pub proof fn items_fill_load(spans: [Span], lane_count: Int, step: Int, lane: In
   }
 }
 
-proof fn without_last(spans: [Span], lane_count: Int) {
+pub proof fn without_last(spans: [Span], lane_count: Int) {
   spec earlier = spans[..spans.size - 1]
   spec last = spans[spans.size - 1]
 
@@ -118,4 +125,43 @@ proof fn without_last(spans: [Span], lane_count: Int) {
   }
 
   prove every turn in 0..earlier.size { earlier[..turn] == spans[..turn] }
+}
+
+pub proof fn loads_add_up(loads: [Int], spans: [Span], order: [Int], lengths: [Int]) {
+  require are_least_loaded(spans, loads.size),
+    are_whole(spans, order, lengths),
+    is_longest_first(order, lengths)
+  require every lane, load in loads { load == load_of(spans, lane) }
+  claim loads.sum() == lengths.sum()
+
+  spans_are_stacked(spans, loads.size)
+  lanes_add_up(loads, spans)
+  each_comes_once(order, lengths, 0, lengths.size)
+  prove every turn in 0..order.size + 1 {
+    items_in(order[..turn], lengths) == spans[..min(turn, spans.size)].sum(span => span.length)
+  }
+}
+
+proof fn lanes_add_up(loads: [Int], spans: [Span]) {
+  require every lane, load in loads { load == load_of(spans, lane) }
+  claim loads.sum() == spans.sum(span => if 0 <= span.lane < loads.size { span.length } else { 0 })
+
+  if loads.size > 0 { lanes_add_up(loads[..loads.size - 1], spans) }
+}
+
+pub proof fn each_comes_once(order: [Int], lengths: [Int], from: Int, to: Int) {
+  require 0 <= from,
+    to <= lengths.size,
+    order.size == to - from,
+    order.all_distinct(sequence => sequence)
+  require every sequence in order { from <= sequence < to }
+  decreases order.size
+  claim every sequence in from..to { order.has(sequence) }
+  claim items_in(order, lengths) == lengths[from..to].sum()
+
+  pigeonhole_in_range(order, sequence => sequence, from, to)
+  if order.find_where(sequence => sequence == to - 1) is some(at) {
+    each_comes_once(order.without(at), lengths, from, to - 1)
+    sum_without(order, at, sequence => lengths.get(sequence) else 0)
+  }
 }

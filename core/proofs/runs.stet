@@ -85,24 +85,7 @@ pub proof fn runs_cover(sorted: Sorted, runs: [Run], from: Int, to: Int) {
     run_has_sequences(sorted, run)
   }
 
-  each_comes_once(order, sorted.lengths, from, to)
-}
-
-proof fn each_comes_once(order: [Int], lengths: [Int], from: Int, to: Int) {
-  require 0 <= from,
-    to <= lengths.size,
-    order.size == to - from,
-    order.all_distinct(sequence => sequence)
-  require every sequence in order { from <= sequence < to }
-  decreases order.size
-  claim every sequence in from..to { order.has(sequence) }
-  claim rules.items_in(order, lengths) == lengths[from..to].sum()
-
-  pigeonhole_in_range(order, sequence => sequence, from, to)
-  if order.find_where(sequence => sequence == to - 1) is some(at) {
-    each_comes_once(order.without(at), lengths, from, to - 1)
-    sum_without(order, at, sequence => lengths.get(sequence) else 0)
-  }
+  rules.each_comes_once(order, sorted.lengths, from, to)
 }
 
 pub proof fn section_is_covered(sorted: Sorted, section: Int) {
@@ -152,4 +135,20 @@ proof fn sections_in_turn(sorted: Sorted, count: Int) {
     prove runs
       == sorted.sections[..count - 1].flat_map(section => section) + sorted.sections[count - 1]
   }
+}
+
+// A run's sequences come after those of the runs before it.
+pub proof fn order_has_run(sorted: Sorted, runs: [Run], index: Int) {
+  spec first = runs[..index].sum(run => run.count)
+
+  require 0 <= index < runs.size
+  decreases runs.size
+
+  claim 0 <= first
+    and first + runs[index].count <= sorted.order_of(runs).size
+    and every turn in first..first + runs[index].count {
+      sorted.order_of(runs)[turn] == sorted.sequences_of(runs[index])[turn - first]
+    }
+
+  if index < runs.size - 1 { order_has_run(sorted, runs[..runs.size - 1], index) }
 }
