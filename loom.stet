@@ -7,7 +7,7 @@ pub module
 
 import ./core/loading
 import ./core/placing
-import ./core/rules { Span, has_item, has_start, lengths_of, load_of }
+import ./core/rules { has_item, has_start, lengths_of, load_of }
 import ./core/separating
 import ./core/sorting
 import ./core/weaving
@@ -17,6 +17,9 @@ pub const max_lanes = loading.max_lanes
 pub type Lane = loading.Lane
 pub type Placement = placing.Placement
 pub type Placements = placing.Placements
+
+// Only claims use this.
+pub type Span = rules.Span
 
 // Says which lane each sequence goes in, and when. It depends only on the sequences' lengths.
 pub type Plan<n> {
@@ -58,7 +61,12 @@ fn Plan.of<n>(take schedule: placing.Schedule<n>) -> Plan<n> {
 }
 
 // Goes through the sequences that aren't empty, in order of their start and then of their lane.
-pub fn Plan.placements<n>(self) -> Placements { @schedule.placements() }
+pub fn Plan.placements<n>(self) -> Placements {
+  claim result.remaining()
+    == range_list(0, @spans().size).map(turn => (@order()[turn], @spans()[turn]))
+
+  @schedule.placements()
+}
 
 // Says whether these sequences have the lengths that were planned for, in the same order.
 pub fn Plan.fits<n, T: Plain>(self, sequences: [[T]]) -> Bool {

@@ -1,6 +1,6 @@
 // Decides where each sequence goes: the longest first, each at the end of the least loaded lane.
 
-part proofs/placing
+part proofs/placing, proofs/groups
 
 import ./lists
 import ./loading { Lane, LaneQueue, Lanes, max_lanes }
@@ -43,6 +43,53 @@ pub fn Group.origin(self) -> Size { @first_step - @first_step % block_steps }
 
 pub fn Group.end_step(self) -> Int { @first_step + @steps }
 
+pub spec fn Group.has_turn(self, turn: Int) -> Bool { @first_spot <= turn < @first_spot + @count }
+
+// Its members are the sequences that had its turns.
+pub spec fn Group.has_members(self, order: [Int], sorted: Sorted) -> Bool {
+  opaque
+
+  @count > 0
+    and @first_spot + @count <= order.size
+    and @first_member + @count <= sorted.members.size
+    and every turn in @first_spot..@first_spot + @count {
+      member = sorted.members[@first_member + turn - @first_spot]
+      member < sorted.section_size and order[turn] == @section * sorted.section_size + member
+    }
+}
+
+// Its piece of each of its turns' spans is within its steps, and begins in its first block.
+pub spec fn Group.has_spans(self, spans: [Span]) -> Bool {
+  opaque
+
+  @first_spot + @count <= spans.size
+    and 0 < @size <= @length - @offset
+    and @offset % block_steps == 0
+    and every turn in @first_spot..@first_spot + @count {
+      step = spans[turn].start + @offset
+      spans[turn].length == @length
+        and @first_step <= step <= @first_step + @steps - @size
+        and step / block_steps == @first_step / block_steps
+    }
+}
+
+// The first group that reaches this turn has its first piece.
+pub spec fn has_first_piece(groups: [Group], turn: Int) -> Bool {
+  opaque
+
+  any index, group in groups {
+    group.offset == 0
+      and group.has_turn(turn)
+      and every earlier in 0..index { groups[earlier].first_spot + groups[earlier].count <= turn }
+  }
+}
+
+pub spec fn are_by_step(groups: [Group]) -> Bool {
+  every j in 0..groups.size {
+    every i in 0..j { groups[i].first_step <= groups[j].first_step }
+  }
+}
+
 pub type Schedule<n> {
   pub readonly sorted: Sorted,
   pub readonly lanes: Lanes<n>,
@@ -63,6 +110,9 @@ pub type Schedule<n> {
     and are_whole(@lanes.spans, @order, @sorted.lengths)
   claim @spots.size == @lanes.spans.size
     and every turn, span in @lanes.spans { @spots[turn] == spot_of(span.start, span.lane) }
+  claim are_groups(@groups, Turns { spans: @lanes.spans, order: @order, sorted: @sorted })
+    and are_by_step(@groups)
+  claim every group in @groups { not group.has_more() or is_continued(group, @groups) }
 
 // How best to reach the sequences' memory. The choice affects only speed.
 pub type Access =
@@ -133,6 +183,9 @@ simd fn place_runs<n>(
   proved require sorted.are_merged(runs) and runs.sum(run => run.count) == sorted.lengths.size
   claim is_longest_first(result.2, sorted.lengths)
     and are_whole(result.1.spans, result.2, sorted.lengths)
+  claim are_groups(result.0, Turns { spans: result.1.spans, order: result.2, sorted })
+    and are_by_step(result.0)
+  claim every group in result.0 { not group.has_more() or is_continued(group, result.0) }
 
   spec order = sorted.order_of(runs)
   proof sorting.runs_cover(sorted, runs, 0, sorted.lengths.size)
@@ -144,6 +197,12 @@ simd fn place_runs<n>(
   var groups = List<Group>(), continued: Size = 0, placed: Size = 0
   groups.reserve(runs.size + items / (n * block_steps) + 32)
   for index, run in runs {
+    invariant are_groups(groups, Turns { spans: queue.spans, order, sorted })
+      and are_queued(groups, continued, max_piece)
+    invariant every group in groups {
+      group.first_step <= queue.step and (has_pieces or not group.has_more())
+    }
+
     invariant placed == queue.spans.size and placed == runs[..index].sum(earlier => earlier.count)
     invariant placed <= order.size
       and every turn, span in queue.spans { span.length == sorted.lengths[order[turn]] }
@@ -159,6 +218,12 @@ simd fn place_runs<n>(
     size = min(run.length, max_piece)
     var left = run.count
     while left > 0 {
+      invariant are_groups(groups, Turns { spans: queue.spans, order, sorted })
+        and are_queued(groups, continued, max_piece)
+      invariant every group in groups {
+        group.first_step <= queue.step and (has_pieces or not group.has_more())
+      }
+
       invariant placed == queue.spans.size
         and left <= run.count
         and placed + left == first_turn + run.count
@@ -167,11 +232,22 @@ simd fn place_runs<n>(
 
       first_step = queue.step
       limit = first_step - first_step % block_steps + block_steps
+      spec earlier = Turns { spans: queue.spans, order, sorted }
       count = queue.add_to_least_loaded(run.length, left, limit)
+      prove count > 0 or queue.spans == earlier.spans
       if count == 0 { continue }
 
-      if has_pieces { add_later_pieces(edit groups, edit continued, first_step) }
-      groups.push(Group {
+      if has_pieces {
+        add_later_pieces(
+          edit groups,
+          edit continued,
+          first_step,
+          proof_only(earlier),
+          proof_only(max_piece),
+        )
+      }
+
+      group = Group {
         section: run.section,
         first_member: run.first + run.count - left,
         first_spot: placed,
@@ -181,47 +257,95 @@ simd fn place_runs<n>(
         size: u16(size),
         first_step,
         steps: u16(min(queue.step, limit - 1) - first_step + size),
-      })
+      }
 
+      proof {
+        unfold sorting.is_run(run, sorted.members, sorted.lengths, sorted.section_size)
+        one_more_first_piece(groups, group, earlier, queue.spans)
+        one_more_queued(groups, group, continued, max_piece)
+      }
+
+      groups.push(group)
       (placed, left) = (placed + count, left - count)
     }
   }
 
   if has_pieces {
-    add_later_pieces(edit groups, edit continued, Int.max_value())
+    add_later_pieces(
+      edit groups,
+      edit continued,
+      Int.max_value(),
+      proof_only(Turns { spans: queue.spans, order, sorted }),
+      proof_only(max_piece),
+    )
   }
 
+  proof unfold are_queued(groups, continued, max_piece)
   (groups, queue.finish(), proof_only(order))
 }
 
 // Adds the next piece of each group from `continued` on, so long as it begins before this step.
 // As an `inline fn`, this would add minutes to a caller's build.
-fn add_later_pieces(edit groups: List<Group>, edit continued: Size, step: Int) {
+fn add_later_pieces(
+  edit groups: List<Group>,
+  edit continued: Size,
+  step: Int,
+  turns: ProofOnly<Turns>,
+  max_piece: ProofOnly<Size>,
+) {
+  proved require are_groups(groups, turns) and are_queued(groups, continued, max_piece)
+  proved require every group in groups { group.first_step <= step }
+  claim are_groups(groups, turns) and are_queued(groups, continued, max_piece)
+  claim are_caught_up(groups, continued, step)
+    and every group in groups { group.first_step <= step }
+
   while groups.get(continued) is some(group) {
+    invariant are_groups(groups, turns) and are_queued(groups, continued, max_piece)
+    invariant every other in groups { other.first_step <= step }
+    decreases groups[min(continued, groups.size)..].sum(
+      other => 1 + max(other.length - other.offset, 0)
+    )
+
+    prove group.size > 0 by {
+      unfold are_groups(groups, turns)
+      unfold group.has_spans(turns.spans)
+    }
+
     offset = group.offset + group.size
     if offset < group.length {
       first_step = group.first_step + group.size
+      prove group.size == max_piece
+          and group.size % block_steps == 0
+          and are_caught_up(groups, continued, first_step)
+          and every other in groups { other.first_step <= first_step } by {
+        unfold are_queued(groups, continued, max_piece)
+      }
+
       if first_step >= step { return }
       size = u16(min(group.length - offset, group.size))
-      groups.push(Group {
-        ..group,
-        offset,
-        size,
-        first_step,
-        steps: group.steps - group.size + size,
-      })
+      next = Group { ..group, offset, size, first_step, steps: group.steps - group.size + size }
+      proof one_more_later_piece(groups, group, next, turns)
+      proof one_more_queued(groups, next, continued, max_piece)
+      groups.push(next)
     }
 
+    proof one_more_continued(groups, continued, max_piece)
     continued += 1
   }
 }
 
 pub fn Schedule.placements<n>(self) -> Placements {
+  claim result.remaining()
+    == range_list(0, @lanes.spans.size).map(turn => (@order[turn], @lanes.spans[turn]))
+
+  spec turns = Turns { spans: @lanes.spans, order: @order, sorted: @sorted }
+  proof unfold are_groups(@groups, turns)
   Placements {
     section_size: @sorted.section_size,
     members: @sorted.members,
     spots: @spots,
     groups: @groups,
+    turns: proof_only(turns),
   }
 }
 
@@ -232,20 +356,54 @@ pub type Placements {
   spots: [Spot],
   groups: [Group],
   index: Size = 0,
+  turns: ProofOnly<Turns>,
+}
+  claim @section_size == @turns.sorted.section_size and @members == @turns.sorted.members
+  claim @spots.size == @turns.spans.size and @turns.spans.size <= @turns.order.size
+  claim every turn, span in @turns.spans {
+    0 <= span.lane < max_lanes
+      and @spots[turn] == spot_of(span.start, span.lane)
+      and span.start >= 0
+  }
+  claim every group in @groups {
+    group.has_spans(@turns.spans) and group.has_members(@turns.order, @turns.sorted)
+  }
+  claim every turn in @index..@turns.spans.size { has_first_piece(@groups, turn) }
+
+// The sequences that it has yet to return, each with its span.
+pub spec fn Placements.remaining(self) -> [(Int, Span)] {
+  range_list(@index, @turns.spans.size).map(turn => (@turns.order[turn], @turns.spans[turn]))
 }
 
 pub Placements is Iterator {
   fn next(edit self) -> Placement? {
     claim result is none or old @index < @index <= @spots.size
     claim @spots.size == old @spots.size
+    claim (old self).remaining()
+      == if result is some(next) {
+        [(next.sequence, Span { lane: next.lane, start: next.start, length: next.length })]
+          + @remaining()
+      } else {
+        []
+      }
 
     index = @index
     spot = try @spots.get(index)
     passed = @groups.find_where(group => index < group.first_spot + group.count)
       else panic("every spot is in a group")
+    prove @groups[passed].offset == 0 and @groups[passed].has_turn(index) by {
+      unfold has_first_piece(@groups, index)
+    }
+
+    prove every turn in index..@turns.spans.size { has_first_piece(@groups[passed..], turn) }
     @groups = @groups[passed..]
     @index += 1
     group = @groups[0]
+    proof {
+      unfold group.has_spans(@turns.spans)
+      unfold group.has_members(@turns.order, @turns.sorted)
+    }
+
     member = @members[group.first_member + index - group.first_spot]
     Placement {
       sequence: group.section * @section_size + member,
