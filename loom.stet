@@ -7,7 +7,7 @@ pub module
 
 import ./core/loading
 import ./core/placing
-import ./core/rules { has_item, has_start, lengths_of, load_of }
+import ./core/rules { has_item, has_start, is_at, lengths_of, load_of }
 import ./core/separating
 import ./core/sorting
 import ./core/weaving
@@ -42,6 +42,8 @@ spec fn Plan.order<n>(self) -> [Int] { @schedule.order }
 
 // Where the sequences that aren't empty are, in the order that they were placed.
 spec fn Plan.spans<n>(self) -> [Span] { @schedule.lanes.spans }
+
+spec fn Plan.span_of<n>(self, sequence: Int) -> Span { rules.span_of(@spans(), @order(), sequence) }
 
 // Plans n lanes for these sequences, where n is from 1 to 64.
 pub fn Plan.new<n, T: Plain>(sequences: [[T]]) -> Plan<n> {
@@ -132,6 +134,13 @@ pub fn Plan.separate<n, R: Plain>(self, results: [[R; n]]) -> Separated<R> {
 // wanted of a hash or a total. An empty sequence gets `if_empty`.
 pub fn Plan.last_results<n, R: Plain>(self, results: [[R; n]], if_empty: R) -> List<R> {
   require n > 0, results.size == @steps
+  claim result.size == @lengths().size and every sequence, length in @lengths() {
+    if length == 0 {
+      identical(result[sequence], if_empty)
+    } else {
+      is_at(result[sequence], results, @span_of(sequence), length - 1)
+    }
+  }
 
   separating.last_results(results, @schedule, @schedule.access(), if_empty)
 }

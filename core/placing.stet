@@ -1,6 +1,6 @@
 // Decides where each sequence goes: the longest first, each at the end of the least loaded lane.
 
-part proofs/placing, proofs/groups
+part proofs/placing, proofs/groups, proofs/moving
 
 import ./lists
 import ./loading { Lane, LaneQueue, Lanes, max_lanes }
@@ -113,6 +113,13 @@ pub type Schedule<n> {
   claim are_groups(@groups, Turns { spans: @lanes.spans, order: @order, sorted: @sorted })
     and are_by_step(@groups)
   claim every group in @groups { not group.has_more() or is_continued(group, @groups) }
+  claim @section_groups.size == @sorted.sections.size
+    and are_indexed(@section_groups, @groups, @groups.size)
+  claim every group in @groups { group.steps <= @reach }
+
+pub spec fn Schedule.span_of<n>(self, sequence: Int) -> Span {
+  rules.span_of(@lanes.spans, @order, sequence)
+}
 
 // How best to reach the sequences' memory. The choice affects only speed.
 pub type Access =
@@ -166,6 +173,9 @@ pub fn place<n, T: Plain>(sequences: [[T]], section_size: SectionSize) -> Schedu
   var reach: u16 = 0, section_groups = List.filled(sorted.sections.size, List<Size>())
   for edit indexes in section_groups { indexes.reserve(groups.size / sorted.sections.size) }
   for index, group in groups {
+    invariant are_indexed(section_groups, groups, index)
+      and every k in 0..index { groups[k].steps <= reach }
+
     reach = max(reach, group.steps)
     section_groups[group.section].push(index)
   }

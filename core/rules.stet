@@ -44,6 +44,24 @@ pub spec fn are_whole(spans: [Span], order: [Int], lengths: [Int]) -> Bool {
   }
 }
 
+// An empty sequence has no place, so it gets a span with no steps.
+pub spec fn span_of(spans: [Span], order: [Int], sequence: Int) -> Span {
+  opaque
+
+  if order.find(sequence) is some(turn) and turn < spans.size {
+    spans[turn]
+  } else {
+    Span { lane: 0, start: 0, length: 0 }
+  }
+}
+
+// The batches have this item at the span's step i.
+pub spec fn is_at<T: Exact, n>(item: T, batches: [[T; n]], span: Span, i: Int) -> Bool {
+  0 <= span.start + i < batches.size
+    and 0 <= span.lane < n
+    and identical(batches[span.start + i][span.lane], item)
+}
+
 // The number of items that these spans put in a lane.
 pub spec fn load_of(spans: [Span], lane: Int) -> Int {
   spans.sum(span => if span.lane == lane { span.length } else { 0 })

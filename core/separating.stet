@@ -5,6 +5,7 @@ import ./copying { copy_by, prefetch_range }
 import ./lists
 import ./loading { max_lanes }
 import ./placing { Access, Schedule }
+import ./rules { is_at }
 import ./sorting { Member, Sorted }
 import ./spots { Spot, block_steps, lane_of, step_of }
 import ./tiles { Stride, tile_steps }
@@ -173,12 +174,38 @@ pub fn last_results<T: Plain, n>(
   access: Access,
   if_empty: T,
 ) -> List<T> {
+  claim result.size == schedule.sorted.lengths.size
+    and every sequence, last in result { is_last(last, batches, schedule, sequence, if_empty) }
+
   var lasts = List.filled(schedule.sorted.members.size, if_empty)
   lasts.parallel_chunks(schedule.sorted.section_size, (first, edit own) => {
+    invariant every sequence, last in lasts {
+      if sequence < first {
+        is_last(last, batches, schedule, sequence, if_empty)
+      } else {
+        identical(last, if_empty)
+      }
+    }
+
     write_lasts(batches, schedule, access, first / schedule.sorted.section_size, edit own)
   })
 
   lasts
+}
+
+spec fn is_last<T: Exact, n>(
+  last: T,
+  batches: [[T; n]],
+  schedule: Schedule<n>,
+  sequence: Int,
+  if_empty: T,
+) -> Bool {
+  length = schedule.sorted.lengths.get(sequence) else return false
+  if length == 0 {
+    identical(last, if_empty)
+  } else {
+    is_at(last, batches, schedule.span_of(sequence), length - 1)
+  }
 }
 
 fn write_lasts<T: Plain, n>(
@@ -188,8 +215,23 @@ fn write_lasts<T: Plain, n>(
   section: Size,
   edit lasts: [T],
 ) {
+  spec first = section * schedule.sorted.section_size
+  spec lengths = schedule.sorted.lengths
+
+  proved require lasts.size <= schedule.sorted.section_size and first + lasts.size <= lengths.size
+  claim every sequence in first..first + lasts.size {
+    is_last(lasts[sequence - first], batches, schedule, sequence, (old lasts)[sequence - first])
+  }
+
+  spec before = lasts
   indexes = schedule.section_groups[section]
   for position, index in indexes {
+    invariant every member, last in lasts {
+      if lengths[first + member] == 0 or schedule.has_moved(section, position, member, 0) {
+        is_last(last, batches, schedule, first + member, before[member])
+      }
+    }
+
     if access is not :cached and indexes.get(position + 1) is some(next) {
       near = schedule.groups[next]
       if near.length <= 16 {  // Then most of its batches have a result that's wanted.
@@ -199,10 +241,26 @@ fn write_lasts<T: Plain, n>(
 
     group = schedule.groups[index]
     if group.offset > 0 { continue }
+    proof placing.group_has_pieces(schedule, group)
     members = schedule.members_of(group)
     ends = batches[group.origin() + group.length - 1..]
     for i, spot in schedule.spots_of(group) {
+      invariant every member, last in lasts {
+        if lengths[first + member] == 0
+            or schedule.has_moved(section, position, member, 0)
+            or any k in 0..i { members[k] == member } {
+          is_last(last, batches, schedule, first + member, before[member])
+        }
+      }
+
+      prove schedule.sequence_in(group, i) == first + members[i]
       lasts[members[i]] = ends[step_of(spot)][lane_of(spot)]
     }
+  }
+
+  prove every member in 0..lasts.size {
+    if lengths[first + member] != 0 { schedule.has_moved(section, indexes.size, member, 0) }
+  } by {
+    placing.section_moves(schedule, section, member, 0)
   }
 }

@@ -50,6 +50,22 @@ spec fn are_groups(groups: [Group], turns: Turns) -> Bool {
   }) and every turn in 0..turns.spans.size { has_first_piece(groups, turn) }
 }
 
+// Each section lists its own groups from before `end`, in order.
+spec fn are_indexed(section_groups: [List<Size>], groups: [Group], end: Int) -> Bool {
+  require end <= groups.size
+
+  (every index in 0..end {
+    groups[index].section < section_groups.size and section_groups[groups[index].section].has(index)
+  })
+    and every section, indexes in section_groups {
+      every k, index in indexes {
+        index < end
+          and groups[index].section == section
+          and every earlier in 0..k { indexes[earlier] < index }
+      }
+    }
+}
+
 proof fn one_more_first_piece(groups: [Group], group: Group, earlier: Turns, spans: [Span]) {
   require are_groups(groups, earlier),
     group.has_spans(spans),
