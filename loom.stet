@@ -80,6 +80,21 @@ pub fn Plan.fits<n, T: Plain>(self, sequences: [[T]]) -> Bool {
 // Returns a batch for each step. The sequences needn't be the ones that were planned for, so long
 // as they fit, so one plan can weave both values and their weights. It panics if they don't.
 pub fn Plan.weave<n, T: Addable>(self, sequences: [[T]], padding: T = 0) -> List<[T; n]> {
+  claim lengths_of(sequences) == @lengths() and result.size == @steps
+
+  // Each sequence is whole and in order, in one lane, and all the rest is padding.
+  claim every index, sequence in sequences {
+    every i, item in sequence { is_at(item, result, @span_of(index), i) }
+  }
+
+  claim every step, batch in result {
+    every lane in 0..n {
+      has_item(@spans(), step, lane) or identical(batch[lane], padding)
+    }
+  } by {
+    rules.items_fill_load(@spans(), n, step, lane)
+  }
+
   // The sequences that aren't empty are checked as they're copied.
   if not @schedule.sorted.matches(sequences, 0) {
     panic("the sequences don't have the lengths that were planned for")

@@ -146,6 +146,12 @@ pub fn Schedule.placed_count<n>(self) -> Size { @spots.size }
 
 // Returns the groups whose first step is in `first..end`.
 pub fn Schedule.groups_in<n>(self, first: Int, end: Int) -> [Group] {
+  claim are_by_step(result)
+    and every group in result { @groups.has(group) and first <= group.first_step < end }
+  claim every group in @groups {
+    if first <= group.first_step < end { result.has(group) }
+  }
+
   begun = @groups[..@groups.partition_point(group => group.first_step < end)]
   begun[begun.partition_point(group => group.first_step < first)..]
 }

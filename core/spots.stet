@@ -18,6 +18,9 @@ pub inline fn step_of(spot: Spot) -> Size { spot / max_lanes }
 
 pub spec fn spot_of(step: Int, lane: Int) -> Int { step % block_steps * max_lanes + lane }
 
+// Where a spot is among rows that are `stride` apart.
+pub spec fn cell_of(spot: Spot, stride: Int) -> Int { lane_of(spot) * stride + step_of(spot) }
+
 // The number of bits in the masks before this step.
 pub spec fn starts_before(starts: [u64], step: Int) -> Int {
   require step <= starts.size

@@ -1,11 +1,14 @@
 // Moves items from sequences to batches. Each core takes a range of steps.
 
+part proofs/weaving
+
 import parallel
 import ./copying { copy_by, prefetch_range }
 import ./loading { Lanes, max_lanes }
 import ./placing { Access, Group, Schedule }
+import ./rules { is_at }
 import ./sorting { Member }
-import ./spots { Spot, block_steps, lane_of, step_of }
+import ./spots { Spot, block_steps, cell_of, lane_of, step_of }
 import ./tiles { Stride, tile_steps }
 import ./window { Window }
 
@@ -19,6 +22,22 @@ pub fn weave<T: Plain, n>(
   part_steps: Size = 1 << 14,
 ) -> List<[T; n]> {
   require 1 <= n <= max_lanes, part_steps > 0
+  claim result.size == schedule.lanes.steps
+  claim every index, length in schedule.sorted.lengths {
+    every item in 0..length {
+      index < sequences.size
+        and sequences[index].size == length
+        and is_at(sequences[index][item], result, schedule.span_of(index), item)
+    }
+  } by {
+    item_is_woven(result, sequences, schedule, padding, index, item)
+  }
+
+  claim every step, batch in result {
+    every lane in 0..n {
+      step < schedule.lanes.loads[lane] or identical(batch[lane], padding)
+    }
+  }
 
   var batches = List.filled(schedule.lanes.steps, [padding; n])
   match access {
@@ -32,6 +51,10 @@ pub fn weave<T: Plain, n>(
     :by_section => {
       bounds = bounds_of_equal_parts(schedule)
       parallel.parts(edit batches, bounds, (k, edit part) => {
+        invariant every step in 0..bounds[k] {
+          is_woven(batches[step], step, sequences, schedule, padding)
+        }
+
         weave_by_section(sequences, schedule, bounds[k], edit part, padding)
       })
     }
@@ -42,6 +65,8 @@ pub fn weave<T: Plain, n>(
 
 // Divides the steps into parts in which about the same number of sequences start.
 fn bounds_of_equal_parts<n>(schedule: Schedule<n>) -> List<Int> {
+  claim result.first() == 0 and result.last() == schedule.lanes.steps
+
   var bounds: List<Int> = [0]
   for group in schedule.groups {
     if group.first_spot * sorting.shares >= schedule.placed_count() * bounds.size {
@@ -66,10 +91,16 @@ fn weave_by_section<T: Plain, n>(
   padding: T,
 ) {
   require 1 <= n <= max_lanes
+  claim every i, batch in batches { is_woven(batch, first + i, sequences, schedule, padding) }
 
   var stretches = stretches_in(schedule, first, first + batches.size), loaded: Size? = none
   stretches.sort_by_int(stretch => stretch.section)
-  for stretch in stretches {
+  for index, stretch in stretches {
+    invariant every i, batch in batches {
+      is_woven(batch, first + i, sequences, schedule, padding)
+        or any k in index..stretches.size { stretches[k].first <= first + i < stretches[k].end }
+    }
+
     if loaded != stretch.section {
       section = sequences.chunk_up_to(stretch.section, schedule.sorted.section_size)
       for i in 0..section.size by 4 { section[i].prefetch(0) }
@@ -82,8 +113,16 @@ fn weave_by_section<T: Plain, n>(
 }
 
 fn stretches_in<n>(schedule: Schedule<n>, first: Size, end: Size) -> List<Stretch> {
+  claim every step in first..end {
+    any stretch in result { stretch.first <= step < stretch.end }
+  }
+
   var stretches = List<Stretch>(), start = first, section: Size = 0
   for group in schedule.groups_in(first, end) {
+    invariant every step in first..start {
+      any stretch in stretches { stretch.first <= step < stretch.end }
+    }
+
     // The sequences that cross a cut are copied twice, so a short stretch isn't worth one.
     if group.section != section and group.first_step - start >= 8 * group.length {
       stretches.push(Stretch { section, first: start, end: group.first_step })
@@ -107,6 +146,7 @@ fn weave_steps<T: Plain, n>(
   padding: T,
 ) {
   require 1 <= n <= max_lanes
+  claim every i, batch in batches { is_woven(batch, first + i, sequences, schedule, padding) }
 
   // Groups that began before these steps may reach into them.
   earliest = max(first - schedule.reach, 0)
@@ -117,20 +157,74 @@ fn weave_steps<T: Plain, n>(
   var window = Window.new(n, schedule.reach, origin, end - origin, padding), done = first
   (stride, section_size) = (window.stride, schedule.sorted.section_size)
   for index, group in groups {
+    invariant first <= done <= end and window.stride == stride and window.origin == origin
+    invariant every i in 0..done - first { has_items(batches[i], first + i, sequences, schedule) }
+    invariant every k in 0..index {
+      are_in_window(window.cells, stride, origin, sequences, schedule, groups[k], done)
+    }
+
+    prove schedule.groups.has(group) and group.steps <= schedule.reach
     if access is :by_group { prefetch_after(index, groups, sequences, schedule) }
     if group.end_step() <= first { continue }
     if group.end_step() > done + stride {
       ready = group.first_step - (group.first_step - done) % tile_steps
       tiles.to_batches(window.rows(done), stride, edit batches[done - first..ready - first])
+      prove every i in done - first..ready - first {
+        has_items(batches[i], first + i, sequences, schedule)
+      } by {
+        batch_is_complete(
+          batches[i],
+          first + i,
+          window.cells,
+          stride,
+          origin,
+          sequences,
+          schedule,
+          done,
+        )
+      }
+
       done = ready
     }
 
     section = sequences[group.section * section_size..]
     (members, spots) = (schedule.members_of(group), schedule.spots_of(group))
+    spec before = window.cells
     copy_group(section, group, members, spots, edit window.rows(group.origin()), stride)
+    prove is_copied(window.cells, before, stride, origin, sequences, schedule, group)
+    prove every k in 0..index + 1 {
+      are_in_window(window.cells, stride, origin, sequences, schedule, groups[k], done)
+    } by {
+      copy_keeps_group(
+        window.cells,
+        before,
+        stride,
+        origin,
+        sequences,
+        schedule,
+        group,
+        groups[k],
+        done,
+      )
+    }
   }
 
   tiles.to_batches(window.rows(done), stride, edit batches[done - first..])
+  prove every i in done - first..batches.size {
+    has_items(batches[i], first + i, sequences, schedule)
+  } by {
+    batch_is_complete(
+      batches[i],
+      first + i,
+      window.cells,
+      stride,
+      origin,
+      sequences,
+      schedule,
+      done,
+    )
+  }
+
   pad(schedule.lanes, first, edit batches, padding)
 }
 
@@ -187,6 +281,8 @@ inline fn copy_group<T: Plain>(
   edit rows: [T],
   stride: Stride,
 ) {
+  claim has_pieces(rows, old rows, section, group, members, spots, stride, spots.size)
+
   match group.size {
     0..=1 => copy_group_by<T, 1>(section, group, members, spots, edit rows, stride)
     2..=3 => copy_group_by<T, 2>(section, group, members, spots, edit rows, stride)
@@ -207,9 +303,13 @@ simd fn copy_group_by<T: Plain, width>(
 ) {
   require 0 < width <= group.size, width == 32 or group.size <= 2 * width
   require members.size == spots.size, group.offset + group.size <= group.length
+  claim has_pieces(rows, old rows, section, group, members, spots, stride, spots.size)
 
   (length, offset, size) = (group.length, group.offset, Size(group.size))
+  spec before = rows
   for i, spot in spots {
+    invariant has_pieces(rows, before, section, group, members, spots, stride, i)
+
     sequence = section[members[i]]
     if sequence.size != length {
       panic("the sequences don't have the lengths that were planned for")
@@ -223,8 +323,20 @@ simd fn copy_group_by<T: Plain, width>(
 // Replaces whatever the window held after the end of each lane.
 simd fn pad<T: Plain, n>(lanes: Lanes<n>, first: Size, edit batches: [[T; n]], padding: T) {
   require 1 <= n <= max_lanes
+  claim every i, batch in batches {
+    is_padded(batch, (old batches)[i], first + i, lanes.loads, padding)
+  }
 
+  spec before = batches
   for step in max(lanes.last_start, first)..first + batches.size {
+    invariant every i, done in batches {
+      if first + i < step {
+        is_padded(done, before[i], first + i, lanes.loads, padding)
+      } else {
+        identical(done, before[i])
+      }
+    }
+
     valid = lanes.valid(step)
     var batch = batches[step - first]
     for k in 0..n {

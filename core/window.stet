@@ -7,7 +7,11 @@ import ./tiles { Stride, tile_steps }
 // Holds any `stride` consecutive steps, with an item at `lane * stride + step - origin`. As the
 // steps go on, each row slides over what the next row has finished with, so nothing has to wrap or
 // move.
-pub type Window<T: Plain> { cells: List<T>, pub readonly stride: Stride, pub origin: Int }
+pub type Window<T: Plain> {
+  pub readonly cells: List<T>,
+  pub readonly stride: Stride,
+  pub origin: Int,
+}
 
 // Makes a window that holds `reach` steps with a tile to spare at each end, and can slide `slide`
 // steps from its origin. What it's filled with doesn't matter.
@@ -18,6 +22,8 @@ pub fn Window.new<T: Plain>(
   slide: Size,
   filler: T,
 ) -> Window<T> {
+  claim result.stride >= reach + 2 * tile_steps and result.origin == origin
+
   // Rows that are a power of two apart would compete for the same cache sets.
   stride = ((Int(reach).ceil_div(tile_steps) + 2) | 1) * tile_steps
   Window { cells: lists.filled(lanes * stride + slide, filler), stride, origin }
@@ -25,3 +31,17 @@ pub fn Window.new<T: Plain>(
 
 // Returns the rows from this step on.
 pub inline fn Window.rows(self, step: Int) -> edit [T] { @cells[step - @origin..] }
+
+// Entries that are less than a stride apart never share a cell.
+pub proof fn cells_are_apart(
+  stride: Stride,
+  lane: Int,
+  step: Int,
+  other_lane: Int,
+  other_step: Int,
+) {
+  claim if -stride < step - other_step < stride
+      and lane * stride + step == other_lane * stride + other_step {
+    lane == other_lane and step == other_step
+  }
+}

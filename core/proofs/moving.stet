@@ -14,11 +14,25 @@ pub spec fn Schedule.sequence_in<n>(self, group: Group, i: Int) -> Int {
   @order.get(group.first_spot + i) else -1
 }
 
-proof fn span_of_turn<n>(schedule: Schedule<n>, turn: Int) {
+pub proof fn span_of_turn<n>(schedule: Schedule<n>, turn: Int) {
   require 0 <= turn < schedule.lanes.spans.size
   claim schedule.span_of(schedule.order[turn]) == schedule.lanes.spans[turn]
 
   unfold rules.span_of(schedule.lanes.spans, schedule.order, schedule.order[turn])
+}
+
+pub proof fn span_is_within_lane<n>(schedule: Schedule<n>, sequence: Int) {
+  spec span = schedule.span_of(sequence)
+
+  require 0 <= sequence < schedule.sorted.lengths.size
+
+  claim span.length == schedule.sorted.lengths[sequence]
+    and 0 <= span.start
+    and 0 <= span.lane < n
+    and span.start + span.length <= schedule.lanes.loads[span.lane] <= schedule.lanes.steps
+
+  rules.spans_are_stacked(schedule.lanes.spans, n)
+  unfold rules.span_of(schedule.lanes.spans, schedule.order, sequence)
 }
 
 pub proof fn group_has_pieces<n>(schedule: Schedule<n>, group: Group) {
@@ -122,4 +136,18 @@ pub proof fn section_moves<n>(schedule: Schedule<n>, section: Size, member: Int,
     group_has_pieces(schedule, schedule.groups[index])
     prove schedule.groups[index].section == section
   }
+}
+
+// No two sequences share an entry.
+pub proof fn spans_are_apart<n>(schedule: Schedule<n>, a: Int, b: Int) {
+  spec (one, other) = (schedule.span_of(a), schedule.span_of(b))
+
+  claim a == b
+    or one.lane != other.lane
+    or one.start + one.length <= other.start
+    or other.start + other.length <= one.start
+
+  rules.spans_are_stacked(schedule.lanes.spans, n)
+  unfold rules.span_of(schedule.lanes.spans, schedule.order, a)
+  unfold rules.span_of(schedule.lanes.spans, schedule.order, b)
 }
