@@ -140,8 +140,14 @@ pub inline fn has_lane(mask: u64, lane: Lane) -> Bool {
 // order. Results for padding are dropped.
 pub fn Plan.separate<n, R: Plain>(self, results: [[R; n]]) -> Separated<R> {
   require n > 0, results.size == @steps
+  claim result.count() == @lengths().size
+    and every sequence, length in @lengths() { result.at(sequence).size == length }
 
   (items, offsets) = separating.separate(results, @schedule, @schedule.access())
+  prove every i, offset in offsets { offset <= items.size } by {
+    separating.offsets_add_up(@schedule.sorted, i, offsets.size - 1)
+  }
+
   Separated { items, offsets }
 }
 
@@ -167,6 +173,8 @@ pub type Separated<R: Plain> {
   // Sequence i's results are `items[offsets[i]..offsets[i + 1]]`.
   pub readonly offsets: List<Size>,
 }
+  claim @offsets.first() == 0 and @offsets.last() == @items.size
+  claim every i in 1..@offsets.size { @offsets[i - 1] <= @offsets[i] <= @items.size }
 
 // Returns the number of sequences, including empty ones.
 pub fn Separated.count(self) -> Size { @offsets.size - 1 }
@@ -179,7 +187,12 @@ pub fn Separated.at(self, sequence: Size) -> [R] {
 }
 
 // Returns every sequence's results, without copying them, in the form that `Plan.weave` takes.
-pub fn Separated.slices(self) -> List<[R]> { List.filled_by(@count(), sequence => @at(sequence)) }
+pub fn Separated.slices(self) -> List<[R]> {
+  claim result.size == @count()
+    and every sequence, slice in result { identical(slice, @at(sequence)) }
+
+  List.filled_by(@count(), sequence => @at(sequence))
+}
 
 // How full the lanes are: of all the batches' `slots`, `items` aren't padding.
 pub data Fullness { items: Size, slots: Size } where items <= slots

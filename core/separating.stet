@@ -1,5 +1,7 @@
 // Moves results from batches back to their sequences. Each core takes whole sections.
 
+part proofs/offsets
+
 import parallel
 import ./copying { copy_by, prefetch_range }
 import ./lists
@@ -14,6 +16,17 @@ import ./window { Window }
 // A cache line has this many 32-bit results.
 const prefetch_gap = 16
 
+// The number of items in the sequences before this one.
+pub spec fn offset_of(sorted: Sorted, sequence: Int) -> Int {
+  decreases sequence
+
+  if sequence <= 0 {
+    0
+  } else {
+    offset_of(sorted, sequence - 1) + (sorted.lengths.get(sequence - 1) else 0)
+  }
+}
+
 // Undoes `weave`. It returns all of the items, and where each sequence begins and the last one
 // ends.
 pub fn separate<T: Plain, n>(
@@ -21,18 +34,37 @@ pub fn separate<T: Plain, n>(
   schedule: Schedule<n>,
   access: Access,
 ) -> (List<T>, List<Size>) {
-  require 1 <= n <= max_lanes
+  require 1 <= n <= max_lanes, batches.size == schedule.lanes.steps
+  claim result.1.size == schedule.sorted.lengths.size + 1 and result.1.last() == result.0.size
+  claim every sequence, offset in result.1 { offset == offset_of(schedule.sorted, sequence) }
 
   sorted = schedule.sorted
   var bounds: List<Int> = [0], total = 0
-  for runs in sorted.sections {
+  for section, runs in sorted.sections {
+    invariant bounds.size == section + 1 and total == bounds[section]
+    invariant every k, bound in bounds { bound == offset_of(sorted, sorted.bound(k)) }
+
+    proof sorting.section_is_covered(sorted, section)
+    proof offsets_add_up(sorted, sorted.bound(section), sorted.bound(section + 1))
     total += runs.sum(run => run.length * run.count)
     bounds.push(total)
   }
 
   var offsets = List.filled(sorted.members.size + 1, Size(0))
-  if batches.is_empty() { return ([], offsets) }
+  if batches.is_empty() {
+    prove every sequence, length in sorted.lengths { length == 0 } by {
+      placing.span_is_within_lane(schedule, sequence)
+    }
+
+    prove every sequence in 0..offsets.size { offset_of(sorted, sequence) == 0 }
+    return ([], offsets)
+  }
+
   offsets[1..].parallel_chunks(sorted.section_size, (first, edit ends) => {
+    invariant every sequence, offset in offsets {
+      offset == if sequence <= first { offset_of(sorted, sequence) } else { 0 }
+    }
+
     section = first / sorted.section_size
     write_ends(sorted, section, bounds[section], edit ends)
   })
@@ -49,16 +81,55 @@ pub fn separate<T: Plain, n>(
 
 // Writes the offset at which each of a section's sequences ends. `ends` has to hold zeros.
 fn write_ends(sorted: Sorted, section: Size, start: Size, edit ends: [Size]) {
+  spec first = section * sorted.section_size
+  spec is_blank = every end in old ends { end == 0 }
+
+  proved require section < sorted.sections.size and first + ends.size == sorted.bound(section + 1)
+  proved require start == offset_of(sorted, first)
+  claim if is_blank {
+    every i, end in ends { end == offset_of(sorted, first + i + 1) }
+  }
+
+  // What the short lengths leave out.
+  spec excess = sorted.lengths[first..first + ends.size].map(
+    length => max(length - sorting.max_short_length, 0)
+  )
   var has_long = false
-  for run in sorted.sections[section] {
+  for index, run in sorted.sections[section] {
+    invariant every i, end in ends { not is_blank or end == 0 or (has_long and end == excess[i]) }
+    invariant every k in 0..index {
+      every i, end in ends {
+        if sorted.sequences_of(sorted.sections[section][k]).has(first + i) { end == excess[i] }
+      }
+    }
+
     if run.length <= sorting.max_short_length { break }
     has_long = true
-    for member in sorted.members_of(run) { ends[member] = run.length - sorting.max_short_length }
+    proof unfold sorting.is_run(run, sorted.members, sorted.lengths, sorted.section_size)
+    spec before = ends
+    for at, member in sorted.members_of(run) {
+      invariant every i, end in ends {
+        end == excess[i]
+          or (end == before[i] and every k in 0..at { sorted.sequences_of(run)[k] != first + i })
+      }
+
+      ends[member] = run.length - sorting.max_short_length
+    }
+  }
+
+  proof sorting.section_is_covered(sorted, section)
+  prove every i, end in ends {
+    if is_blank { end == excess[i] and (has_long or end == 0) }
   }
 
   var total = start
   short_lengths = sorted.short_lengths[section * sorted.section_size..][..ends.size]
   for i, edit end in ends {
+    invariant not is_blank or total == offset_of(sorted, first + i)
+    invariant not is_blank or every k in 0..ends.size {
+      ends[k] == if k < i { offset_of(sorted, first + k + 1) } else { excess[k] }
+    }
+
     // Reading a new page before writing it would cost a second fault.
     if has_long { total += end }
     total += short_lengths[i]

@@ -23,16 +23,7 @@ pub fn weave<T: Plain, n>(
 ) -> List<[T; n]> {
   require 1 <= n <= max_lanes, part_steps > 0
   claim result.size == schedule.lanes.steps
-  claim every index, length in schedule.sorted.lengths {
-    every item in 0..length {
-      index < sequences.size
-        and sequences[index].size == length
-        and is_at(sequences[index][item], result, schedule.span_of(index), item)
-    }
-  } by {
-    item_is_woven(result, sequences, schedule, padding, index, item)
-  }
-
+  claim has_sequences(result, sequences, schedule)
   claim every step, batch in result {
     every lane in 0..n {
       step < schedule.lanes.loads[lane] or identical(batch[lane], padding)
@@ -60,7 +51,22 @@ pub fn weave<T: Plain, n>(
     }
   }
 
+  proof sequences_are_woven(batches, sequences, schedule, padding)
   batches
+}
+
+// Each sequence that was placed has the planned length, and is in its span.
+spec fn has_sequences<T: Exact, n>(
+  batches: [[T; n]],
+  sequences: [[T]],
+  schedule: Schedule<n>,
+) -> Bool {
+  every index, length in schedule.sorted.lengths {
+    length == 0
+      or (index < sequences.size
+        and sequences[index].size == length
+        and every i, item in sequences[index] { is_at(item, batches, schedule.span_of(index), i) })
+  }
 }
 
 // Divides the steps into parts in which about the same number of sequences start.

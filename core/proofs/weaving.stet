@@ -349,3 +349,28 @@ proof fn item_is_woven<T: Exact, n>(
     placing.spans_are_apart(schedule, index, other)
   }
 }
+
+proof fn sequences_are_woven<T: Exact, n>(
+  batches: [[T; n]],
+  sequences: [[T]],
+  schedule: Schedule<n>,
+  padding: T,
+) {
+  require batches.size == schedule.lanes.steps,
+    every step, batch in batches { is_woven(batch, step, sequences, schedule, padding) }
+  claim has_sequences(batches, sequences, schedule)
+
+  prove every index, length in schedule.sorted.lengths {
+    length == 0 or (index < sequences.size and sequences[index].size == length)
+  } by {
+    item_is_woven(batches, sequences, schedule, padding, index, 0)
+  }
+
+  prove every index, length in schedule.sorted.lengths {
+    every i in 0..length {
+      is_at(sequences[index][i], batches, schedule.span_of(index), i)
+    }
+  } by {
+    item_is_woven(batches, sequences, schedule, padding, index, i)
+  }
+}
