@@ -143,6 +143,11 @@ pub fn Plan.separate<n, R: Plain>(self, results: [[R; n]]) -> Separated<R> {
   claim result.count() == @lengths().size
     and every sequence, length in @lengths() { result.at(sequence).size == length }
 
+  // Each sequence gets the results from its own span, and none from another's or from padding.
+  claim every sequence in 0..result.count() {
+    every i, item in result.at(sequence) { is_at(item, results, @span_of(sequence), i) }
+  }
+
   (items, offsets) = separating.separate(results, @schedule, @schedule.access())
   prove every i, offset in offsets { offset <= items.size } by {
     separating.offsets_add_up(@schedule.sorted, i, offsets.size - 1)

@@ -1,15 +1,15 @@
 // Moves results from batches back to their sequences. Each core takes whole sections.
 
-part proofs/offsets
+part proofs/offsets, proofs/separating
 
 import parallel
 import ./copying { copy_by, prefetch_range }
 import ./lists
 import ./loading { max_lanes }
-import ./placing { Access, Schedule }
+import ./placing { Access, Group, Schedule }
 import ./rules { is_at }
 import ./sorting { Member, Sorted }
-import ./spots { Spot, block_steps, lane_of, step_of }
+import ./spots { Spot, block_steps, cell_of, lane_of, step_of }
 import ./tiles { Stride, tile_steps }
 import ./window { Window }
 
@@ -37,6 +37,7 @@ pub fn separate<T: Plain, n>(
   require 1 <= n <= max_lanes, batches.size == schedule.lanes.steps
   claim result.1.size == schedule.sorted.lengths.size + 1 and result.1.last() == result.0.size
   claim every sequence, offset in result.1 { offset == offset_of(schedule.sorted, sequence) }
+  claim are_separated(result.0, batches, schedule)
 
   sorted = schedule.sorted
   var bounds: List<Int> = [0], total = 0
@@ -72,11 +73,45 @@ pub fn separate<T: Plain, n>(
   filler = batches[0][0]  // Any T would do, since each one is overwritten.
   var items = lists.filled(total, filler)
   parallel.parts(edit items, bounds, (section, edit own) => {
+    invariant every done in 0..section {
+      has_section(items[bounds[done]..bounds[done + 1]], batches, schedule, done)
+    }
+
     own_offsets = offsets[section * sorted.section_size..]
     separate_section(batches, schedule, access, section, own_offsets, edit own)
   })
 
+  prove every sequence, length in sorted.lengths {
+    every item in 0..length {
+      at = offset_of(sorted, sequence) + item
+      0 <= at < items.size and is_at(items[at], batches, schedule.span_of(sequence), item)
+    }
+  } by {
+    sorting.section_of(sorted, sequence)
+    section = sequence / sorted.section_size
+    result_is_separated(
+      items,
+      bounds[section],
+      bounds[section + 1],
+      batches,
+      schedule,
+      section,
+      sequence,
+      item,
+    )
+  }
+
   (items, offsets)
+}
+
+// The items have what the batches hold in each sequence's span, end to end in the caller's order.
+spec fn are_separated<T: Exact, n>(items: [T], batches: [[T; n]], schedule: Schedule<n>) -> Bool {
+  every sequence, length in schedule.sorted.lengths {
+    every item in 0..length {
+      at = offset_of(schedule.sorted, sequence) + item
+      0 <= at < items.size and is_at(items[at], batches, schedule.span_of(sequence), item)
+    }
+  }
 }
 
 // Writes the offset at which each of a section's sequences ends. `ends` has to hold zeros.
@@ -146,7 +181,15 @@ fn separate_section<T: Plain, n>(
   offsets: [Size],
   edit items: [T],
 ) {
+  spec lengths = schedule.sorted.lengths
+  spec loads = schedule.lanes.loads
+  spec base = section * schedule.sorted.section_size
+  spec limit = schedule.sorted.bound(section + 1)
+
   require 1 <= n <= max_lanes, batches.size > 0
+  proved require batches.size == schedule.lanes.steps
+    and are_offsets(offsets, schedule.sorted, base)
+  claim has_section(items, batches, schedule, section)
 
   slide = 2 * block_steps + min(batches.size, 16 * Int(schedule.reach))
   var window = Window.new(n, schedule.reach, 0, slide, batches[0][0]), done: Size = 0
@@ -157,9 +200,26 @@ fn separate_section<T: Plain, n>(
     for i in 0..schedule.sorted.section_size by 8 { offsets.prefetch(i) }
   }
 
+  spec var from = 0
   for i, index in indexes {
+    invariant window.stride == stride and done <= batches.size
+    invariant from == if i == 0 { 0 } else { schedule.groups[indexes[i - 1]].first_step }
+    invariant are_in_window(window.cells, stride, window.origin, batches, loads, from, done)
+    invariant every sequence in base..limit {
+      every item in 0..lengths[sequence] {
+        if schedule.has_moved(section, i, sequence - base, item) {
+          has_result(items, base, batches, schedule, sequence, item)
+        }
+      }
+    }
+
     if access is :by_group { prefetch_after(i, indexes, schedule, offsets, items) }
     group = schedule.groups[index]
+    prove schedule.groups.has(group)
+      and group.section == section
+      and from <= group.first_step
+      and group.steps <= schedule.reach
+    spec from = group.first_step
     if group.end_step() > done {
       first = group.first_step - group.first_step % tile_steps
       end = min(group.end_step().round_up(tile_steps), batches.size)
@@ -171,13 +231,39 @@ fn separate_section<T: Plain, n>(
 
       done = max(min(done, end - tile_steps), 0)  // A whole tile is faster than part of one.
       lanes = schedule.lanes.valid(done).bit_width()
+      prove every lane in lanes..n { not has_bit(schedule.lanes.valid(done), lane) }
+      spec cells = window.cells
       tiles.to_rows(batches[done..end], lanes, edit window.rows(done), stride)
+      proof window_grows(
+        window.cells, cells, stride, window.origin, batches, loads, from, done, end, lanes,
+      )
       done = end
     }
 
     rows = window.rows(group.origin())
     (members, spots) = (schedule.members_of(group), schedule.spots_of(group))
+    proof window_has_group(window.cells, stride, window.origin, batches, schedule, group, done)
+    spec before = items
     copy_group(rows, stride, group.size, members, spots, offsets, edit items[group.offset..])
+    prove every sequence in base..limit {
+      every item in 0..lengths[sequence] {
+        if schedule.has_moved(section, i + 1, sequence - base, item) {
+          has_result(items, base, batches, schedule, sequence, item)
+        }
+      }
+    } by {
+      copy_sets_result(
+        items, before, rows, stride, offsets, batches, schedule, group, sequence, item,
+      )
+    }
+  }
+
+  prove every sequence in base..limit {
+    every item in 0..lengths[sequence] {
+      has_result(items, base, batches, schedule, sequence, item)
+    }
+  } by {
+    placing.section_moves(schedule, section, sequence - base, item)
   }
 }
 
@@ -210,6 +296,8 @@ inline fn copy_group<T: Plain>(
   offsets: [Size],
   edit items: [T],
 ) {
+  claim has_pieces(items, old items, rows, stride, size, members, spots, offsets, spots.size)
+
   match size {
     0..=1 => copy_group_by<T, 1>(rows, stride, size, members, spots, offsets, edit items)
     2..=3 => copy_group_by<T, 2>(rows, stride, size, members, spots, offsets, edit items)
@@ -230,9 +318,13 @@ simd fn copy_group_by<T: Plain, width>(
 ) {
   require 0 < width <= size, width == 16 or size <= 2 * width
   require members.size == spots.size, offsets.size > 0
+  claim has_pieces(items, old items, rows, stride, size, members, spots, offsets, spots.size)
 
   start = offsets[0]
+  spec before = items
   for i, spot in spots {
+    invariant has_pieces(items, before, rows, stride, size, members, spots, offsets, i)
+
     (at, to) = (lane_of(spot) * stride + step_of(spot), offsets[members[i]] - start)
     copy_by<T, width, 16>(rows[at..at + size], edit items[to..to + size], size)
   }

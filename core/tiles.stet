@@ -170,19 +170,22 @@ inline fn tile_to_rows<T: Plain, n, width>(
   }
 }
 
-spec fn are_transposed<T: Exact, n>(
+pub spec fn are_transposed<T: Exact, n>(
   batches: [[T; n]],
   lanes: Size,
   rows: [T],
   stride: Stride,
 ) -> Bool {
   every step in 0..batches.size {
-    every lane in 0..lanes { identical(batches[step][lane], rows[lane * stride + step]) }
+    every lane in 0..lanes {
+      lane * stride + step < rows.size
+        and identical(batches[step][lane], rows[lane * stride + step])
+    }
   }
 }
 
 // Each row has the same items as before, from this step on.
-spec fn are_same_from<T: Exact>(
+pub spec fn are_same_from<T: Exact>(
   rows: [T],
   before: [T],
   stride: Stride,

@@ -1,0 +1,323 @@
+part of separating
+
+// The items, which begin at the sequence `first`, have this result of this sequence.
+spec fn has_result<T: Exact, n>(
+  items: [T],
+  first: Int,
+  batches: [[T; n]],
+  schedule: Schedule<n>,
+  sequence: Int,
+  item: Int,
+) -> Bool {
+  opaque
+
+  at = offset_of(schedule.sorted, sequence) - offset_of(schedule.sorted, first) + item
+  0 <= at < items.size and is_at(items[at], batches, schedule.span_of(sequence), item)
+}
+
+// The window has the batches' items from the steps `from..to`. It may lack their padding.
+spec fn are_in_window<T: Exact, n>(
+  cells: [T],
+  stride: Int,
+  origin: Int,
+  batches: [[T; n]],
+  loads: [Size; n],
+  from: Int,
+  to: Int,
+) -> Bool {
+  opaque
+
+  0 <= from and to <= batches.size and every step in from..to {
+    every lane in 0..n {
+      cell = lane * stride + step - origin
+      if step < loads[lane] {
+        0 <= cell < cells.size and identical(cells[cell], batches[step][lane])
+      }
+    }
+  }
+}
+
+// Transposing the steps `done..end` leaves the earlier ones that are within a stride of the end.
+proof fn window_grows<T: Exact, n>(
+  cells: [T],
+  before: [T],
+  stride: Stride,
+  origin: Int,
+  batches: [[T; n]],
+  loads: [Size; n],
+  from: Int,
+  done: Size,
+  end: Size,
+  lanes: Size,
+) {
+  spec at = done - origin
+
+  require are_in_window(before, stride, origin, batches, loads, from, done)
+  require done <= end <= batches.size,
+    end <= from + stride,
+    lanes <= n,
+    every lane in lanes..n { loads[lane] <= done }
+  require 0 <= at <= cells.size,
+    cells.size == before.size,
+    every cell in 0..at { identical(cells[cell], before[cell]) }
+  require tiles.are_transposed(batches[done..end], lanes, cells[at..], stride)
+  require tiles.are_same_from(cells[at..], before[at..], stride, n, end - done)
+
+  claim are_in_window(cells, stride, origin, batches, loads, from, end)
+
+  unfold are_in_window(before, stride, origin, batches, loads, from, done)
+  prove every step in from..done {
+    every lane in 0..n {
+      cell = lane * stride + step - origin
+      if 0 <= cell < cells.size { identical(cells[cell], before[cell]) }
+    }
+  } by {
+    if lane > 0 {
+      cell_is_same(cells[at..], before[at..], stride, n, end - done, lane - 1, stride + step - done)
+    }
+  }
+
+  prove every step in done..end {
+    every lane in 0..lanes {
+      cell = lane * stride + step - origin
+      0 <= cell < cells.size and identical(cells[cell], batches[step][lane])
+    }
+  } by {
+    prove identical(batches[done..end][step - done][lane], batches[step][lane])
+  }
+}
+
+proof fn cell_is_same<T: Exact>(
+  rows: [T],
+  before: [T],
+  stride: Stride,
+  lanes: Size,
+  first: Size,
+  lane: Int,
+  step: Int,
+) {
+  require tiles.are_same_from(rows, before, stride, lanes, first),
+    0 <= lane < lanes,
+    first <= step < stride,
+    lane * stride + step < rows.size
+  claim identical(rows[lane * stride + step], before[lane * stride + step])
+}
+
+// The items have the first `count` pieces from the rows, and are otherwise as they were.
+spec fn has_pieces<T: Exact>(
+  items: [T],
+  before: [T],
+  rows: [T],
+  stride: Stride,
+  size: Int,
+  members: [Member],
+  spots: [Spot],
+  offsets: [Size],
+  count: Int,
+) -> Bool {
+  opaque
+
+  items.size == before.size
+    and count <= spots.size
+    and count <= members.size
+    and (every i in 0..count {
+      members[i] < offsets.size
+        and 0 <= offsets[members[i]] - offsets[0] <= items.size - size
+        and cell_of(spots[i], stride) + size <= rows.size
+    })
+    and every at in 0..items.size {
+      (any i in 0..count {
+        item = at + offsets[0] - offsets[members[i]]
+        0 <= item < size and identical(items[at], rows[cell_of(spots[i], stride) + item])
+      })
+        or (identical(items[at], before[at])
+          and every i in 0..count { not (0 <= at + offsets[0] - offsets[members[i]] < size) })
+    }
+}
+
+// These are the offsets from the sequence `first` on.
+spec fn are_offsets(offsets: [Size], sorted: Sorted, first: Int) -> Bool {
+  every i, offset in offsets { offset == offset_of(sorted, first + i) }
+}
+
+proof fn results_are_apart(sorted: Sorted, a: Int, b: Int) {
+  require 0 <= a < sorted.lengths.size, 0 <= b < sorted.lengths.size
+  claim a == b
+    or offset_of(sorted, a) + sorted.lengths[a] <= offset_of(sorted, b)
+    or offset_of(sorted, b) + sorted.lengths[b] <= offset_of(sorted, a)
+
+  if a != b { offsets_add_up(sorted, min(a, b) + 1, max(a, b)) }
+}
+
+// The rows have each of the group's pieces at its spot.
+spec fn are_in_rows<T: Exact, n>(
+  rows: [T],
+  stride: Stride,
+  batches: [[T; n]],
+  schedule: Schedule<n>,
+  group: Group,
+) -> Bool {
+  opaque
+
+  every i, spot in schedule.spots_of(group) {
+    every cell in cell_of(spot, stride)..min(cell_of(spot, stride) + group.size, rows.size) {
+      is_at(
+        rows[cell],
+        batches,
+        schedule.span_of(schedule.sequence_in(group, i)),
+        group.offset + cell - cell_of(spot, stride),
+      )
+    }
+  }
+}
+
+proof fn window_has_group<T: Exact, n>(
+  cells: [T],
+  stride: Stride,
+  origin: Int,
+  batches: [[T; n]],
+  schedule: Schedule<n>,
+  group: Group,
+  done: Int,
+) {
+  spec rows = cells[group.origin() - origin..]
+
+  require schedule.groups.has(group),
+    0 <= group.origin() - origin <= cells.size,
+    min(group.end_step(), schedule.lanes.steps) <= done
+  require are_in_window(
+    cells, stride, origin, batches, schedule.lanes.loads, group.first_step, done,
+  )
+
+  claim are_in_rows(rows, stride, batches, schedule, group)
+
+  placing.group_has_pieces(schedule, group)
+  prove every i, spot in schedule.spots_of(group) {
+    every cell in cell_of(spot, stride)..min(cell_of(spot, stride) + group.size, rows.size) {
+      is_at(
+        rows[cell],
+        batches,
+        schedule.span_of(schedule.sequence_in(group, i)),
+        group.offset + cell - cell_of(spot, stride),
+      )
+    }
+  } by {
+    placing.span_is_within_lane(schedule, schedule.sequence_in(group, i))
+    step = group.origin() + cell - lane_of(spot) * stride
+    unfold are_in_window(
+      cells, stride, origin, batches, schedule.lanes.loads, group.first_step, done,
+    )
+    prove group.first_step <= step < done and step < schedule.lanes.loads[lane_of(spot)]
+    prove identical(rows[cell], batches[step][lane_of(spot)])
+  }
+}
+
+// Copying a group adds its own results, and keeps those that were there.
+proof fn copy_sets_result<T: Exact, n>(
+  items: [T],
+  before: [T],
+  rows: [T],
+  stride: Stride,
+  offsets: [Size],
+  batches: [[T; n]],
+  schedule: Schedule<n>,
+  group: Group,
+  sequence: Int,
+  item: Int,
+) {
+  spec sorted = schedule.sorted
+  spec first = group.section * sorted.section_size
+
+  require schedule.groups.has(group),
+    are_offsets(offsets, sorted, first),
+    are_in_rows(rows, stride, batches, schedule, group)
+  require group.offset <= items.size,
+    items.size == before.size,
+    every k in 0..group.offset { identical(items[k], before[k]) }
+  require has_pieces(
+    items[group.offset..],
+    before[group.offset..],
+    rows,
+    stride,
+    group.size,
+    schedule.members_of(group),
+    schedule.spots_of(group),
+    offsets,
+    group.count,
+  )
+  require 0 <= sequence < sorted.lengths.size, 0 <= item < sorted.lengths[sequence]
+  require schedule.moves(group, sequence, item)
+    or has_result(before, first, batches, schedule, sequence, item)
+
+  claim has_result(items, first, batches, schedule, sequence, item)
+
+  placing.group_has_pieces(schedule, group)
+  (members, own) = (schedule.members_of(group), schedule.spots_of(group))
+  at = offset_of(sorted, sequence) - offset_of(sorted, first) + item - group.offset
+  unfold has_pieces(
+    items[group.offset..],
+    before[group.offset..],
+    rows,
+    stride,
+    group.size,
+    members,
+    own,
+    offsets,
+    group.count,
+  )
+  prove every i in 0..group.count {
+    piece_item = at + offsets[0] - offsets[members[i]]
+    if schedule.sequence_in(group, i) == sequence {
+      piece_item == item - group.offset
+    } else {
+      not (0 <= piece_item < group.size)
+    }
+  } by {
+    results_are_apart(sorted, sequence, schedule.sequence_in(group, i))
+  }
+
+  unfold are_in_rows(rows, stride, batches, schedule, group)
+  unfold has_result(before, first, batches, schedule, sequence, item)
+  prove 0 <= group.offset + at < items.size
+  prove at < 0 or is_at(items[group.offset..][at], batches, schedule.span_of(sequence), item)
+}
+
+// The items, which begin at the section's first sequence, have all of its results.
+spec fn has_section<T: Exact, n>(
+  items: [T],
+  batches: [[T; n]],
+  schedule: Schedule<n>,
+  section: Size,
+) -> Bool {
+  opaque
+
+  first = section * schedule.sorted.section_size
+  every sequence in first..schedule.sorted.bound(section + 1) {
+    every item in 0..schedule.sorted.lengths[sequence] {
+      has_result(items, first, batches, schedule, sequence, item)
+    }
+  }
+}
+
+proof fn result_is_separated<T: Exact, n>(
+  items: [T],
+  from: Int,
+  to: Int,
+  batches: [[T; n]],
+  schedule: Schedule<n>,
+  section: Size,
+  sequence: Int,
+  item: Int,
+) {
+  spec sorted = schedule.sorted
+  spec at = offset_of(sorted, sequence) + item
+
+  require sorted.bound(section) <= sequence < sorted.bound(section + 1),
+    0 <= item < sorted.lengths[sequence]
+  require 0 <= from <= to <= items.size, from == offset_of(sorted, sorted.bound(section))
+  require has_section(items[from..to], batches, schedule, section)
+
+  claim 0 <= at < items.size and is_at(items[at], batches, schedule.span_of(sequence), item)
+
+  prove has_result(items[from..to], sorted.bound(section), batches, schedule, sequence, item)
+}
