@@ -28,8 +28,8 @@ pub type Plan<n> {
   // The number of batches.
   pub readonly steps: Size,
   schedule: placing.Schedule<n>,
-}
-  claim @loads == @schedule.lanes.loads and @steps == @schedule.lanes.steps
+} where steps == schedule.lanes.steps
+  claim @loads == @schedule.lanes.loads
   // The loads count the sequences' items, and there's a batch for each item of the fullest lane.
   claim every lane in 0..n { @loads[lane] == load_of(@schedule.lanes.spans, lane) }
   claim @loads.has(@steps) and every load in @loads { load <= @steps }
@@ -177,7 +177,7 @@ pub type Separated<R: Plain> {
   pub readonly items: List<R>,
   // Sequence i's results are `items[offsets[i]..offsets[i + 1]]`.
   pub readonly offsets: List<Size>,
-}
+} where offsets.size > 0
   claim @offsets.first() == 0 and @offsets.last() == @items.size
   claim every i in 1..@offsets.size { @offsets[i - 1] <= @offsets[i] <= @items.size }
 

@@ -29,7 +29,9 @@ inline fn copy_at<T: Plain, width>(source: [T], edit target: [T], at: Size) {
 }
 
 pub inline fn prefetch_range<T: Plain>(items: [T], first: Size, size: u16, gap: Size) {
-  var at = first
+  require gap > 0
+
+  var at: Int = first
   while at < first + size {
     items.prefetch(at)
     at += gap

@@ -22,7 +22,7 @@ pub type LaneQueue<n> {
   waiting: u64,
   // What has been handed out, in order.
   pub readonly spans: ProofOnly<List<Span>> = proof_only([]),
-}
+} where step < masks.size
   claim is_queue(@masks, @step, @waiting, @spans, n)
 
 spec fn is_queue(masks: [u64], step: Int, waiting: u64, spans: [Span], lane_count: Int) -> Bool {
@@ -182,11 +182,11 @@ pub type Lanes<n> {
   // The masks of starts up to `last_start`, and then the valid masks from `last_start` on.
   masks: List<u64>,
   pub readonly spans: ProofOnly<List<Span>>,
-}
+} where last_start <= steps and masks.size == steps + 1
   claim 1 <= n <= max_lanes and are_least_loaded(@spans, n)
   claim every lane in 0..n { @loads[lane] == load_of(@spans, lane) }
   claim @loads.has(@steps)
-  claim @masks.size == @steps + 1 and every load in @loads { @last_start <= load <= @steps }
+  claim every load in @loads { @last_start <= load <= @steps }
   claim every span in @spans { span.start <= @last_start }
   claim every step in 0..@last_start + 1 {
     every lane in 0..max_lanes { has_bit(@masks[step], lane) == has_start(@spans, step, lane) }

@@ -8,6 +8,7 @@ import ./proofs/bits
 import ./rules { Span, are_whole, is_longest_first }
 import ./sorting { Member, Run, SectionSize, Sorted }
 import ./spots { Spot, block_steps, lane_of, spot_of, starts_before, step_of }
+import ./window { Reach }
 
 // Where a sequence is: its item i is in batch `start + i`, at position `lane`. `sequence` is its
 // index in the caller's list.
@@ -35,8 +36,8 @@ pub data Group {
   size: u16,
   // All of the pieces are within `steps` steps from this one.
   first_step: Size,
-  steps: u16,
-}
+  steps: Reach,
+} where 0 < size <= steps and offset + size <= length
 
 // The step that its spots count from.
 pub fn Group.origin(self) -> Size { @first_step - @first_step % block_steps }
@@ -63,7 +64,6 @@ pub spec fn Group.has_spans(self, spans: [Span]) -> Bool {
   opaque
 
   @first_spot + @count <= spans.size
-    and 0 < @size <= @length - @offset
     and @offset % block_steps == 0
     and every turn in @first_spot..@first_spot + @count {
       step = spans[turn].start + @offset
@@ -101,7 +101,7 @@ pub type Schedule<n> {
   // The indexes of each section's groups.
   pub readonly section_groups: List<List<Size>>,
   // The most steps that any group covers.
-  pub readonly reach: u16,
+  pub readonly reach: Reach,
   // The caller's index of each sequence, in the order that they were placed. A sequence's position
   // here is its *turn*, which is also that of its span and its spot.
   pub readonly order: ProofOnly<List<Int>>,
@@ -157,11 +157,11 @@ pub fn Schedule.groups_in<n>(self, first: Int, end: Int) -> [Group] {
 }
 
 pub inline fn Schedule.members_of<n>(self, group: Group) -> [Member] {
-  @sorted.members[group.first_member..][..group.count]
+  @sorted.members[group.first_member..group.first_member + group.count]
 }
 
 pub inline fn Schedule.spots_of<n>(self, group: Group) -> [Spot] {
-  @spots[group.first_spot..][..group.count]
+  @spots[group.first_spot..group.first_spot + group.count]
 }
 
 // Places each sequence that isn't empty in one of n lanes.
@@ -176,7 +176,7 @@ pub fn place<n, T: Plain>(sequences: [[T]], section_size: SectionSize) -> Schedu
     place_runs<n>(sorted.merged_runs(), proof_only(sorted))
   }
 
-  var reach: u16 = 0, section_groups = List.filled(sorted.sections.size, List<Size>())
+  var reach: Reach = 0, section_groups = List.filled(sorted.sections.size, List<Size>())
   for edit indexes in section_groups { indexes.reserve(groups.size / sorted.sections.size) }
   for index, group in groups {
     invariant are_indexed(section_groups, groups, index)
@@ -315,17 +315,15 @@ fn add_later_pieces(
   claim are_caught_up(groups, continued, step)
     and every group in groups { group.first_step <= step }
 
+  spec most_groups = continued + items_left(groups[continued..])
   while groups.get(continued) is some(group) {
     invariant are_groups(groups, turns) and are_queued(groups, continued, max_piece)
     invariant every other in groups { other.first_step <= step }
-    decreases groups[min(continued, groups.size)..].sum(
-      other => 1 + max(other.length - other.offset, 0)
-    )
 
-    prove group.size > 0 by {
-      unfold are_groups(groups, turns)
-      unfold group.has_spans(turns.spans)
-    }
+    // The list can't grow forever, since each piece leaves fewer items for the next.
+    invariant continued <= groups.size
+      and continued + items_left(groups[continued..]) <= most_groups
+    decreases Int.max_value() - continued
 
     offset = group.offset + group.size
     if offset < group.length {

@@ -44,6 +44,9 @@ pub fn separate<T: Plain, n>(
   for section, runs in sorted.sections {
     invariant bounds.size == section + 1 and total == bounds[section]
     invariant every k, bound in bounds { bound == offset_of(sorted, sorted.bound(k)) }
+    invariant every k, bound in bounds {
+      0 <= bound <= total and every j in 0..k { bounds[j] <= bound }
+    }
 
     proof sorting.section_is_covered(sorted, section)
     proof offsets_add_up(sorted, sorted.bound(section), sorted.bound(section + 1))
@@ -77,30 +80,11 @@ pub fn separate<T: Plain, n>(
       has_section(items[bounds[done]..bounds[done + 1]], batches, schedule, done)
     }
 
-    own_offsets = offsets[section * sorted.section_size..]
+    own_offsets = sorted.from_section(offsets, section)
     separate_section(batches, schedule, access, section, own_offsets, edit own)
   })
 
-  prove every sequence, length in sorted.lengths {
-    every item in 0..length {
-      at = offset_of(sorted, sequence) + item
-      0 <= at < items.size and is_at(items[at], batches, schedule.span_of(sequence), item)
-    }
-  } by {
-    sorting.section_of(sorted, sequence)
-    section = sequence / sorted.section_size
-    result_is_separated(
-      items,
-      bounds[section],
-      bounds[section + 1],
-      batches,
-      schedule,
-      section,
-      sequence,
-      item,
-    )
-  }
-
+  proof sections_join(items, bounds, batches, schedule)
   (items, offsets)
 }
 
@@ -158,7 +142,7 @@ fn write_ends(sorted: Sorted, section: Size, start: Size, edit ends: [Size]) {
   }
 
   var total = start
-  short_lengths = sorted.short_lengths[section * sorted.section_size..][..ends.size]
+  short_lengths = sorted.from_section(sorted.short_lengths, section)[..ends.size]
   for i, edit end in ends {
     invariant not is_blank or total == offset_of(sorted, first + i)
     invariant not is_blank or every k in 0..ends.size {
@@ -181,12 +165,10 @@ fn separate_section<T: Plain, n>(
   offsets: [Size],
   edit items: [T],
 ) {
-  spec lengths = schedule.sorted.lengths
   spec loads = schedule.lanes.loads
   spec base = section * schedule.sorted.section_size
-  spec limit = schedule.sorted.bound(section + 1)
 
-  require 1 <= n <= max_lanes, batches.size > 0
+  require 1 <= n <= max_lanes, batches.size > 0, offsets.size > 0
   proved require batches.size == schedule.lanes.steps
     and are_offsets(offsets, schedule.sorted, base)
   claim has_section(items, batches, schedule, section)
@@ -205,13 +187,7 @@ fn separate_section<T: Plain, n>(
     invariant window.stride == stride and done <= batches.size
     invariant from == if i == 0 { 0 } else { schedule.groups[indexes[i - 1]].first_step }
     invariant are_in_window(window.cells, stride, window.origin, batches, loads, from, done)
-    invariant every sequence in base..limit {
-      every item in 0..lengths[sequence] {
-        if schedule.has_moved(section, i, sequence - base, item) {
-          has_result(items, base, batches, schedule, sequence, item)
-        }
-      }
-    }
+    invariant has_groups(items, batches, schedule, section, i)
 
     if access is :by_group { prefetch_after(i, indexes, schedule, offsets, items) }
     group = schedule.groups[index]
@@ -245,26 +221,10 @@ fn separate_section<T: Plain, n>(
     proof window_has_group(window.cells, stride, window.origin, batches, schedule, group, done)
     spec before = items
     copy_group(rows, stride, group.size, members, spots, offsets, edit items[group.offset..])
-    prove every sequence in base..limit {
-      every item in 0..lengths[sequence] {
-        if schedule.has_moved(section, i + 1, sequence - base, item) {
-          has_result(items, base, batches, schedule, sequence, item)
-        }
-      }
-    } by {
-      copy_sets_result(
-        items, before, rows, stride, offsets, batches, schedule, group, sequence, item,
-      )
-    }
+    proof one_more_group(items, before, rows, stride, offsets, batches, schedule, section, i)
   }
 
-  prove every sequence in base..limit {
-    every item in 0..lengths[sequence] {
-      has_result(items, base, batches, schedule, sequence, item)
-    }
-  } by {
-    placing.section_moves(schedule, section, sequence - base, item)
-  }
+  proof section_is_done(items, batches, schedule, section)
 }
 
 // Prefetches the offsets of the group after next, and then the items of the next.

@@ -156,7 +156,14 @@ pub fn Sorted.merged_runs(self) -> List<Run> {
   runs
 }
 
-pub inline fn Sorted.members_of(self, run: Run) -> [Member] { @members[run.first..][..run.count] }
+pub inline fn Sorted.members_of(self, run: Run) -> [Member] {
+  @members[run.first..run.first + run.count]
+}
+
+// Takes a list with an entry for each sequence, and returns those from this section's first on.
+pub inline fn Sorted.from_section<T: Any>(self, entries: [T], section: Size) -> [T] {
+  entries[section * @section_size..]
+}
 
 // Lengths from here up share one bucket of the counting sort, which keeps its table in the cache.
 pub const max_buckets = 4096
@@ -431,7 +438,7 @@ inline fn Sorted.section_matches<T: Plain>(
   }
 
   proof section_is_covered(self, section)
-  own = sequences[section * @section_size..]
+  own = @from_section(sequences, section)
   for done, run in @sections[section] {
     invariant every earlier in @sections[section][..done] {
       earlier.length > longest

@@ -101,33 +101,35 @@ fn weave_by_section<T: Plain, n>(
 
   var stretches = stretches_in(schedule, first, first + batches.size), loaded: Size? = none
   stretches.sort_by_int(stretch => stretch.section)
+  prove every step in first..first + batches.size { has_step(stretches, stretches.size, step) }
   for index, stretch in stretches {
     invariant every i, batch in batches {
-      is_woven(batch, first + i, sequences, schedule, padding)
-        or any k in index..stretches.size { stretches[k].first <= first + i < stretches[k].end }
+      if has_step(stretches, index, first + i) {
+        is_woven(batch, first + i, sequences, schedule, padding)
+      }
     }
 
     if loaded != stretch.section {
-      section = sequences.chunk_up_to(stretch.section, schedule.sorted.section_size)
+      section = schedule.sorted.from_section(sequences, stretch.section)
+        .first_items(schedule.sorted.section_size)
       for i in 0..section.size by 4 { section[i].prefetch(0) }
       loaded = stretch.section
     }
 
     edit part = batches[stretch.first - first..stretch.end - first]
     weave_steps(sequences, schedule, :by_section, stretch.first, edit part, padding)
+    prove every i in stretch.first - first..stretch.end - first {
+      is_woven(batches[i], first + i, sequences, schedule, padding)
+    }
   }
 }
 
 fn stretches_in<n>(schedule: Schedule<n>, first: Size, end: Size) -> List<Stretch> {
-  claim every step in first..end {
-    any stretch in result { stretch.first <= step < stretch.end }
-  }
+  claim every step in first..end { has_step(result, result.size, step) }
 
   var stretches = List<Stretch>(), start = first, section: Size = 0
   for group in schedule.groups_in(first, end) {
-    invariant every step in first..start {
-      any stretch in stretches { stretch.first <= step < stretch.end }
-    }
+    invariant every step in first..start { has_step(stretches, stretches.size, step) }
 
     // The sequences that cross a cut are copied twice, so a short stretch isn't worth one.
     if group.section != section and group.first_step - start >= 8 * group.length {
@@ -161,7 +163,7 @@ fn weave_steps<T: Plain, n>(
 
   origin = earliest - earliest % block_steps
   var window = Window.new(n, schedule.reach, origin, end - origin, padding), done = first
-  (stride, section_size) = (window.stride, schedule.sorted.section_size)
+  stride = window.stride
   for index, group in groups {
     invariant first <= done <= end and window.stride == stride and window.origin == origin
     invariant every i in 0..done - first { has_items(batches[i], first + i, sequences, schedule) }
@@ -193,7 +195,7 @@ fn weave_steps<T: Plain, n>(
       done = ready
     }
 
-    section = sequences[group.section * section_size..]
+    section = schedule.sorted.from_section(sequences, group.section)
     (members, spots) = (schedule.members_of(group), schedule.spots_of(group))
     spec before = window.cells
     copy_group(section, group, members, spots, edit window.rows(group.origin()), stride)
@@ -261,7 +263,7 @@ fn prefetch_after<T: Plain, n>(
   schedule: Schedule<n>,
 ) {
   if groups.get(index + 2) is some(far) {
-    section = sequences[far.section * schedule.sorted.section_size..]
+    section = schedule.sorted.from_section(sequences, far.section)
     for member in schedule.members_of(far) { section.prefetch(member) }
   }
 
@@ -269,7 +271,7 @@ fn prefetch_after<T: Plain, n>(
 }
 
 fn prefetch_items<T: Plain, n>(sequences: [[T]], schedule: Schedule<n>, group: Group) {
-  section = sequences[group.section * schedule.sorted.section_size..]
+  section = schedule.sorted.from_section(sequences, group.section)
   for member in schedule.members_of(group) {
     prefetch_range(section[member], group.offset, group.size, prefetch_gap<n>())
   }
@@ -308,7 +310,7 @@ simd fn copy_group_by<T: Plain, width>(
   stride: Stride,
 ) {
   require 0 < width <= group.size, width == 32 or group.size <= 2 * width
-  require members.size == spots.size, group.offset + group.size <= group.length
+  require members.size == spots.size
   claim has_pieces(rows, old rows, section, group, members, spots, stride, spots.size)
 
   (length, offset, size) = (group.length, group.offset, Size(group.size))

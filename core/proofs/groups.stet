@@ -4,6 +4,8 @@ part of placing
 
 spec fn Group.has_more(self) -> Bool { @offset + @size < @length }
 
+spec fn items_left(groups: [Group]) -> Int { groups.sum(group => group.length - group.offset) }
+
 // One of the groups is this one's next piece.
 spec fn is_continued(group: Group, groups: [Group]) -> Bool {
   any next in groups {
@@ -96,14 +98,10 @@ proof fn first_piece_stays(groups: [Group], group: Group, turn: Int) {
 
 proof fn one_more_later_piece(groups: [Group], group: Group, next: Group, turns: Turns) {
   require are_groups(groups, turns), groups.has(group), group.size % block_steps == 0
-  require next == Group {
-    ..group,
-    offset: next.offset,
-    size: next.size,
-    first_step: next.first_step,
-    steps: next.steps,
-  }
-
+  require next.section == group.section, next.first_member == group.first_member
+  require next.first_spot == group.first_spot,
+    next.count == group.count,
+    next.length == group.length
   require next.offset == group.offset + group.size, next.first_step == group.first_step + group.size
   require 0 < next.size <= group.length - next.offset,
     next.steps == group.steps - group.size + next.size

@@ -212,6 +212,33 @@ proof fn window_has_group<T: Exact, n>(
   }
 }
 
+// The items are what `copy_group` makes of those before.
+spec fn is_copied<T: Exact, n>(
+  items: [T],
+  before: [T],
+  rows: [T],
+  stride: Stride,
+  offsets: [Size],
+  schedule: Schedule<n>,
+  group: Group,
+) -> Bool {
+  (members, own, from) = (schedule.members_of(group), schedule.spots_of(group), group.offset)
+  from <= items.size
+    and items.size == before.size
+    and (every k in 0..from { identical(items[k], before[k]) })
+    and has_pieces(
+      items[from..],
+      before[from..],
+      rows,
+      stride,
+      group.size,
+      members,
+      own,
+      offsets,
+      group.count,
+    )
+}
+
 // Copying a group adds its own results, and keeps those that were there.
 proof fn copy_sets_result<T: Exact, n>(
   items: [T],
@@ -231,20 +258,7 @@ proof fn copy_sets_result<T: Exact, n>(
   require schedule.groups.has(group),
     are_offsets(offsets, sorted, first),
     are_in_rows(rows, stride, batches, schedule, group)
-  require group.offset <= items.size,
-    items.size == before.size,
-    every k in 0..group.offset { identical(items[k], before[k]) }
-  require has_pieces(
-    items[group.offset..],
-    before[group.offset..],
-    rows,
-    stride,
-    group.size,
-    schedule.members_of(group),
-    schedule.spots_of(group),
-    offsets,
-    group.count,
-  )
+  require is_copied(items, before, rows, stride, offsets, schedule, group)
   require 0 <= sequence < sorted.lengths.size, 0 <= item < sorted.lengths[sequence]
   require schedule.moves(group, sequence, item)
     or has_result(before, first, batches, schedule, sequence, item)
@@ -320,4 +334,112 @@ proof fn result_is_separated<T: Exact, n>(
   claim 0 <= at < items.size and is_at(items[at], batches, schedule.span_of(sequence), item)
 
   prove has_result(items[from..to], sorted.bound(section), batches, schedule, sequence, item)
+}
+
+// The items have the results of the section's first `count` groups.
+spec fn has_groups<T: Exact, n>(
+  items: [T],
+  batches: [[T; n]],
+  schedule: Schedule<n>,
+  section: Size,
+  count: Int,
+) -> Bool {
+  opaque
+
+  first = section * schedule.sorted.section_size
+  section < schedule.section_groups.size
+    and count <= schedule.section_groups[section].size
+    and every sequence in first..schedule.sorted.bound(section + 1) {
+      every item in 0..schedule.sorted.lengths[sequence] {
+        if schedule.has_moved(section, count, sequence - first, item) {
+          has_result(items, first, batches, schedule, sequence, item)
+        }
+      }
+    }
+}
+
+proof fn one_more_group<T: Exact, n>(
+  items: [T],
+  before: [T],
+  rows: [T],
+  stride: Stride,
+  offsets: [Size],
+  batches: [[T; n]],
+  schedule: Schedule<n>,
+  section: Size,
+  count: Size,
+) {
+  spec first = section * schedule.sorted.section_size
+  spec group = schedule.groups[schedule.section_groups[section][count]]
+
+  require section < schedule.section_groups.size, count < schedule.section_groups[section].size
+  require has_groups(before, batches, schedule, section, count),
+    are_offsets(offsets, schedule.sorted, first)
+  require are_in_rows(rows, stride, batches, schedule, group),
+    is_copied(items, before, rows, stride, offsets, schedule, group)
+
+  claim has_groups(items, batches, schedule, section, count + 1)
+
+  unfold has_groups(before, batches, schedule, section, count)
+  prove schedule.groups.has(group) and group.section == section
+  prove every sequence in first..schedule.sorted.bound(section + 1) {
+    every item in 0..schedule.sorted.lengths[sequence] {
+      if schedule.has_moved(section, count + 1, sequence - first, item) {
+        has_result(items, first, batches, schedule, sequence, item)
+      }
+    }
+  } by {
+    copy_sets_result(items, before, rows, stride, offsets, batches, schedule, group, sequence, item)
+  }
+}
+
+proof fn section_is_done<T: Exact, n>(
+  items: [T],
+  batches: [[T; n]],
+  schedule: Schedule<n>,
+  section: Size,
+) {
+  require section < schedule.section_groups.size,
+    has_groups(items, batches, schedule, section, schedule.section_groups[section].size)
+  claim has_section(items, batches, schedule, section)
+
+  first = section * schedule.sorted.section_size
+  unfold has_groups(items, batches, schedule, section, schedule.section_groups[section].size)
+  prove every sequence in first..schedule.sorted.bound(section + 1) {
+    every item in 0..schedule.sorted.lengths[sequence] {
+      has_result(items, first, batches, schedule, sequence, item)
+    }
+  } by {
+    placing.section_moves(schedule, section, sequence - first, item)
+  }
+}
+
+proof fn sections_join<T: Exact, n>(
+  items: [T],
+  bounds: [Int],
+  batches: [[T; n]],
+  schedule: Schedule<n>,
+) {
+  spec sorted = schedule.sorted
+
+  require bounds.size == sorted.sections.size + 1
+  require every section in 0..sorted.sections.size {
+    bounds[section] == offset_of(sorted, sorted.bound(section))
+      and 0 <= bounds[section] <= bounds[section + 1] <= items.size
+      and has_section(items[bounds[section]..bounds[section + 1]], batches, schedule, section)
+  }
+
+  claim are_separated(items, batches, schedule)
+
+  prove every sequence, length in sorted.lengths {
+    every item in 0..length {
+      at = offset_of(sorted, sequence) + item
+      0 <= at < items.size and is_at(items[at], batches, schedule.span_of(sequence), item)
+    }
+  } by {
+    sorting.section_of(sorted, sequence)
+    section = sequence / sorted.section_size
+    (from, to) = (bounds[section], bounds[section + 1])
+    result_is_separated(items, from, to, batches, schedule, section, sequence, item)
+  }
 }

@@ -65,6 +65,15 @@ spec fn is_padded<T: Exact, n>(
   }
 }
 
+// One of the first `count` stretches has this step.
+spec fn has_step(stretches: [Stretch], count: Int, step: Int) -> Bool {
+  opaque
+
+  require count <= stretches.size
+
+  any k in 0..count { stretches[k].first <= step < stretches[k].end }
+}
+
 // One of the group's pieces has this entry.
 spec fn covers<n>(schedule: Schedule<n>, group: Group, step: Int, lane: Int) -> Bool {
   opaque
