@@ -55,7 +55,7 @@ pub fn Plan.new<n, T: Plain>(sequences: [[T]]) -> Plan<n> {
     and rules.are_whole(result.spans(), result.order(), lengths_of(sequences))
     and rules.are_least_loaded(result.spans(), n)
 
-  Plan.of(placing.place<n, T>(sequences, sorting.section_size_for(sequences, n)))
+  Plan.of(placing.place<n, T>(sequences, sorting.section_size_for(sequences, u8(n))))
 }
 
 fn Plan.of<n>(take schedule: placing.Schedule<n>) -> Plan<n> {
@@ -72,6 +72,7 @@ pub fn Plan.placements<n>(self) -> Placements {
 
 // Says whether these sequences have the lengths that were planned for, in the same order.
 pub fn Plan.fits<n, T: Plain>(self, sequences: [[T]]) -> Bool {
+  claim never panics
   claim result == (lengths_of(sequences) == @lengths())
 
   @schedule.sorted.matches(sequences, Int.max_value())
@@ -111,6 +112,7 @@ pub fn Plan.weave<n, T: Addable>(self, sequences: [[T]], padding: T = 0) -> List
 // Returns a mask of the lanes in which a sequence begins at this step. Bit k stands for lane k.
 pub fn Plan.starts<n>(self, step: Size) -> u64 {
   require step < @steps
+  claim never panics
   claim every lane in 0..max_lanes { has_bit(result, lane) == has_start(@spans(), step, lane) }
 
   @schedule.lanes.starts(step)
@@ -119,6 +121,7 @@ pub fn Plan.starts<n>(self, step: Size) -> u64 {
 // Returns a mask of the lanes that hold an item at this step, and not padding.
 pub fn Plan.valid<n>(self, step: Size) -> u64 {
   require 1 <= n <= max_lanes, step < @steps
+  claim never panics
   claim every lane in 0..max_lanes { has_bit(result, lane) == (lane < n and step < @loads[lane]) }
 
   // Padding is never marked valid, and every item is.
@@ -131,6 +134,7 @@ pub fn Plan.valid<n>(self, step: Size) -> u64 {
 
 // Says whether a mask from `starts` or `valid` marks this lane.
 pub inline fn has_lane(mask: u64, lane: Lane) -> Bool {
+  claim never panics
   claim result == has_bit(mask, lane)
 
   (mask & (u64(1) << lane)) != 0
@@ -187,12 +191,14 @@ pub fn Separated.count(self) -> Size { @offsets.size - 1 }
 // Returns the results of the sequence that had this index.
 pub fn Separated.at(self, sequence: Size) -> [R] {
   require sequence < @count()
+  claim never panics
 
   @items[@offsets[sequence]..@offsets[sequence + 1]]
 }
 
 // Returns every sequence's results, without copying them, in the form that `Plan.weave` takes.
 pub fn Separated.slices(self) -> List<[R]> {
+  claim never panics
   claim result.size == @count()
     and every sequence, slice in result { identical(slice, @at(sequence)) }
 

@@ -104,6 +104,7 @@ pub spec fn get_shorter(runs: [Run]) -> Bool {
 pub const max_short_length = 255
 
 pub fn longest_first<T: Plain>(sequences: [[T]], section_size: SectionSize) -> Sorted {
+  claim never panics
   claim result.lengths == lengths_of(sequences)
 
   spec lengths = lengths_of(sequences)
@@ -148,6 +149,7 @@ pub fn longest_first<T: Plain>(sequences: [[T]], section_size: SectionSize) -> S
 
 // Returns the runs of all of the sections, longest first.
 pub fn Sorted.merged_runs(self) -> List<Run> {
+  claim never panics
   claim @are_merged(result) and result.sum(run => run.count) == @lengths.size
 
   var runs = @sections.flatten()
@@ -181,6 +183,8 @@ fn sort_section<T: Plain>(
   require members.size == sequences.size,
     short_lengths.size == sequences.size,
     sequences.size <= 1 << 20
+  proved require first + sequences.size <= 1 << 48
+  claim never panics
   claim are_section_runs(result, members, lengths_of(sequences), section, first)
   claim every i in 0..sequences.size {
     short_lengths[i] == min(sequences[i].size, max_short_length)
@@ -241,6 +245,8 @@ inline fn runs_of_buckets(
   require positions.size > 0
   proved require every bucket in buckets { 0 <= bucket <= top_bucket and bucket < positions.size }
   proved require every b in 0..positions.size { positions[b] == count_in(buckets, b, buckets.size) }
+  proved require buckets.size <= 1 << 20 and first <= 1 << 48
+  claim never panics
   claim every b in 0..positions.size {
     count_in(buckets, b, buckets.size) == 0 or positions[b] == start_of(buckets, b)
   }
@@ -303,6 +309,8 @@ inline fn fill_buckets<T: Plain>(sequences: [[T]], edit positions: [u32], edit m
     count_in(buckets, b, buckets.size) == 0 or positions[b] == start_of(buckets, b)
   }
 
+  proved require sequences.size <= 1 << 20
+  claim never panics
   claim every b in 0..positions.size {
     positions[b] == (old positions)[b] + count_in(buckets, b, buckets.size)
   }
@@ -343,6 +351,8 @@ fn sort_long<T: Plain>(
     members[j] < sequences.size and every i in 0..j { members[i] < members[j] }
   }
 
+  proved require first <= 1 << 48
+  claim never panics
   claim are_section_runs(result, members, lengths, section, first)
   claim every run in result {
     any member in old members { lengths[member] == run.length }
@@ -389,26 +399,31 @@ pub const cached_sequences = 1 << 14
 pub const shares = 4
 
 // Chooses from a sample of the lengths. The choice affects only speed.
-pub fn section_size_for<T: Plain>(sequences: [[T]], lanes: Size) -> SectionSize {
+pub fn section_size_for<T: Plain>(sequences: [[T]], lanes: u8) -> SectionSize {
+  claim never panics
+
   gap = max(sequences.size / 1024, 64)
+
+  // All that matters of the work is whether it reaches `large_items`.
   var longest = 0, work = 0
   for i in 0..sequences.size by gap {
     length = min(sequences[i].size, lists.large_items)
     longest = max(longest, length)
-    work += (length + 1) * min(gap, sequences.size - i)
+    work = min(work + (length + 1) * min(gap, sequences.size - i), lists.large_items)
   }
 
   // Small sections stay in the cache. But batches at the ends of a run hold other sections' items
   // too, and are read again for those, so each length should fill the lanes many times over.
   has_thin_runs = sequences.size < 8 * longest
   fewest = if work < lists.large_items or has_thin_runs { 1 } else { shares }
-  min(sequences.size.ceil_div(fewest), max(16 * lanes * longest, cached_sequences))
+  min(sequences.size.ceil_div(fewest), max(16 * longest * lanes, cached_sequences))
     .clamp(1, 1 << 20)
 }
 
 // Says whether there are as many sequences as were sorted, and each whose length was at most
 // `longest` has the same length here.
 pub fn Sorted.matches<T: Plain>(self, sequences: [[T]], longest: Int) -> Bool {
+  claim never panics
   claim result
     == (sequences.size == @lengths.size
       and every i, length in @lengths { length > longest or sequences[i].size == length })
@@ -433,6 +448,7 @@ inline fn Sorted.section_matches<T: Plain>(
   longest: Int,
 ) -> Bool {
   require section < @sections.size, sequences.size == @members.size
+  claim never panics
   claim result == every i in @bound(section)..@bound(section + 1) {
     @lengths[i] > longest or sequences[i].size == @lengths[i]
   }

@@ -66,6 +66,8 @@ const part_steps = 256 * block_steps
 
 // Returns a spot for each bit of the masks, in order of step and then of lane.
 pub fn of_starts<n>(starts: [u64]) -> List<Spot> {
+  require 0 <= n <= max_lanes
+  claim never panics
   claim result.size == starts_before(starts, starts.size)
   claim if are_within(starts, n) { are_spots(result, starts, starts.size) }
 
@@ -80,6 +82,15 @@ pub fn of_starts<n>(starts: [u64]) -> List<Spot> {
     proof starts_of_part(starts, part * part_steps, end, end)
     count += count_bits(starts.chunk_up_to(part, part_steps))
     bounds.push(count)
+  }
+
+  prove every k in 1..bounds.size {
+    own = starts[(k - 1) * part_steps..min(k * part_steps, starts.size)]
+    bounds[k] == bounds[k - 1] + starts_before(own, own.size) and bounds[k] <= count
+  } by {
+    end = min(k * part_steps, starts.size)
+    starts_of_part(starts, (k - 1) * part_steps, end, end)
+    starts_add_up(starts, end, starts.size)
   }
 
   var spots = List.filled(count, Spot(0))
@@ -98,6 +109,7 @@ pub fn of_starts<n>(starts: [u64]) -> List<Spot> {
 }
 
 simd fn count_bits(starts: [u64]) -> Int {
+  claim never panics
   claim result == starts_before(starts, starts.size)
 
   var count = 0
@@ -124,6 +136,8 @@ const bits_of: List<[Spot; 8]> = List.filled_by(256, byte => {
 
 simd fn write_spots<n>(starts: [u64], edit spots: [Spot]) {
   require n <= max_lanes
+  proved require spots.size == starts_before(starts, starts.size)
+  claim never panics
   claim if are_within(starts, n) { are_spots(spots, starts, starts.size) }
 
   spec is_within = are_within(starts, n)
@@ -147,6 +161,7 @@ simd fn write_spots<n>(starts: [u64], edit spots: [Spot]) {
       step = steps.trailing_zeros()
       prove done <= first + step < starts.size
       proof empty_steps_are_skipped(spots, starts, done, first + step)
+      proof starts_add_up(starts, first + step + 1, starts.size)
       spec before = spots
       prove block[step] == starts[first + step] and spot_of(first + step, 0) == step * max_lanes
       steps = clear_first_set_bit(steps)
@@ -182,6 +197,8 @@ inline fn steps_with_starts(block: [u64]) -> u64 {
 inline fn write_step<n>(mask: u64, first: Spot, edit spots: [Spot]) {
   require n <= max_lanes
   proved require first % max_lanes == 0
+  proved require mask.count_ones() <= spots.size
+  claim never panics
   claim are_step_spots(spots, mask, first, n)
 
   if spots.size >= n + 8 {
