@@ -48,6 +48,7 @@ spec fn Plan.span_of<n>(self, sequence: Int) -> Span { rules.span_of(@spans(), @
 // Plans n lanes for these sequences, where n is from 1 to 64.
 pub fn Plan.new<n, T: Plain>(sequences: [[T]]) -> Plan<n> {
   require 1 <= n <= max_lanes
+  claim never panics except [placing.too_many_items]
   claim result.lengths() == lengths_of(sequences) and result.fits(sequences)
 
   // Sequences go longest first, each whole, to the end of the lane that's least loaded then.
@@ -64,6 +65,7 @@ fn Plan.of<n>(take schedule: placing.Schedule<n>) -> Plan<n> {
 
 // Goes through the sequences that aren't empty, in order of their start and then of their lane.
 pub fn Plan.placements<n>(self) -> Placements {
+  claim never panics
   claim result.remaining()
     == range_list(0, @spans().size).map(turn => (@order()[turn], @spans()[turn]))
 
@@ -209,6 +211,7 @@ pub fn Separated.slices(self) -> List<[R]> {
 pub data Fullness { items: Size, slots: Size } where items <= slots
 
 pub fn Plan.fullness<n>(self) -> Fullness {
+  claim never panics
   claim result.items == @loads.sum() and result.slots == @steps * n
 
   // It counts the caller's items, and no padding.

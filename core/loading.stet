@@ -3,12 +3,15 @@
 part proofs/loading
 
 import ./proofs/bits { ones_below }
-import ./rules { Span, are_least_loaded, has_start, load_of }
+import ./rules { Span, are_least_loaded, has_start, items_of, load_of }
 
 // A mask has one bit for each lane, and is a u64.
 pub const max_lanes = 64
 
 pub type Lane = Int where 0 <= it < max_lanes
+
+// A list holds 2^48 entries, and some lists need a few more than there are items.
+pub const max_items = 1 << 47
 
 // Hands out lanes in order of their load, and then of their number.
 //
@@ -48,9 +51,16 @@ spec fn are_loaded_to(mask: u64, load: Int, spans: [Span], lane_count: Int) -> B
   }
 }
 
+// It can take sequences of up to this length, until they have this many items in all.
+pub spec fn LaneQueue.has_room<n>(self, items: Int, longest: Int) -> Bool {
+  items + (n - 1) * longest < n * @masks.size
+}
+
 // Makes empty lanes for sequences that have this many items in all, and this longest length.
 pub fn LaneQueue.new<n>(items: Size, longest: Size) -> LaneQueue<n> {
-  require 1 <= n <= max_lanes, longest <= items
+  require 1 <= n <= max_lanes, longest <= items, items <= max_items
+  claim never panics
+  claim result.spans.is_empty() and result.has_room(items, longest)
 
   // The least load is never above the mean of the loads.
   var masks = List.filled((items - longest) / n + longest + 1, u64(0))
@@ -60,14 +70,18 @@ pub fn LaneQueue.new<n>(items: Size, longest: Size) -> LaneQueue<n> {
 
 // Adds a length to the least loaded lane, `most` times, but stops once no load is below `limit`.
 // Returns how many times it did.
-pub simd fn LaneQueue.add_to_least_loaded<n>(
+internal simd fn LaneQueue.add_to_least_loaded<n>(
   edit self,
   length: Size,
   most: Size,
   limit: Size,
 ) -> Size {
   require length > 0
+  proved require most > 0 and @has_room(items_of(@spans) + most * length, length)
+  claim never panics
   claim result <= most and old @step <= @step and (result == most or @step >= limit)
+  claim @masks.size == old @masks.size and result <= max_lanes * max(limit - old @step, 0)
+  claim items_of(@spans) == items_of(old @spans) + result * length
   claim @spans.size == old @spans.size + result
   claim every k in 0..old @spans.size { @spans[k] == (old @spans)[k] }
   claim every k in old @spans.size..@spans.size {
@@ -81,12 +95,16 @@ pub simd fn LaneQueue.add_to_least_loaded<n>(
   var step = @step, waiting = @waiting, left = most
   while step < limit {
     invariant first_step <= step and left <= most
+    invariant left > 0 and most - left <= max_lanes * (step - first_step)
+    invariant items_of(spans) + left * length == items_of(earlier) + most * length
     invariant is_queue(masks, step, waiting, spans, n) and spans.size == earlier.size + most - left
     invariant every k in 0..earlier.size { spans[k] == earlier[k] }
     invariant every k in earlier.size..spans.size {
       spans[k].length == length and first_step <= spans[k].start < min(step, limit)
     }
 
+    proof least_load_is_below_mean(masks, step, waiting, spans, n)
+    prove step + length < masks.size
     if waiting.count_ones() >= left {
       lanes = first_lanes(waiting, left)
       proof handing_out(masks, step, waiting, spans, n, lanes, length)
@@ -113,6 +131,7 @@ pub simd fn LaneQueue.add_to_least_loaded<n>(
 
 pub fn LaneQueue.finish<n>(take self) -> Lanes<n> {
   require 1 <= n <= max_lanes
+  claim never panics
   claim result.spans == old @spans
 
   spec (queued, spans, last_start, waiting) = (@masks, @spans, @step, @waiting)
@@ -150,6 +169,8 @@ pub fn LaneQueue.finish<n>(take self) -> Lanes<n> {
 }
 
 inline fn set_loads(edit loads: [Size], lanes: u64, load: Size) {
+  proved require every lane in loads.size..max_lanes { not has_bit(lanes, lane) }
+  claim never panics
   claim every lane in 0..loads.size {
     loads[lane] == if has_bit(lanes, lane) { load } else { (old loads)[lane] }
   }
@@ -219,6 +240,7 @@ fn all_lanes<n>() -> u64 {
 // Keeps `count` of a mask's lanes, starting with the lowest.
 inline fn first_lanes(mask: u64, count: Size) -> u64 {
   require count <= mask.count_ones()
+  claim never panics
   claim are_lowest(result, mask) and result.count_ones() == count
 
   var rest = mask

@@ -3,7 +3,7 @@
 part proofs/placing, proofs/groups, proofs/moving
 
 import ./lists
-import ./loading { Lane, LaneQueue, Lanes, max_lanes }
+import ./loading { Lane, LaneQueue, Lanes, max_items, max_lanes }
 import ./proofs/bits
 import ./rules { Span, are_whole, is_longest_first }
 import ./sorting { Member, Run, SectionSize, Sorted }
@@ -116,6 +116,7 @@ pub type Schedule<n> {
   claim @section_groups.size == @sorted.sections.size
     and are_indexed(@section_groups, @groups, @groups.size)
   claim every group in @groups { group.steps <= @reach }
+  claim @sorted.lengths.sum() <= max_items
 
 pub spec fn Schedule.span_of<n>(self, sequence: Int) -> Span {
   rules.span_of(@lanes.spans, @order, sequence)
@@ -167,6 +168,7 @@ pub inline fn Schedule.spots_of<n>(self, group: Group) -> [Spot] {
 // Places each sequence that isn't empty in one of n lanes.
 pub fn place<n, T: Plain>(sequences: [[T]], section_size: SectionSize) -> Schedule<n> {
   require 1 <= n <= max_lanes
+  claim never panics except [too_many_items]
   claim result.sorted.lengths == rules.lengths_of(sequences)
 
   sorted = sorting.longest_first(sequences, section_size)
@@ -174,6 +176,12 @@ pub fn place<n, T: Plain>(sequences: [[T]], section_size: SectionSize) -> Schedu
     place_runs<n>(runs, proof_only(sorted))
   } else {
     place_runs<n>(sorted.merged_runs(), proof_only(sorted))
+  }
+
+  prove every group in groups { group.section < sorted.sections.size } by {
+    unfold are_groups(groups, Turns { spans: lanes.spans, order, sorted })
+    unfold group.has_members(order, sorted)
+    prove group.section * sorted.section_size <= order[group.first_spot]
   }
 
   var reach: Reach = 0, section_groups = List.filled(sorted.sections.size, List<Size>())
@@ -197,15 +205,18 @@ simd fn place_runs<n>(
 ) -> (List<Group>, Lanes<n>, ProofOnly<List<Int>>) {
   require 1 <= n <= max_lanes
   proved require sorted.are_merged(runs) and runs.sum(run => run.count) == sorted.lengths.size
+  claim never panics except [too_many_items]
   claim is_longest_first(result.2, sorted.lengths)
     and are_whole(result.1.spans, result.2, sorted.lengths)
   claim are_groups(result.0, Turns { spans: result.1.spans, order: result.2, sorted })
     and are_by_step(result.0)
   claim every group in result.0 { not group.has_more() or is_continued(group, result.0) }
+  claim sorted.lengths.sum() <= max_items
 
   spec order = sorted.order_of(runs)
   proof sorting.runs_cover(sorted, runs, 0, sorted.lengths.size)
-  items = runs.sum(run => run.length * run.count)
+  items = count_items(runs)
+  prove every run in runs { run.count > 0 } by { sorting.run_has_sequences(sorted, run) }
   longest = runs.first()?.length else 0
   max_piece = max_piece_for(items / max(runs.sum(run => Int(run.count)), 1))
   has_pieces = longest > max_piece
@@ -220,6 +231,9 @@ simd fn place_runs<n>(
     }
 
     invariant placed == queue.spans.size and placed == runs[..index].sum(earlier => earlier.count)
+    invariant queue.has_room(items, longest)
+      and rules.items_of(queue.spans)
+        == runs[..index].sum(earlier => earlier.length * earlier.count)
     invariant placed <= order.size
       and every turn, span in queue.spans { span.length == sorted.lengths[order[turn]] }
 
@@ -232,6 +246,8 @@ simd fn place_runs<n>(
 
     if run.length == 0 { break }
     size = min(run.length, max_piece)
+    spec items_after = runs[..index + 1].sum(earlier => earlier.length * earlier.count)
+    prove items_after <= items and run.length <= longest
     var left = run.count
     while left > 0 {
       invariant are_groups(groups, Turns { spans: queue.spans, order, sorted })
@@ -244,6 +260,8 @@ simd fn place_runs<n>(
         and left <= run.count
         and placed + left == first_turn + run.count
       invariant every turn, span in queue.spans { span.length == sorted.lengths[order[turn]] }
+      invariant queue.has_room(items, longest)
+        and rules.items_of(queue.spans) + left * run.length == items_after
       decreases (left, Int.max_value() - queue.step)
 
       first_step = queue.step
@@ -286,31 +304,55 @@ simd fn place_runs<n>(
     }
   }
 
+  lanes = queue.finish()
+  spec turns = Turns { spans: lanes.spans, order, sorted }
   if has_pieces {
+    proof groups_are_within(groups, turns, lanes)
     add_later_pieces(
       edit groups,
       edit continued,
-      Int.max_value(),
-      proof_only(Turns { spans: queue.spans, order, sorted }),
+      lanes.steps,
+      proof_only(turns),
       proof_only(max_piece),
     )
   }
 
   proof unfold are_queued(groups, continued, max_piece)
-  (groups, queue.finish(), proof_only(order))
+  proof groups_are_within(groups, turns, lanes)
+  (groups, lanes, proof_only(order))
 }
+
+fn count_items(runs: [Run]) -> Size {
+  claim never panics except [too_many_items]
+  claim result == runs.sum(run => run.length * run.count) and result <= max_items
+
+  var items: Size = 0
+  for done, run in runs {
+    invariant items == runs[..done].sum(earlier => earlier.length * earlier.count)
+      and items <= max_items
+
+    more = i128(run.length) * run.count + items
+    if more > max_items { too_many_items() }
+    items = Size(more)
+  }
+
+  items
+}
+
+fn too_many_items() -> never { panic("the sequences have more items than a list can hold") }
 
 // Adds the next piece of each group from `continued` on, so long as it begins before this step.
 // As an `inline fn`, this would add minutes to a caller's build.
 fn add_later_pieces(
   edit groups: List<Group>,
   edit continued: Size,
-  step: Int,
+  step: Size,
   turns: ProofOnly<Turns>,
   max_piece: ProofOnly<Size>,
 ) {
   proved require are_groups(groups, turns) and are_queued(groups, continued, max_piece)
   proved require every group in groups { group.first_step <= step }
+  claim never panics
   claim are_groups(groups, turns) and are_queued(groups, continued, max_piece)
   claim are_caught_up(groups, continued, step)
     and every group in groups { group.first_step <= step }
@@ -377,7 +419,8 @@ pub type Placements {
   claim every turn, span in @turns.spans {
     0 <= span.lane < max_lanes
       and @spots[turn] == spot_of(span.start, span.lane)
-      and span.start >= 0
+      and 0 <= span.start <= 1 << 48
+      and @turns.order[turn] < @members.size
   }
   claim every group in @groups {
     group.has_spans(@turns.spans) and group.has_members(@turns.order, @turns.sorted)
@@ -391,6 +434,7 @@ pub spec fn Placements.remaining(self) -> [(Int, Span)] {
 
 pub Placements is Iterator {
   fn next(edit self) -> Placement? {
+    claim never panics
     claim result is none or old @index < @index <= @spots.size
     claim @spots.size == old @spots.size
     claim (old self).remaining()

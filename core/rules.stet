@@ -67,6 +67,8 @@ pub spec fn load_of(spans: [Span], lane: Int) -> Int {
   spans.sum(span => if span.lane == lane { span.length } else { 0 })
 }
 
+pub spec fn items_of(spans: [Span]) -> Int { spans.sum(span => span.length) }
+
 // The span is at the end of the least loaded lane, and of the lowest one if several tie.
 pub spec fn is_least_loaded(earlier: [Span], span: Span, lane_count: Int) -> Bool {
   0 <= span.lane < lane_count
@@ -160,7 +162,7 @@ pub proof fn loads_add_up(loads: [Int], spans: [Span], order: [Int], lengths: [I
   }
 }
 
-proof fn lanes_add_up(loads: [Int], spans: [Span]) {
+pub proof fn lanes_add_up(loads: [Int], spans: [Span]) {
   require every lane, load in loads { load == load_of(spans, lane) }
   claim loads.sum() == spans.sum(span => if 0 <= span.lane < loads.size { span.length } else { 0 })
 

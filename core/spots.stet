@@ -78,6 +78,10 @@ pub fn of_starts<n>(starts: [u64]) -> List<Spot> {
       bound == starts_before(starts, min(k * part_steps, starts.size))
     }
 
+    invariant every k, bound in bounds {
+      0 <= bound <= count and every j in 0..k { bounds[j] <= bound }
+    }
+
     spec end = min((part + 1) * part_steps, starts.size)
     proof starts_of_part(starts, part * part_steps, end, end)
     count += count_bits(starts.chunk_up_to(part, part_steps))

@@ -128,3 +128,21 @@ proof fn one_more_continued(groups: [Group], continued: Size, max_piece: Int) {
   require not groups[continued].has_more() or is_continued(groups[continued], groups)
   claim are_queued(groups, continued + 1, max_piece)
 }
+
+// A group's pieces, and those that follow them, all end by the last step.
+proof fn groups_are_within<n>(groups: [Group], turns: Turns, lanes: Lanes<n>) {
+  require are_groups(groups, turns), turns.spans == lanes.spans
+  claim every group in groups {
+    group.first_step + group.length - group.offset <= lanes.steps
+  }
+
+  unfold are_groups(groups, turns)
+  rules.spans_are_stacked(lanes.spans, n)
+  prove every group in groups {
+    group.first_step + group.length - group.offset <= lanes.steps
+  } by {
+    unfold group.has_spans(turns.spans)
+    unfold group.has_members(turns.order, turns.sorted)
+    prove turns.spans[group.first_spot].length == group.length
+  }
+}

@@ -21,6 +21,7 @@ spec fn are_loaded_past(mask: u64, load: Int, spans: [Span], lane_count: Int) ->
 spec fn with_spans(spans: [Span], lanes: u64, end: Int, start: Int, length: Int) -> [Span] {
   decreases end
   claim result.size == spans.size + ones_below(lanes, end)
+  claim items_of(result) == items_of(spans) + ones_below(lanes, end) * length
   claim every k in 0..spans.size { result[k] == spans[k] }
   claim every k in spans.size..result.size {
     result[k].start == start and result[k].length == length
@@ -104,6 +105,7 @@ proof fn handing_out(
   require step >= 0, length > 0
 
   claim more.size == spans.size + lanes.count_ones()
+  claim items_of(more) == items_of(spans) + lanes.count_ones() * length
   claim if end < masks.size {
     is_queue(masks.with_item_at(end, masks[end] | lanes), step, waiting ^ lanes, more, lane_count)
   }
@@ -114,6 +116,8 @@ proof fn handing_out(
     bits.bits_of_union(masks[end], lanes)
     bits.bits_of_difference(waiting, lanes)
     new_loads(spans, lanes, max_lanes, step, length, waiting, lane_count)
+    prove are_loaded_to(waiting ^ lanes, step, more, lane_count)
+    prove every span in more { span.start <= step }
     prove every at in 0..masks.size {
       every lane in 0..max_lanes {
         has_start(more, at, lane)
@@ -130,4 +134,21 @@ proof fn moving_on(masks: [u64], step: Int, spans: [Span], lane_count: Int) {
   claim if step + 1 < masks.size {
     is_queue(masks, step + 1, masks[step + 1], spans, lane_count)
   }
+}
+
+proof fn least_load_is_below_mean(
+  masks: [u64],
+  step: Int,
+  waiting: u64,
+  spans: [Span],
+  lane_count: Int,
+) {
+  require is_queue(masks, step, waiting, spans, lane_count)
+  claim step * lane_count <= items_of(spans)
+
+  unfold is_queue(masks, step, waiting, spans, lane_count)
+  loads = range_list(0, lane_count).map(lane => load_of(spans, lane))
+  rules.spans_are_stacked(spans, lane_count)
+  rules.lanes_add_up(loads, spans)
+  prove step * lane_count <= loads.sum()
 }
