@@ -146,6 +146,7 @@ pub inline fn has_lane(mask: u64, lane: Lane) -> Bool {
 // order. Results for padding are dropped.
 pub fn Plan.separate<n, R: Plain>(self, results: [[R; n]]) -> Separated<R> {
   require n > 0, results.size == @steps
+  claim never panics
   claim result.count() == @lengths().size
     and every sequence, length in @lengths() { result.at(sequence).size == length }
 
@@ -166,6 +167,7 @@ pub fn Plan.separate<n, R: Plain>(self, results: [[R; n]]) -> Separated<R> {
 // wanted of a hash or a total. An empty sequence gets `if_empty`.
 pub fn Plan.last_results<n, R: Plain>(self, results: [[R; n]], if_empty: R) -> List<R> {
   require n > 0, results.size == @steps
+  claim never panics
   claim result.size == @lengths().size and every sequence, length in @lengths() {
     if length == 0 {
       identical(result[sequence], if_empty)

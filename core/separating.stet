@@ -35,25 +35,13 @@ pub fn separate<T: Plain, n>(
   access: Access,
 ) -> (List<T>, List<Size>) {
   require 1 <= n <= max_lanes, batches.size == schedule.lanes.steps
+  claim never panics
   claim result.1.size == schedule.sorted.lengths.size + 1 and result.1.last() == result.0.size
   claim every sequence, offset in result.1 { offset == offset_of(schedule.sorted, sequence) }
   claim are_separated(result.0, batches, schedule)
 
   sorted = schedule.sorted
-  var bounds: List<Int> = [0], total = 0
-  for section, runs in sorted.sections {
-    invariant bounds.size == section + 1 and total == bounds[section]
-    invariant every k, bound in bounds { bound == offset_of(sorted, sorted.bound(k)) }
-    invariant every k, bound in bounds {
-      0 <= bound <= total and every j in 0..k { bounds[j] <= bound }
-    }
-
-    proof sorting.section_is_covered(sorted, section)
-    proof offsets_add_up(sorted, sorted.bound(section), sorted.bound(section + 1))
-    total += runs.sum(run => run.length * run.count)
-    bounds.push(total)
-  }
-
+  bounds = bounds_of_sections(sorted)
   var offsets = List.filled(sorted.members.size + 1, Size(0))
   if batches.is_empty() {
     prove every sequence, length in sorted.lengths { length == 0 } by {
@@ -64,28 +52,86 @@ pub fn separate<T: Plain, n>(
     return ([], offsets)
   }
 
+  write_offsets(sorted, bounds, edit offsets)
+
+  filler = batches[0][0]  // Any T would do, since each one is overwritten.
+  var items = lists.filled(bounds[sorted.sections.size], filler)
+  separate_sections(batches, schedule, access, bounds, offsets, edit items)
+  (items, offsets)
+}
+
+// Returns the offset at which each section begins, and then where the last one ends.
+fn bounds_of_sections(sorted: Sorted) -> List<Int> {
+  proved require sorted.lengths.sum() <= loading.max_items
+  claim never panics
+  claim are_bounds(result, sorted)
+
+  proof offsets_add_up(sorted, 0, sorted.lengths.size)
+  var bounds: List<Int> = [0], total = 0
+  for section, runs in sorted.sections {
+    invariant bounds.size == section + 1 and total == bounds[section] and total <= loading.max_items
+    invariant every k, bound in bounds { bound == offset_of(sorted, sorted.bound(k)) }
+    invariant every k, bound in bounds {
+      0 <= bound <= total and every j in 0..k { bounds[j] <= bound }
+    }
+
+    proof {
+      sorting.section_is_covered(sorted, section)
+      offsets_add_up(sorted, sorted.bound(section), sorted.bound(section + 1))
+      offsets_add_up(sorted, sorted.bound(section + 1), sorted.lengths.size)
+    }
+
+    total += runs.sum(run => run.length * run.count)
+    bounds.push(total)
+  }
+
+  bounds
+}
+
+// The first offset has to be 0 already.
+fn write_offsets(sorted: Sorted, bounds: [Int], edit offsets: [Size]) {
+  require offsets.size == sorted.members.size + 1
+  proved require are_bounds(bounds, sorted) and offsets[0] == 0
+  claim never panics
+  claim every sequence, offset in offsets { offset == offset_of(sorted, sequence) }
+
   offsets[1..].parallel_chunks(sorted.section_size, (first, edit ends) => {
     invariant every sequence, offset in offsets {
-      offset == if sequence <= first { offset_of(sorted, sequence) } else { 0 }
+      sequence > first or offset == offset_of(sorted, sequence)
     }
 
     section = first / sorted.section_size
     write_ends(sorted, section, bounds[section], edit ends)
   })
+}
 
-  filler = batches[0][0]  // Any T would do, since each one is overwritten.
-  var items = lists.filled(total, filler)
+fn separate_sections<T: Plain, n>(
+  batches: [[T; n]],
+  schedule: Schedule<n>,
+  access: Access,
+  bounds: [Int],
+  offsets: [Size],
+  edit items: [T],
+) {
+  require 1 <= n <= max_lanes
+  proved require batches.size > 0 and batches.size == schedule.lanes.steps
+  proved require are_bounds(bounds, schedule.sorted) and bounds.last() == items.size
+  proved require are_offsets(offsets, schedule.sorted, 0)
+    and offsets.size == schedule.sorted.lengths.size + 1
+  claim never panics
+  claim are_separated(items, batches, schedule)
+
   parallel.parts(edit items, bounds, (section, edit own) => {
-    invariant every done in 0..section {
-      has_section(items[bounds[done]..bounds[done + 1]], batches, schedule, done)
-    }
+    invariant every at in 0..bounds[section] { is_result(items[at], at, batches, schedule) }
 
-    own_offsets = sorted.from_section(offsets, section)
+    own_offsets = schedule.sorted.from_section(offsets, section)
     separate_section(batches, schedule, access, section, own_offsets, edit own)
+    prove every k, item in own { is_result(item, bounds[section] + k, batches, schedule) } by {
+      section_has_result(own, batches, schedule, section, k)
+    }
   })
 
-  proof sections_join(items, bounds, batches, schedule)
-  (items, offsets)
+  proof sections_join(items, batches, schedule)
 }
 
 // The items have what the batches hold in each sequence's span, end to end in the caller's order.
@@ -98,16 +144,15 @@ spec fn are_separated<T: Exact, n>(items: [T], batches: [[T; n]], schedule: Sche
   }
 }
 
-// Writes the offset at which each of a section's sequences ends. `ends` has to hold zeros.
+// Writes the offset at which each of a section's sequences ends.
 fn write_ends(sorted: Sorted, section: Size, start: Size, edit ends: [Size]) {
   spec first = section * sorted.section_size
-  spec is_blank = every end in old ends { end == 0 }
 
   proved require section < sorted.sections.size and first + ends.size == sorted.bound(section + 1)
   proved require start == offset_of(sorted, first)
-  claim if is_blank {
-    every i, end in ends { end == offset_of(sorted, first + i + 1) }
-  }
+  proved require offset_of(sorted, first + ends.size) <= 1 << 48
+  claim never panics
+  claim every i, end in ends { end == offset_of(sorted, first + i + 1) }
 
   // What the short lengths leave out.
   spec excess = sorted.lengths[first..first + ends.size].map(
@@ -115,14 +160,14 @@ fn write_ends(sorted: Sorted, section: Size, start: Size, edit ends: [Size]) {
   )
   var has_long = false
   for index, run in sorted.sections[section] {
-    invariant every i, end in ends { not is_blank or end == 0 or (has_long and end == excess[i]) }
+    invariant has_long or index == 0
     invariant every k in 0..index {
       every i, end in ends {
         if sorted.sequences_of(sorted.sections[section][k]).has(first + i) { end == excess[i] }
       }
     }
 
-    if run.length <= sorting.max_short_length { break }
+    if run.length < sorting.max_short_length { break }
     has_long = true
     proof unfold sorting.is_run(run, sorted.members, sorted.lengths, sorted.section_size)
     spec before = ends
@@ -138,19 +183,25 @@ fn write_ends(sorted: Sorted, section: Size, start: Size, edit ends: [Size]) {
 
   proof sorting.section_is_covered(sorted, section)
   prove every i, end in ends {
-    if is_blank { end == excess[i] and (has_long or end == 0) }
+    sorted.lengths[first + i] < sorting.max_short_length or (has_long and end == excess[i])
   }
 
+  spec written = ends
   var total = start
   short_lengths = sorted.from_section(sorted.short_lengths, section)[..ends.size]
   for i, edit end in ends {
-    invariant not is_blank or total == offset_of(sorted, first + i)
-    invariant not is_blank or every k in 0..ends.size {
-      ends[k] == if k < i { offset_of(sorted, first + k + 1) } else { excess[k] }
+    invariant total == offset_of(sorted, first + i)
+    invariant every k in 0..ends.size {
+      if k < i { ends[k] == offset_of(sorted, first + k + 1) } else { ends[k] == written[k] }
     }
 
+    proof offsets_add_up(sorted, first + i + 1, first + ends.size)
+
     // Reading a new page before writing it would cost a second fault.
-    if has_long { total += end }
+    if has_long {
+      total += end * Int(short_lengths[i] == sorting.max_short_length)
+    }
+
     total += short_lengths[i]
     end = total
   }
@@ -166,11 +217,11 @@ fn separate_section<T: Plain, n>(
   edit items: [T],
 ) {
   spec loads = schedule.lanes.loads
-  spec base = section * schedule.sorted.section_size
 
   require 1 <= n <= max_lanes, batches.size > 0, offsets.size > 0
   proved require batches.size == schedule.lanes.steps
-    and are_offsets(offsets, schedule.sorted, base)
+    and fit_section(offsets, items.size, schedule.sorted, section)
+  claim never panics
   claim has_section(items, batches, schedule, section)
 
   slide = 2 * block_steps + min(batches.size, 16 * Int(schedule.reach))
@@ -185,6 +236,8 @@ fn separate_section<T: Plain, n>(
   spec var from = 0
   for i, index in indexes {
     invariant window.stride == stride and done <= batches.size
+    invariant window.cells.size == n * stride + slide and done <= window.origin + stride + slide
+    invariant -block_steps <= window.origin <= max(from - block_steps, 0)
     invariant from == if i == 0 { 0 } else { schedule.groups[indexes[i - 1]].first_step }
     invariant are_in_window(window.cells, stride, window.origin, batches, loads, from, done)
     invariant has_groups(items, batches, schedule, section, i)
@@ -195,6 +248,8 @@ fn separate_section<T: Plain, n>(
       and group.section == section
       and from <= group.first_step
       and group.steps <= schedule.reach
+    proof placing.group_is_within(schedule, group)
+    proof group_is_within_items(schedule, group, offsets, items.size)
     spec from = group.first_step
     if group.end_step() > done {
       first = group.first_step - group.first_step % tile_steps
@@ -235,12 +290,21 @@ fn prefetch_after<T: Plain, n>(
   offsets: [Size],
   items: [T],
 ) {
+  proved require every index in indexes {
+    index < schedule.groups.size
+      and fit_section(offsets, items.size, schedule.sorted, schedule.groups[index].section)
+  }
+
+  claim never panics
+
   if indexes.get(i + 2) is some(far) {
+    proof group_is_within_items(schedule, schedule.groups[far], offsets, items.size)
     for member in schedule.members_of(schedule.groups[far]) { offsets.prefetch(member) }
   }
 
   if indexes.get(i + 1) is some(index) {
     near = schedule.groups[index]
+    proof group_is_within_items(schedule, near, offsets, items.size)
     for member in schedule.members_of(near) {
       prefetch_range(items, offsets[member] - offsets[0] + near.offset, near.size, prefetch_gap)
     }
@@ -256,6 +320,9 @@ inline fn copy_group<T: Plain>(
   offsets: [Size],
   edit items: [T],
 ) {
+  proved require size > 0 and members.size == spots.size and offsets.size > 0
+  proved require are_in_bounds(rows.size, stride, size, members, spots, offsets, items.size)
+  claim never panics
   claim has_pieces(items, old items, rows, stride, size, members, spots, offsets, spots.size)
 
   match size {
@@ -278,6 +345,8 @@ simd fn copy_group_by<T: Plain, width>(
 ) {
   require 0 < width <= size, width == 16 or size <= 2 * width
   require members.size == spots.size, offsets.size > 0
+  proved require are_in_bounds(rows.size, stride, size, members, spots, offsets, items.size)
+  claim never panics
   claim has_pieces(items, old items, rows, stride, size, members, spots, offsets, spots.size)
 
   start = offsets[0]
@@ -297,6 +366,8 @@ pub fn last_results<T: Plain, n>(
   access: Access,
   if_empty: T,
 ) -> List<T> {
+  require batches.size == schedule.lanes.steps
+  claim never panics
   claim result.size == schedule.sorted.lengths.size
     and every sequence, last in result { is_last(last, batches, schedule, sequence, if_empty) }
 
@@ -341,7 +412,10 @@ fn write_lasts<T: Plain, n>(
   spec first = section * schedule.sorted.section_size
   spec lengths = schedule.sorted.lengths
 
-  proved require lasts.size <= schedule.sorted.section_size and first + lasts.size <= lengths.size
+  proved require section < schedule.sorted.sections.size
+    and first + lasts.size == schedule.sorted.bound(section + 1)
+  proved require batches.size == schedule.lanes.steps
+  claim never panics
   claim every sequence in first..first + lasts.size {
     is_last(lasts[sequence - first], batches, schedule, sequence, (old lasts)[sequence - first])
   }
@@ -365,6 +439,7 @@ fn write_lasts<T: Plain, n>(
     group = schedule.groups[index]
     if group.offset > 0 { continue }
     proof placing.group_has_pieces(schedule, group)
+    proof placing.group_is_within(schedule, group)
     members = schedule.members_of(group)
     ends = batches[group.origin() + group.length - 1..]
     for i, spot in schedule.spots_of(group) {

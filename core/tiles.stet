@@ -9,6 +9,7 @@ pub type Stride = Int where 0 <= it < 1 << 16
 // Sets `batches[step][lane]` to `rows[lane * stride + step]`.
 pub simd fn to_batches<T: Plain, n>(rows: [T], stride: Stride, edit batches: [[T; n]]) {
   require n > 0, (n - 1) * stride + batches.size <= rows.size
+  claim never panics
   claim are_transposed(batches, n, rows, stride)
 
   if batches.size < tile_steps { return to_batches_by_items(rows, stride, edit batches) }
@@ -56,6 +57,7 @@ inline fn tile_to_batches<T: Plain, n>(rows: [T], stride: Stride, edit batches: 
 // Sets `rows[lane * stride + step]` to `batches[step][lane]`, for at least the first `lanes`.
 pub simd fn to_rows<T: Plain, n>(batches: [[T; n]], lanes: Size, edit rows: [T], stride: Stride) {
   require n > 0, lanes <= n, batches.size <= stride, (n - 1) * stride + batches.size <= rows.size
+  claim never panics
   claim are_transposed(batches, lanes, rows, stride)
   claim are_same_from(rows, old rows, stride, n, batches.size)
 

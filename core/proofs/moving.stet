@@ -151,3 +151,42 @@ pub proof fn spans_are_apart<n>(schedule: Schedule<n>, a: Int, b: Int) {
   unfold rules.span_of(schedule.lanes.spans, schedule.order, a)
   unfold rules.span_of(schedule.lanes.spans, schedule.order, b)
 }
+
+pub proof fn group_is_within<n>(schedule: Schedule<n>, group: Group) {
+  spec sorted = schedule.sorted
+  spec first = group.section * sorted.section_size
+
+  require schedule.groups.has(group)
+
+  claim group.first_step + group.length - group.offset <= schedule.lanes.steps
+  claim group.count > 0
+    and first < sorted.lengths.size
+    and group.first_member + group.count <= sorted.members.size
+    and group.first_spot + group.count <= schedule.placed_count()
+    and (every member in schedule.members_of(group) {
+      first + member < sorted.bound(group.section + 1)
+        and sorted.lengths[first + member] == group.length
+    })
+    and every spot in schedule.spots_of(group) {
+      step = group.origin() + step_of(spot)
+      lane_of(spot) < n
+        and step + group.size <= group.end_step()
+        and step + group.length - group.offset <= schedule.lanes.steps
+    }
+
+  turns = Turns { spans: schedule.lanes.spans, order: schedule.order, sorted }
+  groups_are_within(schedule.groups, turns, schedule.lanes)
+  prove group.count > 0 by {
+    unfold are_groups(schedule.groups, turns)
+    unfold group.has_members(schedule.order, sorted)
+  }
+
+  group_has_pieces(schedule, group)
+  prove first + schedule.members_of(group)[0] < sorted.lengths.size
+  prove every i, spot in schedule.spots_of(group) {
+    lane_of(spot) < n
+      and group.origin() + step_of(spot) + group.length - group.offset <= schedule.lanes.steps
+  } by {
+    span_is_within_lane(schedule, schedule.sequence_in(group, i))
+  }
+}

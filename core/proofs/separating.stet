@@ -103,6 +103,20 @@ proof fn cell_is_same<T: Exact>(
   claim identical(rows[lane * stride + step], before[lane * stride + step])
 }
 
+spec fn are_in_bounds(
+  cell_count: Int,
+  stride: Stride,
+  size: Int,
+  members: [Member],
+  spots: [Spot],
+  offsets: [Size],
+  item_count: Int,
+) -> Bool {
+  (every spot in spots { cell_of(spot, stride) + size <= cell_count }) and every member in members {
+    member < offsets.size and 0 <= offsets[member] - offsets[0] <= item_count - size
+  }
+}
+
 // The items have the first `count` pieces from the rows, and are otherwise as they were.
 spec fn has_pieces<T: Exact>(
   items: [T],
@@ -313,29 +327,6 @@ spec fn has_section<T: Exact, n>(
   }
 }
 
-proof fn result_is_separated<T: Exact, n>(
-  items: [T],
-  from: Int,
-  to: Int,
-  batches: [[T; n]],
-  schedule: Schedule<n>,
-  section: Size,
-  sequence: Int,
-  item: Int,
-) {
-  spec sorted = schedule.sorted
-  spec at = offset_of(sorted, sequence) + item
-
-  require sorted.bound(section) <= sequence < sorted.bound(section + 1),
-    0 <= item < sorted.lengths[sequence]
-  require 0 <= from <= to <= items.size, from == offset_of(sorted, sorted.bound(section))
-  require has_section(items[from..to], batches, schedule, section)
-
-  claim 0 <= at < items.size and is_at(items[at], batches, schedule.span_of(sequence), item)
-
-  prove has_result(items[from..to], sorted.bound(section), batches, schedule, sequence, item)
-}
-
 // The items have the results of the section's first `count` groups.
 spec fn has_groups<T: Exact, n>(
   items: [T],
@@ -414,20 +405,57 @@ proof fn section_is_done<T: Exact, n>(
   }
 }
 
-proof fn sections_join<T: Exact, n>(
-  items: [T],
-  bounds: [Int],
+// This is the result that belongs at this index of all the items.
+spec fn is_result<T: Exact, n>(
+  value: T,
+  at: Int,
   batches: [[T; n]],
   schedule: Schedule<n>,
+) -> Bool {
+  opaque
+
+  every sequence, length in schedule.sorted.lengths {
+    item = at - offset_of(schedule.sorted, sequence)
+    if 0 <= item < length { is_at(value, batches, schedule.span_of(sequence), item) }
+  }
+}
+
+proof fn section_has_result<T: Exact, n>(
+  items: [T],
+  batches: [[T; n]],
+  schedule: Schedule<n>,
+  section: Size,
+  k: Int,
 ) {
   spec sorted = schedule.sorted
+  spec first = section * sorted.section_size
+  spec end = sorted.bound(section + 1)
+  spec at = offset_of(sorted, first) + k
 
-  require bounds.size == sorted.sections.size + 1
-  require every section in 0..sorted.sections.size {
-    bounds[section] == offset_of(sorted, sorted.bound(section))
-      and 0 <= bounds[section] <= bounds[section + 1] <= items.size
-      and has_section(items[bounds[section]..bounds[section + 1]], batches, schedule, section)
+  require first <= end,
+    has_section(items, batches, schedule, section),
+    0 <= k < items.size,
+    at < offset_of(sorted, end)
+
+  claim is_result(items[k], at, batches, schedule)
+
+  prove every sequence, length in sorted.lengths {
+    if 0 <= at - offset_of(sorted, sequence) < length {
+      is_at(items[k], batches, schedule.span_of(sequence), at - offset_of(sorted, sequence))
+    }
+  } by {
+    if sequence < first { offsets_add_up(sorted, sequence + 1, first) }
+    if sequence >= end { offsets_add_up(sorted, end, sequence) }
+    unfold has_section(items, batches, schedule, section)
+    prove has_result(items, first, batches, schedule, sequence, at - offset_of(sorted, sequence))
   }
+}
+
+proof fn sections_join<T: Exact, n>(items: [T], batches: [[T; n]], schedule: Schedule<n>) {
+  spec sorted = schedule.sorted
+
+  require items.size == offset_of(sorted, sorted.lengths.size),
+    every at, value in items { is_result(value, at, batches, schedule) }
 
   claim are_separated(items, batches, schedule)
 
@@ -437,9 +465,9 @@ proof fn sections_join<T: Exact, n>(
       0 <= at < items.size and is_at(items[at], batches, schedule.span_of(sequence), item)
     }
   } by {
-    sorting.section_of(sorted, sequence)
-    section = sequence / sorted.section_size
-    (from, to) = (bounds[section], bounds[section + 1])
-    result_is_separated(items, from, to, batches, schedule, section, sequence, item)
+    offsets_add_up(sorted, 0, sequence)
+    offsets_add_up(sorted, sequence + 1, sorted.lengths.size)
+    index = offset_of(sorted, sequence) + item
+    unfold is_result(items[index], index, batches, schedule)
   }
 }
