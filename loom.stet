@@ -99,9 +99,7 @@ pub fn Plan.weave<n, T: Addable>(self, sequences: [[T]], padding: T = 0) -> List
   }
 
   // The sequences that aren't empty are checked as they're copied.
-  if not @schedule.sorted.matches(sequences, 0) {
-    panic("the sequences don't have the lengths that were planned for")
-  }
+  if not @schedule.sorted.matches(sequences, 0) { weaving.refuse_misfit() }
 
   // As a `require`, this would be asked of every caller that's generic in n.
   if n > 0 {

@@ -14,6 +14,8 @@ import ./window { Window }
 
 // Returns batches that hold each sequence at its placement, and padding after each lane's load. It
 // panics if a sequence that's placed has another length.
+//
+// A claim can't allow a panic inside a parallel loop, so only its helpers claim to have no other.
 pub fn weave<T: Plain, n>(
   sequences: [[T]],
   schedule: Schedule<n>,
@@ -21,7 +23,7 @@ pub fn weave<T: Plain, n>(
   access: Access,
   part_steps: Size = 1 << 14,
 ) -> List<[T; n]> {
-  require 1 <= n <= max_lanes, part_steps > 0
+  require 1 <= n <= max_lanes, part_steps > 0, sequences.size == schedule.sorted.members.size
   claim result.size == schedule.lanes.steps
   claim has_sequences(result, sequences, schedule)
   claim every step, batch in result {
@@ -71,10 +73,24 @@ spec fn has_sequences<T: Exact, n>(
 
 // Divides the steps into parts in which about the same number of sequences start.
 fn bounds_of_equal_parts<n>(schedule: Schedule<n>) -> List<Int> {
+  claim never panics
   claim result.first() == 0 and result.last() == schedule.lanes.steps
+  claim every k, bound in result {
+    0 <= bound <= schedule.lanes.steps and every j in 0..k { result[j] <= bound }
+  }
 
   var bounds: List<Int> = [0]
-  for group in schedule.groups {
+  for index, group in schedule.groups {
+    invariant bounds.first() == 0 and bounds.size <= sorting.shares
+    invariant every k, bound in bounds {
+      0 <= bound <= schedule.lanes.steps and every j in 0..k { bounds[j] <= bound }
+    }
+
+    invariant every later in index..schedule.groups.size {
+      bounds[bounds.size - 1] <= schedule.groups[later].first_step
+    }
+
+    proof placing.group_is_within(schedule, group)
     if group.first_spot * sorting.shares >= schedule.placed_count() * bounds.size {
       bounds.push(group.first_step)
     }
@@ -97,6 +113,9 @@ fn weave_by_section<T: Plain, n>(
   padding: T,
 ) {
   require 1 <= n <= max_lanes
+  proved require sequences.size == schedule.sorted.members.size
+    and first + batches.size <= schedule.lanes.steps
+  claim never panics except [refuse_misfit]
   claim every i, batch in batches { is_woven(batch, first + i, sequences, schedule, padding) }
 
   var stretches = stretches_in(schedule, first, first + batches.size), loaded: Size? = none
@@ -125,11 +144,18 @@ fn weave_by_section<T: Plain, n>(
 }
 
 fn stretches_in<n>(schedule: Schedule<n>, first: Size, end: Size) -> List<Stretch> {
+  proved require first <= end
+  claim never panics
   claim every step in first..end { has_step(result, result.size, step) }
+  claim every stretch in result { is_within(stretch, first, end, schedule.sorted) }
 
   var stretches = List<Stretch>(), start = first, section: Size = 0
   for group in schedule.groups_in(first, end) {
+    invariant is_within(Stretch { section, first: start, end }, first, end, schedule.sorted)
+    invariant every stretch in stretches { is_within(stretch, first, end, schedule.sorted) }
     invariant every step in first..start { has_step(stretches, stretches.size, step) }
+
+    proof placing.group_is_within(schedule, group)
 
     // The sequences that cross a cut are copied twice, so a short stretch isn't worth one.
     if group.section != section and group.first_step - start >= 8 * group.length {
@@ -154,6 +180,9 @@ fn weave_steps<T: Plain, n>(
   padding: T,
 ) {
   require 1 <= n <= max_lanes
+  proved require sequences.size == schedule.sorted.members.size
+    and first + batches.size <= schedule.lanes.steps
+  claim never panics except [refuse_misfit]
   claim every i, batch in batches { is_woven(batch, first + i, sequences, schedule, padding) }
 
   // Groups that began before these steps may reach into them.
@@ -166,12 +195,15 @@ fn weave_steps<T: Plain, n>(
   stride = window.stride
   for index, group in groups {
     invariant first <= done <= end and window.stride == stride and window.origin == origin
+    invariant window.cells.size == n * stride + end - origin
+    invariant every k in 0..index { groups[k].end_step() <= done + stride }
     invariant every i in 0..done - first { has_items(batches[i], first + i, sequences, schedule) }
     invariant every k in 0..index {
       are_in_window(window.cells, stride, origin, sequences, schedule, groups[k], done)
     }
 
     prove schedule.groups.has(group) and group.steps <= schedule.reach
+    proof placing.group_is_within(schedule, group)
     if access is :by_group { prefetch_after(index, groups, sequences, schedule) }
     if group.end_step() <= first { continue }
     if group.end_step() > done + stride {
@@ -239,6 +271,9 @@ fn weave_steps<T: Plain, n>(
 // Loads a small input into the cache, mostly in its original order, which is usually its order in
 // memory.
 fn prefetch_all<T: Plain, n>(sequences: [[T]], schedule: Schedule<n>) {
+  proved require sequences.size == schedule.sorted.members.size
+  claim never panics
+
   (gap, length) = (prefetch_gap<n>(), schedule.usual_length())
   for group in schedule.groups {
     if group.length > 2 * max(length, gap) { prefetch_items(sequences, schedule, group) }
@@ -262,7 +297,12 @@ fn prefetch_after<T: Plain, n>(
   sequences: [[T]],
   schedule: Schedule<n>,
 ) {
+  proved require sequences.size == schedule.sorted.members.size
+  proved require every group in groups { schedule.groups.has(group) }
+  claim never panics
+
   if groups.get(index + 2) is some(far) {
+    proof placing.group_is_within(schedule, far)
     section = schedule.sorted.from_section(sequences, far.section)
     for member in schedule.members_of(far) { section.prefetch(member) }
   }
@@ -271,6 +311,10 @@ fn prefetch_after<T: Plain, n>(
 }
 
 fn prefetch_items<T: Plain, n>(sequences: [[T]], schedule: Schedule<n>, group: Group) {
+  proved require sequences.size == schedule.sorted.members.size and schedule.groups.has(group)
+  claim never panics
+
+  proof placing.group_is_within(schedule, group)
   section = schedule.sorted.from_section(sequences, group.section)
   for member in schedule.members_of(group) {
     prefetch_range(section[member], group.offset, group.size, prefetch_gap<n>())
@@ -289,6 +333,9 @@ inline fn copy_group<T: Plain>(
   edit rows: [T],
   stride: Stride,
 ) {
+  proved require members.size == spots.size
+  proved require are_in_bounds(section.size, group, members, spots, rows.size, stride)
+  claim never panics except [refuse_misfit]
   claim has_pieces(rows, old rows, section, group, members, spots, stride, spots.size)
 
   match group.size {
@@ -311,6 +358,8 @@ simd fn copy_group_by<T: Plain, width>(
 ) {
   require 0 < width <= group.size, width == 32 or group.size <= 2 * width
   require members.size == spots.size
+  proved require are_in_bounds(section.size, group, members, spots, rows.size, stride)
+  claim never panics except [refuse_misfit]
   claim has_pieces(rows, old rows, section, group, members, spots, stride, spots.size)
 
   (length, offset, size) = (group.length, group.offset, Size(group.size))
@@ -319,18 +368,21 @@ simd fn copy_group_by<T: Plain, width>(
     invariant has_pieces(rows, before, section, group, members, spots, stride, i)
 
     sequence = section[members[i]]
-    if sequence.size != length {
-      panic("the sequences don't have the lengths that were planned for")
-    }
-
+    if sequence.size != length { refuse_misfit() }
     at = lane_of(spot) * stride + step_of(spot)
     copy_by<T, width, 32>(sequence[offset..offset + size], edit rows[at..at + size], size)
   }
 }
 
+pub fn refuse_misfit() -> never {
+  panic("the sequences don't have the lengths that were planned for")
+}
+
 // Replaces whatever the window held after the end of each lane.
 simd fn pad<T: Plain, n>(lanes: Lanes<n>, first: Size, edit batches: [[T; n]], padding: T) {
   require 1 <= n <= max_lanes
+  proved require first + batches.size <= lanes.steps
+  claim never panics
   claim every i, batch in batches {
     is_padded(batch, (old batches)[i], first + i, lanes.loads, padding)
   }

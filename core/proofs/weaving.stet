@@ -65,6 +65,23 @@ spec fn is_padded<T: Exact, n>(
   }
 }
 
+spec fn is_within(stretch: Stretch, first: Int, end: Int, sorted: sorting.Sorted) -> Bool {
+  first <= stretch.first <= stretch.end <= end
+    and stretch.section * sorted.section_size <= sorted.members.size
+}
+
+spec fn are_in_bounds(
+  sequence_count: Int,
+  group: Group,
+  members: [Member],
+  spots: [Spot],
+  cell_count: Int,
+  stride: Stride,
+) -> Bool {
+  (every member in members { member < sequence_count })
+    and every spot in spots { cell_of(spot, stride) + group.size <= cell_count }
+}
+
 // One of the first `count` stretches has this step.
 spec fn has_step(stretches: [Stretch], count: Int, step: Int) -> Bool {
   opaque
