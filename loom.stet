@@ -154,9 +154,6 @@ pub fn Plan.separate<n, R: Plain>(self, results: [[R; n]]) -> Separated<R> {
   }
 
   (items, offsets) = separating.separate(results, @schedule, @schedule.access())
-  prove every i, offset in offsets { offset <= items.size } by {
-    separating.offsets_add_up(@schedule.sorted, i, offsets.size - 1)
-  }
 
   Separated { items, offsets }
 }

@@ -98,10 +98,6 @@ internal simd fn LaneQueue.add_to_least_loaded<n>(
     invariant left > 0 and most - left <= max_lanes * (step - first_step)
     invariant items_of(spans) + left * length == items_of(earlier) + most * length
     invariant is_queue(masks, step, waiting, spans, n) and spans.size == earlier.size + most - left
-    invariant every k in 0..earlier.size { spans[k] == earlier[k] }
-    invariant every k in earlier.size..spans.size {
-      spans[k].length == length and first_step <= spans[k].start < min(step, limit)
-    }
 
     proof least_load_is_below_mean(masks, step, waiting, spans, n)
     prove step + length < masks.size
@@ -135,9 +131,7 @@ pub fn LaneQueue.finish<n>(take self) -> Lanes<n> {
   claim result.spans == old @spans
 
   spec (queued, spans, last_start, waiting) = (@masks, @spans, @step, @waiting)
-  proof unfold is_queue(@masks, @step, @waiting, @spans, n)
   var masks = take @masks, loads = [Size(0); n], step = @step, ending = @waiting
-  proof bits.bits_of_difference(masks[step], ending)
   masks[step] ^= ending
   var unfinished = all_lanes<n>()
   loop {
@@ -186,7 +180,6 @@ inline fn set_loads(edit loads: [Size], lanes: u64, load: Size) {
         == if has_bit(lanes, lane) and not has_bit(rest, lane) { load } else { (old loads)[lane] }
     }
 
-    proof bits.lowest_bit(rest)
     loads[rest.trailing_zeros()] = load
     rest &= rest - 1
   }

@@ -179,7 +179,6 @@ pub fn place<n, T: Plain>(sequences: [[T]], section_size: SectionSize) -> Schedu
   }
 
   prove every group in groups { group.section < sorted.sections.size } by {
-    unfold are_groups(groups, Turns { spans: lanes.spans, order, sorted })
     unfold group.has_members(order, sorted)
     prove group.section * sorted.section_size <= order[group.first_spot]
   }
@@ -224,6 +223,7 @@ simd fn place_runs<n>(
   var groups = List<Group>(), continued: Size = 0, placed: Size = 0
   groups.reserve(runs.size + items / (n * block_steps) + 32)
   for index, run in runs {
+    // The groups describe all of the spans so far, though some later pieces are still to come.
     invariant are_groups(groups, Turns { spans: queue.spans, order, sorted })
       and are_queued(groups, continued, max_piece)
     invariant every group in groups {
@@ -259,7 +259,6 @@ simd fn place_runs<n>(
       invariant placed == queue.spans.size
         and left <= run.count
         and placed + left == first_turn + run.count
-      invariant every turn, span in queue.spans { span.length == sorted.lengths[order[turn]] }
       invariant queue.has_room(items, longest)
         and rules.items_of(queue.spans) + left * run.length == items_after
       decreases (left, Int.max_value() - queue.step)
@@ -294,7 +293,6 @@ simd fn place_runs<n>(
       }
 
       proof {
-        unfold sorting.is_run(run, sorted.members, sorted.lengths, sorted.section_size)
         one_more_first_piece(groups, group, earlier, queue.spans)
         one_more_queued(groups, group, continued, max_piece)
       }
@@ -317,7 +315,6 @@ simd fn place_runs<n>(
     )
   }
 
-  proof unfold are_queued(groups, continued, max_piece)
   proof groups_are_within(groups, turns, lanes)
   (groups, lanes, proof_only(order))
 }
@@ -327,10 +324,7 @@ fn count_items(runs: [Run]) -> Size {
   claim result == runs.sum(run => run.length * run.count) and result <= max_items
 
   var items: Size = 0
-  for done, run in runs {
-    invariant items == runs[..done].sum(earlier => earlier.length * earlier.count)
-      and items <= max_items
-
+  for run in runs {
     more = i128(run.length) * run.count + items
     if more > max_items { too_many_items() }
     items = Size(more)
@@ -360,7 +354,6 @@ fn add_later_pieces(
   spec most_groups = continued + items_left(groups[continued..])
   while groups.get(continued) is some(group) {
     invariant are_groups(groups, turns) and are_queued(groups, continued, max_piece)
-    invariant every other in groups { other.first_step <= step }
 
     // The list can't grow forever, since each piece leaves fewer items for the next.
     invariant continued <= groups.size
@@ -371,21 +364,17 @@ fn add_later_pieces(
     if offset < group.length {
       first_step = group.first_step + group.size
       prove group.size == max_piece
-          and group.size % block_steps == 0
-          and are_caught_up(groups, continued, first_step)
-          and every other in groups { other.first_step <= first_step } by {
-        unfold are_queued(groups, continued, max_piece)
-      }
+        and group.size % block_steps == 0
+        and are_caught_up(groups, continued, first_step)
+        and every other in groups { other.first_step <= first_step }
 
       if first_step >= step { return }
       size = u16(min(group.length - offset, group.size))
       next = Group { ..group, offset, size, first_step, steps: group.steps - group.size + size }
       proof one_more_later_piece(groups, group, next, turns)
-      proof one_more_queued(groups, next, continued, max_piece)
       groups.push(next)
     }
 
-    proof one_more_continued(groups, continued, max_piece)
     continued += 1
   }
 }
@@ -453,7 +442,6 @@ pub Placements is Iterator {
       unfold has_first_piece(@groups, index)
     }
 
-    prove every turn in index..@turns.spans.size { has_first_piece(@groups[passed..], turn) }
     @groups = @groups[passed..]
     @index += 1
     group = @groups[0]

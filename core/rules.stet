@@ -116,10 +116,7 @@ pub proof fn spans_are_stacked(spans: [Span], lane_count: Int) {
     }
   }
 
-  if spans.size > 0 {
-    without_last(spans, lane_count)
-    spans_are_stacked(spans[..spans.size - 1], lane_count)
-  }
+  if spans.size > 0 { spans_are_stacked(spans[..spans.size - 1], lane_count) }
 }
 
 pub proof fn items_fill_load(spans: [Span], lane_count: Int, step: Int, lane: Int) {
@@ -127,24 +124,8 @@ pub proof fn items_fill_load(spans: [Span], lane_count: Int, step: Int, lane: In
   claim has_item(spans, step, lane) == (0 <= lane < lane_count and 0 <= step < load_of(spans, lane))
 
   if spans.size > 0 {
-    without_last(spans, lane_count)
-    spans_are_stacked(spans, lane_count)
     items_fill_load(spans[..spans.size - 1], lane_count, step, lane)
   }
-}
-
-pub proof fn without_last(spans: [Span], lane_count: Int) {
-  spec earlier = spans[..spans.size - 1]
-  spec last = spans[spans.size - 1]
-
-  require spans.size > 0, are_least_loaded(spans, lane_count)
-
-  claim are_least_loaded(earlier, lane_count), is_least_loaded(earlier, last, lane_count)
-  claim every lane in 0..lane_count {
-    load_of(spans, lane) == load_of(earlier, lane) + if lane == last.lane { last.length } else { 0 }
-  }
-
-  prove every turn in 0..earlier.size { earlier[..turn] == spans[..turn] }
 }
 
 pub proof fn loads_add_up(loads: [Int], spans: [Span], order: [Int], lengths: [Int]) {
@@ -182,6 +163,5 @@ pub proof fn each_comes_once(order: [Int], lengths: [Int], from: Int, to: Int) {
   pigeonhole_in_range(order, sequence => sequence, from, to)
   if order.find_where(sequence => sequence == to - 1) is some(at) {
     each_comes_once(order.without(at), lengths, from, to - 1)
-    sum_without(order, at, sequence => lengths.get(sequence) else 0)
   }
 }

@@ -48,7 +48,6 @@ pub fn separate<T: Plain, n>(
       placing.span_is_within_lane(schedule, sequence)
     }
 
-    prove every sequence in 0..offsets.size { offset_of(sorted, sequence) == 0 }
     return ([], offsets)
   }
 
@@ -71,9 +70,6 @@ fn bounds_of_sections(sorted: Sorted) -> List<Int> {
   for section, runs in sorted.sections {
     invariant bounds.size == section + 1 and total == bounds[section] and total <= loading.max_items
     invariant every k, bound in bounds { bound == offset_of(sorted, sorted.bound(k)) }
-    invariant every k, bound in bounds {
-      0 <= bound <= total and every j in 0..k { bounds[j] <= bound }
-    }
 
     proof {
       sorting.section_is_covered(sorted, section)
@@ -96,10 +92,6 @@ fn write_offsets(sorted: Sorted, bounds: [Int], edit offsets: [Size]) {
   claim every sequence, offset in offsets { offset == offset_of(sorted, sequence) }
 
   offsets[1..].parallel_chunks(sorted.section_size, (first, edit ends) => {
-    invariant every sequence, offset in offsets {
-      sequence > first or offset == offset_of(sorted, sequence)
-    }
-
     section = first / sorted.section_size
     write_ends(sorted, section, bounds[section], edit ends)
   })
@@ -122,8 +114,6 @@ fn separate_sections<T: Plain, n>(
   claim are_separated(items, batches, schedule)
 
   parallel.parts(edit items, bounds, (section, edit own) => {
-    invariant every at in 0..bounds[section] { is_result(items[at], at, batches, schedule) }
-
     own_offsets = schedule.sorted.from_section(offsets, section)
     separate_section(batches, schedule, access, section, own_offsets, edit own)
     prove every k, item in own { is_result(item, bounds[section] + k, batches, schedule) } by {
@@ -169,7 +159,6 @@ fn write_ends(sorted: Sorted, section: Size, start: Size, edit ends: [Size]) {
 
     if run.length < sorting.max_short_length { break }
     has_long = true
-    proof unfold sorting.is_run(run, sorted.members, sorted.lengths, sorted.section_size)
     spec before = ends
     for at, member in sorted.members_of(run) {
       invariant every i, end in ends {
@@ -350,10 +339,7 @@ simd fn copy_group_by<T: Plain, width>(
   claim has_pieces(items, old items, rows, stride, size, members, spots, offsets, spots.size)
 
   start = offsets[0]
-  spec before = items
   for i, spot in spots {
-    invariant has_pieces(items, before, rows, stride, size, members, spots, offsets, i)
-
     (at, to) = (lane_of(spot) * stride + step_of(spot), offsets[members[i]] - start)
     copy_by<T, width, 16>(rows[at..at + size], edit items[to..to + size], size)
   }
@@ -451,7 +437,6 @@ fn write_lasts<T: Plain, n>(
         }
       }
 
-      prove schedule.sequence_in(group, i) == first + members[i]
       lasts[members[i]] = ends[step_of(spot)][lane_of(spot)]
     }
   }

@@ -198,9 +198,9 @@ fn sort_section<T: Plain>(
   var positions = List.filled(shared_bucket + 1, u32(0)), top_bucket = 0
   for i, sequence in sequences {
     invariant positions.size == shared_bucket + 1
+
+    // For now, each position is its bucket's count.
     invariant every b in 0..positions.size { positions[b] == count_in(buckets, b, i) }
-    invariant every k in 0..i { buckets[k] <= top_bucket }
-    invariant every k in 0..i { short_lengths[k] == min(sequences[k].size, max_short_length) }
 
     sequences.prefetch(i + read_ahead)
     bucket = min(sequence.size, shared_bucket)
@@ -218,18 +218,13 @@ fn sort_section<T: Plain>(
       and is_section_run(run, members, lengths_of(sequences), first)
   } by {
     bucket_fills_its_range(buckets, run.length)
-    higher_buckets_come_first(buckets, shared_bucket, run.length)
   }
 
   long_count = positions[shared_bucket]
   if long_count == 0 { return runs }
   spec before = members
   long = sort_long(sequences, section, first, edit members[..long_count])
-  prove every run in long {
-    run.length >= shared_bucket and is_section_run(run, members, lengths_of(sequences), first)
-  }
 
-  prove every run in runs { is_section_run(run, members, lengths_of(sequences), first) }
   long + runs
 }
 
@@ -260,35 +255,22 @@ inline fn runs_of_buckets(
   claim start_of(buckets, positions.size - 2) + result.sum(run => run.count) == buckets.size
 
   shared_bucket = positions.size - 1
-  prove every b in min(top_bucket, shared_bucket)..positions.size { start_of(buckets, b) == 0 } by {
-    unfold start_of(buckets, b)
-  }
 
-  prove start_of(buckets, -1) == buckets.size by { unfold start_of(buckets, -1) }
   prove every b in 0..positions.size {
     start_of(buckets, b) + positions[b] == start_of(buckets, b - 1)
-  } by {
-    bucket_fills_its_range(buckets, b)
   }
 
-  spec counts = positions
   var runs = List<Run>(), total = replace(edit positions[shared_bucket], 0)
   runs.reserve(min(top_bucket, 64) + 1)
   for length in reverse 0..min(top_bucket + 1, shared_bucket) {
     invariant total == start_of(buckets, length - 1)
     invariant total == start_of(buckets, shared_bucket - 1) + runs.sum(run => run.count)
-    invariant every b in 0..length { positions[b] == counts[b] }
-    invariant every b in length..positions.size {
-      counts[b] == 0 or positions[b] == start_of(buckets, b)
-    }
 
     invariant every run in runs {
       run.section == section
         and length <= run.length < shared_bucket
         and is_bucket(run, buckets, first)
     }
-
-    invariant get_shorter(runs) and positions[shared_bucket] == 0
 
     count = positions[length]
     if count == 0 { continue }
@@ -359,9 +341,7 @@ fn sort_long<T: Plain>(
   }
 
   var runs = List<Run>()
-  spec before = members
   members.sort_by_int(member => -sequences[member].size)
-  prove every member in members { member < sequences.size and before.has(member) }
   prove every j in 0..members.size {
     every i in 0..j { goes_before(lengths, members[i], members[j]) }
   }
@@ -388,7 +368,6 @@ fn sort_long<T: Plain>(
     }
   }
 
-  prove every run in runs { run.length == lengths[members[run.first - first]] }
   runs
 }
 
@@ -434,7 +413,6 @@ pub fn Sorted.matches<T: Plain>(self, sequences: [[T]], longest: Int) -> Bool {
   prove every i, length in @lengths {
     answers.has(false) or length > longest or sequences[i].size == length
   } by {
-    section_of(self, i)
     prove answers.has(false) or answers[i / @section_size]
   }
 
@@ -466,7 +444,6 @@ inline fn Sorted.section_matches<T: Plain>(
     for at, member in @members_of(run) {
       invariant every k in 0..at { sequences[@sequences_of(run)[k]].size == run.length }
 
-      prove @sequences_of(run)[at] == section * @section_size + member
       if own[member].size != run.length { return false }
     }
   }

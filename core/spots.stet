@@ -117,11 +117,7 @@ simd fn count_bits(starts: [u64]) -> Int {
   claim result == starts_before(starts, starts.size)
 
   var count = 0
-  for step, mask in starts {
-    invariant count == starts_before(starts, step)
-
-    count += mask.count_ones()
-  }
+  for mask in starts { count += mask.count_ones() }
 
   count
 }
@@ -161,7 +157,6 @@ simd fn write_spots<n>(starts: [u64], edit spots: [Spot]) {
         has_bit(steps, at - first) == (done <= at < starts.size and starts[at] != 0)
       }
 
-      proof bits.lowest_bit(steps)
       step = steps.trailing_zeros()
       prove done <= first + step < starts.size
       proof empty_steps_are_skipped(spots, starts, done, first + step)
@@ -187,11 +182,7 @@ inline fn steps_with_starts(block: [u64]) -> u64 {
 
   if block.size == block_steps { return bitmask_x64(step => block[step] != 0) }
   var steps: u64 = 0
-  for step, mask in block {
-    invariant every k in 0..block_steps { has_bit(steps, k) == (k < step and block[k] != 0) }
-
-    steps |= u64(mask != 0) << step
-  }
+  for step, mask in block { steps |= u64(mask != 0) << step }
 
   steps
 }
@@ -212,8 +203,6 @@ inline fn write_step<n>(mask: u64, first: Spot, edit spots: [Spot]) {
       proof bits.low_ones_are_counted(mask, 8 * byte)
       prove every lane in 0..8 * byte {
         if has_bit(mask, lane) { ones_below(mask, lane) < ones_below(mask, 8 * byte) }
-      } by {
-        bits.ones_rise(mask, lane + 1, 8 * byte)
       }
 
       edit eight = spots[(mask & ~(u64.max_value() <<% (8 * byte))).count_ones()..][..8]

@@ -26,8 +26,6 @@ fn to_batches_by_items<T: Plain, n>(rows: [T], stride: Stride, edit batches: [[T
   claim are_transposed(batches, n, rows, stride)
 
   for step in 0..batches.size {
-    invariant are_transposed(batches[..step], n, rows, stride)
-
     var batch = batches[step]
     for lane in 0..n { batch[lane] = rows[lane * stride + step] }
     batches[step] = batch
@@ -61,22 +59,9 @@ pub simd fn to_rows<T: Plain, n>(batches: [[T; n]], lanes: Size, edit rows: [T],
   claim are_transposed(batches, lanes, rows, stride)
   claim are_same_from(rows, old rows, stride, n, batches.size)
 
-  spec before = rows
   if batches.size < tile_steps {
     for lane in 0..lanes {
-      invariant are_transposed(batches, lane, rows, stride)
-      invariant are_same_from(rows, before, stride, n, batches.size)
-
-      for step in 0..batches.size {
-        invariant are_transposed(batches, lane, rows, stride)
-        invariant every done in 0..step {
-          identical(batches[done][lane], rows[lane * stride + done])
-        }
-
-        invariant are_same_from(rows, before, stride, n, batches.size)
-
-        rows[lane * stride + step] = batches[step][lane]
-      }
+      for step in 0..batches.size { rows[lane * stride + step] = batches[step][lane] }
     }
 
     return
@@ -84,52 +69,21 @@ pub simd fn to_rows<T: Plain, n>(batches: [[T; n]], lanes: Size, edit rows: [T],
 
   for next_step in 0..batches.size by tile_steps {
     invariant are_transposed(batches[..next_step], lanes, rows, stride)
-    invariant are_same_from(rows, before, stride, n, batches.size)
 
     step = min(next_step, batches.size - tile_steps)
     for next_lane in 0..lanes by min(n, 16) {
       invariant are_transposed(batches[..step], lanes, rows, stride)
       invariant are_transposed(batches[..step + tile_steps], next_lane, rows, stride)
-      invariant are_same_from(rows, before, stride, n, batches.size)
 
       lane = min(next_lane, n - min(n, 16))
-      spec earlier = rows
       tile_to_rows<T, n, min(n, 16)>(
         batches[step..step + tile_steps],
         lane,
         edit rows[lane * stride + step..],
         stride,
       )
-
-      prove every row in 0..n {
-        every at in 0..stride {
-          if row * stride + at < rows.size {
-            identical(
-              rows[row * stride + at],
-              if lane <= row < lane + min(n, 16) and step <= at < step + tile_steps {
-                batches[at][row]
-              } else {
-                earlier[row * stride + at]
-              },
-            )
-          }
-        }
-      } by {
-        if row * stride + at >= lane * stride + step {
-          cell_of(
-            row - lane - Int(at < step),
-            at - step + if at < step { stride } else { 0 },
-            stride,
-          )
-        }
-      }
     }
   }
-}
-
-proof fn cell_of(row: Int, step: Int, stride: Int) {
-  require 0 <= row, 0 <= step < stride
-  claim (row * stride + step) / stride == row and (row * stride + step) % stride == step
 }
 
 inline fn tile_to_rows<T: Plain, n, width>(

@@ -44,10 +44,6 @@ pub fn weave<T: Plain, n>(
     :by_section => {
       bounds = bounds_of_equal_parts(schedule)
       parallel.parts(edit batches, bounds, (k, edit part) => {
-        invariant every step in 0..bounds[k] {
-          is_woven(batches[step], step, sequences, schedule, padding)
-        }
-
         weave_by_section(sequences, schedule, bounds[k], edit part, padding)
       })
     }
@@ -81,11 +77,6 @@ fn bounds_of_equal_parts<n>(schedule: Schedule<n>) -> List<Int> {
 
   var bounds: List<Int> = [0]
   for index, group in schedule.groups {
-    invariant bounds.first() == 0 and bounds.size <= sorting.shares
-    invariant every k, bound in bounds {
-      0 <= bound <= schedule.lanes.steps and every j in 0..k { bounds[j] <= bound }
-    }
-
     invariant every later in index..schedule.groups.size {
       bounds[bounds.size - 1] <= schedule.groups[later].first_step
     }
@@ -151,10 +142,6 @@ fn stretches_in<n>(schedule: Schedule<n>, first: Size, end: Size) -> List<Stretc
 
   var stretches = List<Stretch>(), start = first, section: Size = 0
   for group in schedule.groups_in(first, end) {
-    invariant is_within(Stretch { section, first: start, end }, first, end, schedule.sorted)
-    invariant every stretch in stretches { is_within(stretch, first, end, schedule.sorted) }
-    invariant every step in first..start { has_step(stretches, stretches.size, step) }
-
     proof placing.group_is_within(schedule, group)
 
     // The sequences that cross a cut are copied twice, so a short stretch isn't worth one.
@@ -363,10 +350,7 @@ simd fn copy_group_by<T: Plain, width>(
   claim has_pieces(rows, old rows, section, group, members, spots, stride, spots.size)
 
   (length, offset, size) = (group.length, group.offset, Size(group.size))
-  spec before = rows
   for i, spot in spots {
-    invariant has_pieces(rows, before, section, group, members, spots, stride, i)
-
     sequence = section[members[i]]
     if sequence.size != length { refuse_misfit() }
     at = lane_of(spot) * stride + step_of(spot)

@@ -35,17 +35,3 @@ pub fn Window.new<T: Plain>(
 
 // Returns the rows from this step on.
 pub inline fn Window.rows(self, step: Int) -> edit [T] { @cells[step - @origin..] }
-
-// Entries that are less than a stride apart never share a cell.
-pub proof fn cells_are_apart(
-  stride: Stride,
-  lane: Int,
-  step: Int,
-  other_lane: Int,
-  other_step: Int,
-) {
-  claim if -stride < step - other_step < stride
-      and lane * stride + step == other_lane * stride + other_step {
-    lane == other_lane and step == other_step
-  }
-}

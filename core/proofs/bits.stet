@@ -9,10 +9,6 @@ pub spec fn ones_below(mask: u64, lane: Int) -> Int {
 
 pub proof fn all_ones_are_counted(mask: u64) { claim mask.count_ones() == ones_below(mask, 64) }
 
-pub proof fn bits_of_union(a: u64, b: u64) {
-  claim every k in 0..64 { has_bit(a | b, k) == (has_bit(a, k) or has_bit(b, k)) }
-}
-
 pub proof fn bits_of_difference(a: u64, b: u64) {
   claim every k in 0..64 { has_bit(a ^ b, k) == (has_bit(a, k) != has_bit(b, k)) }
 }
@@ -38,7 +34,6 @@ pub proof fn ones_of_parts(mask: u64, part: u64, lane: Int) {
 
   claim ones_below(mask, lane) == ones_below(part, lane) + ones_below(mask ^ part, lane)
 
-  bits_of_difference(mask, part)
   if lane > 0 { ones_of_parts(mask, part, lane - 1) }
 }
 

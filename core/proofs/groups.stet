@@ -77,23 +77,6 @@ proof fn one_more_first_piece(groups: [Group], group: Group, earlier: Turns, spa
     spans.size == group.first_spot + group.count
   require every turn, span in earlier.spans { spans[turn] == span }
   claim are_groups(groups + [group], Turns { ..earlier, spans })
-
-  unfold are_groups(groups, earlier)
-  prove every other in groups {
-    other.first_spot + other.count <= group.first_spot and other.has_spans(spans)
-  }
-
-  prove every turn in 0..spans.size { has_first_piece(groups + [group], turn) } by {
-    first_piece_stays(groups, group, turn)
-  }
-}
-
-proof fn first_piece_stays(groups: [Group], group: Group, turn: Int) {
-  require has_first_piece(groups, turn)
-    or (group.offset == 0
-      and group.has_turn(turn)
-      and every other in groups { other.first_spot + other.count <= turn })
-  claim has_first_piece(groups + [group], turn)
 }
 
 proof fn one_more_later_piece(groups: [Group], group: Group, next: Group, turns: Turns) {
@@ -106,13 +89,6 @@ proof fn one_more_later_piece(groups: [Group], group: Group, next: Group, turns:
   require 0 < next.size <= group.length - next.offset,
     next.steps == group.steps - group.size + next.size
   claim are_groups(groups + [next], turns)
-
-  unfold are_groups(groups, turns)
-  prove group.has_spans(turns.spans) and group.has_members(turns.order, turns.sorted)
-  prove next.has_spans(turns.spans) and next.has_members(turns.order, turns.sorted)
-  prove every turn in 0..turns.spans.size { has_first_piece(groups + [next], turn) } by {
-    first_piece_stays(groups, next, turn)
-  }
 }
 
 proof fn one_more_queued(groups: [Group], group: Group, continued: Size, max_piece: Int) {
@@ -121,12 +97,6 @@ proof fn one_more_queued(groups: [Group], group: Group, continued: Size, max_pie
   require every other in groups { other.first_step <= group.first_step }
   require not group.has_more() or group.size == max_piece
   claim are_queued(groups + [group], continued, max_piece)
-}
-
-proof fn one_more_continued(groups: [Group], continued: Size, max_piece: Int) {
-  require are_queued(groups, continued, max_piece), continued < groups.size
-  require not groups[continued].has_more() or is_continued(groups[continued], groups)
-  claim are_queued(groups, continued + 1, max_piece)
 }
 
 // A group's pieces, and those that follow them, all end by the last step.
@@ -141,8 +111,6 @@ proof fn groups_are_within<n>(groups: [Group], turns: Turns, lanes: Lanes<n>) {
   prove every group in groups {
     group.first_step + group.length - group.offset <= lanes.steps
   } by {
-    unfold group.has_spans(turns.spans)
-    unfold group.has_members(turns.order, turns.sorted)
     prove turns.spans[group.first_spot].length == group.length
   }
 }

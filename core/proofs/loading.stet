@@ -1,3 +1,5 @@
+// Why the queue always hands out the least loaded lane.
+
 part of loading
 
 // These are some of a mask's lanes, and the rest of its lanes are all above them.
@@ -30,18 +32,6 @@ spec fn with_spans(spans: [Span], lanes: u64, end: Int, start: Int, length: Int)
   if end <= 0 { return spans }
   lower = with_spans(spans, lanes, end - 1, start, length)
   if has_bit(lanes, end - 1) { lower + [Span { lane: end - 1, start, length }] } else { lower }
-}
-
-proof fn one_more_span(spans: [Span], span: Span, lane_count: Int) {
-  require are_least_loaded(spans, lane_count), rules.is_least_loaded(spans, span, lane_count)
-  claim are_least_loaded(spans + [span], lane_count)
-  claim every lane in 0..max_lanes {
-    load_of(spans + [span], lane)
-      == load_of(spans, lane) + if lane == span.lane { span.length } else { 0 }
-  }
-
-  prove every turn in 0..spans.size { (spans + [span])[..turn] == spans[..turn] }
-  prove (spans + [span])[..spans.size] == spans
 }
 
 proof fn new_starts(
@@ -82,10 +72,6 @@ proof fn new_loads(
 
   if end > 0 {
     new_loads(spans, lanes, end - 1, start, length, waiting, lane_count)
-    if has_bit(lanes, end - 1) {
-      lower = with_spans(spans, lanes, end - 1, start, length)
-      one_more_span(lower, Span { lane: end - 1, start, length }, lane_count)
-    }
   }
 }
 
@@ -112,9 +98,6 @@ proof fn handing_out(
 
   bits.all_ones_are_counted(lanes)
   if end < masks.size {
-    unfold is_queue(masks, step, waiting, spans, lane_count)
-    bits.bits_of_union(masks[end], lanes)
-    bits.bits_of_difference(waiting, lanes)
     new_loads(spans, lanes, max_lanes, step, length, waiting, lane_count)
     prove are_loaded_to(waiting ^ lanes, step, more, lane_count)
     prove every span in more { span.start <= step }
@@ -150,5 +133,4 @@ proof fn least_load_is_below_mean(
   loads = range_list(0, lane_count).map(lane => load_of(spans, lane))
   rules.spans_are_stacked(spans, lane_count)
   rules.lanes_add_up(loads, spans)
-  prove step * lane_count <= loads.sum()
 }

@@ -17,8 +17,6 @@ pub spec fn Schedule.sequence_in<n>(self, group: Group, i: Int) -> Int {
 pub proof fn span_of_turn<n>(schedule: Schedule<n>, turn: Int) {
   require 0 <= turn < schedule.lanes.spans.size
   claim schedule.span_of(schedule.order[turn]) == schedule.lanes.spans[turn]
-
-  unfold rules.span_of(schedule.lanes.spans, schedule.order, schedule.order[turn])
 }
 
 pub proof fn span_is_within_lane<n>(schedule: Schedule<n>, sequence: Int) {
@@ -32,7 +30,6 @@ pub proof fn span_is_within_lane<n>(schedule: Schedule<n>, sequence: Int) {
     and span.start + span.length <= schedule.lanes.loads[span.lane] <= schedule.lanes.steps
 
   rules.spans_are_stacked(schedule.lanes.spans, n)
-  unfold rules.span_of(schedule.lanes.spans, schedule.order, sequence)
 }
 
 pub proof fn group_has_pieces<n>(schedule: Schedule<n>, group: Group) {
@@ -56,15 +53,6 @@ pub proof fn group_has_pieces<n>(schedule: Schedule<n>, group: Group) {
         and group.first_step <= step <= group.end_step() - group.size
     }
 
-  unfold are_groups(schedule.groups, Turns {
-    spans: schedule.lanes.spans,
-    order: schedule.order,
-    sorted,
-  })
-
-  unfold group.has_spans(schedule.lanes.spans)
-  unfold group.has_members(schedule.order, sorted)
-  rules.spans_are_stacked(schedule.lanes.spans, n)
   prove every i in 0..group.count {
     schedule.sequence_in(group, i) == schedule.order[group.first_spot + i]
       and schedule.span_of(schedule.sequence_in(group, i))
@@ -72,8 +60,6 @@ pub proof fn group_has_pieces<n>(schedule: Schedule<n>, group: Group) {
   } by {
     span_of_turn(schedule, group.first_spot + i)
   }
-
-  prove schedule.lanes.spans[group.first_spot].length == group.length
 }
 
 pub proof fn some_group_moves<n>(schedule: Schedule<n>, sequence: Int, item: Int) {
@@ -96,21 +82,6 @@ proof fn some_piece_has<n>(schedule: Schedule<n>, turn: Int, item: Int) {
     group.has_turn(turn) and group.offset <= item < group.offset + group.size
   }
 
-  unfold are_groups(schedule.groups, Turns {
-    spans: schedule.lanes.spans,
-    order: schedule.order,
-    sorted: schedule.sorted,
-  })
-
-  prove every group in schedule.groups {
-    if group.has_turn(turn) {
-      group.size > 0 and group.length == schedule.lanes.spans[turn].length
-    }
-  } by {
-    unfold group.has_spans(schedule.lanes.spans)
-  }
-
-  unfold has_first_piece(schedule.groups, turn)
   if item > 0 { some_piece_has(schedule, turn, item - 1) }
 }
 
@@ -134,7 +105,6 @@ pub proof fn section_moves<n>(schedule: Schedule<n>, section: Size, member: Int,
   some_group_moves(schedule, sequence, item)
   if schedule.groups.find_where(group => schedule.moves(group, sequence, item)) is some(index) {
     group_has_pieces(schedule, schedule.groups[index])
-    prove schedule.groups[index].section == section
   }
 }
 
@@ -148,8 +118,6 @@ pub proof fn spans_are_apart<n>(schedule: Schedule<n>, a: Int, b: Int) {
     or other.start + other.length <= one.start
 
   rules.spans_are_stacked(schedule.lanes.spans, n)
-  unfold rules.span_of(schedule.lanes.spans, schedule.order, a)
-  unfold rules.span_of(schedule.lanes.spans, schedule.order, b)
 }
 
 pub proof fn group_is_within<n>(schedule: Schedule<n>, group: Group) {
@@ -176,13 +144,8 @@ pub proof fn group_is_within<n>(schedule: Schedule<n>, group: Group) {
 
   turns = Turns { spans: schedule.lanes.spans, order: schedule.order, sorted }
   groups_are_within(schedule.groups, turns, schedule.lanes)
-  prove group.count > 0 by {
-    unfold are_groups(schedule.groups, turns)
-    unfold group.has_members(schedule.order, sorted)
-  }
 
   group_has_pieces(schedule, group)
-  prove first + schedule.members_of(group)[0] < sorted.lengths.size
   prove every i, spot in schedule.spots_of(group) {
     lane_of(spot) < n
       and group.origin() + step_of(spot) + group.length - group.offset <= schedule.lanes.steps

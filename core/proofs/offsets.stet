@@ -1,6 +1,8 @@
+// Where each sequence's results go among all of the items.
+
 part of separating
 
-pub proof fn offsets_add_up(sorted: Sorted, from: Int, to: Int) {
+proof fn offsets_add_up(sorted: Sorted, from: Int, to: Int) {
   require 0 <= from <= to <= sorted.lengths.size
   decreases to - from
   claim offset_of(sorted, to) == offset_of(sorted, from) + sorted.lengths[from..to].sum()

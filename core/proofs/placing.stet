@@ -1,3 +1,5 @@
+// Why the spots agree with the spans that the queue handed out.
+
 part of placing
 
 // The spots that the masks give are the spans' own, since both are in order of step and then lane.
@@ -14,7 +16,6 @@ proof fn spots_are_spans(all: [Spot], starts: [u64], spans: [Span], lane_count: 
   spans_start_in_order(spans, lane_count)
   starts_are_counted(starts, spans, starts.size, 0)
   prove spots.are_within(starts, lane_count)
-  unfold spots.are_spots(all, starts, starts.size)
   prove every turn, span in spans {
     has_bit(starts[span.start], span.lane) and spots.turn_of(starts, span.start, span.lane) == turn
   } by {
@@ -50,11 +51,7 @@ proof fn spans_start_in_order(spans: [Span], lane_count: Int) {
     every lane in 0..lane_count { is_before(span, rules.load_of(spans, lane), lane) }
   }
 
-  if spans.size > 0 {
-    rules.spans_are_stacked(spans, lane_count)
-    rules.without_last(spans, lane_count)
-    spans_start_in_order(spans[..spans.size - 1], lane_count)
-  }
+  if spans.size > 0 { spans_start_in_order(spans[..spans.size - 1], lane_count) }
 }
 
 // As many spans start before a bit as the masks have bits before it.

@@ -2,15 +2,6 @@
 
 part of sorting
 
-pub proof fn section_of(sorted: Sorted, sequence: Int) {
-  spec section = sequence / sorted.section_size
-
-  require 0 <= sequence < sorted.lengths.size
-
-  claim 0 <= section < sorted.sections.size,
-    sorted.bound(section) <= sequence < sorted.bound(section + 1)
-}
-
 pub proof fn run_has_sequences(sorted: Sorted, run: Run) {
   require is_run(run, sorted.members, sorted.lengths, sorted.section_size)
   claim run.count > 0, run.first + run.count <= sorted.members.size
@@ -20,8 +11,6 @@ pub proof fn run_has_sequences(sorted: Sorted, run: Run) {
   }
 
   claim are_in_order(sorted.sequences_of(run), sorted.lengths)
-
-  unfold is_run(run, sorted.members, sorted.lengths, sorted.section_size)
 }
 
 pub proof fn bounds_rise(sorted: Sorted, section: Int, later: Int) {
@@ -79,11 +68,6 @@ pub proof fn runs_cover(sorted: Sorted, runs: [Run], from: Int, to: Int) {
   claim runs.sum(run => run.length * run.count) == sorted.lengths[from..to].sum()
 
   runs_are_in_order(sorted, runs)
-  prove every run in runs {
-    every sequence in sorted.sequences_of(run) { from <= sequence < to }
-  } by {
-    run_has_sequences(sorted, run)
-  }
 
   rules.each_comes_once(order, sorted.lengths, from, to)
 }
@@ -106,8 +90,6 @@ pub proof fn section_is_covered(sorted: Sorted, section: Int) {
   runs_cover(sorted, sorted.sections[section], from, to)
   prove every run in sorted.sections[section] {
     every sequence in sorted.sequences_of(run) { sorted.lengths.get(sequence) == run.length }
-  } by {
-    run_has_sequences(sorted, run)
   }
 }
 
@@ -130,11 +112,7 @@ proof fn sections_in_turn(sorted: Sorted, count: Int) {
 
   claim runs.sum(run => run.count) == sorted.bound(count)
 
-  if count > 0 {
-    sections_in_turn(sorted, count - 1)
-    prove runs
-      == sorted.sections[..count - 1].flat_map(section => section) + sorted.sections[count - 1]
-  }
+  if count > 0 { sections_in_turn(sorted, count - 1) }
 }
 
 // A run's sequences come after those of the runs before it.

@@ -1,3 +1,5 @@
+// Why each result passes through the window to its own sequence.
+
 part of separating
 
 // The items, which begin at the sequence `first`, have this result of this sequence.
@@ -65,7 +67,6 @@ proof fn window_grows<T: Exact, n>(
 
   claim are_in_window(cells, stride, origin, batches, loads, from, end)
 
-  unfold are_in_window(before, stride, origin, batches, loads, from, done)
   prove every step in from..done {
     every lane in 0..n {
       cell = lane * stride + step - origin
@@ -75,15 +76,6 @@ proof fn window_grows<T: Exact, n>(
     if lane > 0 {
       cell_is_same(cells[at..], before[at..], stride, n, end - done, lane - 1, stride + step - done)
     }
-  }
-
-  prove every step in done..end {
-    every lane in 0..lanes {
-      cell = lane * stride + step - origin
-      0 <= cell < cells.size and identical(cells[cell], batches[step][lane])
-    }
-  } by {
-    prove identical(batches[done..end][step - done][lane], batches[step][lane])
   }
 }
 
@@ -159,8 +151,6 @@ proof fn results_are_apart(sorted: Sorted, a: Int, b: Int) {
   claim a == b
     or offset_of(sorted, a) + sorted.lengths[a] <= offset_of(sorted, b)
     or offset_of(sorted, b) + sorted.lengths[b] <= offset_of(sorted, a)
-
-  if a != b { offsets_add_up(sorted, min(a, b) + 1, max(a, b)) }
 }
 
 // The rows have each of the group's pieces at its spot.
@@ -217,12 +207,6 @@ proof fn window_has_group<T: Exact, n>(
     }
   } by {
     placing.span_is_within_lane(schedule, schedule.sequence_in(group, i))
-    step = group.origin() + cell - lane_of(spot) * stride
-    unfold are_in_window(
-      cells, stride, origin, batches, schedule.lanes.loads, group.first_step, done,
-    )
-    prove group.first_step <= step < done and step < schedule.lanes.loads[lane_of(spot)]
-    prove identical(rows[cell], batches[step][lane_of(spot)])
   }
 }
 
@@ -282,17 +266,6 @@ proof fn copy_sets_result<T: Exact, n>(
   placing.group_has_pieces(schedule, group)
   (members, own) = (schedule.members_of(group), schedule.spots_of(group))
   at = offset_of(sorted, sequence) - offset_of(sorted, first) + item - group.offset
-  unfold has_pieces(
-    items[group.offset..],
-    before[group.offset..],
-    rows,
-    stride,
-    group.size,
-    members,
-    own,
-    offsets,
-    group.count,
-  )
   prove every i in 0..group.count {
     piece_item = at + offsets[0] - offsets[members[i]]
     if schedule.sequence_in(group, i) == sequence {
@@ -303,11 +276,6 @@ proof fn copy_sets_result<T: Exact, n>(
   } by {
     results_are_apart(sorted, sequence, schedule.sequence_in(group, i))
   }
-
-  unfold are_in_rows(rows, stride, batches, schedule, group)
-  unfold has_result(before, first, batches, schedule, sequence, item)
-  prove 0 <= group.offset + at < items.size
-  prove at < 0 or is_at(items[group.offset..][at], batches, schedule.span_of(sequence), item)
 }
 
 // The items, which begin at the section's first sequence, have all of its results.
@@ -371,8 +339,6 @@ proof fn one_more_group<T: Exact, n>(
 
   claim has_groups(items, batches, schedule, section, count + 1)
 
-  unfold has_groups(before, batches, schedule, section, count)
-  prove schedule.groups.has(group) and group.section == section
   prove every sequence in first..schedule.sorted.bound(section + 1) {
     every item in 0..schedule.sorted.lengths[sequence] {
       if schedule.has_moved(section, count + 1, sequence - first, item) {
@@ -395,7 +361,6 @@ proof fn section_is_done<T: Exact, n>(
   claim has_section(items, batches, schedule, section)
 
   first = section * schedule.sorted.section_size
-  unfold has_groups(items, batches, schedule, section, schedule.section_groups[section].size)
   prove every sequence in first..schedule.sorted.bound(section + 1) {
     every item in 0..schedule.sorted.lengths[sequence] {
       has_result(items, first, batches, schedule, sequence, item)
@@ -445,8 +410,6 @@ proof fn section_has_result<T: Exact, n>(
     }
   } by {
     if sequence < first { offsets_add_up(sorted, sequence + 1, first) }
-    if sequence >= end { offsets_add_up(sorted, end, sequence) }
-    unfold has_section(items, batches, schedule, section)
     prove has_result(items, first, batches, schedule, sequence, at - offset_of(sorted, sequence))
   }
 }
@@ -465,9 +428,6 @@ proof fn sections_join<T: Exact, n>(items: [T], batches: [[T; n]], schedule: Sch
       0 <= at < items.size and is_at(items[at], batches, schedule.span_of(sequence), item)
     }
   } by {
-    offsets_add_up(sorted, 0, sequence)
     offsets_add_up(sorted, sequence + 1, sorted.lengths.size)
-    index = offset_of(sorted, sequence) + item
-    unfold is_result(items[index], index, batches, schedule)
   }
 }

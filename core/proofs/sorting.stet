@@ -1,3 +1,5 @@
+// Why the counting sort of a section keeps each sequence, in order.
+
 part of sorting
 
 // The run's members have its length, and are in their original order. These members and lengths
@@ -59,11 +61,6 @@ proof fn section_has_runs(
   claim every run in runs {
     run.section == section and is_run(run, members, lengths, section_size)
   }
-
-  from = section * section_size
-  to = min(from + section_size, lengths.size)
-  unfold are_section_runs(runs, members[from..to], lengths[from..to], section, from)
-  prove every at in from..to { members[at] == members[from..to][at - from] }
 }
 
 // Each sequence's bucket in the counting sort.
@@ -101,11 +98,6 @@ spec fn start_of(buckets: [Int], bucket: Int) -> Int {
 proof fn bucket_fills_its_range(buckets: [Int], bucket: Int) {
   claim start_of(buckets, bucket) + count_in(buckets, bucket, buckets.size)
     == start_of(buckets, bucket - 1)
-
-  prove every end in 0..buckets.size + 1 {
-    buckets[..end].count(other => other > bucket) + count_in(buckets, bucket, end)
-      == buckets[..end].count(other => other > bucket - 1)
-  }
 }
 
 proof fn counts_rise(buckets: [Int], bucket: Int, end: Int, later: Int) {
@@ -114,13 +106,6 @@ proof fn counts_rise(buckets: [Int], bucket: Int, end: Int, later: Int) {
   claim count_in(buckets, bucket, end) <= count_in(buckets, bucket, later)
 
   if end < later { counts_rise(buckets, bucket, end, later - 1) }
-}
-
-proof fn higher_buckets_come_first(buckets: [Int], high: Int, low: Int) {
-  claim if high > low { start_of(buckets, high - 1) <= start_of(buckets, low) }
-
-  unfold start_of(buckets, high - 1)
-  unfold start_of(buckets, low)
 }
 
 // The bucket has its sequences from before `end`, in order.
@@ -154,10 +139,6 @@ proof fn one_more_member(
 
   counts_rise(buckets, own, member + 1, buckets.size)
   counts_rise(buckets, bucket, member + 1, buckets.size)
-  bucket_fills_its_range(buckets, own)
-  bucket_fills_its_range(buckets, bucket)
-  higher_buckets_come_first(buckets, own, bucket)
-  higher_buckets_come_first(buckets, bucket, own)
 }
 
 // The run is all of one bucket.

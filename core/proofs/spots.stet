@@ -1,3 +1,5 @@
+// Why each start's spot is written at its own turn.
+
 part of spots
 
 // The first spots are this mask's lanes, each added to `first`.
@@ -80,8 +82,6 @@ proof fn one_more_part(spots: [Spot], starts: [u64], from: Int, to: Int) {
     }
   } by {
     starts_of_part(starts, from, to, step)
-    prove starts[from..to][step - from] == starts[step]
-      and spot_of(step - from, lane) == spot_of(step, lane)
   }
 }
 
@@ -138,7 +138,7 @@ proof fn table_has_bit(byte: u8, bit: Int) {
   claim bits_of[byte][ones_below(byte, bit)] == bit
 
   prove is_table_right
-  prove ones_below(byte, bit) == u64(Int(byte) % (1 << bit)).count_ones() by { cases bit }
+  prove ones_below(byte, bit) == u64(Int(byte) % (1 << bit)).count_ones()
 }
 
 proof fn fields_add_up(first: Spot, lane: Lane) {

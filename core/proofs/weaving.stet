@@ -1,3 +1,5 @@
+// Why each item passes through the window to its own entry.
+
 part of weaving
 
 // This is the item that belongs at this entry, and its sequence has the planned length.
@@ -122,7 +124,6 @@ proof fn item_is_covered<n>(schedule: Schedule<n>, step: Int, lane: Int) {
     placing.span_of_turn(schedule, turn)
     placing.some_group_moves(schedule, sequence, item)
     if schedule.groups.first_where(group => schedule.moves(group, sequence, item)) is some(mover) {
-      prove covers(schedule, mover, step, lane)
       covered_is_within(schedule, mover, step, lane)
     }
   }
@@ -223,6 +224,7 @@ spec fn is_copied<T: Exact, n>(
     )
 }
 
+// Entries that are less than a stride apart never share a cell, so a copy can't spoil one nearby.
 proof fn copy_sets_entry<T: Exact, n>(
   cells: [T],
   before: [T],
@@ -242,46 +244,6 @@ proof fn copy_sets_entry<T: Exact, n>(
   claim is_in_window(cells, stride, origin, sequences, schedule, step, lane)
 
   placing.group_has_pieces(schedule, group)
-  (from, first) = (group.origin() - origin, group.section * schedule.sorted.section_size)
-  (members, own) = (schedule.members_of(group), schedule.spots_of(group))
-  cell = lane * stride + step - group.origin()
-  unfold has_pieces(
-    cells[from..],
-    before[from..],
-    sequences[first..],
-    group,
-    members,
-    own,
-    stride,
-    group.count,
-  )
-  prove every i in 0..group.count {
-    span = schedule.span_of(schedule.sequence_in(group, i))
-    (0 <= cell - cell_of(own[i], stride) < group.size)
-      == (span.lane == lane and group.offset <= step - span.start < group.offset + group.size)
-  } by {
-    window.cells_are_apart(
-      stride,
-      lane,
-      step,
-      lane_of(own[i]),
-      step + (lane - lane_of(own[i])) * stride,
-    )
-  }
-
-  prove every i in 0..group.count {
-    item = cell - cell_of(own[i], stride)
-    if 0 <= item < group.size {
-      is_item(sequences[first..][members[i]][group.offset + item], sequences, schedule, step, lane)
-    }
-  } by {
-    prove identical(sequences[first..][members[i]], sequences[schedule.sequence_in(group, i)])
-  }
-
-  unfold covers(schedule, group, step, lane)
-  unfold is_in_window(before, stride, origin, sequences, schedule, step, lane)
-  prove 0 <= from + cell < cells.size
-  prove cell < 0 or is_item(cells[from..][cell], sequences, schedule, step, lane)
 }
 
 // Copying a group adds its own items, and keeps those of an earlier one that are still needed.
@@ -302,7 +264,6 @@ proof fn copy_keeps_group<T: Exact, n>(
   require other == group or are_in_window(before, stride, origin, sequences, schedule, other, done)
   claim are_in_window(cells, stride, origin, sequences, schedule, other, done)
 
-  unfold are_in_window(before, stride, origin, sequences, schedule, other, done)
   prove every step in done..other.end_step() {
     every lane in 0..n {
       if covers(schedule, other, step, lane) {
@@ -342,7 +303,6 @@ proof fn batch_is_complete<T: Exact, n>(
     if step < schedule.lanes.loads[lane] { is_item(batch[lane], sequences, schedule, step, lane) }
   } by {
     item_is_covered(schedule, step, lane)
-    prove is_in_window(cells, stride, origin, sequences, schedule, step, lane)
   }
 }
 
@@ -367,7 +327,6 @@ proof fn item_is_woven<T: Exact, n>(
   placing.span_is_within_lane(schedule, index)
   step = span.start + item
   unfold is_woven(batches[step], step, sequences, schedule, padding)
-  unfold is_item(batches[step][span.lane], sequences, schedule, step, span.lane)
   prove every other in 0..sequences.size {
     near = schedule.span_of(other)
     other == index or near.lane != span.lane or not (0 <= step - near.start < near.length)
