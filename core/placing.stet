@@ -326,14 +326,18 @@ fn count_items(runs: [Run]) -> Size {
   var items: Size = 0
   for run in runs {
     more = i128(run.length) * run.count + items
-    if more > max_items { too_many_items() }
+    if more > max_items { too_many_items(proof_only(runs)) }
     items = Size(more)
   }
 
   items
 }
 
-fn too_many_items() -> never { panic("the sequences have more items than a list can hold") }
+fn too_many_items(runs: ProofOnly<List<Run>>) -> never {
+  proved require runs.sum(run => run.length * run.count) > max_items
+
+  panic("the sequences have more items than a list can hold")
+}
 
 // Adds the next piece of each group from `continued` on, so long as it begins before this step.
 // As an `inline fn`, this would add minutes to a caller's build.

@@ -1,4 +1,6 @@
 import random
+import sim
+import tasks
 
 // The rule as SPEC.md words it, with NOTES.md's ties.
 fn plain_place(lengths: [Size], lane_count: Int) -> List<Placement> {
@@ -77,4 +79,14 @@ test "lengths on both sides of the last bucket are placed by the plain rule" {
   expect_plain_placements(
     List.filled_by(2 * sorting.max_buckets + 100, _ => Size(4090 + rng.below(12)))
   )
+}
+
+// Sequences can share their memory, so they can have far more items than a machine holds.
+test "more than 2^47 items are refused" {
+  sim.allow_panics(1)
+  most = Run { section: 0, length: 1 << 27, first: 0, count: 1 << 20 }
+  expect count_items([most]) == 1 << 47
+
+  more = Run { ..most, length: each(1, 1 << 48), count: each(1, 1 << 20) }
+  expect tasks.isolated(() => count_items([most, more])) fails tasks.StopReport { .. }
 }
