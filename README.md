@@ -87,24 +87,46 @@ longer than a lane's fair share leaves the other lanes padded, which `fullness` 
     stet build bench/totals.stet -o tmp/totals && tmp/totals
 
 ## What's proved
-- The transpose from lanes' rows into batches puts every item in the right batch and lane, and the
-  copy of one piece of a sequence copies all of it, in order. Choosing which pieces and steps to give
-  them is only tested.
-- `fullness` reports the sum of the loads, out of steps times lanes. That the loads match your
-  sequences is only tested.
-- `has_lane` reads the bit of the lane that you ask for.
+These hold for any sequences, from what you pass in to what each call returns, however the work is
+divided among cores. The claims are in loom.stet, and core/rules.stet defines their words.
 
-The proofs are checked for the types and lane counts in bench/: bytes in 32 and 64 lanes, u16s in 12,
-u32s and i32s in 16, and Ints in 4.
+- **Placing.** Each sequence that isn't empty is placed once, longest first, at the end of the lane
+  that's least loaded then. Ties go to the earlier sequence and the lower lane. `placements` lists
+  just those places, `loads` counts their items, and `steps` is the greatest load.
+- **Weaving.** Each sequence is whole and in order in its lane, and every other entry is your
+  padding. `fits` is true just when every length is as planned, and `weave` never returns otherwise.
+- **Masks.** `starts` marks each sequence's first item and nothing else. `valid` marks every item,
+  and never padding.
+- **Results.** `separate` gives each sequence the results from its own entries, in your original
+  order, and an empty sequence an empty result. `last_results` gives the last of each, or `if_empty`.
+- **Fullness.** Its `items` is the sum of your lengths, and its `slots` is steps times lanes.
+- **Together.** Separating what was woven gives your sequences back, no batch is all padding, and no
+  item follows padding in its lane. These are in proved.stet.
+- **No other panics.** Apart from `weave`, the calls above panic only as "What's checked at run
+  time" says.
+
+Where the proofs stop:
+- Generic code is proved for the types and lane counts that this project uses. That covers every call
+  for bytes in 32 and 64 lanes, u16s in 12, u32s in 16, and Ints in 1, 4 and 17, with results of the
+  same type. To prove another, add a line to proved.stet.
+- They rely on Stet's compiler and the claims of its standard library, such as those of its sort and
+  its parallel loops. They say nothing about time, or running out of memory.
 
 ## What's only tested
-That sequences stay whole and in order, that the longest go first and each to the least loaded lane,
-that starts and valid entries are marked and padding isn't, that a plan fits the sequences that it
-was made from, and that results are transposed back and return in the original order. The tests
-compare these with plain versions on generated inputs, with the work divided in many ways, and
-test/large.sh runs millions of sequences through the real vector instructions and threads.
+- That `weave` accepts all sequences that fit. Each core's share is proved to panic only at its test
+  of a length, but not that sequences which fit pass that test, nor that handing out the shares
+  can't panic.
+- `Fullness.fraction`, and the printed percentage.
+- Other types and lane counts, and the real vector instructions and threads. The tests compare the
+  calls with plain versions on generated inputs, with the work divided in many ways. test/large.sh
+  runs millions of sequences through optimized builds, and test/uneven checks every answer on large
+  inputs with long tails, one giant sequence, and long stretches of empty ones.
 
 ## What's checked at run time
-A call panics if the number of lanes isn't from 1 to 64, the sequences don't fit the plan, there
-isn't one batch of results for each step, or a step or an index is out of range. The package's own
-indexes and sums keep their guards wherever they aren't proved.
+A call panics if the number of lanes isn't from 1 to 64, the sequences have more than 2^47 items or
+don't fit the plan, there isn't one batch of results for each step, or a step, a lane or an index is
+out of range. A test shows each of these.
+
+`stet add` reports about 75 unproved guards, since it doesn't use the long proofs. They stay in the
+compiled code, but only the few that hand out `weave`'s shares aren't proved to pass. Every loop is
+proved to end.
