@@ -119,8 +119,8 @@ Where the proofs stop:
 - `Fullness.fraction`, and the printed percentage.
 - Other types and lane counts, and the real vector instructions and threads. The tests compare the
   calls with plain versions on generated inputs, with the work divided in many ways. test/large.sh
-  runs millions of sequences through optimized builds, and test/uneven checks every answer on large
-  inputs with long tails, one giant sequence, and long stretches of empty ones.
+  runs millions of sequences through optimized builds, and bench/uneven.stet checks every answer on
+  large inputs with long tails, one giant sequence, and long stretches of empty ones.
 
 ## What's checked at run time
 A call panics if the number of lanes isn't from 1 to 64, the sequences have more than 2^47 items or

@@ -1,5 +1,5 @@
 #!/bin/sh
-# Runs millions of sequences through the benchmarks and test/uneven, which fail on a wrong answer.
+# Runs millions of sequences through the programs in bench/, which fail on a wrong answer.
 # Only an optimized build has the real vector instructions, so this makes its own, for each width.
 set -e
 mkdir -p tmp
@@ -10,7 +10,7 @@ tmp/large
 stet build bench/totals.stet -o tmp/large
 tmp/large
 for vectors in "" --no-avx512; do
-  stet build test/uneven/main.stet $vectors -o tmp/large
+  stet build bench/uneven.stet $vectors -o tmp/large
   tmp/large
 done
 STET_CORES=1 tmp/large
