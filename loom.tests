@@ -320,3 +320,13 @@ test "the answers are the same however the work is divided among cores" (
   expect_same_in_parts<4>(lists, 1 + section_size % 70, 1 + Int(part_steps))
   expect_same_in_parts<17>(lists, 1 + section_size % 70, 1 + Int(part_steps))
 }
+
+// A test's CPU time is a count of calls and loop passes, so it's the same on every machine.
+test "empty sequences beside a few long ones don't slow weaving down" {
+  long = List.filled(8000, u8(7))
+  sequences = List.filled_by(50_000, i => long[..if i < 8 { long.size } else { 0 }])
+  plan = Plan<4>.new(sequences)
+  limits = tasks.Limits { cpu: :total(50ms) }
+  expect tasks.isolated(limits: limits, () => plan.weave(sequences))
+    == List.filled(16_000, [u8(7); 4])
+}
