@@ -270,8 +270,10 @@ fn prefetch_all<T: Plain, n>(sequences: [[T]], schedule: Schedule<n>) {
   if length < gap { return }
 
   // The rest all get the same count, since a wasted prefetch costs less than a mispredicted branch.
+  // But empty ones get none, as there can be any number of those without lowering the usual length.
   count = length * 3 / 2 / gap + 1
   for sequence in sequences {
+    if sequence.is_empty() { continue }
     for i in 0..count { sequence.prefetch(i * gap) }
   }
 }
