@@ -94,7 +94,8 @@ divided among cores. The claims are in loom.stet, and core/rules.stet defines th
   that's least loaded then. Ties go to the earlier sequence and the lower lane. `placements` lists
   just those places, `loads` counts their items, and `steps` is the greatest load.
 - **Weaving.** Each sequence is whole and in order in its lane, and every other entry is your
-  padding. `fits` is true just when every length is as planned, and `weave` never returns otherwise.
+  padding. `fits` is true just when every length is as planned. `weave` accepts all sequences that
+  fit, and refuses all others.
 - **Masks.** `starts` marks each sequence's first item and nothing else. `valid` marks every item,
   and never padding.
 - **Results.** `separate` gives each sequence the results from its own entries, in your original
@@ -102,8 +103,7 @@ divided among cores. The claims are in loom.stet, and core/rules.stet defines th
 - **Fullness.** Its `items` is the sum of your lengths, and its `slots` is steps times lanes.
 - **Together.** Separating what was woven gives your sequences back, no batch is all padding, and no
   item follows padding in its lane. These are in proved.stet.
-- **No other panics.** Apart from `weave`, the calls above panic only as "What's checked at run
-  time" says.
+- **No other panics.** The calls above panic only as "What's checked at run time" says.
 
 Where the proofs stop:
 - Generic code is proved for the types and lane counts that this project uses. That covers every call
@@ -113,9 +113,6 @@ Where the proofs stop:
   its parallel loops. They say nothing about time, or running out of memory.
 
 ## What's only tested
-- That `weave` accepts all sequences that fit. Each core's share is proved to panic only at its test
-  of a length, but not that sequences which fit pass that test, nor that handing out the shares
-  can't panic.
 - `Fullness.fraction`, and the printed percentage.
 - Other types and lane counts, and the real vector instructions and threads. The tests compare the
   calls with plain versions on generated inputs, with the work divided in many ways. test/large.sh
@@ -128,5 +125,4 @@ don't fit the plan, there isn't one batch of results for each step, or a step, a
 out of range. A test shows each of these.
 
 `stet add` reports about 75 unproved guards, since it doesn't use the long proofs. They stay in the
-compiled code, but only the few that hand out `weave`'s shares aren't proved to pass. Every loop is
-proved to end.
+compiled code, but the long proofs show that they pass. Every loop is proved to end.

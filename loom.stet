@@ -83,6 +83,7 @@ pub fn Plan.fits<n, T: Plain>(self, sequences: [[T]]) -> Bool {
 // Returns a batch for each step. The sequences needn't be the ones that were planned for, so long
 // as they fit, so one plan can weave both values and their weights. It panics if they don't.
 pub fn Plan.weave<n, T: Addable>(self, sequences: [[T]], padding: T = 0) -> List<[T; n]> {
+  claim never panics except [refuse_misfit]
   claim lengths_of(sequences) == @lengths() and result.size == @steps
 
   // Each sequence is whole and in order, in one lane, and all the rest is padding.
@@ -98,15 +99,25 @@ pub fn Plan.weave<n, T: Addable>(self, sequences: [[T]], padding: T = 0) -> List
     rules.items_fill_load(@spans(), n, step, lane)
   }
 
+  spec is_fitting = lengths_of(sequences) == @lengths()
+
   // The sequences that aren't empty are checked as they're copied.
-  if not @schedule.sorted.matches(sequences, 0) { weaving.refuse_misfit() }
+  if not @schedule.sorted.matches(sequences, 0) { refuse_misfit(proof_only(is_fitting)) }
 
   // As a `require`, this would be asked of every caller that's generic in n.
   if n > 0 {
     weaving.weave(sequences, @schedule, padding, @schedule.access())
+      else refuse_misfit(proof_only(is_fitting))
   } else {
     panic("there is at least one lane")
   }
+}
+
+fn refuse_misfit(is_fitting: ProofOnly<Bool>) -> never {
+  // Sequences that fit are never refused.
+  proved require not is_fitting
+
+  panic("the sequences don't have the lengths that were planned for")
 }
 
 // Returns a mask of the lanes in which a sequence begins at this step. Bit k stands for lane k.

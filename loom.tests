@@ -321,6 +321,24 @@ test "the answers are the same however the work is divided among cores" (
   expect_same_in_parts<17>(lists, 1 + section_size % 70, 1 + Int(part_steps))
 }
 
+test "one sequence of another length is noticed however the work is divided among cores" (
+  seed: u64,
+  count: u8,
+  section_size: u8,
+  part_steps: u8,
+) {
+  var rng = random.new(seed), lists = numbered(uneven_lengths(seed, count) + [1])
+  schedule = placing.place<4, Int>(lists.map(list => list[..]), 1 + section_size % 70)
+  var misfit = rng.below(lists.size)
+  while lists[misfit].is_empty() { misfit += 1 }  // `Plan.weave` checks the empty ones itself.
+  if rng.below(2) == 0 { lists[misfit].push(0) } else { _ = lists[misfit].pop() }
+
+  sequences = lists.map(list => list[..])
+  for access in placing.Access.all {
+    expect weaving.weave(sequences, schedule, -1, access, 1 + Int(part_steps)) is none
+  }
+}
+
 // A test's CPU time is a count of calls and loop passes, so it's the same on every machine.
 test "empty sequences beside a few long ones don't slow weaving down" {
   long = List.filled(8000, u8(7))

@@ -6,51 +6,113 @@ import parallel
 import ./copying { copy_by, prefetch_range }
 import ./loading { Lanes, max_lanes }
 import ./placing { Access, Group, Schedule }
-import ./rules { is_at }
+import ./rules { is_at, lengths_of }
 import ./sorting { Member }
 import ./spots { Spot, block_steps, cell_of, lane_of, step_of }
 import ./tiles { Stride, tile_steps }
 import ./window { Window }
 
 // Returns batches that hold each sequence at its placement, and padding after each lane's load. It
-// panics if a sequence that's placed has another length.
-//
-// A claim can't allow a panic inside a parallel loop, so only its helpers claim to have no other.
+// returns none if a sequence that's placed has another length, and each helper that meets one
+// returns false. They don't panic, since a claim can't allow that inside a parallel loop.
 pub fn weave<T: Plain, n>(
   sequences: [[T]],
   schedule: Schedule<n>,
   padding: T,
   access: Access,
   part_steps: Size = 1 << 14,
-) -> List<[T; n]> {
+) -> List<[T; n]>? {
   require 1 <= n <= max_lanes, part_steps > 0, sequences.size == schedule.sorted.members.size
-  claim result.size == schedule.lanes.steps
-  claim has_sequences(result, sequences, schedule)
-  claim every step, batch in result {
-    every lane in 0..n {
-      step < schedule.lanes.loads[lane] or identical(batch[lane], padding)
+  claim never panics
+  claim result is not none or lengths_of(sequences) != schedule.sorted.lengths
+  claim if result is some(woven) {
+    woven.size == schedule.lanes.steps and has_sequences(woven, sequences, schedule)
+  }
+
+  claim if result is some(woven) {
+    every step, batch in woven {
+      every lane in 0..n {
+        step < schedule.lanes.loads[lane] or identical(batch[lane], padding)
+      }
     }
   }
 
   var batches = List.filled(schedule.lanes.steps, [padding; n])
-  match access {
+  is_fitting = match access {
     :cached => {
       prefetch_all(sequences, schedule)
       weave_steps(sequences, schedule, access, 0, edit batches, padding)
     }
-    :by_group => batches.parallel_chunks(part_steps, (first, edit part) => {
-      weave_steps(sequences, schedule, access, first, edit part, padding)
-    })
-    :by_section => {
-      bounds = bounds_of_equal_parts(schedule)
-      parallel.parts(edit batches, bounds, (k, edit part) => {
-        weave_by_section(sequences, schedule, bounds[k], edit part, padding)
-      })
+    :by_group => share_by_steps(sequences, schedule, part_steps, edit batches, padding)
+    :by_section => share_by_starts(sequences, schedule, edit batches, padding)
+  }
+
+  if not is_fitting { return none }
+  proof sequences_are_woven(batches, sequences, schedule, padding)
+  batches
+}
+
+// Writes all of the batches, and gives a core `part_steps` of them at a time.
+fn share_by_steps<T: Plain, n>(
+  sequences: [[T]],
+  schedule: Schedule<n>,
+  part_steps: Size,
+  edit batches: [[T; n]],
+  padding: T,
+) -> Bool {
+  require 1 <= n <= max_lanes, part_steps > 0
+  proved require sequences.size == schedule.sorted.members.size
+    and batches.size == schedule.lanes.steps
+  claim never panics
+  claim result or lengths_of(sequences) != schedule.sorted.lengths
+  claim if result {
+    every step, batch in batches { is_woven(batch, step, sequences, schedule, padding) }
+  }
+
+  var answers = List.filled(batches.size.ceil_div(part_steps), true)
+  parallel.each_index(answers.size, k => {
+    invariant not answers.has(false) or lengths_of(sequences) != schedule.sorted.lengths
+    invariant answers[..k].has(false) or every step in 0..min(k * part_steps, batches.size) {
+      is_woven(batches[step], step, sequences, schedule, padding)
+    }
+
+    edit part = batches.chunk_up_to(k, part_steps)
+    answers[k] = weave_steps(sequences, schedule, :by_group, k * part_steps, edit part, padding)
+  })
+
+  not answers.has(false)
+}
+
+// Writes all of the batches, in parts that each have about as many sequences.
+fn share_by_starts<T: Plain, n>(
+  sequences: [[T]],
+  schedule: Schedule<n>,
+  edit batches: [[T; n]],
+  padding: T,
+) -> Bool {
+  require 1 <= n <= max_lanes
+  proved require sequences.size == schedule.sorted.members.size
+    and batches.size == schedule.lanes.steps
+  claim never panics
+  claim result or lengths_of(sequences) != schedule.sorted.lengths
+  claim if result {
+    every step, batch in batches { is_woven(batch, step, sequences, schedule, padding) }
+  }
+
+  bounds = bounds_of_equal_parts(schedule)
+  answers = parallel.map_parts(edit batches, bounds, (k, edit part) => {
+    weave_by_section(sequences, schedule, bounds[k], edit part, padding)
+  })
+
+  prove every k, is_fitting in answers {
+    if is_fitting {
+      every step in bounds[k]..bounds[k + 1] {
+        is_woven(batches[step], step, sequences, schedule, padding)
+      }
     }
   }
 
-  proof sequences_are_woven(batches, sequences, schedule, padding)
-  batches
+  not answers.has(false)
 }
 
 // Each sequence that was placed has the planned length, and is in its span.
@@ -102,12 +164,15 @@ fn weave_by_section<T: Plain, n>(
   first: Size,
   edit batches: [[T; n]],
   padding: T,
-) {
+) -> Bool {
   require 1 <= n <= max_lanes
   proved require sequences.size == schedule.sorted.members.size
     and first + batches.size <= schedule.lanes.steps
-  claim never panics except [refuse_misfit]
-  claim every i, batch in batches { is_woven(batch, first + i, sequences, schedule, padding) }
+  claim never panics
+  claim result or lengths_of(sequences) != schedule.sorted.lengths
+  claim if result {
+    every i, batch in batches { is_woven(batch, first + i, sequences, schedule, padding) }
+  }
 
   var stretches = stretches_in(schedule, first, first + batches.size), loaded: Size? = none
   stretches.sort_by_int(stretch => stretch.section)
@@ -127,11 +192,16 @@ fn weave_by_section<T: Plain, n>(
     }
 
     edit part = batches[stretch.first - first..stretch.end - first]
-    weave_steps(sequences, schedule, :by_section, stretch.first, edit part, padding)
+    if not weave_steps(sequences, schedule, :by_section, stretch.first, edit part, padding) {
+      return false
+    }
+
     prove every i in stretch.first - first..stretch.end - first {
       is_woven(batches[i], first + i, sequences, schedule, padding)
     }
   }
+
+  true
 }
 
 fn stretches_in<n>(schedule: Schedule<n>, first: Size, end: Size) -> List<Stretch> {
@@ -165,12 +235,15 @@ fn weave_steps<T: Plain, n>(
   first: Size,
   edit batches: [[T; n]],
   padding: T,
-) {
+) -> Bool {
   require 1 <= n <= max_lanes
   proved require sequences.size == schedule.sorted.members.size
     and first + batches.size <= schedule.lanes.steps
-  claim never panics except [refuse_misfit]
-  claim every i, batch in batches { is_woven(batch, first + i, sequences, schedule, padding) }
+  claim never panics
+  claim result or lengths_of(sequences) != schedule.sorted.lengths
+  claim if result {
+    every i, batch in batches { is_woven(batch, first + i, sequences, schedule, padding) }
+  }
 
   // Groups that began before these steps may reach into them.
   earliest = max(first - schedule.reach, 0)
@@ -217,7 +290,10 @@ fn weave_steps<T: Plain, n>(
     section = schedule.sorted.from_section(sequences, group.section)
     (members, spots) = (schedule.members_of(group), schedule.spots_of(group))
     spec before = window.cells
-    copy_group(section, group, members, spots, edit window.rows(group.origin()), stride)
+    if not copy_group(section, group, members, spots, edit window.rows(group.origin()), stride) {
+      return false
+    }
+
     prove is_copied(window.cells, before, stride, origin, sequences, schedule, group)
     prove every k in 0..index + 1 {
       are_in_window(window.cells, stride, origin, sequences, schedule, groups[k], done)
@@ -253,6 +329,7 @@ fn weave_steps<T: Plain, n>(
   }
 
   pad(schedule.lanes, first, edit batches, padding)
+  true
 }
 
 // Loads a small input into the cache, mostly in its original order, which is usually its order in
@@ -321,11 +398,14 @@ inline fn copy_group<T: Plain>(
   spots: [Spot],
   edit rows: [T],
   stride: Stride,
-) {
+) -> Bool {
   proved require members.size == spots.size
   proved require are_in_bounds(section.size, group, members, spots, rows.size, stride)
-  claim never panics except [refuse_misfit]
-  claim has_pieces(rows, old rows, section, group, members, spots, stride, spots.size)
+  claim never panics
+  claim result or any member in members { section.get(member)?.size != group.length }
+  claim if result {
+    has_pieces(rows, old rows, section, group, members, spots, stride, spots.size)
+  }
 
   match group.size {
     0..=1 => copy_group_by<T, 1>(section, group, members, spots, edit rows, stride)
@@ -344,24 +424,25 @@ simd fn copy_group_by<T: Plain, width>(
   spots: [Spot],
   edit rows: [T],
   stride: Stride,
-) {
+) -> Bool {
   require 0 < width <= group.size, width == 32 or group.size <= 2 * width
   require members.size == spots.size
   proved require are_in_bounds(section.size, group, members, spots, rows.size, stride)
-  claim never panics except [refuse_misfit]
-  claim has_pieces(rows, old rows, section, group, members, spots, stride, spots.size)
+  claim never panics
+  claim result or any member in members { section.get(member)?.size != group.length }
+  claim if result {
+    has_pieces(rows, old rows, section, group, members, spots, stride, spots.size)
+  }
 
   (length, offset, size) = (group.length, group.offset, Size(group.size))
   for i, spot in spots {
     sequence = section[members[i]]
-    if sequence.size != length { refuse_misfit() }
+    if sequence.size != length { return false }
     at = lane_of(spot) * stride + step_of(spot)
     copy_by<T, width, 32>(sequence[offset..offset + size], edit rows[at..at + size], size)
   }
-}
 
-pub fn refuse_misfit() -> never {
-  panic("the sequences don't have the lengths that were planned for")
+  true
 }
 
 // Replaces whatever the window held after the end of each lane.
