@@ -101,6 +101,8 @@ divided among cores. The claims are in loom.stet, and core/rules.stet defines th
 - **Results.** `separate` gives each sequence the results from its own entries, in your original
   order, and an empty sequence an empty result. `last_results` gives the last of each, or `if_empty`.
 - **Fullness.** Its `items` is the sum of your lengths, and its `slots` is steps times lanes.
+  `fraction` is their ratio to within rounding. The percentage is rounded down, and is 100 just when
+  there's no padding.
 - **Together.** Separating what was woven gives your sequences back, no batch is all padding, and no
   item follows padding in its lane. These are in proved.stet.
 - **No other panics.** The calls above panic only as "What's checked at run time" says.
@@ -113,7 +115,7 @@ Where the proofs stop:
   its parallel loops. They say nothing about time, or running out of memory.
 
 ## What's only tested
-- `Fullness.fraction`, and the printed percentage.
+- The text that a `Fullness` prints around its numbers.
 - Other types and lane counts, and the real vector instructions and threads. The tests compare the
   calls with plain versions on generated inputs, with the work divided in many ways. test/large.sh
   runs millions of sequences through optimized builds, and bench/uneven.stet checks every answer on

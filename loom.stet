@@ -232,13 +232,29 @@ pub fn Plan.fullness<n>(self) -> Fullness {
 // Returns the share of the slots that hold an item, from 0 to 1. With no slots, none is wasted, so
 // it's 1.
 pub fn Fullness.fraction(self) -> F64 {
+  claim never panics
+  claim if @slots == 0 {
+    result == 1.0
+  } else {
+    (result * F64(@slots) - F64(@items)).abs() <= 1e-15 * F64(@slots)
+  }
+
   if @slots == 0 { 1.0 } else { F64(@items) / F64(@slots) }
+}
+
+fn Fullness.tenths_of_percent(self) -> Int {
+  claim never panics
+
+  // It rounds down, so lanes with any padding never show as 100% full.
+  claim @slots == 0 or result * @slots <= 1000 * @items < (result + 1) * @slots
+  claim (result == 1000) == (@items == @slots)
+
+  if @slots == 0 { 1000 } else { Int(i128(@items) * 1000 / @slots) }
 }
 
 Fullness is Shown {
   fn text(self) -> Text {
-    // This rounds down, so that lanes with any padding never show as 100% full.
-    tenths = if @slots == 0 { 1000 } else { Int(i128(@items) * 1000 / @slots) }
+    tenths = @tenths_of_percent()
     "{@items} of {@slots} slots filled ({tenths / 10}.{tenths % 10}%)"
   }
 }
