@@ -53,7 +53,7 @@ a `simd fn`, as demo/main.stet and bench/search.stet do.
 | `plan.separate(results)` | Each sequence's results, from an `[R; n]` for each step, where R is any plain type. Read them by `at(i)`, `count()` and `slices()`, or as flat `items` and `offsets`. |
 | `plan.last_results(results, if_empty)` | Only each sequence's last result, as for a hash or a total. |
 | `plan.fullness()` | The number of `items` and of `slots`, and their `fraction()`. |
-| `plan.placements()` | An iterator over the `sequence`, `length`, `lane` and `start` of each one that isn't empty, in the order that they start. |
+| `plan.placements()` | An iterator over the `sequence`, `length`, `lane` and `start` of each one that isn't empty, in the order that they start. Its `end()` is the step after its last item. |
 
 A lane's padding comes after all of its items, and results for it are dropped. So most calculations
 can ignore `valid`, so long as the padding can't make them panic.
@@ -115,7 +115,7 @@ Where the proofs stop:
   its parallel loops. They say nothing about time, or running out of memory.
 
 ## What's only tested
-- The text that a `Fullness` prints around its numbers.
+- Writing a `Fullness` out as text, and a placement's `end()`.
 - Other types and lane counts, and the real vector instructions and threads. The tests compare the
   calls with plain versions on generated inputs, with the work divided in many ways. test/large.sh
   runs millions of sequences through optimized builds, and bench/uneven.stet checks every answer on

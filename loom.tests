@@ -80,6 +80,17 @@ test "the masks spell out every length, longest first" (seed: u64, count: u8) {
   expect_masks_to_spell_lengths<64>(lengths)
 }
 
+test "each placement ends where its lane's next one starts, or at its load" (seed: u64, count: u8) {
+  plan = blank_plan<5>(uneven_lengths(seed, count))
+  var ends = [0; 5]
+  for placement in plan.placements() {
+    expect placement.start == ends[placement.lane]
+    ends[placement.lane] = placement.end()
+  }
+
+  for lane, load in plan.loads { expect ends[lane] == load }
+}
+
 test "a lane starts a new sequence as the last one ends" {
   words: List<[u8]> = ["ab", "", "cdefgh", "ijk"]
   batches = Plan<2>.new(words).weave(words, padding: '.')
