@@ -74,10 +74,13 @@ counting every stage, it takes 15 ms for strands of up to 64 bases, and 11 ms fo
 twice that on one core. A calculation as cheap as one multiply for each byte may not repay the
 weaving.
 
-From about 250,000 items, a call shares its work among the cores, with the same answers on any number
-of them. `STET_CORES` limits how many. A smaller input stays on your thread, where 1,000 short words
-take about 10 microseconds to plan, weave and separate. A plan keeps about 7 bytes for each sequence
-and 10 for each step.
+From about 16,000 sequences, 16,000 steps or 250,000 slots, a call may share its work among the
+cores, with the same answers on any number of them. `STET_CORES` limits how many. A smaller input
+usually stays on your thread, where 1,000 short words take about 10 microseconds to plan, weave and
+separate. A plan keeps about 7 bytes for each sequence and 10 for each step.
+
+`separate` is slowest when most of the items are in a few long sequences that are scattered among
+millions of short ones. In 64 lanes, that has taken six times as long as the long ones alone.
 
 Choose enough lanes to fill a vector: at least 16 for bytes. Nothing is split, so a sequence that's
 longer than a lane's fair share leaves the other lanes padded, which `fullness` shows.
@@ -110,12 +113,14 @@ divided among cores. The claims are in loom.stet, and core/rules.stet defines th
 Where the proofs stop:
 - Generic code is proved for the types and lane counts that this project uses. That covers every call
   for bytes in 32 and 64 lanes, u16s in 12, u32s in 16, and Ints in 1, 4 and 17, with results of the
-  same type. To prove another, add a line to proved.stet.
+  same type. To prove another, add a line to proved.stet, or put a claim like those in that file on
+  a function of your own.
 - They rely on Stet's compiler and the claims of its standard library, such as those of its sort and
   its parallel loops. They say nothing about time, or running out of memory.
 
 ## What's only tested
 - Writing a `Fullness` out as text, and a placement's `end()`.
+- That a call's time is in proportion to the number of sequences plus the number of slots.
 - Other types and lane counts, and the real vector instructions and threads. The tests compare the
   calls with plain versions on generated inputs, with the work divided in many ways. test/large.sh
   runs millions of sequences through optimized builds, and bench/uneven.stet checks every answer on
@@ -127,4 +132,5 @@ don't fit the plan, there isn't one batch of results for each step, or a step, a
 out of range. A test shows each of these.
 
 `stet add` reports about 75 unproved guards, since it doesn't use the long proofs. They stay in the
-compiled code, but the long proofs show that they pass. Every loop is proved to end.
+compiled code, but those proofs show that they pass for the types and lane counts above. Every loop
+is proved to end.
