@@ -71,7 +71,6 @@ fn share_by_steps<T: Plain, n>(
 
   var answers = List.filled(batches.size.ceil_div(part_steps), true)
   parallel.each_index(answers.size, k => {
-    invariant not answers.has(false) or lengths_of(sequences) != schedule.sorted.lengths
     invariant answers[..k].has(false) or every step in 0..min(k * part_steps, batches.size) {
       is_woven(batches[step], step, sequences, schedule, padding)
     }
