@@ -80,7 +80,7 @@ usually stays on your thread, where 1,000 short words take about 10 microseconds
 separate. A plan keeps about 7 bytes for each sequence and 10 for each step.
 
 `separate` is slowest when most of the items are in a few long sequences that are scattered among
-millions of short ones. In 64 lanes, that has taken six times as long as the long ones alone.
+millions of short or empty ones. In 64 lanes, that can take four times as long as the long ones alone.
 
 Choose enough lanes to fill a vector: at least 16 for bytes. Nothing is split, so a sequence that's
 longer than a lane's fair share leaves the other lanes padded, which `fullness` shows.
