@@ -1,11 +1,7 @@
 # Notes
 
 ## Open questions
-- **Does an empty sequence belong to a lane?** SPEC.md sends each sequence to the least loaded lane,
-  but an empty one has no entry to mark as its start. Here it gets no lane and no mark, and still
-  gets its empty result.
-- **Is "where they fit" a limit on a lane's length?** SPEC.md gives no capacity, so lanes have none.
-  There are as many batches as the fullest lane has items.
+None.
 
 ## Rules that must always hold
 1. Each of my sequences stays whole and in order, in one lane.
@@ -14,9 +10,17 @@
 4. Padding is never marked valid, and every item of mine is.
 5. A start is marked at the first item of each sequence, and nowhere else.
 6. The report of how full the lanes were counts my items, and no padding.
+7. In a pass, each of my sequences begins from its own starting value, and gets the running value
+   left at its own last item, never a neighbor's or padding's.
+8. A walk gives me just the batches and masks that weaving and the plan give, each once and in order.
+9. An end is marked at each sequence's last item, and nowhere else.
 
 ## Other rules
+- An empty sequence has no lane, no start and no end.
+- Lanes have no capacity. There are as many batches as the fullest lane has items.
 - Sequences of the same length are placed in the caller's order.
 - Of lanes with the same load, the one with the lowest number is chosen.
 - With no items at all there are no batches, and the lanes count as 100% full.
 - A printed percentage is rounded down, so lanes with any padding never show as 100% full.
+- In a pass, a lane's running value isn't reset in its padding. A lane that never has a sequence
+  begins from the first sequence's starting value.
