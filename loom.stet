@@ -7,7 +7,7 @@ pub module
 
 import ./core/loading
 import ./core/placing
-import ./core/rules { has_item, has_start, is_at, lengths_of, load_of }
+import ./core/rules { has_end, has_item, has_start, is_at, lengths_of, load_of }
 import ./core/separating
 import ./core/sorting
 import ./core/weaving
@@ -143,7 +143,20 @@ pub fn Plan.valid<n>(self, step: Size) -> u64 {
   @schedule.lanes.valid(step)
 }
 
-// Says whether a mask from `starts` or `valid` marks this lane.
+// Returns a mask of the lanes that hold a sequence's last item at this step.
+pub fn Plan.ends<n>(self, step: Size) -> u64 {
+  require 1 <= n <= max_lanes, step < @steps
+  claim never panics
+  claim every lane in 0..max_lanes { has_bit(result, lane) == has_end(@spans(), step, lane) } by {
+    rules.ends_are_followed(@spans(), n, step, lane)
+    rules.items_fill_load(@spans(), n, step, lane)
+    rules.items_fill_load(@spans(), n, step + 1, lane)
+  }
+
+  @schedule.lanes.ends(step)
+}
+
+// Says whether a mask from `starts`, `valid` or `ends` marks this lane.
 pub inline fn has_lane(mask: u64, lane: Lane) -> Bool {
   claim never panics
   claim result == has_bit(mask, lane)

@@ -14,14 +14,27 @@ test "masks mark where sequences start, and which entries are items" {
   expect List.filled_by(6, step => plan.valid(step)) == [0b11, 0b11, 0b11, 0b11, 0b11, 0b01]
 }
 
+fn the_four() -> List<[Int]> { [[1, 2], [], [10, 20, 30, 40], [5]] }
+
+test "masks mark where sequences end, and one of a single item ends as it starts" {
+  four = Plan<2>.new(the_four())
+  expect List.filled_by(four.steps, step => four.ends(step)) == [0, 2, 2, 1]
+
+  five = blank_plan<2>([2, 2, 2, 1, 1])
+  expect List.filled_by(five.steps, step => five.starts(step)) == [3, 0, 3, 2]
+  expect List.filled_by(five.steps, step => five.ends(step)) == [0, 3, 2, 3]
+}
+
 test "a lane that has no sequence is never marked" {
   plan = blank_plan<64>([2, 1])
+  expect plan.ends(0) == 0b10 and plan.ends(1) == 0b01
   expect plan.starts(0) == 0b11 and plan.valid(0) == 0b11 and plan.valid(1) == 0b01
 }
 
 test "the last of 64 lanes has the top bit" {
   plan = blank_plan<64>(List.filled(64, 1))
   expect plan.starts(0) == u64.max_value() and plan.valid(0) == u64.max_value()
+  expect plan.ends(0) == u64.max_value()
 }
 
 test "fullness counts items and slots" {
@@ -146,11 +159,12 @@ test "a number of lanes that isn't from 1 to 64 is refused" {
 }
 
 test "a step that's out of range is refused" {
-  sim.allow_panics(2)
+  sim.allow_panics(3)
   plan = blank_plan<2>([each(0, 1, 3)])
   step = each(-1, plan.steps, plan.steps + 1, 1 << 40)
   expect tasks.isolated(() => plan.starts(step)) fails tasks.StopReport { .. }
   expect tasks.isolated(() => plan.valid(step)) fails tasks.StopReport { .. }
+  expect tasks.isolated(() => plan.ends(step)) fails tasks.StopReport { .. }
 }
 
 test "an index of a sequence that's out of range is refused" {
@@ -176,12 +190,13 @@ fn numbered(lengths: [Int]) -> List<List<Int>> {
   )
 }
 
-// SPEC.md's rule, an item at a time. Each lane lists its items, and whether each is a start.
-fn plain_lanes<T: Plain>(sequences: [[T]], lane_count: Int) -> List<List<(T, Bool)>> {
-  var lanes = List.filled(lane_count, List<(T, Bool)>())
+// SPEC.md's rule, an item at a time. Each lane lists its items, and whether each is a start and
+// whether it's an end.
+fn plain_lanes<T: Plain>(sequences: [[T]], lane_count: Int) -> List<List<(T, Bool, Bool)>> {
+  var lanes = List.filled(lane_count, List<(T, Bool, Bool)>())
   for sequence in sequences.sorted_by(sequence => -sequence.size) {
     least = lanes.find_min_by(lane => lane.size) else panic("there is at least one lane")
-    for i, item in sequence { lanes[least].push((item, i == 0)) }
+    for i, item in sequence { lanes[least].push((item, i == 0, i == sequence.size - 1)) }
   }
 
   lanes
@@ -194,9 +209,11 @@ fn expect_plain_batches<n, T: Addable>(lists: [List<T>], padding: T) {
   lanes = plain_lanes(sequences, n)
   expect lanes.map(lane => lane.size).max() == batches.size and batches.size == plan.steps
   for step, batch in batches {
-    (starts, valid) = (plan.starts(step), plan.valid(step))
+    (starts, valid, ends) = (plan.starts(step), plan.valid(step), plan.ends(step))
+    expect (ends & ~valid) == 0
     for lane in 0..n {
-      expect (batch[lane], has_lane(starts, lane)) == (lanes[lane].get(step) else (padding, false))
+      expect (batch[lane], has_lane(starts, lane), has_lane(ends, lane))
+        == (lanes[lane].get(step) else (padding, false, false))
       expect has_lane(valid, lane) == (step < lanes[lane].size)
     }
   }
@@ -308,7 +325,7 @@ fn expect_same_in_parts<n>(lists: [List<Int>], section_size: Size, part_steps: S
   expect schedule.sorted.matches(sequences, Int.max_value())
   var batches = List.filled(schedule.lanes.steps, [-1; n])
   for lane, items in plain_lanes(sequences, n) {
-    for step, (item, _) in items { batches[step][lane] = item }
+    for step, (item, _, _) in items { batches[step][lane] = item }
   }
 
   for access in placing.Access.all {

@@ -57,8 +57,10 @@ fn wrong_call<n, T: Addable>(sequences: [[T]], padding: T) -> Text? {
   steps = placements.map(placement => placement.start + placement.length).max() else 0
   var batches = List.filled(steps, [padding; n]), loads = [Size(0); n], items = 0
   var starts = List.filled(steps, u64(0)), valid = List.filled(steps, u64(0))
+  var ends = List.filled(steps, u64(0))
   for Placement { sequence, length, lane, start } in placements {
     starts[start] |= u64(1) << lane
+    ends[start + length - 1] |= u64(1) << lane
     loads[lane] += length
     items += length
     for i, item in sequences[sequence] {
@@ -74,6 +76,7 @@ fn wrong_call<n, T: Addable>(sequences: [[T]], padding: T) -> Text? {
   if plan.weave(sequences, padding) != batches { return "weave" }
   if List.filled_by(steps, step => plan.starts(step)) != starts { return "starts" }
   if List.filled_by(steps, step => plan.valid(step)) != valid { return "valid" }
+  if List.filled_by(steps, step => plan.ends(step)) != ends { return "ends" }
   if plan.fullness() != loom.Fullness { items, slots: steps * n } { return "fullness" }
   if plan.separate(batches).slices() != sequences { return "separate" }
   lasts = sequences.map(sequence => sequence.last() else padding)

@@ -223,6 +223,13 @@ pub inline fn Lanes.valid<n>(self, step: Size) -> u64 {
   if step < @last_start { all_lanes<n>() } else { @masks[step + 1] }
 }
 
+pub inline fn Lanes.ends<n>(self, step: Size) -> u64 {
+  require 1 <= n <= max_lanes
+
+  continuing = if step + 1 < @steps { @valid(step + 1) & ~@starts(step + 1) } else { 0 }
+  @valid(step) & ~continuing
+}
+
 fn all_lanes<n>() -> u64 {
   require 1 <= n <= max_lanes
   claim every lane in 0..max_lanes { has_bit(result, lane) == (lane < n) }

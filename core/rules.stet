@@ -92,6 +92,11 @@ pub spec fn has_start(spans: [Span], step: Int, lane: Int) -> Bool {
   any span in spans { span.lane == lane and span.start == step }
 }
 
+// A sequence's last item is here.
+pub spec fn has_end(spans: [Span], step: Int, lane: Int) -> Bool {
+  any span in spans { span.lane == lane and span.start + span.length - 1 == step }
+}
+
 // One of a sequence's items is here, and not padding.
 pub spec fn has_item(spans: [Span], step: Int, lane: Int) -> Bool {
   any span in spans {
@@ -126,6 +131,16 @@ pub proof fn items_fill_load(spans: [Span], lane_count: Int, step: Int, lane: In
   if spans.size > 0 {
     items_fill_load(spans[..spans.size - 1], lane_count, step, lane)
   }
+}
+
+// A lane has no gaps, so an item is a last one just when a start or padding follows it.
+pub proof fn ends_are_followed(spans: [Span], lane_count: Int, step: Int, lane: Int) {
+  require are_least_loaded(spans, lane_count)
+  claim has_end(spans, step, lane)
+    == (has_item(spans, step, lane)
+      and (has_start(spans, step + 1, lane) or not has_item(spans, step + 1, lane)))
+
+  spans_are_stacked(spans, lane_count)
 }
 
 pub proof fn loads_add_up(loads: [Int], spans: [Span], order: [Int], lengths: [Int]) {
