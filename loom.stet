@@ -10,6 +10,7 @@ import ./core/placing
 import ./core/rules { has_end, has_item, has_start, is_at, lengths_of, load_of }
 import ./core/separating
 import ./core/sorting
+import ./core/walking
 import ./core/weaving
 
 pub const max_lanes = loading.max_lanes
@@ -17,6 +18,8 @@ pub const max_lanes = loading.max_lanes
 pub type Lane = loading.Lane
 pub type Placement = placing.Placement
 pub type Placements = placing.Placements
+pub type Step<n, T: Plain> = walking.Step<n, T>
+pub type Walk<n, T: Plain> = walking.Walk<n, T>
 
 // Only claims use this.
 pub type Span = rules.Span
@@ -111,6 +114,18 @@ pub fn Plan.weave<n, T: Addable>(self, sequences: [[T]], padding: T = 0) -> List
   } else {
     panic("there is at least one lane")
   }
+}
+
+// Goes through the batches that `weave` gives, each with its number and its masks, but holds only a
+// few at a time. If the sequences don't fit, it panics here, before any step.
+pub fn Plan.walk<n, T: Addable>(self, sequences: [[T]], padding: T = 0) -> Walk<n, T> {
+  require 1 <= n <= max_lanes
+
+  if not @fits(sequences) {
+    refuse_misfit(proof_only(lengths_of(sequences) == @lengths()))
+  }
+
+  walking.walk(sequences, @schedule, padding, walking.buffer_items / n)
 }
 
 fn refuse_misfit(is_fitting: ProofOnly<Bool>) -> never {

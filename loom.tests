@@ -130,7 +130,7 @@ test "sequences that don't fit the plan are refused, and never cut short" {
 }
 
 test "a sequence that's shorter, was empty, or is missing or extra is refused too" {
-  sim.allow_panics(1)
+  sim.allow_panics(2)
   plan = Plan<2>.new<u8>(["ab", "", "c"])
   misfits: List<List<[u8]>> = [
     ["a", "", "c"],
@@ -142,6 +142,7 @@ test "a sequence that's shorter, was empty, or is missing or extra is refused to
   sequences = misfits[each(0..misfits.size)]
   expect not plan.fits(sequences)
   expect tasks.isolated(() => plan.weave(sequences)) fails tasks.StopReport { .. }
+  expect tasks.isolated(() => { _ = plan.walk(sequences) }) fails tasks.StopReport { .. }
 }
 
 test "results for the wrong number of steps are refused" {
@@ -202,10 +203,21 @@ fn plain_lanes<T: Plain>(sequences: [[T]], lane_count: Int) -> List<List<(T, Boo
   lanes
 }
 
+fn steps_of<n, T: Plain>(plan: Plan<n>, batches: [[T; n]]) -> List<Step<n, T>> {
+  List.filled_by(plan.steps, number => Step {
+    number,
+    batch: batches[number],
+    starts: plan.starts(number),
+    valid: plan.valid(number),
+    ends: plan.ends(number),
+  })
+}
+
 fn expect_plain_batches<n, T: Addable>(lists: [List<T>], padding: T) {
   sequences = lists.map(list => list[..])
   plan = Plan<n>.new(sequences)
   batches = plan.weave(sequences, padding)
+  expect plan.walk(sequences, padding).list() == steps_of(plan, batches)
   lanes = plain_lanes(sequences, n)
   expect lanes.map(lane => lane.size).max() == batches.size and batches.size == plan.steps
   for step, batch in batches {
@@ -328,6 +340,8 @@ fn expect_same_in_parts<n>(lists: [List<Int>], section_size: Size, part_steps: S
     for step, (item, _, _) in items { batches[step][lane] = item }
   }
 
+  expect walking.walk(sequences, schedule, -1, part_steps).list()
+    == steps_of(Plan.of(schedule), batches)
   for access in placing.Access.all {
     expect weaving.weave(sequences, schedule, -1, access, part_steps) == batches
     (items, offsets) = separating.separate(batches, schedule, access)
@@ -398,6 +412,8 @@ fn expect_linear_time<n>(edit rng: random.Rng) {
     == lists.count(list => not list.is_empty())
 
   batches = tasks.isolated(limits: limits, () => plan.weave(sequences))
+  expect tasks.isolated(limits: limits, () => plan.walk(sequences).map(step => step.batch))
+    == batches
   expect tasks.isolated(limits: limits, () => plan.separate(batches).items) == lists.flatten()
   expect tasks.isolated(limits: limits, () => plan.last_results(batches, if_empty: -2))
     == lists.map(list => list.last() else -2)
@@ -411,4 +427,46 @@ test "each call takes time in proportion to the sequences and the slots" (seed: 
     2 => expect_linear_time<4>(edit rng)
     else => expect_linear_time<17>(edit rng)
   }
+}
+
+test "a walk gives each step's number, batch and masks, even after another has stopped early" {
+  four = the_four()
+  plan = Plan<2>.new(four)
+  for step in plan.walk(four, padding: 9) {
+    if step.number == 1 { break }
+  }
+
+  expect plan.walk(four, padding: 9).list() == [
+    Step { number: 0, batch: [10, 1], starts: 3, valid: 3, ends: 0 },
+    Step { number: 1, batch: [20, 2], starts: 0, valid: 3, ends: 2 },
+    Step { number: 2, batch: [30, 5], starts: 2, valid: 3, ends: 2 },
+    Step { number: 3, batch: [40, 9], starts: 0, valid: 1, ends: 1 },
+  ]
+}
+
+test "values and their weights can be walked side by side" {
+  values = the_four()
+  weights: List<[Int]> = [[3, 4], [], [1, 0, 2, 1], [6]]
+  plan = Plan<2>.new(values)
+  var beside = plan.walk(weights), seen = List<[Int; 2]>(), total = 0
+  for step in plan.walk(values) {
+    other = beside.next() else panic("both walks have the plan's steps")
+    seen.push(other.batch)
+    for lane in 0..2 { total += step.batch[lane] * other.batch[lane] }
+  }
+
+  expect seen == [[1, 3], [0, 4], [2, 6], [1, 0]] and total == 151
+  for _ in 0..2 { expect beside.next() is none }
+}
+
+test "with no items, a walk has no steps" {
+  sequences = List<[u8]>.filled(each(0, 3), "")
+  expect Plan<2>.new(sequences).walk(sequences).count() == 0
+}
+
+test "a walk that stops early doesn't weave the rest" {
+  long = List.filled(200_000, u8(7))
+  plan = Plan<64>.new([long[..]])
+  limits = tasks.Limits { cpu: :total(50ms) }
+  expect tasks.isolated(limits: limits, () => plan.walk([long[..]]).first()?.valid) == 1
 }

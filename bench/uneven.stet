@@ -1,6 +1,6 @@
 // Checks every answer of every call against SPEC.md's rule, on lopsided inputs that are large
 // enough to be shared among cores. test/large.sh runs it.
-import loom { Placement, Plan }
+import loom { Placement, Plan, Step }
 import random
 
 type Shape =
@@ -77,6 +77,19 @@ fn wrong_call<n, T: Addable>(sequences: [[T]], padding: T) -> Text? {
   if List.filled_by(steps, step => plan.starts(step)) != starts { return "starts" }
   if List.filled_by(steps, step => plan.valid(step)) != valid { return "valid" }
   if List.filled_by(steps, step => plan.ends(step)) != ends { return "ends" }
+  if plan.walk(sequences, padding).count() != steps { return "walk" }
+  for number, step in plan.walk(sequences, padding).list() {
+    if step != Step {
+      number,
+      batch: batches[number],
+      starts: starts[number],
+      valid: valid[number],
+      ends: ends[number],
+    } {
+      return "walk"
+    }
+  }
+
   if plan.fullness() != loom.Fullness { items, slots: steps * n } { return "fullness" }
   if plan.separate(batches).slices() != sequences { return "separate" }
   lasts = sequences.map(sequence => sequence.last() else padding)

@@ -227,7 +227,7 @@ fn stretches_in<n>(schedule: Schedule<n>, first: Size, end: Size) -> List<Stretc
 }
 
 // Writes the batches from step `first` on.
-fn weave_steps<T: Plain, n>(
+pub fn weave_steps<T: Plain, n>(
   sequences: [[T]],
   schedule: Schedule<n>,
   access: Access,
