@@ -6,6 +6,7 @@
 pub module
 
 import ./core/loading
+import ./core/passing
 import ./core/placing
 import ./core/rules { has_end, has_item, has_start, is_at, lengths_of, load_of }
 import ./core/separating
@@ -126,6 +127,37 @@ pub fn Plan.walk<n, T: Addable>(self, sequences: [[T]], padding: T = 0) -> Walk<
   }
 
   walking.walk(sequences, @schedule, padding, walking.buffer_items / n)
+}
+
+// Returns one result for each sequence, in the original order. It keeps a running value for each
+// lane, and calls `calculate` with each step of a walk to update them all. A lane is set to
+// `initial` before each start, and gives its sequence's result after each end. An empty sequence
+// gets `initial`.
+pub fn Plan.pass<n, T: Addable, R: Plain>(
+  self,
+  sequences: [[T]],
+  initial: R,
+  padding: T = 0,
+  calculate: fn(Step<n, T>, edit [R; n]),
+) -> List<R> {
+  require 1 <= n <= max_lanes
+
+  @pass_from_each(sequences, List.filled(sequences.size, initial), padding, calculate)
+}
+
+// Like `pass`, but each sequence has its own starting value. It panics before the first call if
+// there isn't one for each, or if the sequences don't fit.
+pub fn Plan.pass_from_each<n, T: Addable, R: Plain>(
+  self,
+  sequences: [[T]],
+  take initials: List<R>,
+  padding: T = 0,
+  calculate: fn(Step<n, T>, edit [R; n]),
+) -> List<R> {
+  require 1 <= n <= max_lanes, initials.size == sequences.size
+
+  passing.pass(@walk(sequences, padding), edit initials, calculate)
+  initials
 }
 
 fn refuse_misfit(is_fitting: ProofOnly<Bool>) -> never {

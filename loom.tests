@@ -414,6 +414,8 @@ fn expect_linear_time<n>(edit rng: random.Rng) {
   batches = tasks.isolated(limits: limits, () => plan.weave(sequences))
   expect tasks.isolated(limits: limits, () => plan.walk(sequences).map(step => step.batch))
     == batches
+  expect tasks.isolated(limits: limits, () => plan.pass(sequences, 0, add_entries<n>))
+    == lists.map(list => list.sum())
   expect tasks.isolated(limits: limits, () => plan.separate(batches).items) == lists.flatten()
   expect tasks.isolated(limits: limits, () => plan.last_results(batches, if_empty: -2))
     == lists.map(list => list.last() else -2)
@@ -469,4 +471,162 @@ test "a walk that stops early doesn't weave the rest" {
   plan = Plan<64>.new([long[..]])
   limits = tasks.Limits { cpu: :total(50ms) }
   expect tasks.isolated(limits: limits, () => plan.walk([long[..]]).first()?.valid) == 1
+}
+
+fn add_entries<n>(step: Step<n, Int>, edit totals: [Int; n]) {
+  for lane in 0..n { totals[lane] += step.batch[lane] }
+}
+
+test "a pass sets a lane to its sequence's starting value, and takes the result at its end" {
+  four = the_four()
+  plan = Plan<2>.new(four)
+  var found = List<[Int; 2]>()
+  results = plan.pass_from_each(four, [100, 200, 300, 400], padding: 9, (step, edit totals) => {
+    found.push(totals)
+    add_entries(step, edit totals)
+  })
+
+  expect found == [[300, 100], [310, 101], [330, 400], [360, 405]]
+  expect results == [103, 200, 400, 405]
+  expect plan.pass(four, 7, padding: 9, add_entries<2>) == [10, 7, 107, 12]
+}
+
+test "a pass keeps apart sequences that follow each other, even those of one item" {
+  sequences: List<[Int]> = [[1, 2], [3, 4], [5, 6], [7], [8]]
+  results = Plan<2>.new(sequences)
+    .pass_from_each(sequences, [9, 8, 7, 6, 5], (step, edit numbers) => {
+      for lane in 0..2 { numbers[lane] = numbers[lane] * 10 + step.batch[lane] }
+    })
+
+  expect results == [912, 834, 756, 67, 58]
+}
+
+fn hash_entries(step: Step<32, u8>, edit hashes: [u32; 32]) {
+  for lane in 0..32 { hashes[lane] = (hashes[lane] ^ step.batch[lane]) *% 16777619 }
+}
+
+test "one pass's results can be the next one's starting values" {
+  heads: List<[u8]> = ["", "", "foo", "foo"]
+  tails: List<[u8]> = ["a", "", "bar", ""]
+  texts: List<[u8]> = ["a", "", "foobar", "foo"]
+  begun = Plan<32>.new(heads).pass(heads, u32(2166136261), hash_entries)
+  expect begun == [2166136261, 2166136261, 2851307223, 2851307223]
+
+  finished = Plan<32>.new(tails).pass_from_each(tails, begun, hash_entries)
+  expect finished == [3826002220, 2166136261, 3214735720, 2851307223]
+  expect Plan<32>.new(texts).pass(texts, u32(2166136261), hash_entries) == finished
+}
+
+test "with no items, a pass never calculates, and gives back the starting values" {
+  initials = [4, 5, 6].first_items(each(0, 3))
+  sequences = List<[u8]>.filled(initials.size, "")
+  plan = Plan<2>.new(sequences)
+  var calls = 0
+  expect plan.pass_from_each(sequences, initials, (_, edit _) => { calls += 1 }) == initials
+  expect plan.pass(sequences, 7, (_, edit _) => { calls += 1 }) == List.filled(initials.size, 7)
+  expect calls == 0
+}
+
+// Notes a call that was made before a panic.
+port Witness {
+  see()
+}
+
+shared type FakeWitness {}
+
+FakeWitness is Witness {
+  fn see(self) {}
+}
+
+test "a panic in the calculation ends the pass" with Witness = FakeWitness {} {
+  sim.allow_panics(1)
+  four = the_four()
+  plan = Plan<2>.new(four)
+  expect tasks.isolated(() => plan.pass(four, 0, (step, edit _) => {
+    Witness.see()
+    if step.number == 1 { panic("the calculation went wrong") }
+  })) fails tasks.StopReport { .. }
+
+  expect Witness.see.calls.size == 2
+}
+
+test "a walk and a pass refuse a misfit before any batch is seen" with Witness = FakeWitness {} {
+  sim.allow_panics(3)
+  plan = Plan<2>.new(the_four())
+  misfits: List<List<[Int]>> = [
+    [[1, 2], [], [10, 20, 30, 40], [5, 6]],
+    [[1, 2], [3], [10, 20, 30, 40], [5]],
+    [[1, 2], [], [10, 20, 30, 40], []],
+    [[1, 2], [], [10, 20, 30, 40], [5], []],
+    [],
+  ]
+  sequences = misfits[each(0..misfits.size)]
+  initials = List.filled(sequences.size, 0)
+  expect tasks.isolated(() => {
+    for _ in plan.walk(sequences) { Witness.see() }
+  }) fails tasks.StopReport { .. }
+
+  expect tasks.isolated(
+    () => plan.pass(sequences, 0, (_, edit _) => Witness.see())
+  ) fails tasks.StopReport { .. }
+  expect tasks.isolated(
+    () => plan.pass_from_each(sequences, initials, (_, edit _) => Witness.see())
+  ) fails tasks.StopReport { .. }
+  expect Witness.see never called
+}
+
+test "a pass refuses too few or too many starting values before any batch is seen"
+    with Witness = FakeWitness {} {
+  sim.allow_panics(1)
+  four = the_four()
+  plan = Plan<2>.new(four)
+  initials = List.filled(each(0, 3, 5), 0)
+  expect tasks.isolated(
+    () => plan.pass_from_each(four, initials, (_, edit _) => Witness.see())
+  ) fails tasks.StopReport { .. }
+  expect Witness.see never called
+}
+
+// A running value that isn't a number, and that depends on the order of the items.
+data Digest { hash: Int, count: u16 }
+
+fn Digest.with_item(self, item: Int) -> Digest {
+  Digest { hash: @hash *% 31 +% item, count: @count +% 1 }
+}
+
+// The calculation ignores the masks, so it also changes the lanes that hold padding.
+fn expect_plain_pass<n>(lists: [List<Int>], section_size: Size, buffer_steps: Size) {
+  sequences = lists.map(list => list[..])
+  plan = Plan.of(placing.place<n, Int>(sequences, section_size))
+  var values = List.filled_by(lists.size, i => Digest { hash: -i, count: 0 })
+  var expected = copy values, seen = List<Step<n, Int>>()
+  for i, list in lists {
+    for item in list { expected[i] = expected[i].with_item(item) }
+  }
+
+  walk = walking.walk(sequences, plan.schedule, -1, buffer_steps)
+  passing.pass(walk, edit values, (step, edit digests) => {
+    seen.push(step)
+    for lane in 0..n { digests[lane] = digests[lane].with_item(step.batch[lane]) }
+  })
+
+  expect values == expected
+  expect seen == steps_of(plan, plan.weave(sequences, -1))
+}
+
+test "a pass sees each step once, and gives what a plain loop over each sequence does" (
+  seed: u64,
+  count: u8,
+  section_size: u8,
+  buffer_steps: u8,
+) {
+  lists = numbered(uneven_lengths(seed, count))
+  expect_plain_pass<1>(lists, 1 + Int(section_size), 1 + Int(buffer_steps))
+  expect_plain_pass<4>(lists, 1 + section_size % 70, 1 + Int(buffer_steps))
+  expect_plain_pass<17>(lists, 1 + section_size % 70, 1 + Int(buffer_steps))
+}
+
+test "a pass in 64 lanes is right with fewer sequences than lanes, as many, or more" {
+  (count, spread) = (each(1, 63, 64, 65, 200), each(1, 9))
+  expect_plain_pass<64>(numbered(List.filled_by(count, i => 1 + i % spread)), 50, 7)
 }

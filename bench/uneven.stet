@@ -94,6 +94,11 @@ fn wrong_call<n, T: Addable>(sequences: [[T]], padding: T) -> Text? {
   if plan.separate(batches).slices() != sequences { return "separate" }
   lasts = sequences.map(sequence => sequence.last() else padding)
   if plan.last_results(batches, if_empty: padding) != lasts { return "last_results" }
+  if plan.pass(sequences, padding, padding, (step, edit running) => { running = step.batch })
+      != lasts {
+    return "pass"
+  }
+
   none
 }
 
