@@ -123,6 +123,13 @@ test "a plan fits only sequences of its own lengths" {
   expect not plan.fits<u8>(["ab"]) and not plan.fits<u8>(["ab", "c", ""])
 }
 
+test "a length is checked exactly on both sides of the longest short one" {
+  lengths = [0, 1, 254, 255, 256, 257, 511]
+  (planned, given) = (lengths[each(0..7)], lengths[each(0..7)])
+  items = List.filled(given, u8(0))
+  expect blank_plan<2>([1, planned]).fits<u8>(["a", items]) == (planned == given)
+}
+
 test "sequences that don't fit the plan are refused, and never cut short" {
   sim.allow_panics(1)
   plan = Plan<2>.new<u8>(["ab", "c"])
@@ -376,6 +383,7 @@ test "one sequence of another length is noticed however the work is divided amon
   if rng.below(2) == 0 { lists[misfit].push(0) } else { _ = lists[misfit].pop() }
 
   sequences = lists.map(list => list[..])
+  expect not schedule.sorted.matches(sequences, Int.max_value())
   for access in placing.Access.all {
     expect weaving.weave(sequences, schedule, -1, access, 1 + Int(part_steps)) is none
   }

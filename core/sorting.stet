@@ -433,6 +433,14 @@ inline fn Sorted.section_matches<T: Plain>(
 
   proof section_is_covered(self, section)
   own = @from_section(sequences, section)
+
+  // If every short length matters, it's several times faster to read them in their original order.
+  is_scanned = longest >= max_short_length
+  if is_scanned
+      and not have_short_lengths(own, @short_lengths.chunk_up_to(section, @section_size)) {
+    return false
+  }
+
   for done, run in @sections[section] {
     invariant every earlier in @sections[section][..done] {
       earlier.length > longest
@@ -441,10 +449,29 @@ inline fn Sorted.section_matches<T: Plain>(
 
     if run.length > longest { continue }
     proof run_has_sequences(self, run)
+    if is_scanned and run.length < max_short_length { continue }
     for at, member in @members_of(run) {
       invariant every k in 0..at { sequences[@sequences_of(run)[k]].size == run.length }
 
       if own[member].size != run.length { return false }
+    }
+  }
+
+  true
+}
+
+// Compares only the lengths that were below `max_short_length`.
+fn have_short_lengths<T: Plain>(sequences: [[T]], short_lengths: [u8]) -> Bool {
+  require short_lengths.size <= sequences.size
+  claim never panics
+  claim result == every i, length in short_lengths {
+    length == max_short_length or sequences[i].size == length
+  }
+
+  for i, length in short_lengths {
+    sequences.prefetch(i + read_ahead)
+    if min(sequences[i].size, max_short_length) != length and length < max_short_length {
+      return false
     }
   }
 
