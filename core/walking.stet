@@ -1,7 +1,7 @@
 // Goes through the batches in order, weaving a few at a time into one buffer.
 
 import ./loading { max_lanes }
-import ./placing { Schedule }
+import ./placing { Access, Schedule }
 import ./weaving
 
 // One step's batch, with its masks. Bit k of a mask stands for lane k.
@@ -15,6 +15,7 @@ pub type Walk<n, T: Plain> {
   internal readonly sequences: [[T]],
   internal readonly schedule: read Schedule<n>,
   internal readonly padding: T,
+  access: Access,
   // The number of the next step.
   internal readonly position: Size = 0,
   // It begins with the batches of the steps `first..end`.
@@ -28,12 +29,14 @@ pub fn walk<n, T: Plain>(
   sequences: [[T]],
   schedule: Schedule<n>,
   padding: T,
+  access: Access,
   buffer_steps: Size,
 ) -> Walk<n, T> {
   require 1 <= n <= max_lanes, buffer_steps > 0
 
+  if access is :cached { weaving.prefetch_all(sequences, schedule) }
   buffer = List.filled(min(buffer_steps, schedule.lanes.steps), [padding; n])
-  Walk { sequences, schedule, padding, buffer }
+  Walk { sequences, schedule, padding, access, buffer }
 }
 
 pub Walk<n, T: Plain> is Iterator {
@@ -59,7 +62,7 @@ pub Walk<n, T: Plain> is Iterator {
 fn Walk.refill<n, T: Plain>(edit self) {
   count = min(@buffer.size, @schedule.lanes.steps - @end)
   edit batches = @buffer[..count]
-  if not weaving.weave_steps(@sequences, @schedule, :by_group, @end, edit batches, @padding) {
+  if not weaving.weave_steps(@sequences, @schedule, @access, @end, edit batches, @padding) {
     panic("the sequences fit the plan")
   }
 

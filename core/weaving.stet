@@ -43,7 +43,8 @@ pub fn weave<T: Plain, n>(
       prefetch_all(sequences, schedule)
       weave_steps(sequences, schedule, access, 0, edit batches, padding)
     }
-    :by_group => share_by_steps(sequences, schedule, part_steps, edit batches, padding)
+    :by_group | :by_sequence =>
+      share_by_steps(sequences, schedule, part_steps, edit batches, padding)
     :by_section => share_by_starts(sequences, schedule, edit batches, padding)
   }
 
@@ -288,10 +289,16 @@ pub fn weave_steps<T: Plain, n>(
 
     section = schedule.sorted.from_section(sequences, group.section)
     (members, spots) = (schedule.members_of(group), schedule.spots_of(group))
+    upcoming = schedule.sorted.members[group.first_member..]
     spec before = window.cells
-    if not copy_group(section, group, members, spots, edit window.rows(group.origin()), stride) {
-      return false
+    edit rows = window.rows(group.origin())
+    is_fitting = if access is :by_sequence {
+      copy_group<T, 64>(section, group, members, spots, upcoming, edit rows, stride)
+    } else {
+      copy_group<T, 0>(section, group, members, spots, upcoming, edit rows, stride)
     }
+
+    if not is_fitting { return false }
 
     prove is_copied(window.cells, before, stride, origin, sequences, schedule, group)
     prove every k in 0..index + 1 {
@@ -333,7 +340,7 @@ pub fn weave_steps<T: Plain, n>(
 
 // Loads a small input into the cache, mostly in its original order, which is usually its order in
 // memory.
-fn prefetch_all<T: Plain, n>(sequences: [[T]], schedule: Schedule<n>) {
+pub fn prefetch_all<T: Plain, n>(sequences: [[T]], schedule: Schedule<n>) {
   proved require sequences.size == schedule.sorted.members.size
   claim never panics
 
@@ -390,11 +397,14 @@ fn prefetch_items<T: Plain, n>(sequences: [[T]], schedule: Schedule<n>, group: G
 // for each line is faster, probably because a busy processor drops some prefetches.
 fn prefetch_gap<n>() -> Size { max(n / 2, 8) }
 
-inline fn copy_group<T: Plain>(
+// Unless `ahead` is 0, it prefetches that far along `upcoming`, which begins with the members.
+// That's a size so that a copy which doesn't prefetch has no test for it.
+inline fn copy_group<T: Plain, ahead>(
   section: [[T]],
   group: Group,
   members: [Member],
   spots: [Spot],
+  upcoming: [Member],
   edit rows: [T],
   stride: Stride,
 ) -> Bool {
@@ -407,20 +417,23 @@ inline fn copy_group<T: Plain>(
   }
 
   match group.size {
-    0..=1 => copy_group_by<T, 1>(section, group, members, spots, edit rows, stride)
-    2..=3 => copy_group_by<T, 2>(section, group, members, spots, edit rows, stride)
-    4..=7 => copy_group_by<T, 4>(section, group, members, spots, edit rows, stride)
-    8..=16 => copy_group_by<T, 8>(section, group, members, spots, edit rows, stride)
-    17..=32 => copy_group_by<T, 16>(section, group, members, spots, edit rows, stride)
-    else => copy_group_by<T, 32>(section, group, members, spots, edit rows, stride)
+    0..=1 => copy_group_by<T, 1, ahead>(section, group, members, spots, upcoming, edit rows, stride)
+    2..=3 => copy_group_by<T, 2, ahead>(section, group, members, spots, upcoming, edit rows, stride)
+    4..=7 => copy_group_by<T, 4, ahead>(section, group, members, spots, upcoming, edit rows, stride)
+    8..=16 =>
+      copy_group_by<T, 8, ahead>(section, group, members, spots, upcoming, edit rows, stride)
+    17..=32 =>
+      copy_group_by<T, 16, ahead>(section, group, members, spots, upcoming, edit rows, stride)
+    else => copy_group_by<T, 32, ahead>(section, group, members, spots, upcoming, edit rows, stride)
   }
 }
 
-simd fn copy_group_by<T: Plain, width>(
+simd fn copy_group_by<T: Plain, width, ahead>(
   section: [[T]],
   group: Group,
   members: [Member],
   spots: [Spot],
+  upcoming: [Member],
   edit rows: [T],
   stride: Stride,
 ) -> Bool {
@@ -435,6 +448,11 @@ simd fn copy_group_by<T: Plain, width>(
 
   (length, offset, size) = (group.length, group.offset, Size(group.size))
   for i, spot in spots {
+    if ahead > 0 and i + ahead < upcoming.size {
+      section.prefetch(upcoming[i + ahead])
+      if section.get(upcoming[i + ahead * 3 / 8]) is some(near) { near.prefetch(0) }
+    }
+
     sequence = section[members[i]]
     if sequence.size != length { return false }
     at = lane_of(spot) * stride + step_of(spot)
