@@ -50,8 +50,14 @@ inline fn calculate_until<n, T: Plain, R: Plain>(
   edit running: [R; n],
   calculate: fn(Step<n, T>, edit [R; n]),
 ) {
+  if walk.position >= end { return }
+
+  // Nothing indexes this copy by a lane that's only known at run time, so it can stay in registers.
+  var row = running
   for _ in walk.position..end {
     step = walk.next() else panic("no sequence goes past the last step")
-    calculate(step, edit running)
+    calculate(step, edit row)
   }
+
+  running = row
 }
