@@ -398,7 +398,7 @@ fn prefetch_items<T: Plain, n>(sequences: [[T]], schedule: Schedule<n>, group: G
 fn prefetch_gap<n>() -> Size { max(n / 2, 8) }
 
 // Unless `ahead` is 0, it prefetches that far along `upcoming`, which begins with the members.
-// That's a size so that a copy which doesn't prefetch has no test for it.
+// `ahead` is a type parameter, so that a copy which doesn't prefetch has nothing to test.
 inline fn copy_group<T: Plain, ahead>(
   section: [[T]],
   group: Group,
@@ -450,7 +450,10 @@ simd fn copy_group_by<T: Plain, width, ahead>(
   for i, spot in spots {
     if ahead > 0 and i + ahead < upcoming.size {
       section.prefetch(upcoming[i + ahead])
-      if section.get(upcoming[i + ahead * 3 / 8]) is some(near) { near.prefetch(0) }
+      if section.get(upcoming[i + ahead * 3 / 8]) is some(near) {
+        near.prefetch(0)
+        near.prefetch(size - 1)
+      }
     }
 
     sequence = section[members[i]]
