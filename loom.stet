@@ -121,6 +121,11 @@ pub fn Plan.weave<n, T: Addable>(self, sequences: [[T]], padding: T = 0) -> List
 // few at a time. If the sequences don't fit, it panics here, before any step.
 pub fn Plan.walk<n, T: Addable>(self, sequences: [[T]], padding: T = 0) -> Walk<n, T> {
   require 1 <= n <= max_lanes
+  claim never panics except [refuse_misfit]
+  claim lengths_of(sequences) == @lengths()
+
+  // `Walk.next` claims the steps, and proved.stet compares them with what `weave` gives.
+  claim result.position == 0 and walking.is_over(result, sequences, @schedule, padding)
 
   if not @fits(sequences) {
     refuse_misfit(proof_only(lengths_of(sequences) == @lengths()))
@@ -195,9 +200,7 @@ pub fn Plan.ends<n>(self, step: Size) -> u64 {
   require 1 <= n <= max_lanes, step < @steps
   claim never panics
   claim every lane in 0..max_lanes { has_bit(result, lane) == has_end(@spans(), step, lane) } by {
-    rules.ends_are_followed(@spans(), n, step, lane)
-    rules.items_fill_load(@spans(), n, step, lane)
-    rules.items_fill_load(@spans(), n, step + 1, lane)
+    loading.masks_are_right(@schedule.lanes, step)
   }
 
   @schedule.lanes.ends(step)

@@ -1,7 +1,7 @@
 // Claims about several calls, in a caller's own terms. They use no word from core/rules.stet, so a
 // mistake there can't hide in them. This file is only for proofs, and users can't import it.
 
-import ./loom { Plan }
+import ./loom { Plan, Step }
 
 // No item is lost, repeated, reordered, given to another sequence or replaced by padding.
 fn round_trip<n, T: Addable>(sequences: [[T]], padding: T) -> loom.Separated<T> {
@@ -42,6 +42,59 @@ fn masks_at<n>(plan: Plan<n>, step: Size) -> (u64, u64) {
   (plan.starts(step), plan.valid(step))
 }
 
+// An end is an item, and just one that has a start, padding or no more batches after it.
+fn ends_at<n>(plan: Plan<n>, step: Size) -> u64 {
+  require 1 <= n <= loom.max_lanes, step < plan.steps
+  claim every lane in 0..loom.max_lanes {
+    has_bit(result, lane)
+      == (has_bit(plan.valid(step), lane)
+        and (step + 1 == plan.steps
+          or has_bit(plan.starts(step + 1), lane)
+          or not has_bit(plan.valid(step + 1), lane)))
+  }
+
+  plan.ends(step)
+}
+
+// A walk gives just the batches and masks that weaving and the plan give, each once and in order.
+fn walk_and_weave<n, T: Addable>(
+  plan: Plan<n>,
+  sequences: [[T]],
+  padding: T,
+) -> (List<Step<n, T>>, List<[T; n]>) {
+  require 1 <= n <= loom.max_lanes
+  claim result.0.size == plan.steps and result.1.size == plan.steps
+  claim every number, step in result.0 { agrees(step, number, plan, result.1) }
+
+  batches = plan.weave(sequences, padding)
+  var walk = plan.walk(sequences, padding), steps = List<Step<n, T>>()
+  while walk.next() is some(step) {
+    invariant every number, earlier in steps { agrees(earlier, number, plan, batches) }
+
+    prove agrees(step, steps.size, plan, batches)
+    steps.push(step)
+  }
+
+  (steps, batches)
+}
+
+spec fn agrees<n, T: Plain>(
+  step: Step<n, T>,
+  number: Size,
+  plan: Plan<n>,
+  batches: [[T; n]],
+) -> Bool {
+  step.number == number
+    and number < plan.steps
+    and number < batches.size
+    and (every lane in 0..n { identical(step.batch[lane], batches[number][lane]) })
+    and every lane in 0..loom.max_lanes {
+      has_bit(step.starts, lane) == has_bit(plan.starts(number), lane)
+        and has_bit(step.valid, lane) == has_bit(plan.valid(number), lane)
+        and has_bit(step.ends, lane) == has_bit(plan.ends(number), lane)
+    }
+}
+
 fn call_everything<n, T: Addable>(sequences: [[T]], item: T) {
   require 1 <= n <= loom.max_lanes
 
@@ -49,7 +102,8 @@ fn call_everything<n, T: Addable>(sequences: [[T]], item: T) {
   _ = last_items<n, T>(sequences, item, item)
   plan = Plan<n>.new(sequences)
   _ = (plan.fits(sequences), plan.fullness(), plan.placements().list())
-  for step in 0..plan.steps { _ = masks_at(plan, step) }
+  for step in 0..plan.steps { _ = (masks_at(plan, step), ends_at(plan, step)) }
+  _ = walk_and_weave(plan, sequences, item)
 }
 
 // Generic code is proved for the types and sizes that it's called with. README.md lists these.

@@ -2,10 +2,31 @@
 
 import ./loading { max_lanes }
 import ./placing { Access, Schedule }
-import ./weaving
+import ./rules { has_end, has_item, has_start, lengths_of }
+import ./weaving { is_woven }
 
 // One step's batch, with its masks. Bit k of a mask stands for lane k.
 pub data Step<n, T: Plain> { number: Size, batch: [T; n], starts: u64, valid: u64, ends: u64 }
+
+// It's the step with this number, and has that step's batch and masks.
+pub spec fn is_step<n, T: Plain>(
+  step: Step<n, T>,
+  number: Int,
+  sequences: [[T]],
+  schedule: Schedule<n>,
+  padding: T,
+) -> Bool {
+  opaque
+
+  spans = schedule.lanes.spans
+  step.number == number
+    and is_woven(step.batch, number, sequences, schedule, padding)
+    and every lane in 0..max_lanes {
+      has_bit(step.starts, lane) == has_start(spans, number, lane)
+        and has_bit(step.valid, lane) == has_item(spans, number, lane)
+        and has_bit(step.ends, lane) == has_end(spans, number, lane)
+    }
+}
 
 // A buffer of this many items stays in a core's cache. A smaller one would be slower, since the
 // pieces that cross its edge are copied twice.
@@ -17,12 +38,29 @@ pub type Walk<n, T: Plain> {
   internal readonly padding: T,
   access: Access,
   // The number of the next step.
-  internal readonly position: Size = 0,
+  pub readonly position: Size = 0,
   // It begins with the batches of the steps `first..end`.
   buffer: List<[T; n]>,
   first: Size = 0,
   end: Size = 0,
 } where 1 <= n <= max_lanes
+  claim lengths_of(@sequences) == @schedule.sorted.lengths
+  claim @first <= @position <= @end <= @schedule.lanes.steps
+  claim @end - @first <= @buffer.size and (@buffer.size > 0 or @schedule.lanes.steps == 0)
+  claim every i in 0..@end - @first {
+    is_woven(@buffer[i], @first + i, @sequences, @schedule, @padding)
+  }
+
+pub spec fn is_over<n, T: Plain>(
+  walk: Walk<n, T>,
+  sequences: [[T]],
+  schedule: Schedule<n>,
+  padding: T,
+) -> Bool {
+  identical(walk.sequences, sequences)
+    and identical(walk.schedule, schedule)
+    and identical(walk.padding, padding)
+}
 
 // Makes a walk that weaves `buffer_steps` batches at a time. The choice affects only speed.
 pub fn walk<n, T: Plain>(
@@ -33,6 +71,9 @@ pub fn walk<n, T: Plain>(
   buffer_steps: Size,
 ) -> Walk<n, T> {
   require 1 <= n <= max_lanes, buffer_steps > 0
+  proved require lengths_of(sequences) == schedule.sorted.lengths
+  claim never panics
+  claim result.position == 0 and is_over(result, sequences, schedule, padding)
 
   if access is :cached { weaving.prefetch_all(sequences, schedule) }
   buffer = List.filled(min(buffer_steps, schedule.lanes.steps), [padding; n])
@@ -41,6 +82,17 @@ pub fn walk<n, T: Plain>(
 
 pub Walk<n, T: Plain> is Iterator {
   inline fn next(edit self) -> Step<n, T>? {
+    claim never panics
+    claim is_over(self, old @sequences, old @schedule, old @padding)
+
+    // It gives each step once and in order, and none after the last.
+    claim if result is some(step) {
+      is_step(step, old @position, @sequences, @schedule, @padding)
+        and @position == old @position + 1
+    } else {
+      @position == old @position and @position == @schedule.lanes.steps
+    }
+
     number = @position
     if number == @end {
       if number == @schedule.lanes.steps { return none }
@@ -49,6 +101,7 @@ pub Walk<n, T: Plain> is Iterator {
 
     @position += 1
     lanes = @schedule.lanes
+    proof loading.masks_are_right(lanes, number)
     Step {
       number,
       batch: @buffer[number - @first],
@@ -60,6 +113,11 @@ pub Walk<n, T: Plain> is Iterator {
 }
 
 fn Walk.refill<n, T: Plain>(edit self) {
+  proved require @position == @end and @end < @schedule.lanes.steps
+  claim never panics
+  claim is_over(self, old @sequences, old @schedule, old @padding)
+  claim @position == old @position and @position < @end
+
   count = min(@buffer.size, @schedule.lanes.steps - @end)
   edit batches = @buffer[..count]
   if not weaving.weave_steps(@sequences, @schedule, @access, @end, edit batches, @padding) {

@@ -134,3 +134,16 @@ proof fn least_load_is_below_mean(
   rules.spans_are_stacked(spans, lane_count)
   rules.lanes_add_up(loads, spans)
 }
+
+pub proof fn masks_are_right<n>(lanes: Lanes<n>, step: Size) {
+  require 1 <= n <= max_lanes, step < lanes.steps
+  claim every lane in 0..max_lanes {
+    has_bit(lanes.starts(step), lane) == has_start(lanes.spans, step, lane)
+      and has_bit(lanes.valid(step), lane) == rules.has_item(lanes.spans, step, lane)
+      and has_bit(lanes.ends(step), lane) == rules.has_end(lanes.spans, step, lane)
+  } by {
+    rules.ends_are_followed(lanes.spans, n, step, lane)
+    rules.items_fill_load(lanes.spans, n, step, lane)
+    rules.items_fill_load(lanes.spans, n, step + 1, lane)
+  }
+}

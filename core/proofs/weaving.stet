@@ -35,7 +35,7 @@ spec fn has_items<T: Exact, n>(
 }
 
 // This is the right batch for this step.
-spec fn is_woven<T: Exact, n>(
+pub spec fn is_woven<T: Exact, n>(
   batch: [T; n],
   step: Int,
   sequences: [[T]],
