@@ -146,6 +146,15 @@ pub fn Plan.pass<n, T: Addable, R: Plain>(
   calculate: fn(Step<n, T>, edit [R; n]),
 ) -> List<R> {
   require 1 <= n <= max_lanes
+  claim never panics except [refuse_misfit]
+  claim lengths_of(sequences) == @lengths()
+
+  // `calls` records each call of the calculation, for proofs alone.
+  claim any passing.pass<n, T, R>(_, _, _) returned calls {
+    calls.size == @steps
+      and passing.follow_walk(calls, sequences, @schedule, padding)
+      and passing.are_results(result, sequences.map(_ => initial), calls, @schedule)
+  }
 
   @pass_from_each(sequences, List.filled(sequences.size, initial), padding, calculate)
 }
@@ -160,9 +169,30 @@ pub fn Plan.pass_from_each<n, T: Addable, R: Plain>(
   calculate: fn(Step<n, T>, edit [R; n]),
 ) -> List<R> {
   require 1 <= n <= max_lanes, initials.size == sequences.size
+  claim never panics except [refuse_misfit]
+  claim lengths_of(sequences) == @lengths()
+  claim any passing.pass<n, T, R>(_, _, _) returned calls {
+    calls.size == @steps
+      and passing.follow_walk(calls, sequences, @schedule, padding)
+      and passing.are_results(result, old initials, calls, @schedule)
+  }
 
-  passing.pass(@walk(sequences, padding), edit initials, calculate)
-  initials
+  // No result comes from padding, or from anywhere but beside its sequence's last item.
+  claim any passing.pass<n, T, R>(_, _, _) returned calls {
+    every index, sequence in sequences {
+      passing.is_own(result[index], (old initials)[index], sequence, calls)
+    }
+  }
+
+  var values = initials
+  calls = passing.pass(@walk(sequences, padding), edit values, calculate)
+  prove every index, sequence in sequences {
+    passing.is_own(values[index], (old initials)[index], sequence, calls)
+  } by {
+    passing.result_is_own(values, old initials, calls, sequences, @schedule, padding, index)
+  }
+
+  values
 }
 
 fn refuse_misfit(is_fitting: ProofOnly<Bool>) -> never {

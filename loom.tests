@@ -613,7 +613,7 @@ fn expect_plain_pass<n>(lists: [List<Int>], section_size: Size, buffer_steps: Si
   }
 
   walk = walking.walk(sequences, plan.schedule, -1, :by_sequence, buffer_steps)
-  passing.pass(walk, edit values, (step, edit digests) => {
+  _ = passing.pass(walk, edit values, (step, edit digests) => {
     seen.push(step)
     for lane in 0..n { digests[lane] = digests[lane].with_item(step.batch[lane]) }
   })

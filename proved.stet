@@ -1,6 +1,7 @@
 // Claims about several calls, in a caller's own terms. They use no word from core/rules.stet, so a
 // mistake there can't hide in them. This file is only for proofs, and users can't import it.
 
+import arrays
 import ./loom { Plan, Step }
 
 // No item is lost, repeated, reordered, given to another sequence or replaced by padding.
@@ -95,6 +96,34 @@ spec fn agrees<n, T: Plain>(
     }
 }
 
+// A pass is proved for the calculations that it's given. This one stands for all of them, since the
+// script can have it leave any values at each step.
+fn pass_by_script<n, T: Addable, R: Plain>(sequences: [[T]], padding: T, initial: R, script: [R]) {
+  require 1 <= n <= loom.max_lanes
+
+  _ = Plan<n>.new(sequences).pass(sequences, initial, padding, (step, edit running) => {
+    for lane in 0..n {
+      running[lane] = script.get(step.number * n + lane) else running[lane]
+    }
+  })
+}
+
+// Results that are wider than their items come back to their own sequences too.
+fn widened<n>(sequences: [[u8]]) -> (loom.Separated<u32>, List<u32>) {
+  require 1 <= n <= loom.max_lanes
+  claim result.0.count() == sequences.size and result.1.size == sequences.size
+  claim every index, sequence in sequences {
+    result.0.at(index).size == sequence.size
+      and every i, byte in sequence { result.0.at(index)[i] == byte }
+  }
+
+  claim every index, sequence in sequences { result.1[index] == (sequence.last() else 0) }
+
+  plan = Plan<n>.new(sequences)
+  results = plan.weave(sequences).map(batch => arrays.map(batch, byte => u32(byte)))
+  (plan.separate(results), plan.last_results(results, if_empty: 0))
+}
+
 fn call_everything<n, T: Addable>(sequences: [[T]], item: T) {
   require 1 <= n <= loom.max_lanes
 
@@ -104,14 +133,21 @@ fn call_everything<n, T: Addable>(sequences: [[T]], item: T) {
   _ = (plan.fits(sequences), plan.fullness(), plan.placements().list())
   for step in 0..plan.steps { _ = (masks_at(plan, step), ends_at(plan, step)) }
   _ = walk_and_weave(plan, sequences, item)
+  pass_by_script<n, T, T>(sequences, item, item, sequences[0])
 }
 
 // Generic code is proved for the types and sizes that it's called with. README.md lists these.
-pub fn call_with_each_shape(bytes: [[u8]], words: [[u32]], numbers: [[Int]]) {
+pub fn call_with_each_shape(bytes: [[u8]], shorts: [[u16]], words: [[u32]], numbers: [[Int]]) {
   call_everything<32, u8>(bytes, 0)
   call_everything<64, u8>(bytes, 0)
   call_everything<16, u32>(words, 0)
   call_everything<1, Int>(numbers, 0)
   call_everything<4, Int>(numbers, 0)
   call_everything<17, Int>(numbers, 0)
+  pass_by_script<12, u16, u16>(shorts, 0, 0, shorts[0])
+
+  // Most callers want 32-bit results from bytes.
+  pass_by_script<32, u8, u32>(bytes, 0, 0, words[0])
+  pass_by_script<64, u8, u32>(bytes, 0, 0, words[0])
+  _ = (widened<32>(bytes), widened<64>(bytes))
 }

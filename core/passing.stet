@@ -1,13 +1,116 @@
 // Takes a running value for each lane through a walk, and keeps one result for each sequence.
 
+part proofs/passing
+
 import ./loading { max_lanes }
+import ./placing { Group, Schedule }
+import ./rules { Span, load_of }
 import ./spots { lane_of, step_of }
-import ./walking { Step, Walk }
+import ./walking { Step, Walk, is_over, is_step }
+import ./weaving
 
 // Sorting scatters the sequences, so each one's value is prefetched this many turns early.
 const turns_ahead = 64
 
-// Replaces each sequence's starting value with its result.
+// One call of the calculation, with the running values that it found and those that it left.
+pub spec data Call<n, T: Plain, R: Plain> { step: Step<n, T>, found: [R; n], left: [R; n] }
+
+// The calculation was called once for each step of a walk, in order.
+pub spec fn follow_walk<n, T: Plain, R: Plain>(
+  calls: [Call<n, T, R>],
+  sequences: [[T]],
+  schedule: Schedule<n>,
+  padding: T,
+) -> Bool {
+  every number, call in calls { is_step(call.step, number, sequences, schedule, padding) }
+}
+
+// A sequence has this value on reaching this step: its starting value at its start, and after that
+// whatever the call before left in its lane.
+pub spec fn is_carried<n, T: Plain, R: Plain>(
+  value: R,
+  step: Int,
+  span: Span,
+  initial: R,
+  calls: [Call<n, T, R>],
+) -> Bool {
+  if step == span.start {
+    identical(value, initial)
+  } else {
+    0 < step <= calls.size
+      and 0 <= span.lane < n
+      and identical(value, calls[step - 1].left[span.lane])
+  }
+}
+
+// Each call at one of a sequence's items found that sequence's own value in its lane.
+pub spec fn is_followed<n, T: Plain, R: Plain>(
+  span: Span,
+  initial: R,
+  calls: [Call<n, T, R>],
+) -> Bool {
+  opaque
+
+  0 <= span.lane < n and every step, call in calls {
+    if span.start <= step < span.start + span.length {
+      is_carried(call.found[span.lane], step, span, initial, calls)
+    }
+  }
+}
+
+// Each sequence's value went from its own starting value, through its own items, to its own result.
+pub spec fn are_results<n, T: Plain, R: Plain>(
+  results: [R],
+  initials: [R],
+  calls: [Call<n, T, R>],
+  schedule: Schedule<n>,
+) -> Bool {
+  results.size == initials.size and every sequence, initial in initials {
+    span = schedule.span_of(sequence)
+    is_followed(span, initial, calls)
+      and is_carried(results[sequence], span.start + span.length, span, initial, calls)
+  }
+}
+
+// A call found this value beside this item, in a lane that was marked as a start.
+spec fn is_at_start<n, T: Plain, R: Plain>(value: R, item: T, calls: [Call<n, T, R>]) -> Bool {
+  opaque
+
+  any call in calls {
+    any lane in 0..n {
+      has_bit(call.step.starts, lane)
+        and identical(call.step.batch[lane], item)
+        and identical(call.found[lane], value)
+    }
+  }
+}
+
+// A call left this value beside this item, in a lane that was marked as an end and as valid.
+spec fn is_at_end<n, T: Plain, R: Plain>(value: R, item: T, calls: [Call<n, T, R>]) -> Bool {
+  opaque
+
+  any call in calls {
+    any lane in 0..n {
+      has_bit(call.step.ends, lane)
+        and has_bit(call.step.valid, lane)
+        and identical(call.step.batch[lane], item)
+        and identical(call.left[lane], value)
+    }
+  }
+}
+
+// This doesn't mention spans, so a mistake in those can't hide in it.
+pub spec fn is_own<n, T: Plain, R: Plain>(
+  value: R,
+  initial: R,
+  sequence: [T],
+  calls: [Call<n, T, R>],
+) -> Bool {
+  if sequence.is_empty() { return identical(value, initial) }
+  is_at_start(initial, sequence[0], calls) and is_at_end(value, sequence[sequence.size - 1], calls)
+}
+
+// Replaces each sequence's starting value with its result, and returns the calls that it made.
 //
 // It goes from one start to the next, and doesn't test the masks, so that the steps between them
 // do nothing but calculate. A result is taken when its lane is needed again, or reaches its load.
@@ -15,48 +118,133 @@ pub simd fn pass<n, T: Plain, R: Plain>(
   take walk: Walk<n, T>,
   edit values: [R],
   calculate: fn(Step<n, T>, edit [R; n]),
-) {
+) -> ProofOnly<List<Call<n, T, R>>> {
   require 1 <= n <= max_lanes
+  proved require walk.position == 0 and values.size == walk.sequences.size
+  claim never panics
+  claim result.size == old walk.schedule.lanes.steps
+    and follow_walk(result, old walk.sequences, old walk.schedule, old walk.padding)
+  claim are_results(values, old values, result, old walk.schedule)
 
   schedule = walk.schedule
-  filler = values.first() else return
+  spec (sequences, padding, initials) = (walk.sequences, walk.padding, values)
+  var calls: ProofOnly<List<Call<n, T, R>>> = proof_only([])
+  filler = values.first() else return calls
   var running = [filler; n], owners = [Size(0); n], turn: Size = 0
-  for group in schedule.groups {
+  spec var state = State { calls, running, owners, values, ends: range_list(0, n).map(_ => 0) }
+  proof beginning(state, schedule)
+  for index, group in schedule.groups {
+    invariant is_over(walk, sequences, schedule, padding) and walk.position == calls.size
+    invariant follow_walk(calls, sequences, schedule, padding)
+    invariant state.has(calls, running, owners, values) and is_under_way(state, initials, schedule)
+    invariant are_loads_at(state.ends, turn, schedule)
+    invariant every k in 0..index {
+      schedule.groups[k].first_spot + schedule.groups[k].count <= turn
+    }
+
     if turn >= group.first_spot + group.count { continue }  // It's a later piece.
 
+    proof first_piece_is_next(schedule, index, turn)
+    proof placing.group_is_within(schedule, group)
     (members, spots) = (schedule.sorted.members[group.first_member..], schedule.spots_of(group))
     (first, origin) = (group.section * schedule.sorted.section_size, group.origin())
     for i in turn - group.first_spot..spots.size {
+      invariant is_over(walk, sequences, schedule, padding) and walk.position == calls.size
+      invariant follow_walk(calls, sequences, schedule, padding)
+      invariant state.has(calls, running, owners, values)
+        and is_under_way(state, initials, schedule)
+      invariant are_loads_at(state.ends, group.first_spot + i, schedule)
+
       if members.get(i + turns_ahead) is some(later) { values.prefetch(first + later) }
       (sequence, lane, start) = (first + members[i], lane_of(spots[i]), origin + step_of(spots[i]))
-      calculate_until(start, edit walk, edit running, calculate)
+      proof taking_turn(state.ends, schedule, group, i, sequence, lane, start)
+      proof lane_is_ready(state, initials, schedule, lane)
+      calculate_until(start, edit walk, edit running, edit calls, calculate)
+      proof calculating(state, initials, schedule, calls, running)
+      spec state = State { ..state, calls, running }
+
       if start > 0 { values[owners[lane]] = running[lane] }
       (running[lane], owners[lane]) = (values[sequence], sequence)
+      spec next = State {
+        calls,
+        running,
+        owners,
+        values,
+        ends: state.ends.with_item_at(lane, start + group.length),
+      }
+
+      proof starting(state, next, initials, schedule, sequence)
+      spec state = next
     }
 
     turn = group.first_spot + group.count
   }
 
+  proof first_piece_is_next(schedule, schedule.groups.size, turn)
   loads = schedule.lanes.loads
-  for lane in loads.sorted_indexes((a, b) => a < b) {
-    calculate_until(loads[lane], edit walk, edit running, calculate)
+  by_load = loads.sorted_indexes((a, b) => a < b)
+  for done, lane in by_load {
+    invariant is_over(walk, sequences, schedule, padding) and walk.position == calls.size
+    invariant follow_walk(calls, sequences, schedule, padding)
+    invariant state.has(calls, running, owners, values) and is_under_way(state, initials, schedule)
+    invariant state.ends.size == n and every k, other in by_load {
+      if k < done {
+        state.ends[other] == schedule.lanes.steps + 1 and loads[other] <= calls.size
+      } else {
+        state.ends[other] == loads[other]
+      }
+    }
+
+    proof lane_is_ready(state, initials, schedule, lane)
+    calculate_until(loads[lane], edit walk, edit running, edit calls, calculate)
+    proof calculating(state, initials, schedule, calls, running)
+    spec state = State { ..state, calls, running }
+
     if loads[lane] > 0 { values[owners[lane]] = running[lane] }
+    spec next = State {
+      ..state,
+      values,
+      ends: state.ends.with_item_at(lane, schedule.lanes.steps + 1),
+    }
+
+    proof closing(state, next, initials, schedule, lane)
+    spec state = next
   }
+
+  proof finishing(state, initials, schedule)
+  calls
 }
 
+// This is the only place that calls the calculation, so that `calls` has every call.
 inline fn calculate_until<n, T: Plain, R: Plain>(
   end: Size,
   edit walk: Walk<n, T>,
   edit running: [R; n],
+  edit calls: ProofOnly<List<Call<n, T, R>>>,
   calculate: fn(Step<n, T>, edit [R; n]),
 ) {
+  proved require calls.size == walk.position and walk.position <= end <= walk.schedule.lanes.steps
+  proved require follow_walk(calls, walk.sequences, walk.schedule, walk.padding)
+  claim never panics
+  claim is_over(walk, old walk.sequences, old walk.schedule, old walk.padding)
+  claim walk.position == end and calls.size == end
+  claim follow_walk(calls, walk.sequences, walk.schedule, walk.padding)
+  claim carry_on(calls, running, old calls, old running)
+
   if walk.position >= end { return }
 
   // Nothing indexes this copy by a lane that's only known at run time, so it can stay in registers.
   var row = running
-  for _ in walk.position..end {
+  for number in walk.position..end {
+    invariant is_over(walk, old walk.sequences, old walk.schedule, old walk.padding)
+    invariant walk.position == number and calls.size == number
+    invariant follow_walk(calls, walk.sequences, walk.schedule, walk.padding)
+    invariant carry_on(calls, row, old calls, running)
+
     step = walk.next() else panic("no sequence goes past the last step")
+    spec found = row
     calculate(step, edit row)
+    calls = proof_only(calls + [Call { step, found, left: row }])
   }
 
   running = row

@@ -1,0 +1,367 @@
+// Why no sequence's value is mixed with another's, or with padding's.
+
+part of passing
+
+// A pass's variables. `ends` has the step after each lane's latest sequence, and one that's beyond
+// every load once the lane has given its last result.
+spec data State<n, T: Plain, R: Plain> {
+  calls: List<Call<n, T, R>>,
+  running: [R; n],
+  owners: [Size; n],
+  values: List<R>,
+  ends: List<Int>,
+}
+
+spec fn State.has<n, T: Plain, R: Plain>(
+  self,
+  calls: [Call<n, T, R>],
+  running: [R; n],
+  owners: [Size; n],
+  values: [R],
+) -> Bool {
+  identical(@calls, calls)
+    and identical(@running, running)
+    and identical(@owners, owners)
+    and identical(@values, values)
+}
+
+// A sequence is still waiting, or is its lane's latest, or has its result.
+spec fn is_on_track<n, T: Plain, R: Plain>(
+  state: State<n, T, R>,
+  sequence: Int,
+  span: Span,
+  initial: R,
+) -> Bool {
+  opaque
+
+  (calls, lane, end) = (state.calls, span.lane, span.start + span.length)
+  0 <= lane < n
+    and state.ends.size == n
+    and 0 <= sequence < state.values.size
+    and is_followed(span, initial, calls)
+    and if span.length == 0 or span.start >= state.ends[lane] {
+      identical(state.values[sequence], initial)
+    } else if end >= state.ends[lane] {
+      end == state.ends[lane]
+        and state.owners[lane] == sequence
+        and span.start <= calls.size
+        and is_carried(state.running[lane], calls.size, span, initial, calls)
+    } else {
+      end <= calls.size and is_carried(state.values[sequence], end, span, initial, calls)
+    }
+}
+
+spec fn is_under_way<n, T: Plain, R: Plain>(
+  state: State<n, T, R>,
+  initials: [R],
+  schedule: Schedule<n>,
+) -> Bool {
+  opaque
+
+  state.ends.size == n
+    and state.values.size == initials.size
+    and initials.size == schedule.sorted.lengths.size
+    and (every lane, end in state.ends {
+      span = schedule.span_of(state.owners[lane])
+      state.calls.size <= end
+        and (end == 0
+          or end > schedule.lanes.steps
+          or (state.owners[lane] < initials.size
+            and span.lane == lane
+            and span.length > 0
+            and span.start + span.length == end))
+    })
+    and every sequence, initial in initials {
+      is_on_track(state, sequence, schedule.span_of(sequence), initial)
+    }
+}
+
+// The calls go on from the earlier ones, and nothing else has changed the running values since.
+spec fn carry_on<n, T: Plain, R: Plain>(
+  calls: [Call<n, T, R>],
+  running: [R; n],
+  earlier: [Call<n, T, R>],
+  earlier_running: [R; n],
+) -> Bool {
+  opaque
+
+  earlier.size <= calls.size
+    and identical(
+      running,
+      if calls.size == earlier.size { earlier_running } else { calls[calls.size - 1].left },
+    )
+    and every step, call in calls {
+      if step < earlier.size {
+        identical(call, earlier[step])
+      } else {
+        identical(
+          call.found,
+          if step == earlier.size { earlier_running } else { calls[step - 1].left },
+        )
+      }
+    }
+}
+
+spec fn are_loads_at<n>(loads: [Int], turn: Int, schedule: Schedule<n>) -> Bool {
+  0 <= turn <= schedule.lanes.spans.size
+    and loads.size == n
+    and every lane, load in loads { load == load_of(schedule.lanes.spans[..turn], lane) }
+}
+
+proof fn first_piece_is_next<n>(schedule: Schedule<n>, index: Size, turn: Size) {
+  spec groups = schedule.groups
+
+  require index <= groups.size,
+    every k in 0..index { groups[k].first_spot + groups[k].count <= turn }
+  require index == groups.size or turn < groups[index].first_spot + groups[index].count
+
+  claim if index == groups.size {
+    turn >= schedule.lanes.spans.size
+  } else {
+    groups[index].offset == 0 and groups[index].has_turn(turn)
+  }
+
+  if index < groups.size { placing.group_is_within(schedule, groups[index]) }
+  if turn < schedule.lanes.spans.size { unfold placing.has_first_piece(groups, turn) }
+}
+
+// The next sequence starts as soon as any lane is free.
+proof fn taking_turn<n>(
+  loads: [Int],
+  schedule: Schedule<n>,
+  group: Group,
+  i: Int,
+  sequence: Int,
+  lane: Int,
+  start: Int,
+) {
+  spec turn = group.first_spot + i
+
+  require schedule.groups.has(group),
+    group.offset == 0,
+    0 <= i < group.count,
+    are_loads_at(loads, turn, schedule)
+  require group.first_member + group.count <= schedule.sorted.members.size,
+    group.first_spot + group.count <= schedule.placed_count()
+  require sequence == group.section * schedule.sorted.section_size + schedule.members_of(group)[i]
+  require lane == lane_of(schedule.spots_of(group)[i]),
+    start == group.origin() + step_of(schedule.spots_of(group)[i])
+
+  claim 0 <= sequence < schedule.sorted.lengths.size
+    and schedule.span_of(sequence) == Span { lane, start, length: group.length }
+  claim lane < n
+    and start < schedule.lanes.steps
+    and loads[lane] == start
+    and every load in loads { start <= load }
+  claim are_loads_at(loads.with_item_at(lane, start + group.length), turn + 1, schedule)
+
+  spans = schedule.lanes.spans
+  placing.group_has_pieces(schedule, group)
+  placing.span_of_turn(schedule, turn)
+  prove schedule.sequence_in(group, i) == sequence and schedule.order[turn] == sequence
+  placing.span_is_within_lane(schedule, sequence)
+  prove rules.is_least_loaded(spans[..turn], spans[turn], n)
+}
+
+proof fn beginning<n, T: Plain, R: Plain>(state: State<n, T, R>, schedule: Schedule<n>) {
+  require state.calls.is_empty(), state.values.size == schedule.sorted.lengths.size
+  require state.ends.size == n, every end in state.ends { end == 0 }
+  claim is_under_way(state, state.values, schedule)
+
+  prove every sequence, initial in state.values {
+    is_on_track(state, sequence, schedule.span_of(sequence), initial)
+  } by {
+    placing.span_is_within_lane(schedule, sequence)
+  }
+}
+
+proof fn lane_is_ready<n, T: Plain, R: Plain>(
+  state: State<n, T, R>,
+  initials: [R],
+  schedule: Schedule<n>,
+  lane: Int,
+) {
+  require is_under_way(state, initials, schedule), 0 <= lane < n
+  claim state.ends.size == n
+    and state.values.size == initials.size
+    and state.calls.size <= state.ends[lane]
+  claim if 0 < state.ends[lane] <= schedule.lanes.steps { state.owners[lane] < initials.size }
+}
+
+proof fn calculating<n, T: Plain, R: Plain>(
+  state: State<n, T, R>,
+  initials: [R],
+  schedule: Schedule<n>,
+  calls: [Call<n, T, R>],
+  running: [R; n],
+) {
+  spec next = State { ..state, calls, running }
+
+  require is_under_way(state, initials, schedule),
+    carry_on(calls, running, state.calls, state.running)
+  require every end in state.ends { calls.size <= end }
+
+  claim is_under_way(next, initials, schedule)
+
+  unfold is_under_way(state, initials, schedule)
+  unfold carry_on(calls, running, state.calls, state.running)
+  prove every sequence, initial in initials {
+    is_on_track(next, sequence, schedule.span_of(sequence), initial)
+  } by {
+    span = schedule.span_of(sequence)
+    placing.span_is_within_lane(schedule, sequence)
+    unfold is_on_track(state, sequence, span, initial)
+    prove is_followed(span, initial, calls)
+  }
+}
+
+// The lane's latest sequence, if it has one, gets its result, and the other lanes are left alone.
+spec fn gives_result<n, T: Plain, R: Plain>(
+  state: State<n, T, R>,
+  next: State<n, T, R>,
+  lane: Int,
+) -> Bool {
+  0 <= lane < n
+    and state.ends.size == n
+    and next.ends.size == n
+    and next.values.size == state.values.size
+    and identical(next.calls, state.calls)
+    and (every sequence, value in next.values {
+      is_owner = state.ends[lane] > 0 and sequence == state.owners[lane]
+      identical(value, if is_owner { state.running[lane] } else { state.values[sequence] })
+    })
+    and every other in 0..n {
+      other == lane
+        or (next.ends[other] == state.ends[other]
+          and next.owners[other] == state.owners[other]
+          and identical(next.running[other], state.running[other]))
+    }
+}
+
+proof fn starting<n, T: Plain, R: Plain>(
+  state: State<n, T, R>,
+  next: State<n, T, R>,
+  initials: [R],
+  schedule: Schedule<n>,
+  sequence: Int,
+) {
+  spec span = schedule.span_of(sequence)
+
+  require is_under_way(state, initials, schedule),
+    gives_result(state, next, span.lane),
+    0 <= sequence < next.values.size
+  require span.length > 0, state.ends[span.lane] == span.start, state.calls.size == span.start
+  require next.ends[span.lane] == span.start + span.length, next.owners[span.lane] == sequence
+  require identical(next.running[span.lane], next.values[sequence])
+
+  claim is_under_way(next, initials, schedule)
+
+  unfold is_under_way(state, initials, schedule)
+  placing.span_is_within_lane(schedule, sequence)
+  prove every other, initial in initials {
+    is_on_track(next, other, schedule.span_of(other), initial)
+  } by {
+    placing.span_is_within_lane(schedule, other)
+    placing.spans_are_apart(schedule, sequence, other)
+    unfold is_on_track(state, other, schedule.span_of(other), initial)
+  }
+}
+
+proof fn closing<n, T: Plain, R: Plain>(
+  state: State<n, T, R>,
+  next: State<n, T, R>,
+  initials: [R],
+  schedule: Schedule<n>,
+  lane: Int,
+) {
+  require is_under_way(state, initials, schedule), gives_result(state, next, lane)
+  require state.ends[lane] == schedule.lanes.loads[lane], state.calls.size == state.ends[lane]
+  require next.ends[lane] > schedule.lanes.steps
+  claim is_under_way(next, initials, schedule)
+
+  unfold is_under_way(state, initials, schedule)
+  prove every sequence, initial in initials {
+    is_on_track(next, sequence, schedule.span_of(sequence), initial)
+  } by {
+    placing.span_is_within_lane(schedule, sequence)
+    unfold is_on_track(state, sequence, schedule.span_of(sequence), initial)
+  }
+}
+
+proof fn finishing<n, T: Plain, R: Plain>(
+  state: State<n, T, R>,
+  initials: [R],
+  schedule: Schedule<n>,
+) {
+  require is_under_way(state, initials, schedule),
+    every end in state.ends { end > schedule.lanes.steps }
+  claim are_results(state.values, initials, state.calls, schedule)
+
+  unfold is_under_way(state, initials, schedule)
+  prove every sequence, initial in initials {
+    span = schedule.span_of(sequence)
+    is_followed(span, initial, state.calls)
+      and is_carried(state.values[sequence], span.start + span.length, span, initial, state.calls)
+  } by {
+    placing.span_is_within_lane(schedule, sequence)
+    unfold is_on_track(state, sequence, schedule.span_of(sequence), initial)
+  }
+}
+
+pub proof fn result_is_own<n, T: Plain, R: Plain>(
+  results: [R],
+  initials: [R],
+  calls: [Call<n, T, R>],
+  sequences: [[T]],
+  schedule: Schedule<n>,
+  padding: T,
+  index: Int,
+) {
+  require rules.lengths_of(sequences) == schedule.sorted.lengths, initials.size == sequences.size
+  require calls.size == schedule.lanes.steps, follow_walk(calls, sequences, schedule, padding)
+  require are_results(results, initials, calls, schedule), 0 <= index < sequences.size
+  claim is_own(results[index], initials[index], sequences[index], calls)
+
+  (span, sequence) = (schedule.span_of(index), sequences[index])
+  placing.span_is_within_lane(schedule, index)
+  if sequence.size > 0 {
+    last = sequence.size - 1
+    step_has_item(calls[span.start].step, sequences, schedule, padding, index, 0)
+    step_has_item(calls[span.start + last].step, sequences, schedule, padding, index, last)
+    unfold is_followed(span, initials[index], calls)
+    prove is_at_start(initials[index], sequence[0], calls)
+    prove is_at_end(results[index], sequence[last], calls)
+  }
+}
+
+proof fn step_has_item<n, T: Plain>(
+  step: Step<n, T>,
+  sequences: [[T]],
+  schedule: Schedule<n>,
+  padding: T,
+  index: Int,
+  item: Int,
+) {
+  spec span = schedule.span_of(index)
+
+  require rules.lengths_of(sequences) == schedule.sorted.lengths
+  require 0 <= index < sequences.size, 0 <= item < sequences[index].size
+  require is_step(step, span.start + item, sequences, schedule, padding)
+
+  claim 0 <= span.lane < n and identical(step.batch[span.lane], sequences[index][item])
+  claim has_bit(step.valid, span.lane)
+    and (item > 0 or has_bit(step.starts, span.lane))
+    and (item < span.length - 1 or has_bit(step.ends, span.lane))
+
+  number = span.start + item
+  placing.span_is_within_lane(schedule, index)
+  prove schedule.lanes.spans.has(span)
+  unfold is_step(step, number, sequences, schedule, padding)
+  unfold weaving.is_woven(step.batch, number, sequences, schedule, padding)
+  prove every other in 0..sequences.size {
+    near = schedule.span_of(other)
+    other == index or near.lane != span.lane or not (0 <= number - near.start < near.length)
+  } by {
+    placing.spans_are_apart(schedule, index, other)
+  }
+}
