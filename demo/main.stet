@@ -7,23 +7,6 @@ const lanes = 4
 const basis: u32 = 0x811c_9dc5
 const prime: u32 = 0x0100_0193
 
-// Returns each lane's hash so far, at each step. It hashes padding too, since nothing reads those
-// results.
-simd fn running_hashes(plan: Plan<lanes>, batches: [[u8; lanes]]) -> List<[u32; lanes]> {
-  var hashes = [basis; lanes], results = List<[u32; lanes]>()
-  for step, batch in batches {
-    starts = plan.starts(step)
-    for lane in 0..lanes {
-      so_far = if has_lane(starts, lane) { basis } else { hashes[lane] }
-      hashes[lane] = (so_far ^ batch[lane]) *% prime
-    }
-
-    results.push(hashes)
-  }
-
-  results
-}
-
 // Draws a lane from left to right, with a capital at each start and a dot for padding.
 fn drawing(plan: Plan<lanes>, batches: [[u8; lanes]], lane: Int) -> Text {
   bytes = List.filled_by(plan.steps, step => {
@@ -44,6 +27,10 @@ fn main() {
   for lane in 0..lanes { Console.print("lane {lane}  {drawing(plan, batches, lane)}") }
   Console.print("{plan.fullness()}\n")
 
-  hashes = plan.last_results(running_hashes(plan, batches), if_empty: basis)
+  // This hashes padding too, which never reaches a result.
+  hashes = plan.pass(sequences, basis, (step, edit running) => {
+    for lane in 0..lanes { running[lane] = (running[lane] ^ step.batch[lane]) *% prime }
+  })
+
   for i, word in words { Console.print("{hashes[i].hex(8)}  \"{word}\"") }
 }
