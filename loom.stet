@@ -131,7 +131,7 @@ pub fn Plan.walk<n, T: Addable>(self, sequences: [[T]], padding: T = 0) -> Walk<
     refuse_misfit(proof_only(lengths_of(sequences) == @lengths()))
   }
 
-  walking.walk(sequences, @schedule, padding, @schedule.access_in_order(), walking.buffer_items / n)
+  walking.walk(sequences, @schedule, padding, @schedule.access(), walking.buffer_items / n)
 }
 
 // Returns one result for each sequence, in the original order. It keeps a running value for each

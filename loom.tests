@@ -612,7 +612,7 @@ fn expect_plain_pass<n>(lists: [List<Int>], section_size: Size, buffer_steps: Si
     for item in list { expected[i] = expected[i].with_item(item) }
   }
 
-  walk = walking.walk(sequences, plan.schedule, -1, :by_sequence, buffer_steps)
+  walk = walking.walk(sequences, plan.schedule, -1, :by_section, buffer_steps)
   _ = passing.pass(walk, edit values, (step, edit digests) => {
     seen.push(step)
     for lane in 0..n { digests[lane] = digests[lane].with_item(step.batch[lane]) }

@@ -6,11 +6,8 @@ import ./loading { max_lanes }
 import ./placing { Group, Schedule }
 import ./rules { Span, load_of }
 import ./spots { lane_of, step_of }
-import ./walking { Step, Walk, is_over, is_step }
+import ./walking { Step, Walk, is_over, is_step, turns_ahead }
 import ./weaving
-
-// Sorting scatters the sequences, so each one's value is prefetched this many turns early.
-const turns_ahead = 64
 
 // One call of the calculation, with the running values that it found and those that it left.
 pub spec data Call<n, T: Plain, R: Plain> { step: Step<n, T>, found: [R; n], left: [R; n] }

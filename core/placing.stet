@@ -130,8 +130,6 @@ pub type Access =
   | by_section
   // Each sequence is prefetched just before its group's turn.
   | by_group
-  // Each sequence is prefetched while an earlier one is copied.
-  | by_sequence
 
 pub fn Schedule.access<n>(self) -> Access {
   if @lanes.steps * n < lists.large_items { return :cached }
@@ -140,11 +138,6 @@ pub fn Schedule.access<n>(self) -> Access {
   } else {
     :by_group
   }
-}
-
-// A walk has to keep to the order of the steps, so it can't go a section at a time.
-pub fn Schedule.access_in_order<n>(self) -> Access {
-  if @access() is :by_section { :by_sequence } else { @access() }
 }
 
 // Returns about the mean length, leaving out what sticks out past the other lanes.

@@ -3,7 +3,7 @@
 import ./loading { max_lanes }
 import ./placing { Access, Schedule }
 import ./rules { has_end, has_item, has_start, lengths_of }
-import ./weaving { is_woven }
+import ./weaving { is_woven, weave_steps }
 
 // One step's batch, with its masks. Bit k of a mask stands for lane k.
 pub data Step<n, T: Plain> { number: Size, batch: [T; n], starts: u64, valid: u64, ends: u64 }
@@ -31,6 +31,9 @@ pub spec fn is_step<n, T: Plain>(
 // A buffer of this many items stays in a core's cache. A smaller one would be slower, since the
 // pieces that cross its edge are copied twice.
 pub const buffer_items = 1 << 17
+
+// Sorting scatters the sequences, so what's needed for each is prefetched this many turns early.
+pub const turns_ahead = 64
 
 pub type Walk<n, T: Plain> {
   internal readonly sequences: [[T]],
@@ -120,9 +123,14 @@ fn Walk.refill<n, T: Plain>(edit self) {
 
   count = min(@buffer.size, @schedule.lanes.steps - @end)
   edit batches = @buffer[..count]
-  if not weaving.weave_steps(@sequences, @schedule, @access, @end, edit batches, @padding) {
-    panic("the sequences fit the plan")
+
+  // A walk has to keep to the order of the steps, so it can't prefetch a section at a time.
+  is_fitting = if @access is :by_section {
+    weave_steps<T, n, turns_ahead>(@sequences, @schedule, @access, @end, edit batches, @padding)
+  } else {
+    weave_steps<T, n, 0>(@sequences, @schedule, @access, @end, edit batches, @padding)
   }
 
+  if not is_fitting { panic("the sequences fit the plan") }
   (@first, @end) = (@end, @end + count)
 }

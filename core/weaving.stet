@@ -41,10 +41,9 @@ pub fn weave<T: Plain, n>(
   is_fitting = match access {
     :cached => {
       prefetch_all(sequences, schedule)
-      weave_steps(sequences, schedule, access, 0, edit batches, padding)
+      weave_steps<T, n, 0>(sequences, schedule, access, 0, edit batches, padding)
     }
-    :by_group | :by_sequence =>
-      share_by_steps(sequences, schedule, part_steps, edit batches, padding)
+    :by_group => share_by_steps(sequences, schedule, part_steps, edit batches, padding)
     :by_section => share_by_starts(sequences, schedule, edit batches, padding)
   }
 
@@ -77,7 +76,8 @@ fn share_by_steps<T: Plain, n>(
     }
 
     edit part = batches.chunk_up_to(k, part_steps)
-    answers[k] = weave_steps(sequences, schedule, :by_group, k * part_steps, edit part, padding)
+    answers[k] =
+      weave_steps<T, n, 0>(sequences, schedule, :by_group, k * part_steps, edit part, padding)
   })
 
   not answers.has(false)
@@ -192,7 +192,14 @@ fn weave_by_section<T: Plain, n>(
     }
 
     edit part = batches[stretch.first - first..stretch.end - first]
-    if not weave_steps(sequences, schedule, :by_section, stretch.first, edit part, padding) {
+    if not weave_steps<T, n, 0>(
+      sequences,
+      schedule,
+      :by_section,
+      stretch.first,
+      edit part,
+      padding,
+    ) {
       return false
     }
 
@@ -227,8 +234,10 @@ fn stretches_in<n>(schedule: Schedule<n>, first: Size, end: Size) -> List<Stretc
   stretches
 }
 
-// Writes the batches from step `first` on.
-pub fn weave_steps<T: Plain, n>(
+// Writes the batches from step `first` on. Unless `ahead` is 0, each sequence is prefetched that
+// many turns before its copy. It's a type parameter, since even a test for it would slow `weave`
+// down.
+pub fn weave_steps<T: Plain, n, ahead>(
   sequences: [[T]],
   schedule: Schedule<n>,
   access: Access,
@@ -289,16 +298,12 @@ pub fn weave_steps<T: Plain, n>(
 
     section = schedule.sorted.from_section(sequences, group.section)
     (members, spots) = (schedule.members_of(group), schedule.spots_of(group))
-    upcoming = schedule.sorted.members[group.first_member..]
+    upcoming = if ahead > 0 { schedule.sorted.members[group.first_member..] } else { members }
     spec before = window.cells
     edit rows = window.rows(group.origin())
-    is_fitting = if access is :by_sequence {
-      copy_group<T, 64>(section, group, members, spots, upcoming, edit rows, stride)
-    } else {
-      copy_group<T, 0>(section, group, members, spots, upcoming, edit rows, stride)
+    if not copy_group<T, ahead>(section, group, members, spots, upcoming, edit rows, stride) {
+      return false
     }
-
-    if not is_fitting { return false }
 
     prove is_copied(window.cells, before, stride, origin, sequences, schedule, group)
     prove every k in 0..index + 1 {
@@ -397,8 +402,7 @@ fn prefetch_items<T: Plain, n>(sequences: [[T]], schedule: Schedule<n>, group: G
 // for each line is faster, probably because a busy processor drops some prefetches.
 fn prefetch_gap<n>() -> Size { max(n / 2, 8) }
 
-// Unless `ahead` is 0, it prefetches that far along `upcoming`, which begins with the members.
-// `ahead` is a type parameter, so that a copy which doesn't prefetch has nothing to test.
+// `upcoming` is only for prefetching. It begins with the members, and may go on past them.
 inline fn copy_group<T: Plain, ahead>(
   section: [[T]],
   group: Group,
