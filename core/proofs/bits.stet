@@ -47,10 +47,20 @@ pub proof fn ones_rise(mask: u64, lane: Int, higher: Int) {
 
 pub proof fn low_ones_are_counted(mask: u64, lane: Int) {
   require 0 <= lane < 64
-  decreases lane
   claim (mask & ~(u64.max_value() <<% lane)).count_ones() == ones_below(mask, lane)
 
-  if lane > 0 { low_ones_are_counted(mask, lane - 1) }
+  // A plain induction takes a long search, which an importer's proof may not finish.
+  low = mask & ~(u64.max_value() <<% lane)
+  all_ones_are_counted(low)
+  ones_of_low_part(mask, low, lane, 64)
+}
+
+proof fn ones_of_low_part(mask: u64, low: u64, lane: Int, end: Int) {
+  require every k in 0..end { has_bit(low, k) == (k < lane and has_bit(mask, k)) }
+  decreases end
+  claim ones_below(low, end) == ones_below(mask, min(lane, end))
+
+  if end > 0 { ones_of_low_part(mask, low, lane, end - 1) }
 }
 
 pub proof fn zeros_add_no_ones(mask: u64, lane: Int, higher: Int) {

@@ -53,7 +53,7 @@ spec fn are_groups(groups: [Group], turns: Turns) -> Bool {
 }
 
 // Each section lists its own groups from before `end`, in order.
-spec fn are_indexed(section_groups: [List<Size>], groups: [Group], end: Int) -> Bool {
+spec fn are_indexed(section_groups: [List<Size>], groups: [Group], end: Size) -> Bool {
   require end <= groups.size
 
   (every index in 0..end {
