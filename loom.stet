@@ -127,11 +127,8 @@ pub fn Plan.walk<n, T: Addable>(self, sequences: [[T]], padding: T = 0) -> Walk<
   // `Walk.next` claims the steps, and proved.stet compares them with what `weave` gives.
   claim result.position == 0 and walking.is_over(result, sequences, @schedule, padding)
 
-  if not @fits(sequences) {
-    refuse_misfit(proof_only(lengths_of(sequences) == @lengths()))
-  }
-
   walking.walk(sequences, @schedule, padding, @schedule.access(), walking.buffer_items / n)
+    else refuse_misfit(proof_only(lengths_of(sequences) == @lengths()))
 }
 
 // Returns one result for each sequence, in the original order. It keeps a running value for each

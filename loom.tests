@@ -349,7 +349,8 @@ fn expect_same_in_parts<n>(lists: [List<Int>], section_size: Size, part_steps: S
 
   steps = steps_of(Plan.of(schedule), batches)
   for access in placing.Access.all {
-    expect walking.walk(sequences, schedule, -1, access, part_steps).list() == steps
+    walk = walking.walk(sequences, schedule, -1, access, part_steps) else panic("they fit")
+    expect walk.list() == steps
     expect weaving.weave(sequences, schedule, -1, access, part_steps) == batches
     (items, offsets) = separating.separate(batches, schedule, access)
     expect Separated { items, offsets }.slices() == sequences
@@ -612,7 +613,8 @@ fn expect_plain_pass<n>(lists: [List<Int>], section_size: Size, buffer_steps: Si
     for item in list { expected[i] = expected[i].with_item(item) }
   }
 
-  walk = walking.walk(sequences, plan.schedule, -1, :by_section, buffer_steps)
+  walk =
+    walking.walk(sequences, plan.schedule, -1, :by_section, buffer_steps) else panic("they fit")
   _ = passing.pass(walk, edit values, (step, edit digests) => {
     seen.push(step)
     for lane in 0..n { digests[lane] = digests[lane].with_item(step.batch[lane]) }

@@ -218,13 +218,15 @@ pub inline fn Lanes.starts<n>(self, step: Size) -> u64 {
 }
 
 pub inline fn Lanes.valid<n>(self, step: Size) -> u64 {
-  require 1 <= n <= max_lanes
+  require 1 <= n <= max_lanes, step < @steps
+  claim never panics
 
   if step < @last_start { all_lanes<n>() } else { @masks[step + 1] }
 }
 
 pub inline fn Lanes.ends<n>(self, step: Size) -> u64 {
-  require 1 <= n <= max_lanes
+  require 1 <= n <= max_lanes, step < @steps
+  claim never panics
 
   continuing = if step + 1 < @steps { @valid(step + 1) & ~@starts(step + 1) } else { 0 }
   @valid(step) & ~continuing

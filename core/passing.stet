@@ -116,8 +116,7 @@ pub simd fn pass<n, T: Plain, R: Plain>(
   edit values: [R],
   calculate: fn(Step<n, T>, edit [R; n]),
 ) -> ProofOnly<List<Call<n, T, R>>> {
-  require 1 <= n <= max_lanes
-  proved require walk.position == 0 and values.size == walk.sequences.size
+  require 1 <= n <= max_lanes, walk.position == 0, values.size == walk.sequences.size
   claim never panics
   claim result.size == old walk.schedule.lanes.steps
     and follow_walk(result, old walk.sequences, old walk.schedule, old walk.padding)

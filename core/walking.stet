@@ -65,19 +65,23 @@ pub spec fn is_over<n, T: Plain>(
     and identical(walk.padding, padding)
 }
 
-// Makes a walk that weaves `buffer_steps` batches at a time. The choice affects only speed.
+// Makes a walk that weaves `buffer_steps` batches at a time, a choice that affects only speed. It
+// returns none if the sequences don't fit.
 pub fn walk<n, T: Plain>(
   sequences: [[T]],
   schedule: Schedule<n>,
   padding: T,
   access: Access,
   buffer_steps: Size,
-) -> Walk<n, T> {
+) -> Walk<n, T>? {
   require 1 <= n <= max_lanes, buffer_steps > 0
-  proved require lengths_of(sequences) == schedule.sorted.lengths
   claim never panics
-  claim result.position == 0 and is_over(result, sequences, schedule, padding)
+  claim (result is not none) == (lengths_of(sequences) == schedule.sorted.lengths)
+  claim if result is some(begun) {
+    begun.position == 0 and is_over(begun, sequences, schedule, padding)
+  }
 
+  if not schedule.sorted.matches(sequences, Int.max_value()) { return none }
   if access is :cached { weaving.prefetch_all(sequences, schedule) }
   buffer = List.filled(min(buffer_steps, schedule.lanes.steps), [padding; n])
   Walk { sequences, schedule, padding, access, buffer }

@@ -237,7 +237,7 @@ fn stretches_in<n>(schedule: Schedule<n>, first: Size, end: Size) -> List<Stretc
 // Writes the batches from step `first` on. Unless `ahead` is 0, each sequence is prefetched that
 // many turns before its copy. It's a type parameter, since even a test for it would slow `weave`
 // down.
-pub fn weave_steps<T: Plain, n, ahead>(
+internal fn weave_steps<T: Plain, n, ahead>(
   sequences: [[T]],
   schedule: Schedule<n>,
   access: Access,
@@ -345,7 +345,7 @@ pub fn weave_steps<T: Plain, n, ahead>(
 
 // Loads a small input into the cache, mostly in its original order, which is usually its order in
 // memory.
-pub fn prefetch_all<T: Plain, n>(sequences: [[T]], schedule: Schedule<n>) {
+internal fn prefetch_all<T: Plain, n>(sequences: [[T]], schedule: Schedule<n>) {
   proved require sequences.size == schedule.sorted.members.size
   claim never panics
 
