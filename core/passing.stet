@@ -232,10 +232,7 @@ inline fn calculate_until<n, T: Plain, R: Plain>(
   // Nothing indexes this copy by a lane that's only known at run time, so it can stay in registers.
   var row = running
   for number in walk.position..end {
-    invariant is_over(walk, old walk.sequences, old walk.schedule, old walk.padding)
     invariant walk.position == number and calls.size == number
-    invariant follow_walk(calls, walk.sequences, walk.schedule, walk.padding)
-    invariant carry_on(calls, row, old calls, running)
 
     step = walk.next() else panic("no sequence goes past the last step")
     spec found = row

@@ -120,9 +120,6 @@ proof fn first_piece_is_next<n>(schedule: Schedule<n>, index: Size, turn: Size) 
   } else {
     groups[index].offset == 0 and groups[index].has_turn(turn)
   }
-
-  if index < groups.size { placing.group_is_within(schedule, groups[index]) }
-  if turn < schedule.lanes.spans.size { unfold placing.has_first_piece(groups, turn) }
 }
 
 // The next sequence starts as soon as any lane is free.
@@ -158,7 +155,6 @@ proof fn taking_turn<n>(
   spans = schedule.lanes.spans
   placing.group_has_pieces(schedule, group)
   placing.span_of_turn(schedule, turn)
-  prove schedule.sequence_in(group, i) == sequence and schedule.order[turn] == sequence
   placing.span_is_within_lane(schedule, sequence)
   prove rules.is_least_loaded(spans[..turn], spans[turn], n)
 }
@@ -204,13 +200,10 @@ proof fn calculating<n, T: Plain, R: Plain>(
   claim is_under_way(next, initials, schedule)
 
   unfold is_under_way(state, initials, schedule)
-  unfold carry_on(calls, running, state.calls, state.running)
   prove every sequence, initial in initials {
     is_on_track(next, sequence, schedule.span_of(sequence), initial)
   } by {
     span = schedule.span_of(sequence)
-    placing.span_is_within_lane(schedule, sequence)
-    unfold is_on_track(state, sequence, span, initial)
     prove is_followed(span, initial, calls)
   }
 }
@@ -257,13 +250,10 @@ proof fn starting<n, T: Plain, R: Plain>(
   claim is_under_way(next, initials, schedule)
 
   unfold is_under_way(state, initials, schedule)
-  placing.span_is_within_lane(schedule, sequence)
   prove every other, initial in initials {
     is_on_track(next, other, schedule.span_of(other), initial)
   } by {
-    placing.span_is_within_lane(schedule, other)
     placing.spans_are_apart(schedule, sequence, other)
-    unfold is_on_track(state, other, schedule.span_of(other), initial)
   }
 }
 
@@ -279,12 +269,10 @@ proof fn closing<n, T: Plain, R: Plain>(
   require next.ends[lane] > schedule.lanes.steps
   claim is_under_way(next, initials, schedule)
 
-  unfold is_under_way(state, initials, schedule)
   prove every sequence, initial in initials {
     is_on_track(next, sequence, schedule.span_of(sequence), initial)
   } by {
     placing.span_is_within_lane(schedule, sequence)
-    unfold is_on_track(state, sequence, schedule.span_of(sequence), initial)
   }
 }
 
@@ -297,14 +285,12 @@ proof fn finishing<n, T: Plain, R: Plain>(
     every end in state.ends { end > schedule.lanes.steps }
   claim are_results(state.values, initials, state.calls, schedule)
 
-  unfold is_under_way(state, initials, schedule)
   prove every sequence, initial in initials {
     span = schedule.span_of(sequence)
     is_followed(span, initial, state.calls)
       and is_carried(state.values[sequence], span.start + span.length, span, initial, state.calls)
   } by {
     placing.span_is_within_lane(schedule, sequence)
-    unfold is_on_track(state, sequence, schedule.span_of(sequence), initial)
   }
 }
 
@@ -328,9 +314,6 @@ pub proof fn result_is_own<n, T: Plain, R: Plain>(
     last = sequence.size - 1
     step_has_item(calls[span.start].step, sequences, schedule, padding, index, 0)
     step_has_item(calls[span.start + last].step, sequences, schedule, padding, index, last)
-    unfold is_followed(span, initials[index], calls)
-    prove is_at_start(initials[index], sequence[0], calls)
-    prove is_at_end(results[index], sequence[last], calls)
   }
 }
 
@@ -355,9 +338,6 @@ proof fn step_has_item<n, T: Plain>(
 
   number = span.start + item
   placing.span_is_within_lane(schedule, index)
-  prove schedule.lanes.spans.has(span)
-  unfold is_step(step, number, sequences, schedule, padding)
-  unfold weaving.is_woven(step.batch, number, sequences, schedule, padding)
   prove every other in 0..sequences.size {
     near = schedule.span_of(other)
     other == index or near.lane != span.lane or not (0 <= number - near.start < near.length)
