@@ -155,9 +155,13 @@ pub simd fn pass<n, T: Plain, R: Plain>(
       (sequence, lane, start) = (first + members[i], lane_of(spots[i]), origin + step_of(spots[i]))
       proof taking_turn(state.ends, schedule, group, i, sequence, lane, start)
       proof lane_is_ready(state, initials, schedule, lane)
-      calculate_until(start, edit walk, edit running, edit calls, calculate)
-      proof calculating(state, initials, schedule, calls, running)
-      spec state = State { ..state, calls, running }
+
+      // Even a call with no steps would load the running values, and wait for the last one set.
+      if start > walk.position {
+        calculate_until(start, edit walk, edit running, edit calls, calculate)
+        proof calculating(state, initials, schedule, calls, running)
+        spec state = State { ..state, calls, running }
+      }
 
       if start > 0 { values[owners[lane]] = running[lane] }
       (running[lane], owners[lane]) = (values[sequence], sequence)
@@ -227,18 +231,12 @@ inline fn calculate_until<n, T: Plain, R: Plain>(
   claim follow_walk(calls, walk.sequences, walk.schedule, walk.padding)
   claim carry_on(calls, running, old calls, old running)
 
-  if walk.position >= end { return }
-
-  // Nothing indexes this copy by a lane that's only known at run time, so it can stay in registers.
-  var row = running
   for number in walk.position..end {
     invariant walk.position == number and calls.size == number
 
     step = walk.next() else panic("no sequence goes past the last step")
-    spec found = row
-    calculate(step, edit row)
-    calls = proof_only(calls + [Call { step, found, left: row }])
+    spec found = running
+    calculate(step, edit running)
+    calls = proof_only(calls + [Call { step, found, left: running }])
   }
-
-  running = row
 }

@@ -1,5 +1,6 @@
 // Goes through the batches in order, weaving a few at a time into one buffer.
 
+import hint
 import ./loading { max_lanes }
 import ./placing { Access, Schedule }
 import ./rules { has_end, has_item, has_start, lengths_of }
@@ -102,6 +103,7 @@ pub Walk<n, T: Plain> is Iterator {
 
     number = @position
     if number == @end {
+      hint.cold_path()  // Otherwise a caller's vectors are kept on the stack at every step.
       if number == @schedule.lanes.steps { return none }
       @refill()
     }
