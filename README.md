@@ -14,7 +14,52 @@ Sequences are placed longest first, each in the least loaded lane, and each stay
 Results come back in your original order, including those of empty sequences.
 
 ## Using it
-Add the package with `stet add PATH/TO/loom me/loom`. Then plan, weave, calculate and separate:
+Add the package with `stet add PATH/TO/loom me/loom`. For one result from each sequence, such as a
+hash, a total or a score, make a plan and run a pass:
+
+```stet
+import me/loom { Plan }
+
+fn main() {
+  keys: List<[u8]> = ["a", "", "foobar", "foo"]
+  plan = Plan<32>.new(keys)
+  hashes = plan.pass(keys, u32(2166136261), (step, edit running) => {
+    for lane in 0..32 { running[lane] = (running[lane] ^ step.batch[lane]) *% 16777619 }
+  })
+
+  Console.print("{hashes}")  // [3826002220, 2166136261, 3214735720, 2851307223]
+}
+```
+
+A pass keeps a running value for each lane, of any plain type, and calls your calculation once for
+each step, in order, to update them all. Before the call, each lane in which a sequence starts is set
+to its starting value. After it, each lane in which one ends gives that sequence's result. An empty
+sequence's result is its starting value. The calculation may keep state of its own, and is compiled
+for vector instructions.
+
+The sequences are slices of bytes or integers, so planning copies none of your items. Make them with
+`lists.map(list => list[..])` or `words.map(word => word.bytes)`.
+
+A walk gives you the same steps. You can stop at any of them, or go through two sets side by side:
+
+```stet
+import me/loom { Plan }
+
+fn main() {
+  values: List<[Int]> = [[1, 2], [], [10, 20, 30, 40], [5]]
+  weights: List<[Int]> = [[3, 4], [], [1, 0, 2, 1], [6]]
+  plan = Plan<2>.new(values)
+  var beside = plan.walk(weights), total = 0
+  for step in plan.walk(values) {
+    other = beside.next() else panic("both walks have the plan's steps")
+    for lane in 0..2 { total += step.batch[lane] * other.batch[lane] }
+  }
+
+  Console.print("{total}")  // 151
+}
+```
+
+For a result from every item, weave all of the batches, calculate and separate:
 
 ```stet
 import me/loom { Plan, has_lane }
@@ -40,27 +85,44 @@ fn main() {
 }
 ```
 
-The sequences are slices of bytes or integers, so planning copies none of your items. Make them with
-`lists.map(list => list[..])` or `words.map(word => word.bytes)`. For speed, put your calculation in
-a `simd fn`, as demo/main.stet and bench/search.stet do.
+For speed, put a loop over a walk or over batches in a `simd fn`, as bench/search.stet does.
 
 | Call | What it gives |
 |-|-|
 | `Plan<n>.new(sequences)` | A plan for 1 to 64 lanes. `steps` is its number of batches, and `loads` the items in each lane. |
+| `plan.pass(sequences, initial, padding, calculate)` | A result for each sequence, from one starting value for all. `calculate` gets a `Step` and edits an `[R; n]`. You can leave out the padding, as for `weave`. |
+| `plan.pass_from_each(sequences, initials, padding, calculate)` | The same, from a starting value for each sequence, such as an earlier pass's results. |
+| `plan.walk(sequences, padding)` | An iterator of each `Step`, with its `number`, its `batch`, and its masks `starts`, `valid` and `ends`. It weaves about 130,000 slots at a time, as you reach them. |
 | `plan.weave(sequences, padding)` | A `[T; n]` for each step. Padding is 0 unless you choose. Any sequences of the planned lengths will do, which `plan.fits(sequences)` tests. |
 | `plan.starts(step)` | A mask of the lanes in which a sequence begins. Bit k is lane k, and `has_lane(mask, k)` reads it. |
 | `plan.valid(step)` | A mask of the lanes that hold an item, and not padding. |
+| `plan.ends(step)` | A mask of the lanes that hold a sequence's last item. |
 | `plan.separate(results)` | Each sequence's results, from an `[R; n]` for each step, where R is any plain type. Read them by `at(i)`, `count()` and `slices()`, or as flat `items` and `offsets`. |
 | `plan.last_results(results, if_empty)` | Only each sequence's last result, as for a hash or a total. |
 | `plan.fullness()` | The number of `items` and of `slots`, and their `fraction()`. |
 | `plan.placements()` | An iterator over the `sequence`, `length`, `lane` and `start` of each one that isn't empty, in the order that they start. Its `end()` is the step after its last item. |
 
 A lane's padding comes after all of its items, and results for it are dropped. So most calculations
-can ignore `valid`, so long as the padding can't make them panic.
+can ignore `valid`, so long as the padding can't make them panic. In a pass, a running value goes on
+through its lane's padding, where a total that ignores `valid` could overflow.
 
-## Speed
-Each row is 32 MB of items, with lengths drawn evenly from 0 up, on four cores of an AMD EPYC.
-Times vary by about a quarter from run to run.
+## Speed and memory
+Here is the hash above, in 32 lanes on one core of an AMD EPYC. "By hand" is weaving, calculating
+and `last_results`. Times leave out planning, and memory is the whole program's peak.
+
+| Keys | A pass | By hand | A plain loop | Just the keys and their plan |
+|-|-:|-:|-:|-:|
+| 256 MB, of up to 300 bytes | 71 ms, 372 MB | 159 ms, 1,646 MB | 307 ms, 291 MB | 365 MB |
+| 32 MB, of up to 16 bytes | 65 ms, 153 MB | 74 ms, 297 MB | 65 ms, 114 MB | 137 MB |
+| One of 20 MB, and 100,000 of up to 300 bytes | 89 ms, 203 MB | 303 ms, 3,403 MB | 44 ms, 38 MB | 202 MB |
+
+Beyond the input and the plan, a walk uses about 200 KB for bytes and 2 MB for Ints, and a pass adds
+one result for each sequence. Where all of the batches would fit in the cache anyway, a pass takes
+about as long as by hand, and up to half as long again for keys of a few bytes: 44 microseconds
+against 33 for 100 KB of keys of up to 16 bytes.
+
+Each row below is 32 MB of items, with lengths drawn evenly from 0 up, on four cores.
+All of these times vary by about a quarter from run to run.
 
 | Sequences | Lanes | Plan | Weave | Separate |
 |-|-:|-:|-:|-:|
@@ -88,10 +150,11 @@ longer than a lane's fair share leaves the other lanes padded, which `fullness` 
     stet build demo/main.stet -o tmp/demo && tmp/demo
     stet build bench/main.stet -o tmp/bench && tmp/bench
     stet build bench/totals.stet -o tmp/totals && tmp/totals
+    stet build bench/hashing.stet -o tmp/hashing && STET_CORES=1 tmp/hashing usual pass
 
 ## What's proved
 These hold for any sequences, from what you pass in to what each call returns, however the work is
-divided among cores. The claims are in loom.stet, and core/rules.stet defines their words.
+divided among cores. The claims are in loom.stet, and core/rules.stet defines most of their words.
 
 - **Placing.** Each sequence that isn't empty is placed once, longest first, at the end of the lane
   that's least loaded then. Ties go to the earlier sequence and the lower lane. `placements` lists
@@ -99,8 +162,14 @@ divided among cores. The claims are in loom.stet, and core/rules.stet defines th
 - **Weaving.** Each sequence is whole and in order in its lane, and every other entry is your
   padding. `fits` is true just when every length is as planned. `weave` accepts all sequences that
   fit, and refuses all others.
-- **Masks.** `starts` marks each sequence's first item and nothing else. `valid` marks every item,
-  and never padding.
+- **Masks.** `starts` marks each sequence's first item and nothing else, and `ends` does the same
+  for its last. `valid` marks every item, and never padding.
+- **Walks.** A walk gives just the batches and masks that `weave` and the plan give, each once and in
+  order. It accepts all sequences that fit, and refuses all others before its first step.
+- **Passes.** The calculation gets each step of a walk, once and in order. In a sequence's lane it
+  finds that sequence's starting value at its first item, and then whatever it left at the item
+  before. The result is what it left at the last item, never a neighbor's value or padding's, and an
+  empty sequence's is its starting value. Results are in your original order.
 - **Results.** `separate` gives each sequence the results from its own entries, in your original
   order, and an empty sequence an empty result. `last_results` gives the last of each, or `if_empty`.
 - **Fullness.** Its `items` is the sum of your lengths, and its `slots` is steps times lanes.
@@ -108,19 +177,26 @@ divided among cores. The claims are in loom.stet, and core/rules.stet defines th
   there's no padding.
 - **Together.** Separating what was woven gives your sequences back, no batch is all padding, and no
   item follows padding in its lane. These are in proved.stet.
-- **No other panics.** The calls above panic only as "What's checked at run time" says.
+- **No other panics.** The calls above panic only as "What's checked at run time" says, or if your
+  calculation does.
 
 Where the proofs stop:
 - Generic code is proved for the types and lane counts that this project uses. That covers every call
   for bytes in 32 and 64 lanes, u16s in 12, u32s in 16, and Ints in 1, 4 and 17, with results of the
-  same type. To prove another, add a line to proved.stet, or put a claim like those in that file on
-  a function of your own.
+  same type. It also covers every call for 32-bit results (u32s) from bytes, in 32 and 64 lanes. To
+  prove another, add a line to proved.stet, or put a claim like those in that file on a function of
+  your own.
+- A pass is proved for a calculation that can leave any values at each step. Its claims are about a
+  record of the calls, which is written beside the one line that makes them, in core/passing.stet.
 - They rely on Stet's compiler and the claims of its standard library, such as those of its sort and
   its parallel loops. They say nothing about time, or running out of memory.
 
 ## What's only tested
 - Writing a `Fullness` out as text, and a placement's `end()`.
-- That a call's time is in proportion to the number of sequences plus the number of slots.
+- That a call's time is in proportion to the number of sequences plus the number of slots, and that
+  a walk which stops early doesn't weave the rest.
+- The memory of a walk and a pass, by test/memory.sh, and the speed of a pass, by slow/speed.sh.
+- That a pass's record matches its real calls, and that it makes none before a refusal.
 - Other types and lane counts, and the real vector instructions and threads. The tests compare the
   calls with plain versions on generated inputs, with the work divided in many ways. test/large.sh
   runs millions of sequences through optimized builds, and bench/uneven.stet checks every answer on
@@ -128,9 +204,9 @@ Where the proofs stop:
 
 ## What's checked at run time
 A call panics if the number of lanes isn't from 1 to 64, the sequences have more than 2^47 items or
-don't fit the plan, there isn't one batch of results for each step, or a step, a lane or an index is
-out of range. A test shows each of these.
+don't fit the plan, there isn't one batch of results for each step or one starting value for each
+sequence, or a step, a lane or an index is out of range. A test shows each of these.
 
-`stet add` reports about 75 unproved guards, since it doesn't use the long proofs. They stay in the
+`stet add` reports about 90 unproved guards, since it doesn't use the long proofs. They stay in the
 compiled code, but those proofs show that they pass for the types and lane counts above. Every loop
 is proved to end.
