@@ -1,7 +1,6 @@
 // Claims about several calls, in a caller's own terms. They use no word from core/rules.stet, so a
 // mistake there can't hide in them. This file is only for proofs, and users can't import it.
 
-import arrays
 import ./loom { Plan, Step }
 
 // No item is lost, repeated, reordered, given to another sequence or replaced by padding.
@@ -120,8 +119,16 @@ fn widened<n>(sequences: [[u8]]) -> (loom.Separated<u32>, List<u32>) {
   claim every index, sequence in sequences { result.1[index] == (sequence.last() else 0) }
 
   plan = Plan<n>.new(sequences)
-  results = plan.weave(sequences).map(batch => arrays.map(batch, byte => u32(byte)))
+  results = plan.weave(sequences).map(batch => widen(batch))
   (plan.separate(results), plan.last_results(results, if_empty: 0))
+}
+
+fn widen<n>(bytes: [u8; n]) -> [u32; n] {
+  claim every lane in 0..n { result[lane] == bytes[lane] }
+
+  var words = [u32(0); n]
+  for lane in 0..n { words[lane] = bytes[lane] }
+  words
 }
 
 fn call_everything<n, T: Addable>(sequences: [[T]], item: T) {

@@ -231,12 +231,23 @@ inline fn calculate_until<n, T: Plain, R: Plain>(
   claim follow_walk(calls, walk.sequences, walk.schedule, walk.padding)
   claim carry_on(calls, running, old calls, old running)
 
-  for number in walk.position..end {
-    invariant walk.position == number and calls.size == number
+  while walk.position < end {
+    invariant walk.position == calls.size and walk.position <= end
+    invariant follow_walk(calls, walk.sequences, walk.schedule, walk.padding)
+    invariant carry_on(calls, running, old calls, old running)
+    decreases end - walk.position
 
-    step = walk.next() else panic("no sequence goes past the last step")
-    spec found = running
-    calculate(step, edit running)
-    calls = proof_only(calls + [Call { step, found, left: running }])
+    // With this call in the inner loop, the running values wouldn't stay in registers.
+    if walk.position >= walk.end { walk.refill() }
+    stop = min(end, walk.end)
+    for number in walk.position..stop {
+      invariant walk.position == number and stop <= walk.end
+      invariant calls.size == number
+
+      step = walk.next_in_buffer()
+      spec found = running
+      calculate(step, edit running)
+      calls = proof_only(calls + [Call { step, found, left: running }])
+    }
   }
 }

@@ -1,6 +1,5 @@
 // Goes through the batches in order, weaving a few at a time into one buffer.
 
-import hint
 import ./loading { max_lanes }
 import ./placing { Access, Schedule }
 import ./rules { has_end, has_item, has_start, lengths_of }
@@ -46,7 +45,7 @@ pub type Walk<n, T: Plain> {
   // It begins with the batches of the steps `first..end`.
   buffer: List<[T; n]>,
   first: Size = 0,
-  end: Size = 0,
+  internal readonly end: Size = 0,
 } where 1 <= n <= max_lanes
   claim lengths_of(@sequences) == @schedule.sorted.lengths
   claim @first <= @position <= @end <= @schedule.lanes.steps
@@ -101,28 +100,37 @@ pub Walk<n, T: Plain> is Iterator {
       @position == old @position and @position == @schedule.lanes.steps
     }
 
-    number = @position
-    if number == @end {
-      hint.cold_path()  // Otherwise a caller's vectors are kept on the stack at every step.
-      if number == @schedule.lanes.steps { return none }
+    if @position == @end {
+      if @position == @schedule.lanes.steps { return none }
       @refill()
     }
 
-    @position += 1
-    lanes = @schedule.lanes
-    proof loading.masks_are_right(lanes, number)
-    Step {
-      number,
-      batch: @buffer[number - @first],
-      starts: lanes.starts(number),
-      valid: lanes.valid(number),
-      ends: lanes.ends(number),
-    }
+    @next_in_buffer()
   }
 }
 
-fn Walk.refill<n, T: Plain>(edit self) {
-  proved require @position == @end and @end < @schedule.lanes.steps
+internal inline fn Walk.next_in_buffer<n, T: Plain>(edit self) -> Step<n, T> {
+  proved require @position < @end
+  claim never panics
+  claim is_over(self, old @sequences, old @schedule, old @padding)
+  claim is_step(result, old @position, @sequences, @schedule, @padding)
+  claim @position == old @position + 1 and @end == old @end
+
+  number = @position
+  @position += 1
+  lanes = @schedule.lanes
+  proof loading.masks_are_right(lanes, number)
+  Step {
+    number,
+    batch: @buffer[number - @first],
+    starts: lanes.starts(number),
+    valid: lanes.valid(number),
+    ends: lanes.ends(number),
+  }
+}
+
+internal fn Walk.refill<n, T: Plain>(edit self) {
+  require @position == @end, @end < @schedule.lanes.steps, @buffer.size > 0
   claim never panics
   claim is_over(self, old @sequences, old @schedule, old @padding)
   claim @position == old @position and @position < @end
