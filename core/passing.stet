@@ -234,6 +234,8 @@ inline fn calculate_until<n, T: Plain, R: Plain>(
   while walk.position < end {
     invariant walk.position == calls.size and walk.position <= end
     invariant follow_walk(calls, walk.sequences, walk.schedule, walk.padding)
+
+    // Each call finds what the one before it left.
     invariant carry_on(calls, running, old calls, old running)
     decreases end - walk.position
 
@@ -242,7 +244,6 @@ inline fn calculate_until<n, T: Plain, R: Plain>(
     stop = min(end, walk.end)
     for number in walk.position..stop {
       invariant walk.position == number and stop <= walk.end
-      invariant calls.size == number
 
       step = walk.next_in_buffer()
       spec found = running

@@ -199,7 +199,6 @@ proof fn calculating<n, T: Plain, R: Plain>(
 
   claim is_under_way(next, initials, schedule)
 
-  unfold is_under_way(state, initials, schedule)
   prove every sequence, initial in initials {
     is_on_track(next, sequence, schedule.span_of(sequence), initial)
   } by {
