@@ -116,10 +116,10 @@ and `last_results`. Times leave out planning, and memory is the whole program's 
 | 32 MB, of up to 16 bytes | 65 ms, 153 MB | 74 ms, 297 MB | 65 ms, 114 MB | 137 MB |
 | One of 20 MB, and 100,000 of up to 300 bytes | 89 ms, 203 MB | 303 ms, 3,403 MB | 44 ms, 38 MB | 202 MB |
 
-Beyond the input and the plan, a walk uses up to about 300 KB for bytes and 2 MB for Ints, and a pass
-adds one result for each sequence. Where all of the batches would fit in the cache anyway, a pass takes
-about as long as by hand, and up to half as long again for keys of a few bytes: 44 microseconds
-against 33 for 100 KB of keys of up to 16 bytes.
+Beyond the input and the plan, a walk uses up to about 300 KB for bytes and 2 MB for Ints, and a
+pass adds one result for each sequence. Where all of the batches would fit in the cache anyway, a
+pass takes about as long as by hand, and up to half as long again for keys of a few bytes: 44
+microseconds against 33 for 100 KB of keys of up to 16 bytes.
 
 Each row below is 32 MB of items, with lengths drawn evenly from 0 up, on four cores.
 All of these times vary by about a quarter from run to run.
