@@ -1,7 +1,10 @@
 # Notes
 
 ## Open questions
-None.
+- What should a sequence get if a pass stops partway through it? The ticket only covers those that
+  were finished, never reached or empty. It gets none, since by rule 7 a result is the value at a
+  sequence's last item, and the hash of half a key could be mistaken for one. So its running value
+  is lost, unless the calculation keeps it.
 
 ## Rules that must always hold
 1. Each of my sequences stays whole and in order, in one lane.
@@ -11,9 +14,12 @@ None.
 5. A start is marked at the first item of each sequence, and nowhere else.
 6. The report of how full the lanes were counts my items, and no padding.
 7. In a pass, each of my sequences begins from its own starting value, and gets the running value
-   left at its own last item, never a neighbor's or padding's.
+   left at its own last item, never a neighbor's or padding's. If the pass stops before that item,
+   it gets none.
 8. A walk gives me just the batches and masks that weaving and the plan give, each once and in order.
 9. An end is marked at each sequence's last item, and nowhere else.
+10. Once my calculation says stop, it is never called again.
+11. If my calculation never says stop, I get just the results that a pass that can't stop gives.
 
 ## Other rules
 - An empty sequence has no lane, no start and no end.
