@@ -182,7 +182,11 @@ pub fn Plan.pass_from_each<n, T: Addable, R: Plain>(
   }
 
   var values = initials
-  calls = passing.pass(@walk(sequences, padding), edit values, calculate)
+  calls = passing.pass(@walk(sequences, padding), edit values, (step, edit running) => {
+    calculate(step, edit running)
+    :go_on
+  })
+
   prove every index, sequence in sequences {
     passing.is_own(values[index], (old initials)[index], sequence, calls)
   } by {

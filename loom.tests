@@ -603,13 +603,28 @@ fn Digest.with_item(self, item: Int) -> Digest {
   Digest { hash: @hash *% 31 +% item, count: @count +% 1 }
 }
 
+fn stop_if(is_done: Bool) -> passing.Flow {
+  if is_done { :stop } else { :go_on }
+}
+
 // The calculation ignores the masks, so it also changes the lanes that hold padding.
-fn expect_plain_pass<n>(lists: [List<Int>], section_size: Size, buffer_steps: Size) {
+fn expect_plain_pass<n>(
+  lists: [List<Int>],
+  section_size: Size,
+  buffer_steps: Size,
+  stop_at: Int? = none,
+) {
   sequences = lists.map(list => list[..])
   plan = Plan.of(placing.place<n, Int>(sequences, section_size))
+  steps = steps_of(plan, plan.weave(sequences, -1))
+  reached = steps.first_items((stop_at else plan.steps) + 1)
+  var reached_items = Set<Int>()
+  for step in reached { reached_items.extend(step.batch) }
+
   var values = List.filled_by(lists.size, i => Digest { hash: -i, count: 0 })
   var expected = copy values, seen = List<Step<n, Int>>()
   for i, list in lists {
+    if list.last() is some(last) and not reached_items.has(last) { continue }
     for item in list { expected[i] = expected[i].with_item(item) }
   }
 
@@ -618,10 +633,11 @@ fn expect_plain_pass<n>(lists: [List<Int>], section_size: Size, buffer_steps: Si
   _ = passing.pass(walk, edit values, (step, edit digests) => {
     seen.push(step)
     for lane in 0..n { digests[lane] = digests[lane].with_item(step.batch[lane]) }
+    stop_if(step.number == stop_at)
   })
 
   expect values == expected
-  expect seen == steps_of(plan, plan.weave(sequences, -1))
+  expect seen == reached
 }
 
 test "a pass sees each step once, and gives what a plain loop over each sequence does" (
@@ -639,4 +655,26 @@ test "a pass sees each step once, and gives what a plain loop over each sequence
 test "a pass in 64 lanes is right with fewer sequences than lanes, as many, or more" {
   (count, spread) = (each(1, 63, 64, 65, 200), each(1, 9))
   expect_plain_pass<64>(numbered(List.filled_by(count, i => 1 + i % spread)), 50, 7)
+}
+
+fn expect_plain_stop<n>(lengths: [Int], edit rng: random.Rng) {
+  stop_at = rng.below(blank_plan<n>(lengths).steps + 1)
+  expect_plain_pass<n>(numbered(lengths), 1 + rng.below(70), 1 + rng.below(256), stop_at)
+}
+
+test "a pass that stops finishes just the sequences whose last item it saw" (seed: u64, count: u8) {
+  lengths = uneven_lengths(seed, count)
+  var rng = random.new(seed)
+  match rng.below(3) {
+    0 => expect_plain_stop<1>(lengths, edit rng)
+    1 => expect_plain_stop<4>(lengths, edit rng)
+    else => expect_plain_stop<17>(lengths, edit rng)
+  }
+}
+
+test "a pass can stop at any step, with lanes starting, ending, padded or unused" {
+  lists = numbered(List.filled_by(each(5, 63, 200), i => i % 6))
+  stop_at = each(0..10)
+  expect_plain_pass<3>(lists, 50, 3, stop_at)
+  expect_plain_pass<64>(lists, 50, 3, stop_at)
 }

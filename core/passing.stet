@@ -9,6 +9,9 @@ import ./spots { lane_of, step_of }
 import ./walking { Step, Walk, is_over, is_step, turns_ahead }
 import ./weaving
 
+// What a calculation says at the end of a call.
+pub type Flow = go_on | stop
+
 // One call of the calculation, with the running values that it found and those that it left.
 pub spec data Call<n, T: Plain, R: Plain> { step: Step<n, T>, found: [R; n], left: [R; n] }
 
@@ -107,14 +110,16 @@ pub spec fn is_own<n, T: Plain, R: Plain>(
   is_at_start(initial, sequence[0], calls) and is_at_end(value, sequence[sequence.size - 1], calls)
 }
 
-// Replaces each sequence's starting value with its result, and returns the calls that it made.
+// Replaces the starting value of each sequence that it finishes with its result, and returns the
+// calls that it made.
 //
 // It goes from one start to the next, and doesn't test the masks, so that the steps between them
 // do nothing but calculate. A result is taken when its lane is needed again, or reaches its load.
+// So after a stop it goes on taking results, and returns when it would need another step.
 pub simd fn pass<n, T: Plain, R: Plain>(
   take walk: Walk<n, T>,
   edit values: [R],
-  calculate: fn(Step<n, T>, edit [R; n]),
+  calculate: fn(Step<n, T>, edit [R; n]) -> Flow,
 ) -> ProofOnly<List<Call<n, T, R>>> {
   require 1 <= n <= max_lanes, walk.position == 0, values.size == walk.sequences.size
   claim never panics
@@ -126,7 +131,7 @@ pub simd fn pass<n, T: Plain, R: Plain>(
   spec (sequences, padding, initials) = (walk.sequences, walk.padding, values)
   var calls: ProofOnly<List<Call<n, T, R>>> = proof_only([])
   filler = values.first() else return calls
-  var running = [filler; n], owners = [Size(0); n], turn: Size = 0
+  var running = [filler; n], owners = [Size(0); n], turn: Size = 0, flow = Flow.go_on
   spec var state = State { calls, running, owners, values, ends: range_list(0, n).map(_ => 0) }
   proof beginning(state, schedule)
   for index, group in schedule.groups {
@@ -158,9 +163,10 @@ pub simd fn pass<n, T: Plain, R: Plain>(
 
       // Even a call with no steps would load the running values, and wait for the last one set.
       if start > walk.position {
-        calculate_until(start, edit walk, edit running, edit calls, calculate)
+        calculate_until(start, edit walk, edit running, edit flow, edit calls, calculate)
         proof calculating(state, initials, schedule, calls, running)
         spec state = State { ..state, calls, running }
+        if start > walk.position { return calls }
       }
 
       if start > 0 { values[owners[lane]] = running[lane] }
@@ -196,9 +202,10 @@ pub simd fn pass<n, T: Plain, R: Plain>(
     }
 
     proof lane_is_ready(state, initials, schedule, lane)
-    calculate_until(loads[lane], edit walk, edit running, edit calls, calculate)
+    calculate_until(loads[lane], edit walk, edit running, edit flow, edit calls, calculate)
     proof calculating(state, initials, schedule, calls, running)
     spec state = State { ..state, calls, running }
+    if loads[lane] > walk.position { return calls }
 
     if loads[lane] > 0 { values[owners[lane]] = running[lane] }
     spec next = State {
@@ -215,13 +222,15 @@ pub simd fn pass<n, T: Plain, R: Plain>(
   calls
 }
 
+// Calculates each step before `end`, unless the calculation has said stop.
 // This is the only place that calls the calculation, so that `calls` has every call.
 inline fn calculate_until<n, T: Plain, R: Plain>(
   end: Size,
   edit walk: Walk<n, T>,
   edit running: [R; n],
+  edit flow: Flow,
   edit calls: ProofOnly<List<Call<n, T, R>>>,
-  calculate: fn(Step<n, T>, edit [R; n]),
+  calculate: fn(Step<n, T>, edit [R; n]) -> Flow,
 ) {
   proved require calls.size == walk.position and walk.position <= end <= walk.schedule.lanes.steps
   proved require follow_walk(calls, walk.sequences, walk.schedule, walk.padding)
@@ -231,7 +240,7 @@ inline fn calculate_until<n, T: Plain, R: Plain>(
   claim follow_walk(calls, walk.sequences, walk.schedule, walk.padding)
   claim carry_on(calls, running, old calls, old running)
 
-  while walk.position < end {
+  while flow is :go_on and walk.position < end {
     invariant walk.position == calls.size and walk.position <= end
     invariant follow_walk(calls, walk.sequences, walk.schedule, walk.padding)
 
@@ -241,14 +250,15 @@ inline fn calculate_until<n, T: Plain, R: Plain>(
 
     // With this call in the inner loop, the running values wouldn't stay in registers.
     if walk.position >= walk.end { walk.refill() }
-    stop = min(end, walk.end)
-    for number in walk.position..stop {
-      invariant walk.position == number and stop <= walk.end
+    woven_end = min(end, walk.end)
+    for number in walk.position..woven_end {
+      invariant walk.position == number and woven_end <= walk.end
 
       step = walk.next_in_buffer()
       spec found = running
-      calculate(step, edit running)
+      flow = calculate(step, edit running)
       calls = proof_only(calls + [Call { step, found, left: running }])
+      if flow is :stop { return }
     }
   }
 }
