@@ -16,6 +16,7 @@ import ./core/weaving
 
 pub const max_lanes = loading.max_lanes
 
+pub type Flow = passing.Flow
 pub type Lane = loading.Lane
 pub type Placement = placing.Placement
 pub type Placements = placing.Placements
@@ -182,11 +183,7 @@ pub fn Plan.pass_from_each<n, T: Addable, R: Plain>(
   }
 
   var values = initials
-  calls = passing.pass(@walk(sequences, padding), edit values, (step, edit running) => {
-    calculate(step, edit running)
-    :go_on
-  })
-
+  calls = passing.pass(@walk(sequences, padding), edit values, calculate)
   prove every index, sequence in sequences {
     passing.is_own(values[index], (old initials)[index], sequence, calls)
   } by {
@@ -194,6 +191,35 @@ pub fn Plan.pass_from_each<n, T: Addable, R: Plain>(
   }
 
   values
+}
+
+// Like `pass`, but each call of `calculate` says whether to go on or to stop. The call that says
+// stop counts in full, and is the last. A sequence gets none if its last item wasn't reached, and
+// an empty one always gets `initial`.
+pub fn Plan.pass_until<n, T: Addable, R: Plain>(
+  self,
+  sequences: [[T]],
+  initial: R,
+  padding: T = 0,
+  calculate: fn(Step<n, T>, edit [R; n]) -> Flow,
+) -> List<R?> {
+  require 1 <= n <= max_lanes
+
+  passing.pass_until(@walk(sequences, padding), :for_all(initial), calculate).0
+}
+
+// Like `pass_until`, but each sequence has its own starting value. It panics before the first call
+// if there isn't one for each, or if the sequences don't fit.
+pub fn Plan.pass_from_each_until<n, T: Addable, R: Plain>(
+  self,
+  sequences: [[T]],
+  initials: [R],
+  padding: T = 0,
+  calculate: fn(Step<n, T>, edit [R; n]) -> Flow,
+) -> List<R?> {
+  require 1 <= n <= max_lanes, initials.size == sequences.size
+
+  passing.pass_until(@walk(sequences, padding), :for_each(initials), calculate).0
 }
 
 fn refuse_misfit(is_fitting: ProofOnly<Bool>) -> never {

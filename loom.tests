@@ -603,11 +603,15 @@ fn Digest.with_item(self, item: Int) -> Digest {
   Digest { hash: @hash *% 31 +% item, count: @count +% 1 }
 }
 
-fn stop_if(is_done: Bool) -> passing.Flow {
+fn stop_if(is_done: Bool) -> Flow {
   if is_done { :stop } else { :go_on }
 }
 
-// The calculation ignores the masks, so it also changes the lanes that hold padding.
+// It ignores the masks, so it also changes the lanes that hold padding.
+fn digest_entries<n>(step: Step<n, Int>, edit digests: [Digest; n]) {
+  for lane in 0..n { digests[lane] = digests[lane].with_item(step.batch[lane]) }
+}
+
 fn expect_plain_pass<n>(
   lists: [List<Int>],
   section_size: Size,
@@ -621,22 +625,30 @@ fn expect_plain_pass<n>(
   var reached_items = Set<Int>()
   for step in reached { reached_items.extend(step.batch) }
 
-  var values = List.filled_by(lists.size, i => Digest { hash: -i, count: 0 })
-  var expected = copy values, seen = List<Step<n, Int>>()
-  for i, list in lists {
-    if list.last() is some(last) and not reached_items.has(last) { continue }
-    for item in list { expected[i] = expected[i].with_item(item) }
-  }
+  initials = List.filled_by(lists.size, i => Digest { hash: -i, count: 0 })
+  expected: List<Digest?> = List.filled_by(lists.size, i => {
+    if lists[i].last() is some(last) and not reached_items.has(last) { return none }
+    var digest = initials[i]
+    for item in lists[i] { digest = digest.with_item(item) }
+    digest
+  })
 
   walk =
     walking.walk(sequences, plan.schedule, -1, :by_section, buffer_steps) else panic("they fit")
-  _ = passing.pass(walk, edit values, (step, edit digests) => {
+  var seen = List<Step<n, Int>>()
+  (entries, _) = passing.pass_until(walk, :for_each(initials), (step, edit digests) => {
     seen.push(step)
-    for lane in 0..n { digests[lane] = digests[lane].with_item(step.batch[lane]) }
+    digest_entries(step, edit digests)
     stop_if(step.number == stop_at)
   })
 
-  expect values == expected
+  expect entries == expected
+  if stop_at is none {
+    expect plan.pass_from_each(sequences, initials, -1, digest_entries<n>)
+        .map(digest => some(digest))
+      == expected
+  }
+
   expect seen == reached
 }
 
@@ -677,4 +689,45 @@ test "a pass can stop at any step, with lanes starting, ending, padded or unused
   stop_at = each(0..10)
   expect_plain_pass<3>(lists, 50, 3, stop_at)
   expect_plain_pass<64>(lists, 50, 3, stop_at)
+}
+
+fn the_five() -> List<[Int]> { [[1, 2], [3, 4], [5, 6], [7], [8]] }
+
+// Returns the number of calls, and the entries.
+fn digits_of_five(plan: Plan<2>, stop_at: Int?) -> (Int, List<Int?>) {
+  var calls = 0
+  entries = plan.pass_from_each_until(the_five(), [9, 8, 7, 6, 5], (step, edit numbers) => {
+    calls += 1
+    for lane in 0..2 { numbers[lane] = numbers[lane] * 10 + step.batch[lane] }
+    stop_if(step.number == stop_at)
+  })
+
+  (calls, entries)
+}
+
+test "the call that says stop counts in full and is the last, and the plan can be used again" {
+  plan = Plan<2>.new(the_five())
+  expect digits_of_five(plan, stop_at: 1) == (2, [912, 834, none, none, none])
+  expect digits_of_five(plan, stop_at: none) == (4, [912, 834, 756, 67, 58])
+  expect digits_of_five(plan, stop_at: 3) == (4, [912, 834, 756, 67, 58])
+}
+
+test "a sequence that was begun but not finished has none" {
+  expect digits_of_five(Plan<2>.new(the_five()), stop_at: 2) == (3, [912, 834, none, 67, none])
+}
+
+fn totals_until(sequences: [[Int]], initial: Int, stop_at: Int) -> List<Int?> {
+  Plan<2>.new(sequences).pass_until(sequences, initial, (step, edit totals) => {
+    add_entries(step, edit totals)
+    stop_if(step.number == stop_at)
+  })
+}
+
+test "an empty sequence has its starting value even when the pass stops" {
+  expect totals_until([[20], [], [1, 2, 3], [7], [4, 5], [8], []], 100, stop_at: 2)
+    == [120, 100, 106, none, 109, none, 100]
+}
+
+test "a result that equals its starting value isn't mistaken for none" {
+  expect totals_until([[0], [0], [0]], 0, stop_at: 0) == [0, 0, none]
 }

@@ -12,8 +12,42 @@ import ./weaving
 // What a calculation says at the end of a call.
 pub type Flow = go_on | stop
 
+pub type Initials<R: Plain> = for_all(R) | for_each([R])
+
+inline fn Initials.at(self, sequence: Size) -> R {
+  match self {
+    :for_all(initial) => initial
+    :for_each(initials) => initials[sequence]
+  }
+}
+
+pub spec fn Initials.list(self, count: Int) -> [R] {
+  match self {
+    :for_all(initial) => range_list(0, count).map(_ => initial)
+    :for_each(initials) => initials
+  }
+}
+
 // One call of the calculation, with the running values that it found and those that it left.
-pub spec data Call<n, T: Plain, R: Plain> { step: Step<n, T>, found: [R; n], left: [R; n] }
+pub spec data Call<n, T: Plain, R: Plain> {
+  step: Step<n, T>,
+  found: [R; n],
+  left: [R; n],
+  flow: Flow,
+}
+
+// No call came after one that said stop, and the latest said this.
+spec fn end_with<n, T: Plain, R: Plain>(calls: [Call<n, T, R>], flow: Flow) -> Bool {
+  (flow is :go_on or calls.size > 0) and every number, call in calls {
+    call.flow == if number == calls.size - 1 { flow } else { :go_on }
+  }
+}
+
+// The calls went on until one said stop or the steps ran out, and no further.
+pub spec fn obey_flow<n, T: Plain, R: Plain>(calls: [Call<n, T, R>], steps: Int) -> Bool {
+  (every number in 0..calls.size - 1 { calls[number].flow is :go_on })
+    and (calls.size == steps or (0 < calls.size < steps and calls[calls.size - 1].flow is :stop))
+}
 
 // The calculation was called once for each step of a walk, in order.
 pub spec fn follow_walk<n, T: Plain, R: Plain>(
@@ -72,6 +106,16 @@ pub spec fn are_results<n, T: Plain, R: Plain>(
   }
 }
 
+// What the call at a span's last item left in its lane, if there was such a call.
+pub spec fn left_at_end<n, T: Plain, R: Plain>(span: Span, calls: [Call<n, T, R>]) -> R? {
+  last = span.start + span.length - 1
+  if span.length > 0 and 0 <= last < calls.size and 0 <= span.lane < n {
+    some(calls[last].left[span.lane])
+  } else {
+    none
+  }
+}
+
 // A call found this value beside this item, in a lane that was marked as a start.
 spec fn is_at_start<n, T: Plain, R: Plain>(value: R, item: T, calls: [Call<n, T, R>]) -> Bool {
   opaque
@@ -110,16 +154,11 @@ pub spec fn is_own<n, T: Plain, R: Plain>(
   is_at_start(initial, sequence[0], calls) and is_at_end(value, sequence[sequence.size - 1], calls)
 }
 
-// Replaces the starting value of each sequence that it finishes with its result, and returns the
-// calls that it made.
-//
-// It goes from one start to the next, and doesn't test the masks, so that the steps between them
-// do nothing but calculate. A result is taken when its lane is needed again, or reaches its load.
-// So after a stop it goes on taking results, and returns when it would need another step.
-pub simd fn pass<n, T: Plain, R: Plain>(
+// Replaces each sequence's starting value with its result, and returns the calls that it made.
+pub fn pass<n, T: Plain, R: Plain>(
   take walk: Walk<n, T>,
   edit values: [R],
-  calculate: fn(Step<n, T>, edit [R; n]) -> Flow,
+  calculate: fn(Step<n, T>, edit [R; n]),
 ) -> ProofOnly<List<Call<n, T, R>>> {
   require 1 <= n <= max_lanes, walk.position == 0, values.size == walk.sequences.size
   claim never panics
@@ -127,17 +166,93 @@ pub simd fn pass<n, T: Plain, R: Plain>(
     and follow_walk(result, old walk.sequences, old walk.schedule, old walk.padding)
   claim are_results(values, old values, result, old walk.schedule)
 
+  initials: ProofOnly<List<R>> = proof_only(values)
+  run(
+    walk,
+    edit values,
+    initials,
+    (_, own) => own,
+    left => left,
+    (step, edit running) => {
+      calculate(step, edit running)
+      :go_on
+    },
+  )
+}
+
+// Returns each sequence's result, or none if the calculation stopped before its last item, and the
+// calls that it made.
+pub fn pass_until<n, T: Plain, R: Plain>(
+  take walk: Walk<n, T>,
+  initials: Initials<R>,
+  calculate: fn(Step<n, T>, edit [R; n]) -> Flow,
+) -> (List<R?>, ProofOnly<List<Call<n, T, R>>>) {
+  require 1 <= n <= max_lanes, walk.position == 0
+  require if initials is :for_each(own) { own.size == walk.sequences.size }
+
+  // An empty sequence needs no step, so it has its result already.
+  lengths = walk.schedule.sorted.short_lengths
+  var entries: List<R?> = List.filled_by(lengths.size, sequence => {
+    if lengths[sequence] == 0 { some(initials.at(sequence)) } else { none }
+  })
+
+  calls = run(
+    walk,
+    edit entries,
+    proof_only(initials.list(lengths.size)),
+    (sequence, _) => initials.at(sequence),
+    left => some(left),
+    calculate,
+  )
+
+  (entries, calls)
+}
+
+// Stores the result of each sequence whose last item it reaches, leaves the other entries alone,
+// and returns the calls that it made. `initial_of` gets a sequence's index and its entry, so that
+// one list can hold both the starting values and the results.
+//
+// It goes from one start to the next, and doesn't test the masks, so that the steps between them
+// do nothing but calculate. A result is taken when its lane is needed again, or reaches its load.
+// So after a stop it goes on taking results, and returns when it would need another step.
+simd fn run<n, T: Plain, R: Plain, Entry: Plain>(
+  take walk: Walk<n, T>,
+  edit entries: [Entry],
+  initials: ProofOnly<List<R>>,
+  initial_of: pure fn(Size, Entry) -> R,
+  entry_of: pure fn(R) -> Entry,
+  calculate: fn(Step<n, T>, edit [R; n]) -> Flow,
+) -> ProofOnly<List<Call<n, T, R>>> {
+  require 1 <= n <= max_lanes, walk.position == 0, entries.size == walk.sequences.size
+  proved require initials.size == entries.size and every sequence, entry in entries {
+    identical(initial_of(sequence, entry), initials[sequence])
+  }
+
+  claim never panics
+  claim obey_flow(result, old walk.schedule.lanes.steps)
+    and follow_walk(result, old walk.sequences, old walk.schedule, old walk.padding)
+  claim every sequence, initial in initials {
+    is_followed((old walk.schedule).span_of(sequence), initial, result)
+  }
+
+  claim every sequence, entry in old entries {
+    left = left_at_end((old walk.schedule).span_of(sequence), result)
+    identical(entries[sequence], if left is some(value) { entry_of(value) } else { entry })
+  }
+
   schedule = walk.schedule
-  spec (sequences, padding, initials) = (walk.sequences, walk.padding, values)
+  spec (sequences, padding) = (walk.sequences, walk.padding)
   var calls: ProofOnly<List<Call<n, T, R>>> = proof_only([])
-  filler = values.first() else return calls
+  if entries.is_empty() { return calls }
+  filler = initial_of(0, entries[0])
   var running = [filler; n], owners = [Size(0); n], turn: Size = 0, flow = Flow.go_on
-  spec var state = State { calls, running, owners, values, ends: range_list(0, n).map(_ => 0) }
-  proof beginning(state, schedule)
+  spec results: List<R?> = entries.map(_ => none)
+  spec var state = State { calls, running, owners, results, ends: range_list(0, n).map(_ => 0) }
+  proof beginning(state, initials, schedule)
   for index, group in schedule.groups {
     invariant is_over(walk, sequences, schedule, padding) and walk.position == calls.size
     invariant follow_walk(calls, sequences, schedule, padding)
-    invariant state.has(calls, running, owners, values) and is_under_way(state, initials, schedule)
+    invariant state.has(calls, running, owners) and is_under_way(state, initials, schedule)
     invariant are_loads_at(state.ends, turn, schedule)
     invariant every k in 0..index {
       schedule.groups[k].first_spot + schedule.groups[k].count <= turn
@@ -152,11 +267,10 @@ pub simd fn pass<n, T: Plain, R: Plain>(
     for i in turn - group.first_spot..spots.size {
       invariant is_over(walk, sequences, schedule, padding) and walk.position == calls.size
       invariant follow_walk(calls, sequences, schedule, padding)
-      invariant state.has(calls, running, owners, values)
-        and is_under_way(state, initials, schedule)
+      invariant state.has(calls, running, owners) and is_under_way(state, initials, schedule)
       invariant are_loads_at(state.ends, group.first_spot + i, schedule)
 
-      if members.get(i + turns_ahead) is some(later) { values.prefetch(first + later) }
+      if members.get(i + turns_ahead) is some(later) { entries.prefetch(first + later) }
       (sequence, lane, start) = (first + members[i], lane_of(spots[i]), origin + step_of(spots[i]))
       proof taking_turn(state.ends, schedule, group, i, sequence, lane, start)
       proof lane_is_ready(state, initials, schedule, lane)
@@ -169,13 +283,13 @@ pub simd fn pass<n, T: Plain, R: Plain>(
         if start > walk.position { return calls }
       }
 
-      if start > 0 { values[owners[lane]] = running[lane] }
-      (running[lane], owners[lane]) = (values[sequence], sequence)
+      if start > 0 { entries[owners[lane]] = entry_of(running[lane]) }
+      (running[lane], owners[lane]) = (initial_of(sequence, entries[sequence]), sequence)
       spec next = State {
         calls,
         running,
         owners,
-        values,
+        results: state.results_with(lane),
         ends: state.ends.with_item_at(lane, start + group.length),
       }
 
@@ -192,7 +306,7 @@ pub simd fn pass<n, T: Plain, R: Plain>(
   for done, lane in by_load {
     invariant is_over(walk, sequences, schedule, padding) and walk.position == calls.size
     invariant follow_walk(calls, sequences, schedule, padding)
-    invariant state.has(calls, running, owners, values) and is_under_way(state, initials, schedule)
+    invariant state.has(calls, running, owners) and is_under_way(state, initials, schedule)
     invariant state.ends.size == n and every k, other in by_load {
       if k < done {
         state.ends[other] == schedule.lanes.steps + 1 and loads[other] <= calls.size
@@ -207,10 +321,10 @@ pub simd fn pass<n, T: Plain, R: Plain>(
     spec state = State { ..state, calls, running }
     if loads[lane] > walk.position { return calls }
 
-    if loads[lane] > 0 { values[owners[lane]] = running[lane] }
+    if loads[lane] > 0 { entries[owners[lane]] = entry_of(running[lane]) }
     spec next = State {
       ..state,
-      values,
+      results: state.results_with(lane),
       ends: state.ends.with_item_at(lane, schedule.lanes.steps + 1),
     }
 
@@ -257,7 +371,7 @@ inline fn calculate_until<n, T: Plain, R: Plain>(
       step = walk.next_in_buffer()
       spec found = running
       flow = calculate(step, edit running)
-      calls = proof_only(calls + [Call { step, found, left: running }])
+      calls = proof_only(calls + [Call { step, found, left: running, flow }])
       if flow is :stop { return }
     }
   }

@@ -8,7 +8,7 @@ spec data State<n, T: Plain, R: Plain> {
   calls: List<Call<n, T, R>>,
   running: [R; n],
   owners: [Size; n],
-  values: List<R>,
+  results: List<R?>,
   ends: List<Int>,
 }
 
@@ -17,12 +17,19 @@ spec fn State.has<n, T: Plain, R: Plain>(
   calls: [Call<n, T, R>],
   running: [R; n],
   owners: [Size; n],
-  values: [R],
 ) -> Bool {
-  identical(@calls, calls)
-    and identical(@running, running)
-    and identical(@owners, owners)
-    and identical(@values, values)
+  identical(@calls, calls) and identical(@running, running) and identical(@owners, owners)
+}
+
+// The results once the lane's latest sequence, if it has one, has been given its own.
+spec fn State.results_with<n, T: Plain, R: Plain>(self, lane: Int) -> [R?] {
+  require 0 <= lane < n, @ends.size == n, @ends[lane] <= 0 or @owners[lane] < @results.size
+
+  if @ends[lane] > 0 {
+    @results.with_item_at(@owners[lane], some(@running[lane]))
+  } else {
+    @results
+  }
 }
 
 // A sequence is still waiting, or is its lane's latest, or has its result.
@@ -37,17 +44,18 @@ spec fn is_on_track<n, T: Plain, R: Plain>(
   (calls, lane, end) = (state.calls, span.lane, span.start + span.length)
   0 <= lane < n
     and state.ends.size == n
-    and 0 <= sequence < state.values.size
+    and 0 <= sequence < state.results.size
     and is_followed(span, initial, calls)
     and if span.length == 0 or span.start >= state.ends[lane] {
-      identical(state.values[sequence], initial)
+      state.results[sequence] is none
     } else if end >= state.ends[lane] {
       end == state.ends[lane]
         and state.owners[lane] == sequence
+        and state.results[sequence] is none
         and span.start <= calls.size
         and is_carried(state.running[lane], calls.size, span, initial, calls)
     } else {
-      end <= calls.size and is_carried(state.values[sequence], end, span, initial, calls)
+      end <= calls.size and identical(state.results[sequence], left_at_end(span, calls))
     }
 }
 
@@ -59,7 +67,7 @@ spec fn is_under_way<n, T: Plain, R: Plain>(
   opaque
 
   state.ends.size == n
-    and state.values.size == initials.size
+    and state.results.size == initials.size
     and initials.size == schedule.sorted.lengths.size
     and (every lane, end in state.ends {
       span = schedule.span_of(state.owners[lane])
@@ -159,12 +167,17 @@ proof fn taking_turn<n>(
   prove rules.is_least_loaded(spans[..turn], spans[turn], n)
 }
 
-proof fn beginning<n, T: Plain, R: Plain>(state: State<n, T, R>, schedule: Schedule<n>) {
-  require state.calls.is_empty(), state.values.size == schedule.sorted.lengths.size
+proof fn beginning<n, T: Plain, R: Plain>(
+  state: State<n, T, R>,
+  initials: [R],
+  schedule: Schedule<n>,
+) {
+  require state.calls.is_empty(), initials.size == schedule.sorted.lengths.size
+  require state.results.size == initials.size, every entry in state.results { entry is none }
   require state.ends.size == n, every end in state.ends { end == 0 }
-  claim is_under_way(state, state.values, schedule)
+  claim is_under_way(state, initials, schedule)
 
-  prove every sequence, initial in state.values {
+  prove every sequence, initial in initials {
     is_on_track(state, sequence, schedule.span_of(sequence), initial)
   } by {
     placing.span_is_within_lane(schedule, sequence)
@@ -179,7 +192,7 @@ proof fn lane_is_ready<n, T: Plain, R: Plain>(
 ) {
   require is_under_way(state, initials, schedule), 0 <= lane < n
   claim state.ends.size == n
-    and state.values.size == initials.size
+    and state.results.size == initials.size
     and state.calls.size <= state.ends[lane]
   claim if 0 < state.ends[lane] <= schedule.lanes.steps { state.owners[lane] < initials.size }
 }
@@ -216,12 +229,9 @@ spec fn gives_result<n, T: Plain, R: Plain>(
   0 <= lane < n
     and state.ends.size == n
     and next.ends.size == n
-    and next.values.size == state.values.size
     and identical(next.calls, state.calls)
-    and (every sequence, value in next.values {
-      is_owner = state.ends[lane] > 0 and sequence == state.owners[lane]
-      identical(value, if is_owner { state.running[lane] } else { state.values[sequence] })
-    })
+    and (state.ends[lane] <= 0 or state.owners[lane] < state.results.size)
+    and identical(next.results, state.results_with(lane))
     and every other in 0..n {
       other == lane
         or (next.ends[other] == state.ends[other]
@@ -241,10 +251,10 @@ proof fn starting<n, T: Plain, R: Plain>(
 
   require is_under_way(state, initials, schedule),
     gives_result(state, next, span.lane),
-    0 <= sequence < next.values.size
+    0 <= sequence < initials.size
   require span.length > 0, state.ends[span.lane] == span.start, state.calls.size == span.start
   require next.ends[span.lane] == span.start + span.length, next.owners[span.lane] == sequence
-  require identical(next.running[span.lane], next.values[sequence])
+  require identical(next.running[span.lane], initials[sequence])
 
   claim is_under_way(next, initials, schedule)
 
@@ -281,13 +291,12 @@ proof fn finishing<n, T: Plain, R: Plain>(
   schedule: Schedule<n>,
 ) {
   require is_under_way(state, initials, schedule),
-    every end in state.ends { end > schedule.lanes.steps }
-  claim are_results(state.values, initials, state.calls, schedule)
-
-  prove every sequence, initial in initials {
+    every end in state.ends { end > state.calls.size }
+  claim state.results.size == initials.size
+  claim every sequence, initial in initials {
     span = schedule.span_of(sequence)
     is_followed(span, initial, state.calls)
-      and is_carried(state.values[sequence], span.start + span.length, span, initial, state.calls)
+      and identical(state.results[sequence], left_at_end(span, state.calls))
   } by {
     placing.span_is_within_lane(schedule, sequence)
   }
