@@ -425,6 +425,15 @@ fn expect_linear_time<n>(edit rng: random.Rng) {
     == batches
   expect tasks.isolated(limits: limits, () => plan.pass(sequences, 0, add_entries<n>))
     == lists.map(list => list.sum())
+  entries = tasks.isolated(
+    limits: limits,
+    () => plan.pass_until(sequences, 0, (step, edit totals) => {
+      add_entries(step, edit totals)
+      :go_on
+    }),
+  )
+
+  expect entries == lists.map(list => some(list.sum()))
   expect tasks.isolated(limits: limits, () => plan.separate(batches).items) == lists.flatten()
   expect tasks.isolated(limits: limits, () => plan.last_results(batches, if_empty: -2))
     == lists.map(list => list.last() else -2)
@@ -510,20 +519,20 @@ test "a pass keeps apart sequences that follow each other, even those of one ite
   expect results == [912, 834, 756, 67, 58]
 }
 
-fn hash_entries(step: Step<32, u8>, edit hashes: [u32; 32]) {
-  for lane in 0..32 { hashes[lane] = (hashes[lane] ^ step.batch[lane]) *% 16777619 }
+fn hash_entries<n>(step: Step<n, u8>, edit hashes: [u32; n]) {
+  for lane in 0..n { hashes[lane] = (hashes[lane] ^ step.batch[lane]) *% 16777619 }
 }
 
 test "one pass's results can be the next one's starting values" {
   heads: List<[u8]> = ["", "", "foo", "foo"]
   tails: List<[u8]> = ["a", "", "bar", ""]
   texts: List<[u8]> = ["a", "", "foobar", "foo"]
-  begun = Plan<32>.new(heads).pass(heads, u32(2166136261), hash_entries)
+  begun = Plan<32>.new(heads).pass(heads, u32(2166136261), hash_entries<32>)
   expect begun == [2166136261, 2166136261, 2851307223, 2851307223]
 
-  finished = Plan<32>.new(tails).pass_from_each(tails, begun, hash_entries)
+  finished = Plan<32>.new(tails).pass_from_each(tails, begun, hash_entries<32>)
   expect finished == [3826002220, 2166136261, 3214735720, 2851307223]
-  expect Plan<32>.new(texts).pass(texts, u32(2166136261), hash_entries) == finished
+  expect Plan<32>.new(texts).pass(texts, u32(2166136261), hash_entries<32>) == finished
 }
 
 test "with no items, a pass never calculates, and gives back the starting values" {
@@ -730,4 +739,112 @@ test "an empty sequence has its starting value even when the pass stops" {
 
 test "a result that equals its starting value isn't mistaken for none" {
   expect totals_until([[0], [0], [0]], 0, stop_at: 0) == [0, 0, none]
+}
+
+test "a result that is itself none isn't mistaken for having none" {
+  sequences: List<[Int]> = [[5], [0], [6], []]
+  initial: Int? = none
+  entries = Plan<2>.new(sequences).pass_until(sequences, initial, (step, edit found) => {
+    for lane in 0..2 {
+      if step.batch[lane] > 0 { found[lane] = step.batch[lane] }
+    }
+
+    :stop
+  })
+
+  expect entries == [some(some(5)), some(none), none, some(none)]
+}
+
+test "a search stops at the first key that has a hash" {
+  keys: List<[u8]> = ["a", "bar", "b", "foo"]
+  var calls = 0
+  hashes = Plan<2>.new(keys).pass_until(keys, u32(2166136261), (step, edit running) => {
+    calls += 1
+    hash_entries(step, edit running)
+    for lane in 0..2 {
+      if has_lane(step.ends, lane) and running[lane] == 2851307223 { return :stop }
+    }
+
+    :go_on
+  })
+
+  expect calls == 3 and hashes == [none, 1991736602, none, 2851307223]
+}
+
+test "with no items, a calculation that would stop at once is never called" {
+  initials = [4, 5, 6].first_items(each(0, 3))
+  sequences = List<[u8]>.filled(initials.size, "")
+  plan = Plan<2>.new(sequences)
+  var calls = 0
+  entries = plan.pass_from_each_until(sequences, initials, (_, edit _) => {
+    calls += 1
+    :stop
+  })
+
+  expect calls == 0 and entries == initials.map(initial => some(initial))
+}
+
+fn see_until_step_1(step: Step<2, Int>, edit _running: [Int; 2]) -> Flow {
+  Witness.see()
+  stop_if(step.number == 1)
+}
+
+test "a misfit is refused even if the pass would stop before it" with Witness = FakeWitness {} {
+  sim.allow_panics(2)
+  plan = Plan<2>.new(the_five())
+  misfits: List<[Int]> = [[1, 2], [3, 4], [5, 6], [7], [8, 9]]
+  expect tasks.isolated(
+    () => plan.pass_until(misfits, 0, see_until_step_1)
+  ) fails tasks.StopReport { .. }
+  expect tasks.isolated(
+    () => plan.pass_from_each_until(misfits, [9, 8, 7, 6, 5], see_until_step_1)
+  ) fails tasks.StopReport { .. }
+  expect Witness.see never called
+}
+
+test "a pass that would stop refuses too few or too many starting values"
+    with Witness = FakeWitness {} {
+  sim.allow_panics(1)
+  five = the_five()
+  initials = List.filled(each(0, 1, 4, 6), 0)
+  expect tasks.isolated(
+    () => Plan<2>.new(five).pass_from_each_until(five, initials, see_until_step_1)
+  ) fails tasks.StopReport { .. }
+  expect Witness.see never called
+}
+
+// Each lane also reads the next, so the results depend on the padding and on the unused lanes.
+fn mix_lanes<n>(step: Step<n, Int>, edit running: [Int; n]) {
+  for lane in 0..n {
+    running[lane] = running[lane] *% 31 +% running[(lane + 1) % n] +% step.batch[lane]
+  }
+}
+
+fn mix_and_go_on<n>(step: Step<n, Int>, edit running: [Int; n]) -> Flow {
+  mix_lanes(step, edit running)
+  :go_on
+}
+
+test "a calculation that never says stop gets what a pass gives, even if it mixes the lanes" (
+  lists: List<List<Int>>,
+  initial: Int,
+  padding: Int,
+) {
+  sequences = lists.map(list => list[..])
+  plan = Plan<5>.new(sequences)
+  expect plan.pass_until(sequences, initial, padding, mix_and_go_on<5>)
+    == plan.pass(sequences, initial, padding, mix_lanes<5>).map(value => some(value))
+
+  initials = List.filled_by(lists.size, i => initial +% i)
+  expect plan.pass_from_each_until(sequences, initials, padding, mix_and_go_on<5>)
+    == plan.pass_from_each(sequences, initials, padding, mix_lanes<5>).map(value => some(value))
+}
+
+test "a pass that stops early doesn't weave the rest" {
+  long = List.filled(200_000, u8(7))
+  sequences: List<[u8]> = [long[..], "a"]
+  plan = Plan<64>.new(sequences)
+  limits = tasks.Limits { cpu: :total(50ms) }
+  expect tasks.isolated(limits: limits, () => plan.pass_until(sequences, 0, (_, edit _) => :stop))
+    == [none, 0]
 }
