@@ -1,15 +1,19 @@
 // Hashes one set of keys in one way, as in `hashing usual pass`, so that the process's peak memory
 // is that way's. It prints a digest of the hashes, the peak in MB, and the best time in ms.
 import loom { Plan, has_lane }
+import masks
 import random
 import unix
 
-const lanes = 32
+pub const lanes = 32
 const rounds = 3
 
 // The constants of the 32-bit FNV-1a hash.
 const basis: u32 = 0x811c_9dc5
 const prime: u32 = 0x0100_0193
+
+// None of the keys has this hash, so a search for it goes through them all.
+const absent_hash: u32 = 1
 
 // One key of `giant` bytes, and `count` whose lengths are drawn evenly from 0 to `longest`.
 table Keys | giant: Int | count: Int | longest: Int {
@@ -18,11 +22,11 @@ table Keys | giant: Int | count: Int | longest: Int {
   lopsided | 20_000_000 | 100_000    | 300
 }
 
-type Way = plain | plan_only | by_hand | walk | pass
+type Way = plain | plan_only | by_hand | walk | pass | pass_until | search
 
 inline fn mixed(hash: u32, byte: u8) -> u32 { (hash ^ byte) *% prime }
 
-fn one_by_one(keys: [[u8]]) -> List<u32> {
+pub fn one_by_one(keys: [[u8]]) -> List<u32> {
   keys.map(key => {
     var hash = basis
     for byte in key { hash = mixed(hash, byte) }
@@ -33,6 +37,21 @@ fn one_by_one(keys: [[u8]]) -> List<u32> {
 fn by_pass(plan: Plan<lanes>, keys: [[u8]]) -> List<u32> {
   plan.pass(keys, basis, (step, edit hashes) => {
     for lane in 0..lanes { hashes[lane] = mixed(hashes[lane], step.batch[lane]) }
+  })
+}
+
+pub fn until_step(plan: Plan<lanes>, keys: [[u8]], last: Size) -> List<u32?> {
+  plan.pass_until(keys, basis, (step, edit hashes) => {
+    for lane in 0..lanes { hashes[lane] = mixed(hashes[lane], step.batch[lane]) }
+    if step.number == last { :stop } else { :go_on }
+  })
+}
+
+fn until_found(plan: Plan<lanes>, keys: [[u8]], wanted: u32) -> List<u32?> {
+  plan.pass_until(keys, basis, (step, edit hashes) => {
+    for lane in 0..lanes { hashes[lane] = mixed(hashes[lane], step.batch[lane]) }
+    matching = masks.bitmask_x32(lane => hashes[lane] == wanted)
+    if (matching & step.ends) != 0 { :stop } else { :go_on }
   })
 }
 
@@ -65,20 +84,31 @@ simd fn hashes_of_lanes(plan: Plan<lanes>, keys: [[u8]]) -> List<u32> {
   hashes[..].list()
 }
 
-// Returns the hashes, and the time that they took after planning.
-fn timed(way: Way, keys: [[u8]]) -> (List<u32>, Duration) {
-  if way is :plain { return best_of_rounds(() => one_by_one(keys)) }
+// Returns a digest of the hashes, and the time that they took after planning.
+fn timed(way: Way, keys: [[u8]]) -> (u32, Duration) {
+  if way is :plain { return digested(() => one_by_one(keys), hash => hash) }
   plan = Plan<lanes>.new(keys)
-  best_of_rounds(() => match way {
-    :by_hand => by_hand(plan, keys)
-    :walk => hashes_of_lanes(plan, keys)
-    :pass => by_pass(plan, keys)
-    else => [u32(plan.steps)]
-  })
+  match way {
+    :by_hand => digested(() => by_hand(plan, keys), hash => hash)
+    :walk => digested(() => hashes_of_lanes(plan, keys), hash => hash)
+    :pass => digested(() => by_pass(plan, keys), hash => hash)
+    :pass_until => digested(() => until_step(plan, keys, plan.steps), finished)
+    :search => digested(() => until_found(plan, keys, absent_hash), finished)
+    else => digested(() => List.filled(1, u32(plan.steps)), hash => hash)
+  }
 }
 
-fn best_of_rounds(work: fn() -> List<u32>) -> (List<u32>, Duration) {
-  var hashes = List<u32>(), times = List<Duration>()
+fn finished(entry: u32?) -> u32 { entry else panic("the pass never stops") }
+
+fn digested<Entry: Plain>(work: fn() -> List<Entry>, hash_of: fn(Entry) -> u32) -> (u32, Duration) {
+  (entries, time) = best_of_rounds(work)
+  var digest = basis
+  for entry in entries { digest = (digest ^ hash_of(entry)) *% prime }
+  (digest, time)
+}
+
+pub fn best_of_rounds<Entry: Plain>(work: fn() -> List<Entry>) -> (List<Entry>, Duration) {
+  var hashes = List<Entry>(), times = List<Duration>()
   for _ in 0..rounds {
     hashes = []  // The last round's memory is free again before the next begins.
     start = Clock.monotonic()
@@ -112,9 +142,7 @@ fn main() {
 
   keys.push(bytes[at..])
 
-  (hashes, time) = timed(way, keys)
-  var digest = basis
-  for hash in hashes { digest = (digest ^ hash) *% prime }
+  (digest, time) = timed(way, keys)
   :ok(_, _, peak) = Process.resource_usage() else panic("the system reports its peak memory")
   Console.print("{digest.hex(8)} {peak / 1_000_000} {time.ms()}")
 }

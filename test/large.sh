@@ -9,6 +9,8 @@ stet build bench/main.stet --no-avx512 -o tmp/large
 tmp/large
 stet build bench/totals.stet -o tmp/large
 tmp/large
+stet build bench/stopping.stet -o tmp/large
+tmp/large
 for vectors in "" --no-avx512; do
   stet build bench/uneven.stet $vectors -o tmp/large
   tmp/large

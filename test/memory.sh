@@ -1,6 +1,6 @@
 #!/bin/sh
-# Checks that a pass over large inputs agrees with a plain loop, and that it and a walk peak within
-# 20 MB of a run that only makes the same keys and their plan.
+# Checks that each kind of pass agrees with a plain loop on large inputs, and that they and a walk
+# peak within 20 MB of a run that only makes the same keys and their plan.
 set -e
 mkdir -p tmp
 stet build bench/hashing.stet -o tmp/memory
@@ -19,7 +19,9 @@ for keys in lopsided usual; do
   limit=$((peak + 20))
   measure $keys walk
   [ "$peak" -lt $limit ]
-  measure $keys pass
-  [ "$peak" -lt $limit ]
-  [ "$digest" = "$expected" ]
+  for way in pass pass_until search; do
+    measure $keys $way
+    [ "$peak" -lt $limit ]
+    [ "$digest" = "$expected" ]
+  done
 done
