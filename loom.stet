@@ -187,7 +187,15 @@ pub fn Plan.pass_from_each<n, T: Addable, R: Plain>(
   prove every index, sequence in sequences {
     passing.is_own(values[index], (old initials)[index], sequence, calls)
   } by {
-    passing.result_is_own(values, old initials, calls, sequences, @schedule, padding, index)
+    passing.result_is_own(
+      values[index],
+      (old initials)[index],
+      calls,
+      sequences,
+      @schedule,
+      padding,
+      index,
+    )
   }
 
   values
@@ -204,6 +212,13 @@ pub fn Plan.pass_until<n, T: Addable, R: Plain>(
   calculate: fn(Step<n, T>, edit [R; n]) -> Flow,
 ) -> List<R?> {
   require 1 <= n <= max_lanes
+  claim never panics except [refuse_misfit]
+  claim lengths_of(sequences) == @lengths()
+  claim any passing.pass_until<n, T, R>(_, _, _) returned (_, calls) {
+    passing.obey_flow(calls, @steps)
+      and passing.follow_walk(calls, sequences, @schedule, padding)
+      and passing.are_entries(result, sequences.map(_ => initial), calls, @schedule)
+  }
 
   passing.pass_until(@walk(sequences, padding), :for_all(initial), calculate).0
 }
@@ -218,8 +233,36 @@ pub fn Plan.pass_from_each_until<n, T: Addable, R: Plain>(
   calculate: fn(Step<n, T>, edit [R; n]) -> Flow,
 ) -> List<R?> {
   require 1 <= n <= max_lanes, initials.size == sequences.size
+  claim never panics except [refuse_misfit]
+  claim lengths_of(sequences) == @lengths()
+  claim any passing.pass_until<n, T, R>(_, _, _) returned (_, calls) {
+    passing.obey_flow(calls, @steps)
+      and passing.follow_walk(calls, sequences, @schedule, padding)
+      and passing.are_entries(result, initials, calls, @schedule)
+  }
 
-  passing.pass_until(@walk(sequences, padding), :for_each(initials), calculate).0
+  // A calculation that never says stop gets all that `pass_from_each` claims.
+  claim any passing.pass_until<n, T, R>(_, _, _) returned (_, calls) {
+    (any call in calls { call.flow is :stop })
+      or (calls.size == @steps and passing.are_all_results(result, initials, calls, @schedule))
+  }
+
+  // A stop never passes off a half-finished value, or padding's, as a result.
+  claim any passing.pass_until<n, T, R>(_, _, _) returned (_, calls) {
+    every index, sequence in sequences {
+      passing.is_own_or_none(result[index], initials[index], sequence, calls)
+    }
+  }
+
+  (entries, calls) = passing.pass_until(@walk(sequences, padding), :for_each(initials), calculate)
+  proof passing.entries_are_results(entries, initials, calls, @schedule)
+  prove every index, sequence in sequences {
+    passing.is_own_or_none(entries[index], initials[index], sequence, calls)
+  } by {
+    passing.entry_is_own(entries, initials, calls, sequences, @schedule, padding, index)
+  }
+
+  entries
 }
 
 fn refuse_misfit(is_fitting: ProofOnly<Bool>) -> never {

@@ -95,16 +95,43 @@ spec fn agrees<n, T: Plain>(
     }
 }
 
-// A pass is proved for the calculations that it's given. This one stands for all of them, since the
-// script can have it leave any values at each step.
-fn pass_by_script<n, T: Addable, R: Plain>(sequences: [[T]], padding: T, initial: R, script: [R]) {
+// A pass is proved for the calculations that it's given. These stand for all of them, since the
+// script can have them leave any values at each step, and stop at any step or at none.
+fn pass_by_script<n, T: Addable, R: Plain>(
+  sequences: [[T]],
+  padding: T,
+  initial: R,
+  initials: [R],
+  script: [R],
+  last: Int,
+) {
   require 1 <= n <= loom.max_lanes
 
-  _ = Plan<n>.new(sequences).pass(sequences, initial, padding, (step, edit running) => {
-    for lane in 0..n {
-      running[lane] = script.get(step.number * n + lane) else running[lane]
-    }
+  plan = Plan<n>.new(sequences)
+  _ = plan.pass(sequences, initial, padding, (step, edit running) => {
+    _ = follow(script, last, step, edit running)
   })
+
+  _ = plan.pass_until(sequences, initial, padding, (step, edit running) => {
+    follow(script, last, step, edit running)
+  })
+
+  _ = plan.pass_from_each_until(sequences, initials, padding, (step, edit running) => {
+    follow(script, last, step, edit running)
+  })
+}
+
+fn follow<n, T: Plain, R: Plain>(
+  script: [R],
+  last: Int,
+  step: Step<n, T>,
+  edit running: [R; n],
+) -> loom.Flow {
+  for lane in 0..n {
+    running[lane] = script.get(step.number * n + lane) else running[lane]
+  }
+
+  if step.number == last { :stop } else { :go_on }
 }
 
 // Results that are wider than their items come back to their own sequences too.
@@ -131,7 +158,7 @@ fn widen<n>(bytes: [u8; n]) -> [u32; n] {
   words
 }
 
-fn call_everything<n, T: Addable>(sequences: [[T]], item: T) {
+fn call_everything<n, T: Addable>(sequences: [[T]], item: T, last: Int) {
   require 1 <= n <= loom.max_lanes
 
   _ = round_trip<n, T>(sequences, item)
@@ -140,21 +167,27 @@ fn call_everything<n, T: Addable>(sequences: [[T]], item: T) {
   _ = (plan.fits(sequences), plan.fullness(), plan.placements().list())
   for step in 0..plan.steps { _ = (masks_at(plan, step), ends_at(plan, step)) }
   _ = walk_and_weave(plan, sequences, item)
-  pass_by_script<n, T, T>(sequences, item, item, sequences[0])
+  pass_by_script<n, T, T>(sequences, item, item, sequences[1], sequences[0], last)
 }
 
 // Generic code is proved for the types and sizes that it's called with. README.md lists these.
-pub fn call_with_each_shape(bytes: [[u8]], shorts: [[u16]], words: [[u32]], numbers: [[Int]]) {
-  call_everything<32, u8>(bytes, 0)
-  call_everything<64, u8>(bytes, 0)
-  call_everything<16, u32>(words, 0)
-  call_everything<1, Int>(numbers, 0)
-  call_everything<4, Int>(numbers, 0)
-  call_everything<17, Int>(numbers, 0)
-  pass_by_script<12, u16, u16>(shorts, 0, 0, shorts[0])
+pub fn call_with_each_shape(
+  bytes: [[u8]],
+  shorts: [[u16]],
+  words: [[u32]],
+  numbers: [[Int]],
+  last: Int,
+) {
+  call_everything<32, u8>(bytes, 0, last)
+  call_everything<64, u8>(bytes, 0, last)
+  call_everything<16, u32>(words, 0, last)
+  call_everything<1, Int>(numbers, 0, last)
+  call_everything<4, Int>(numbers, 0, last)
+  call_everything<17, Int>(numbers, 0, last)
+  pass_by_script<12, u16, u16>(shorts, 0, 0, shorts[1], shorts[0], last)
 
   // Most callers want 32-bit results from bytes.
-  pass_by_script<32, u8, u32>(bytes, 0, 0, words[0])
-  pass_by_script<64, u8, u32>(bytes, 0, 0, words[0])
+  pass_by_script<32, u8, u32>(bytes, 0, 0, words[1], words[0], last)
+  pass_by_script<64, u8, u32>(bytes, 0, 0, words[1], words[0], last)
   _ = (widened<32>(bytes), widened<64>(bytes))
 }

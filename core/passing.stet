@@ -12,9 +12,10 @@ import ./weaving
 // What a calculation says at the end of a call.
 pub type Flow = go_on | stop
 
+// The starting values, which needn't be listed if they're all the same.
 pub type Initials<R: Plain> = for_all(R) | for_each([R])
 
-inline fn Initials.at(self, sequence: Size) -> R {
+inline fn Initials.at(self, sequence: Int) -> R {
   match self {
     :for_all(initial) => initial
     :for_each(initials) => initials[sequence]
@@ -92,7 +93,17 @@ pub spec fn is_followed<n, T: Plain, R: Plain>(
   }
 }
 
-// Each sequence's value went from its own starting value, through its own items, to its own result.
+// A sequence's value went from its own starting value, through its own items, to this result.
+spec fn is_result<n, T: Plain, R: Plain>(
+  value: R,
+  initial: R,
+  span: Span,
+  calls: [Call<n, T, R>],
+) -> Bool {
+  is_followed(span, initial, calls)
+    and is_carried(value, span.start + span.length, span, initial, calls)
+}
+
 pub spec fn are_results<n, T: Plain, R: Plain>(
   results: [R],
   initials: [R],
@@ -100,9 +111,7 @@ pub spec fn are_results<n, T: Plain, R: Plain>(
   schedule: Schedule<n>,
 ) -> Bool {
   results.size == initials.size and every sequence, initial in initials {
-    span = schedule.span_of(sequence)
-    is_followed(span, initial, calls)
-      and is_carried(results[sequence], span.start + span.length, span, initial, calls)
+    is_result(results[sequence], initial, schedule.span_of(sequence), calls)
   }
 }
 
@@ -113,6 +122,36 @@ pub spec fn left_at_end<n, T: Plain, R: Plain>(span: Span, calls: [Call<n, T, R>
     some(calls[last].left[span.lane])
   } else {
     none
+  }
+}
+
+// Each sequence's value went from its own starting value through those of its items that were
+// reached. Its entry is the value at its last item, or none if that wasn't reached.
+pub spec fn are_entries<n, T: Plain, R: Plain>(
+  entries: [R?],
+  initials: [R],
+  calls: [Call<n, T, R>],
+  schedule: Schedule<n>,
+) -> Bool {
+  entries.size == initials.size and every sequence, initial in initials {
+    span = schedule.span_of(sequence)
+    is_followed(span, initial, calls)
+      and identical(
+        entries[sequence],
+        if span.length == 0 { some(initial) } else { left_at_end(span, calls) },
+      )
+  }
+}
+
+// No entry is none, and they hold what a pass that can't stop claims of its results.
+pub spec fn are_all_results<n, T: Plain, R: Plain>(
+  entries: [R?],
+  initials: [R],
+  calls: [Call<n, T, R>],
+  schedule: Schedule<n>,
+) -> Bool {
+  entries.size == initials.size and every sequence, entry in entries {
+    entry is some(value) and is_result(value, initials[sequence], schedule.span_of(sequence), calls)
   }
 }
 
@@ -154,6 +193,19 @@ pub spec fn is_own<n, T: Plain, R: Plain>(
   is_at_start(initial, sequence[0], calls) and is_at_end(value, sequence[sequence.size - 1], calls)
 }
 
+pub spec fn is_own_or_none<n, T: Plain, R: Plain>(
+  entry: R?,
+  initial: R,
+  sequence: [T],
+  calls: [Call<n, T, R>],
+) -> Bool {
+  if entry is some(value) {
+    is_own(value, initial, sequence, calls)
+  } else {
+    not sequence.is_empty()
+  }
+}
+
 // Replaces each sequence's starting value with its result, and returns the calls that it made.
 pub fn pass<n, T: Plain, R: Plain>(
   take walk: Walk<n, T>,
@@ -166,18 +218,9 @@ pub fn pass<n, T: Plain, R: Plain>(
     and follow_walk(result, old walk.sequences, old walk.schedule, old walk.padding)
   claim are_results(values, old values, result, old walk.schedule)
 
+  proof spans_are_within(walk.schedule)
   initials: ProofOnly<List<R>> = proof_only(values)
-  run(
-    walk,
-    edit values,
-    initials,
-    (_, own) => own,
-    left => left,
-    (step, edit running) => {
-      calculate(step, edit running)
-      :go_on
-    },
-  )
+  run(walk, edit values, initials, (_, own) => own, left => left, calculate, _ => :go_on)
 }
 
 // Returns each sequence's result, or none if the calculation stopped before its last item, and the
@@ -189,6 +232,10 @@ pub fn pass_until<n, T: Plain, R: Plain>(
 ) -> (List<R?>, ProofOnly<List<Call<n, T, R>>>) {
   require 1 <= n <= max_lanes, walk.position == 0
   require if initials is :for_each(own) { own.size == walk.sequences.size }
+  claim never panics
+  claim obey_flow(result.1, old walk.schedule.lanes.steps)
+    and follow_walk(result.1, old walk.sequences, old walk.schedule, old walk.padding)
+  claim are_entries(result.0, initials.list(old walk.sequences.size), result.1, old walk.schedule)
 
   // An empty sequence needs no step, so it has its result already.
   lengths = walk.schedule.sorted.short_lengths
@@ -203,6 +250,7 @@ pub fn pass_until<n, T: Plain, R: Plain>(
     (sequence, _) => initials.at(sequence),
     left => some(left),
     calculate,
+    flow => flow,
   )
 
   (entries, calls)
@@ -210,27 +258,30 @@ pub fn pass_until<n, T: Plain, R: Plain>(
 
 // Stores the result of each sequence whose last item it reaches, leaves the other entries alone,
 // and returns the calls that it made. `initial_of` gets a sequence's index and its entry, so that
-// one list can hold both the starting values and the results.
+// one list can hold both the starting values and the results. As a Size, that index would cost a
+// guard for each sequence. `flow_of` says whether the calculation's answer means stop.
 //
 // It goes from one start to the next, and doesn't test the masks, so that the steps between them
 // do nothing but calculate. A result is taken when its lane is needed again, or reaches its load.
 // So after a stop it goes on taking results, and returns when it would need another step.
-simd fn run<n, T: Plain, R: Plain, Entry: Plain>(
+simd fn run<n, T: Plain, R: Plain, Entry: Plain, Answer: Plain>(
   take walk: Walk<n, T>,
   edit entries: [Entry],
   initials: ProofOnly<List<R>>,
-  initial_of: pure fn(Size, Entry) -> R,
+  initial_of: pure fn(Int, Entry) -> R,
   entry_of: pure fn(R) -> Entry,
-  calculate: fn(Step<n, T>, edit [R; n]) -> Flow,
+  calculate: fn(Step<n, T>, edit [R; n]) -> Answer,
+  flow_of: pure fn(Answer) -> Flow,
 ) -> ProofOnly<List<Call<n, T, R>>> {
   require 1 <= n <= max_lanes, walk.position == 0, entries.size == walk.sequences.size
   proved require initials.size == entries.size and every sequence, entry in entries {
     identical(initial_of(sequence, entry), initials[sequence])
   }
 
-  claim never panics
   claim obey_flow(result, old walk.schedule.lanes.steps)
     and follow_walk(result, old walk.sequences, old walk.schedule, old walk.padding)
+  claim result.size == old walk.schedule.lanes.steps
+    or any answer: Answer { flow_of(answer) is :stop }
   claim every sequence, initial in initials {
     is_followed((old walk.schedule).span_of(sequence), initial, result)
   }
@@ -251,7 +302,12 @@ simd fn run<n, T: Plain, R: Plain, Entry: Plain>(
   proof beginning(state, initials, schedule)
   for index, group in schedule.groups {
     invariant is_over(walk, sequences, schedule, padding) and walk.position == calls.size
-    invariant follow_walk(calls, sequences, schedule, padding)
+    invariant follow_walk(calls, sequences, schedule, padding) and end_with(calls, flow)
+    invariant flow is :go_on or any answer: Answer { flow_of(answer) is :stop }
+    invariant state.results.size == entries.size and every k, left in state.results {
+      identical(entries[k], if left is some(value) { entry_of(value) } else { (old entries)[k] })
+    }
+
     invariant state.has(calls, running, owners) and is_under_way(state, initials, schedule)
     invariant are_loads_at(state.ends, turn, schedule)
     invariant every k in 0..index {
@@ -266,7 +322,12 @@ simd fn run<n, T: Plain, R: Plain, Entry: Plain>(
     (first, origin) = (group.section * schedule.sorted.section_size, group.origin())
     for i in turn - group.first_spot..spots.size {
       invariant is_over(walk, sequences, schedule, padding) and walk.position == calls.size
-      invariant follow_walk(calls, sequences, schedule, padding)
+      invariant follow_walk(calls, sequences, schedule, padding) and end_with(calls, flow)
+      invariant flow is :go_on or any answer: Answer { flow_of(answer) is :stop }
+      invariant state.results.size == entries.size and every k, left in state.results {
+        identical(entries[k], if left is some(value) { entry_of(value) } else { (old entries)[k] })
+      }
+
       invariant state.has(calls, running, owners) and is_under_way(state, initials, schedule)
       invariant are_loads_at(state.ends, group.first_spot + i, schedule)
 
@@ -277,12 +338,16 @@ simd fn run<n, T: Plain, R: Plain, Entry: Plain>(
 
       // Even a call with no steps would load the running values, and wait for the last one set.
       if start > walk.position {
-        calculate_until(start, edit walk, edit running, edit flow, edit calls, calculate)
+        calculate_until(start, edit walk, edit running, edit flow, edit calls, calculate, flow_of)
         proof calculating(state, initials, schedule, calls, running)
         spec state = State { ..state, calls, running }
-        if start > walk.position { return calls }
+        if start > walk.position {
+          proof finishing(state, initials, schedule)
+          return calls
+        }
       }
 
+      proof is_waiting(state, initials, schedule, sequence)
       if start > 0 { entries[owners[lane]] = entry_of(running[lane]) }
       (running[lane], owners[lane]) = (initial_of(sequence, entries[sequence]), sequence)
       spec next = State {
@@ -305,7 +370,12 @@ simd fn run<n, T: Plain, R: Plain, Entry: Plain>(
   by_load = loads.sorted_indexes((a, b) => a < b)
   for done, lane in by_load {
     invariant is_over(walk, sequences, schedule, padding) and walk.position == calls.size
-    invariant follow_walk(calls, sequences, schedule, padding)
+    invariant follow_walk(calls, sequences, schedule, padding) and end_with(calls, flow)
+    invariant flow is :go_on or any answer: Answer { flow_of(answer) is :stop }
+    invariant state.results.size == entries.size and every k, left in state.results {
+      identical(entries[k], if left is some(value) { entry_of(value) } else { (old entries)[k] })
+    }
+
     invariant state.has(calls, running, owners) and is_under_way(state, initials, schedule)
     invariant state.ends.size == n and every k, other in by_load {
       if k < done {
@@ -316,10 +386,10 @@ simd fn run<n, T: Plain, R: Plain, Entry: Plain>(
     }
 
     proof lane_is_ready(state, initials, schedule, lane)
-    calculate_until(loads[lane], edit walk, edit running, edit flow, edit calls, calculate)
+    calculate_until(loads[lane], edit walk, edit running, edit flow, edit calls, calculate, flow_of)
     proof calculating(state, initials, schedule, calls, running)
     spec state = State { ..state, calls, running }
-    if loads[lane] > walk.position { return calls }
+    if loads[lane] > walk.position { break }
 
     if loads[lane] > 0 { entries[owners[lane]] = entry_of(running[lane]) }
     spec next = State {
@@ -338,24 +408,30 @@ simd fn run<n, T: Plain, R: Plain, Entry: Plain>(
 
 // Calculates each step before `end`, unless the calculation has said stop.
 // This is the only place that calls the calculation, so that `calls` has every call.
-inline fn calculate_until<n, T: Plain, R: Plain>(
+inline fn calculate_until<n, T: Plain, R: Plain, Answer: Plain>(
   end: Size,
   edit walk: Walk<n, T>,
   edit running: [R; n],
   edit flow: Flow,
   edit calls: ProofOnly<List<Call<n, T, R>>>,
-  calculate: fn(Step<n, T>, edit [R; n]) -> Flow,
+  calculate: fn(Step<n, T>, edit [R; n]) -> Answer,
+  flow_of: pure fn(Answer) -> Flow,
 ) {
   proved require calls.size == walk.position and walk.position <= end <= walk.schedule.lanes.steps
   proved require follow_walk(calls, walk.sequences, walk.schedule, walk.padding)
+  proved require end_with(calls, flow)
+  proved require flow is :go_on or any answer: Answer { flow_of(answer) is :stop }
   claim never panics
   claim is_over(walk, old walk.sequences, old walk.schedule, old walk.padding)
-  claim walk.position == end and calls.size == end
+  claim walk.position == calls.size and walk.position <= end
+  claim end_with(calls, flow) and (flow is :stop or walk.position == end)
+  claim flow is :go_on or any answer: Answer { flow_of(answer) is :stop }
   claim follow_walk(calls, walk.sequences, walk.schedule, walk.padding)
   claim carry_on(calls, running, old calls, old running)
 
   while flow is :go_on and walk.position < end {
-    invariant walk.position == calls.size and walk.position <= end
+    invariant walk.position == calls.size and walk.position <= end and end_with(calls, flow)
+    invariant flow is :go_on or any answer: Answer { flow_of(answer) is :stop }
     invariant follow_walk(calls, walk.sequences, walk.schedule, walk.padding)
 
     // Each call finds what the one before it left.
@@ -366,11 +442,11 @@ inline fn calculate_until<n, T: Plain, R: Plain>(
     if walk.position >= walk.end { walk.refill() }
     woven_end = min(end, walk.end)
     for number in walk.position..woven_end {
-      invariant walk.position == number and woven_end <= walk.end
+      invariant walk.position == number and woven_end <= walk.end and flow is :go_on
 
       step = walk.next_in_buffer()
       spec found = running
-      flow = calculate(step, edit running)
+      flow = flow_of(calculate(step, edit running))
       calls = proof_only(calls + [Call { step, found, left: running, flow }])
       if flow is :stop { return }
     }

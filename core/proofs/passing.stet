@@ -197,6 +197,23 @@ proof fn lane_is_ready<n, T: Plain, R: Plain>(
   claim if 0 < state.ends[lane] <= schedule.lanes.steps { state.owners[lane] < initials.size }
 }
 
+proof fn is_waiting<n, T: Plain, R: Plain>(
+  state: State<n, T, R>,
+  initials: [R],
+  schedule: Schedule<n>,
+  sequence: Int,
+) {
+  spec span = schedule.span_of(sequence)
+
+  require is_under_way(state, initials, schedule), 0 <= sequence < initials.size
+  require 0 <= span.lane < n, state.ends.get(span.lane) == span.start
+
+  claim state.results[sequence] is none
+    and (span.start == 0
+      or span.start > schedule.lanes.steps
+      or state.owners[span.lane] != sequence)
+}
+
 proof fn calculating<n, T: Plain, R: Plain>(
   state: State<n, T, R>,
   initials: [R],
@@ -302,19 +319,43 @@ proof fn finishing<n, T: Plain, R: Plain>(
   }
 }
 
-pub proof fn result_is_own<n, T: Plain, R: Plain>(
-  results: [R],
+proof fn spans_are_within<n>(schedule: Schedule<n>) {
+  claim every sequence, length in schedule.sorted.lengths {
+    span = schedule.span_of(sequence)
+    span.length == length and 0 <= span.start <= span.start + span.length <= schedule.lanes.steps
+  } by {
+    placing.span_is_within_lane(schedule, sequence)
+  }
+}
+
+pub proof fn entries_are_results<n, T: Plain, R: Plain>(
+  entries: [R?],
   initials: [R],
+  calls: [Call<n, T, R>],
+  schedule: Schedule<n>,
+) {
+  require are_entries(entries, initials, calls, schedule),
+    initials.size == schedule.sorted.lengths.size
+  claim if calls.size == schedule.lanes.steps {
+    are_all_results(entries, initials, calls, schedule)
+  }
+
+  spans_are_within(schedule)
+}
+
+pub proof fn result_is_own<n, T: Plain, R: Plain>(
+  value: R,
+  initial: R,
   calls: [Call<n, T, R>],
   sequences: [[T]],
   schedule: Schedule<n>,
   padding: T,
   index: Int,
 ) {
-  require rules.lengths_of(sequences) == schedule.sorted.lengths, initials.size == sequences.size
-  require calls.size == schedule.lanes.steps, follow_walk(calls, sequences, schedule, padding)
-  require are_results(results, initials, calls, schedule), 0 <= index < sequences.size
-  claim is_own(results[index], initials[index], sequences[index], calls)
+  require rules.lengths_of(sequences) == schedule.sorted.lengths, 0 <= index < sequences.size
+  require follow_walk(calls, sequences, schedule, padding)
+  require is_result(value, initial, schedule.span_of(index), calls)
+  claim is_own(value, initial, sequences[index], calls)
 
   (span, sequence) = (schedule.span_of(index), sequences[index])
   placing.span_is_within_lane(schedule, index)
@@ -322,6 +363,26 @@ pub proof fn result_is_own<n, T: Plain, R: Plain>(
     last = sequence.size - 1
     step_has_item(calls[span.start].step, sequences, schedule, padding, index, 0)
     step_has_item(calls[span.start + last].step, sequences, schedule, padding, index, last)
+  }
+}
+
+pub proof fn entry_is_own<n, T: Plain, R: Plain>(
+  entries: [R?],
+  initials: [R],
+  calls: [Call<n, T, R>],
+  sequences: [[T]],
+  schedule: Schedule<n>,
+  padding: T,
+  index: Int,
+) {
+  require rules.lengths_of(sequences) == schedule.sorted.lengths, 0 <= index < sequences.size
+  require follow_walk(calls, sequences, schedule, padding)
+  require initials.size == sequences.size, are_entries(entries, initials, calls, schedule)
+  claim is_own_or_none(entries[index], initials[index], sequences[index], calls)
+
+  placing.span_is_within_lane(schedule, index)
+  if entries[index] is some(value) {
+    result_is_own(value, initials[index], calls, sequences, schedule, padding, index)
   }
 }
 
