@@ -431,7 +431,6 @@ inline fn calculate_until<n, T: Plain, R: Plain, Answer: Plain>(
 
   while flow is :go_on and walk.position < end {
     invariant walk.position == calls.size and walk.position <= end and end_with(calls, flow)
-    invariant flow is :go_on or any answer: Answer { flow_of(answer) is :stop }
     invariant follow_walk(calls, walk.sequences, walk.schedule, walk.padding)
 
     // Each call finds what the one before it left.

@@ -314,8 +314,6 @@ proof fn finishing<n, T: Plain, R: Plain>(
     span = schedule.span_of(sequence)
     is_followed(span, initial, state.calls)
       and identical(state.results[sequence], left_at_end(span, state.calls))
-  } by {
-    placing.span_is_within_lane(schedule, sequence)
   }
 }
 
