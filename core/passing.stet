@@ -275,7 +275,7 @@ simd fn run<n, T: Plain, R: Plain, Entry: Plain, Answer: Plain>(
 ) -> ProofOnly<List<Call<n, T, R>>> {
   require 1 <= n <= max_lanes, walk.position == 0, entries.size == walk.sequences.size
   proved require initials.size == entries.size and every sequence, entry in entries {
-    identical(initial_of(sequence, entry), initials[sequence])
+    if initial_of(sequence, entry) returns initial { identical(initial, initials[sequence]) }
   }
 
   claim obey_flow(result, old walk.schedule.lanes.steps)
