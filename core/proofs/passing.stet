@@ -128,6 +128,11 @@ proof fn first_piece_is_next<n>(schedule: Schedule<n>, index: Size, turn: Size) 
   } else {
     groups[index].offset == 0 and groups[index].has_turn(turn)
   }
+
+  // Without these steps, an importer's proof fails for some lane counts, such as 8.
+  spans = schedule.lanes.spans
+  prove turn >= spans.size or placing.has_first_piece(groups, turn)  // The first that reaches it.
+  prove index == groups.size or groups[index].has_spans(spans)       // So the turn has a span.
 }
 
 // The next sequence starts as soon as any lane is free.
