@@ -40,6 +40,32 @@ for vector instructions.
 The sequences are slices of bytes or integers, so planning copies none of your items. Make them with
 `lists.map(list => list[..])` or `words.map(word => word.bytes)`.
 
+With `pass_until`, your calculation ends each call with `:go_on` or `:stop`. This search stops at its
+first match:
+
+```stet
+import masks
+import me/loom { Plan }
+
+fn main() {
+  keys: List<[u8]> = ["a", "", "foobar", "foo"]
+  wanted: u32 = 2851307223
+  hashes = Plan<32>.new(keys).pass_until(keys, u32(2166136261), (step, edit running) => {
+    for lane in 0..32 { running[lane] = (running[lane] ^ step.batch[lane]) *% 16777619 }
+    matching = masks.bitmask_x32(lane => running[lane] == wanted)
+    if (matching & step.ends) != 0 { :stop } else { :go_on }
+  })
+
+  // The entries are 3826002220, 2166136261, none and 2851307223.
+  if hashes.find(wanted) is some(key) { Console.print("key {key}") }  // key 3
+}
+```
+
+The call that says stop counts in full, and is the last. You get an entry for each sequence, which
+is its result, or none if the pass didn't reach its last item. An empty sequence needs no step, so it
+always has its starting value, and your calculation never sees it. Sequences start longest first, so
+the first match in a pass needn't be the first in your list.
+
 A walk gives you the same steps. You can stop at any of them, or go through two sets side by side:
 
 ```stet
@@ -92,6 +118,8 @@ For speed, put a loop over a walk or over batches in a `simd fn`, as bench/searc
 | `Plan<n>.new(sequences)` | A plan for 1 to 64 lanes. `steps` is its number of batches, and `loads` the items in each lane. |
 | `plan.pass(sequences, initial, padding, calculate)` | A result for each sequence, from one starting value for all. `calculate` gets a `Step` and edits an `[R; n]`. You can leave out the padding, as for `weave`. |
 | `plan.pass_from_each(sequences, initials, padding, calculate)` | The same, from a starting value for each sequence, such as an earlier pass's results. |
+| `plan.pass_until(sequences, initial, padding, calculate)` | An `R?` for each sequence, from a pass whose calculation returns a `Flow`: `:go_on` or `:stop`. Like a walk, it doesn't weave the rest after a stop. |
+| `plan.pass_from_each_until(sequences, initials, padding, calculate)` | The same, from a starting value for each sequence. |
 | `plan.walk(sequences, padding)` | An iterator of each `Step`, with its `number`, its `batch`, and its masks `starts`, `valid` and `ends`. It weaves about 130,000 slots at a time, as you reach them. |
 | `plan.weave(sequences, padding)` | A `[T; n]` for each step. Padding is 0 unless you choose. Any sequences of the planned lengths will do, which `plan.fits(sequences)` tests. |
 | `plan.starts(step)` | A mask of the lanes in which a sequence begins. Bit k is lane k, and `has_lane(mask, k)` reads it. |
@@ -120,6 +148,11 @@ Beyond the input and the plan, a walk uses up to about 300 KB for bytes and 2 MB
 pass adds one result for each sequence. Where all of the batches would fit in the cache anyway, a
 pass takes about as long as by hand, and up to half as long again for keys of a few bytes: 44
 microseconds against 33 for 100 KB of keys of up to 16 bytes.
+
+A pass that can stop adds one optional result for each sequence, which is 8 bytes for a u32. If it
+never stops, it takes about as long as one that can't, and up to 1.7 times as long for keys of a few
+bytes. Over 64,000 keys of 4,000 bytes, stopping after the first 32 takes under a hundredth of the
+whole time. However early it stops, it still checks every length and makes every entry.
 
 Each row below is 32 MB of items, with lengths drawn evenly from 0 up, on four cores.
 All of these times vary by about a quarter from run to run.
@@ -170,7 +203,11 @@ divided among cores. The claims are in loom.stet, and core/rules.stet defines mo
   finds that sequence's starting value at its first item, and then whatever it left at the item
   before. The result is what it left at the last item, never a neighbor's value or padding's, and an
   empty sequence's is its starting value. Results are in your original order.
-- **Results.** `separate` gives each sequence the results from its own entries, in your original
+- **Stopping.** In a pass that can stop, the same holds for each call that's made. The calls go on
+  until one says stop or the steps run out, and none follows a stop. A sequence has its result just
+  when it's empty or a call had its last item, and otherwise none. If no call says stop, every
+  sequence has its result, by the same rule as in any pass.
+`separate` gives each sequence the results from its own entries, in your original
   order, and an empty sequence an empty result. `last_results` gives the last of each, or `if_empty`.
 - **Fullness.** Its `items` is the sum of your lengths, and its `slots` is steps times lanes.
   `fraction` is their ratio to within rounding. The percentage is rounded down, and is 100 just when
@@ -186,17 +223,20 @@ Where the proofs stop:
   same type. It also covers every call for 32-bit results (u32s) from bytes, in 32 and 64 lanes. To
   prove another, add a line to proved.stet, or put a claim like those in that file on a function of
   your own.
-- A pass is proved for a calculation that can leave any values at each step. Its claims are about a
-  record of the calls, which is written beside the one line that makes them, in core/passing.stet.
+- A pass is proved for a calculation that can leave any values at each step, and stop at any. Its
+  claims are about a record of the calls, which is written beside the one line that makes them, in
+  core/passing.stet.
 - They rely on Stet's compiler and the claims of its standard library, such as those of its sort and
   its parallel loops. They say nothing about time, or running out of memory.
 
 ## What's only tested
 - Writing a `Fullness` out as text, and a placement's `end()`.
 - That a call's time is in proportion to the number of sequences plus the number of slots, and that
-  a walk which stops early doesn't weave the rest.
+  a walk or a pass which stops early doesn't weave the rest.
 - The memory of a walk and a pass, by test/memory.sh, and the speed of a pass, by slow/speed.sh.
 - That a pass's record matches its real calls, and that it makes none before a refusal.
+- That one calculation which never says stop gets equal results from both kinds of pass, even if it
+  reads other lanes. They run the same loop, but no claim compares two runs.
 - Other types and lane counts, and the real vector instructions and threads. The tests compare the
   calls with plain versions on generated inputs, with the work divided in many ways. test/large.sh
   runs millions of sequences through optimized builds, and bench/uneven.stet checks every answer on
@@ -207,6 +247,6 @@ A call panics if the number of lanes isn't from 1 to 64, the sequences have more
 don't fit the plan, there isn't one batch of results for each step or one starting value for each
 sequence, or a step, a lane or an index is out of range. A test shows each of these.
 
-`stet add` reports about 90 unproved guards, since it doesn't use the long proofs. They stay in the
+`stet add` reports about 100 unproved guards, since it doesn't use the long proofs. They stay in the
 compiled code, but those proofs show that they pass for the types and lane counts above. Every loop
 is proved to end.
