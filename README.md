@@ -186,8 +186,8 @@ longer than a lane's fair share leaves the other lanes padded, which `fullness` 
     stet build bench/hashing.stet -o tmp/hashing && STET_CORES=1 tmp/hashing usual pass
 
 ## What's proved
-These hold for any sequences, from what you pass in to what each call returns, however the work is
-divided among cores. The claims are in loom.stet, and core/rules.stet defines most of their words.
+These hold for any sequences, however the work is divided among cores, within the limits listed
+below them. The claims are in loom.stet, and core/rules.stet defines most of their words.
 
 - **Placing.** Each sequence that isn't empty is placed once, longest first, at the end of the lane
   that's least loaded then. Ties go to the earlier sequence and the lower lane. `placements` lists
@@ -203,11 +203,11 @@ divided among cores. The claims are in loom.stet, and core/rules.stet defines mo
   finds that sequence's starting value at its first item, and then whatever it left at the item
   before. The result is what it left at the last item, never a neighbor's value or padding's, and an
   empty sequence's is its starting value. Results are in your original order.
-- **Stopping.** In a pass that can stop, the same holds for each call that's made. The calls go on
-  until one says stop or the steps run out, and none follows a stop. A sequence has its result just
-  when it's empty or a call had its last item, and otherwise none. If no call says stop, every
-  sequence has its result, by the same rule as in any pass.
-`separate` gives each sequence the results from its own entries, in your original
+- **Stopping.** A pass that can stop follows the same rules until it notices a `:stop`, and then
+  makes no more calls. A sequence gets its result if it's empty or the pass reached its last item,
+  and otherwise none. With no stop, every sequence gets its result. That the pass notices your
+  `:stop`, and never takes `:go_on` for one, is only tested.
+- **Results.** `separate` gives each sequence the results from its own entries, in your original
   order, and an empty sequence an empty result. `last_results` gives the last of each, or `if_empty`.
 - **Fullness.** Its `items` is the sum of your lengths, and its `slots` is steps times lanes.
   `fraction` is their ratio to within rounding. The percentage is rounded down, and is 100 just when
@@ -220,12 +220,12 @@ divided among cores. The claims are in loom.stet, and core/rules.stet defines mo
 Where the proofs stop:
 - Generic code is proved for the types and lane counts that this project uses. That covers every call
   for bytes in 32 and 64 lanes, u16s in 12, u32s in 16, and Ints in 1, 4 and 17, with results of the
-  same type. It also covers every call for 32-bit results (u32s) from bytes, in 32 and 64 lanes. To
-  prove another, add a line to proved.stet, or put a claim like those in that file on a function of
-  your own.
-- A pass is proved for a calculation that can leave any values at each step, and stop at any. Its
-  claims are about a record of the calls, which is written beside the one line that makes them, in
-  core/passing.stet.
+  same type. It also covers every call for 32-bit results (u32s) from bytes, in 32 and 64 lanes. It
+  doesn't cover the 2 lanes of the examples above. To prove another, add a line to proved.stet, or
+  put a claim like those in that file on a function of your own.
+- The rules for passes and stopping hold whatever values your calculation leaves, and wherever it
+  stops. But they're proved of a record of the calls, which core/passing.stet keeps for the proofs.
+  That the record matches the calls that your calculation really gets is only tested.
 - They rely on Stet's compiler and the claims of its standard library, such as those of its sort and
   its parallel loops. They say nothing about time, or running out of memory.
 
@@ -234,9 +234,9 @@ Where the proofs stop:
 - That a call's time is in proportion to the number of sequences plus the number of slots, and that
   a walk or a pass which stops early doesn't weave the rest.
 - The memory of a walk and a pass, by test/memory.sh, and the speed of a pass, by slow/speed.sh.
-- That a pass's record matches its real calls, and that it makes none before a refusal.
-- That one calculation which never says stop gets equal results from both kinds of pass, even if it
-  reads other lanes. They run the same loop, but no claim compares two runs.
+- That a pass never calls your calculation before refusing its input.
+- That `pass_until` gives just what `pass` gives if your calculation never says stop. They run the
+  same loop, but no claim compares two runs.
 - Other types and lane counts, and the real vector instructions and threads. The tests compare the
   calls with plain versions on generated inputs, with the work divided in many ways. test/large.sh
   runs millions of sequences through optimized builds, and bench/uneven.stet checks every answer on
