@@ -226,7 +226,7 @@ Where the proofs stop:
 - The rules for passes and stopping hold whatever values your calculation leaves, and wherever it
   stops. But they're proved of a record of the calls, which core/passing.stet keeps for the proofs.
   That the record matches the calls that your calculation really gets is only tested.
-- They rely on Stet's compiler and the claims of its standard library, such as those of its sort and
+- The proofs rely on Stet's compiler and the claims of its standard library, such as its sort and
   its parallel loops. They say nothing about time, or running out of memory.
 
 ## What's only tested
