@@ -31,3 +31,33 @@ README.md or NOTES.md names each of these, so none is a bug, but each could hurt
   claims of the stopping pass and its loop still proved, and six tests failed. So the ticket's first
   rule rests partly on tests, which README.md should say.
 - README.md's rule on results has lost its heading, and reads as part of the one on stopping.
+
+## 2027-01-08, at d2baee4: no bug found
+A second review, which looked where the one above didn't, again from programs that added the package:
+- Placing, weaving, walks, passes, stops and results against a plain model, for bytes in every
+  number of lanes from 1 to 64. The running values included arrays that are edited in place.
+- The same for bytes, u64s, Ints, Durations and F64s padded with -0.0, in plain, `--dev`, `--min` and
+  release builds, and as JavaScript and Wasm. README.md's examples were released too. ARM wasn't run.
+- 4.5 billion items, which is past 2^32, and 70 million sequences, through a pass and a round trip.
+  Also 95,000 different lengths, and lengths that mislead the planner's sample. The answers were
+  right, each took seconds at most, and no plan took a quarter more memory than README.md says.
+- Six tasks whose calculations sleep during a pass. A plan that outlives its keys, and one that's
+  used again after a panic or a CPU limit. A walk that's copied just before a refill, or read past
+  its end.
+- A Python library that uses the package, from eight threads and after a fork.
+- A caller's build, which took up to 3 seconds for each of nine shapes, such as 63 lanes and i128s.
+- Adding shapes to a copy of proved.stet, as README.md suggests: bytes in 16 lanes, u32s in 8 and
+  Ints in 2. `stet prove --thorough` proved them, but a plain `stet prove` stopped first at
+  `of_starts<64>` (core/spots.stet:102), which isn't one of the added shapes.
+
+### For the owner to decide
+Each of these follows from README.md, so none is a bug, but each could hurt a user.
+1. **A plan can be eight times the size of its input.** Over one key of 1 GB and 1,000 keys of 8
+   bytes, `Plan<32>.new` takes 8 GB. `fullness` would warn of such keys, at 3.1%, but only once the
+   plan is made. Should a plan keep so much for steps in which nothing starts or ends?
+2. **A pass that runs out of time may have no results at all.** Take 100,000 keys of 8 bytes and 32
+   of 1,000,000, in 32 lanes. A stop at step 999,998 comes after 97% of the work, and every entry is
+   none. The ticket names a caller "whose time has run out". Should they be able to go on later?
+3. **A search doesn't stop for an empty key.** Over "" and then 64,000 keys of 4,000 bytes,
+   README.md's search for 2166136261 rightly finds key 0, but only after all 8,000,000 steps. Should
+   the example check the starting value first?
