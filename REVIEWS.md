@@ -48,7 +48,8 @@ A second review, which looked where the one above didn't, again from programs th
 - A caller's build, which took up to 3 seconds for each of nine shapes, such as 63 lanes and i128s.
 - Adding shapes to a copy of proved.stet, as README.md suggests: bytes in 16 lanes, u32s in 8 and
   Ints in 2. `stet prove --thorough` proved them, but a plain `stet prove` stopped first at
-  `of_starts<64>` (core/spots.stet:102), which isn't one of the added shapes.
+  `of_starts<64>` (core/spots.stet:102), as it did without them. In the project itself, it passed
+  once that function's files in proofs/found/ were deleted and saved afresh.
 
 ### For the owner to decide
 Each of these follows from README.md, so none is a bug, but each could hurt a user.
