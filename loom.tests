@@ -504,7 +504,7 @@ test "a pass sets a lane to its sequence's starting value, and takes the result 
     add_entries(step, edit totals)
   })
 
-  expect found == [[300, 100], [310, 101], [330, 400], [360, 405]]
+  expect found == [[300, 100], [310, 101], [330, 400], [360, 400]]
   expect results == [103, 200, 400, 405]
   expect plan.pass(four, 7, padding: 9, add_entries<2>) == [10, 7, 107, 12]
 }
@@ -847,4 +847,60 @@ test "a pass that stops early doesn't weave the rest" {
   limits = tasks.Limits { cpu: :total(50ms) }
   expect tasks.isolated(limits: limits, () => plan.pass_until(sequences, 0, (_, edit _) => :stop))
     == [none, 0]
+}
+
+fn read_digits(step: Step<32, u8>, edit numbers: [Int; 32]) {
+  for lane in 0..32 {
+    numbers[lane] = numbers[lane] * 10 + (step.batch[lane] - '0')
+  }
+}
+
+test "timestamps are read whether or not they fill the last batches" {
+  numbers = List.filled_by(each(1000, 1024), i => 1_700_000_000_000 + i)
+  texts = numbers.map(number => "{number}")
+  sequences = texts.map(text => text.bytes)
+  plan = Plan<32>.new(sequences)
+  expect plan.pass(sequences, 0, padding: '0', read_digits) == numbers
+
+  entries = plan.pass_until(sequences, 0, padding: '0', (step, edit running) => {
+    read_digits(step, edit running)
+    :go_on
+  })
+
+  expect entries == numbers.map(number => some(number))
+}
+
+fn numbers_of<n>(digits: [[Int]]) -> List<Int> {
+  Plan<n>.new(digits).pass(digits, 0, (step, edit numbers) => {
+    for lane in 0..n { numbers[lane] = numbers[lane] * 10 + step.batch[lane] }
+  })
+}
+
+test "a number that fits doesn't overflow in its lane's padding" {
+  digits = List<[Int]>.filled(3, [1, 2, 3, 4, 5, 6, 7, 8, 9, 0, 1, 2])
+  expected = List.filled(3, 123_456_789_012)
+  expect numbers_of<1>(digits) == expected and numbers_of<2>(digits) == expected
+  expect numbers_of<3>(digits) == expected and numbers_of<4>(digits) == expected
+}
+
+test "padding begins once from a starting value, which in an unused lane is the first sequence's" {
+  sequences: List<[Int]> = [[], [5], [1, 2, 3, 4]]
+  plan = Plan<3>.new(sequences)
+  var found = List<[Int; 3]>()
+  results = plan.pass_from_each(sequences, [10, 20, 30], padding: 9, (step, edit totals) => {
+    found.push(totals)
+    add_entries(step, edit totals)
+  })
+
+  expect found == [[30, 20, 10], [31, 20, 19], [33, 29, 28], [36, 38, 37]]
+  expect results == [10, 25, 40]
+
+  found.clear()
+  entries = plan.pass_from_each_until(sequences, [10, 20, 30], padding: 9, (step, edit totals) => {
+    found.push(totals)
+    add_entries(step, edit totals)
+    stop_if(step.number == 1)
+  })
+
+  expect found == [[30, 20, 10], [31, 20, 19]] and entries == [10, 25, none]
 }
