@@ -152,6 +152,7 @@ pub fn Plan.pass<n, T: Addable, R: Plain>(
     calls.size == @steps
       and passing.follow_walk(calls, sequences, @schedule, padding)
       and passing.are_results(result, sequences.map(_ => initial), calls, @schedule)
+      and passing.restart_in_padding(calls, sequences.map(_ => initial), @schedule)
   }
 
   @pass_from_each(sequences, List.filled(sequences.size, initial), padding, calculate)
@@ -173,6 +174,7 @@ pub fn Plan.pass_from_each<n, T: Addable, R: Plain>(
     calls.size == @steps
       and passing.follow_walk(calls, sequences, @schedule, padding)
       and passing.are_results(result, old initials, calls, @schedule)
+      and passing.restart_in_padding(calls, old initials, @schedule)
   }
 
   // No result comes from padding, or from anywhere but beside its sequence's last item.
@@ -180,6 +182,11 @@ pub fn Plan.pass_from_each<n, T: Addable, R: Plain>(
     every index, sequence in sequences {
       passing.is_own(result[index], (old initials)[index], sequence, calls)
     }
+  }
+
+  // A value that a sequence has finished with is never carried on, even into padding.
+  claim any passing.pass<n, T, R>(_, _, _) returned calls {
+    passing.carry_nothing_past_ends(calls, old initials)
   }
 
   var values = initials
@@ -218,6 +225,7 @@ pub fn Plan.pass_until<n, T: Addable, R: Plain>(
     passing.obey_flow(calls, @steps)
       and passing.follow_walk(calls, sequences, @schedule, padding)
       and passing.are_entries(result, sequences.map(_ => initial), calls, @schedule)
+      and passing.restart_in_padding(calls, sequences.map(_ => initial), @schedule)
   }
 
   passing.pass_until(@walk(sequences, padding), :for_all(initial), calculate).0
@@ -239,6 +247,7 @@ pub fn Plan.pass_from_each_until<n, T: Addable, R: Plain>(
     passing.obey_flow(calls, @steps)
       and passing.follow_walk(calls, sequences, @schedule, padding)
       and passing.are_entries(result, initials, calls, @schedule)
+      and passing.restart_in_padding(calls, initials, @schedule)
   }
 
   // A calculation that never says stop gets all that `pass_from_each` claims.
@@ -252,6 +261,11 @@ pub fn Plan.pass_from_each_until<n, T: Addable, R: Plain>(
     every index, sequence in sequences {
       passing.is_own_or_none(result[index], initials[index], sequence, calls)
     }
+  }
+
+  // A value that a sequence has finished with is never carried on, even into padding.
+  claim any passing.pass_until<n, T, R>(_, _, _) returned (_, calls) {
+    passing.carry_nothing_past_ends(calls, initials)
   }
 
   (entries, calls) = passing.pass_until(@walk(sequences, padding), :for_each(initials), calculate)

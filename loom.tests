@@ -904,3 +904,51 @@ test "padding begins once from a starting value, which in an unused lane is the 
 
   expect found == [[30, 20, 10], [31, 20, 19]] and entries == [10, 25, none]
 }
+
+// The running values that `mix_lanes` should find at each step, by the rules in NOTES.md.
+fn plain_found<n>(plan: Plan<n>, sequences: [[Int]], initials: [Int]) -> List<[Int; n]> {
+  first = initials.first() else return []
+  var latest = [first; n], running = [first; n], found = List<[Int; n]>()
+  var placements = plan.placements()
+  for step in plan.walk(sequences, -1) {
+    for lane in 0..n {
+      if not has_lane(step.starts, lane) { continue }
+      placement = placements.next() else panic("each start has a placement")
+      latest[lane] = initials[placement.sequence]
+      running[lane] = latest[lane]
+    }
+
+    found.push(running)
+    mix_lanes(step, edit running)
+    for lane in 0..n {
+      if has_lane(step.ends, lane) { running[lane] = latest[lane] }
+    }
+  }
+
+  found
+}
+
+fn expect_plain_found<n>(lists: [List<Int>]) {
+  sequences = lists.map(list => list[..])
+  plan = Plan<n>.new(sequences)
+  initials = List.filled_by(lists.size, i => 100 + i)
+  var found = List<[Int; n]>(), found_until = List<[Int; n]>()
+  _ = plan.pass_from_each(sequences, initials, -1, (step, edit running) => {
+    found.push(running)
+    mix_lanes(step, edit running)
+  })
+
+  _ = plan.pass_from_each_until(sequences, initials, -1, (step, edit running) => {
+    found_until.push(running)
+    mix_and_go_on(step, edit running)
+  })
+
+  expected = plain_found(plan, sequences, initials)
+  expect found == expected and found_until == expected
+}
+
+test "a calculation finds the right value in every lane, padded or not" (seed: u64, count: u8) {
+  lists = numbered(uneven_lengths(seed, count))
+  expect_plain_found<5>(lists)
+  expect_plain_found<17>(lists)
+}

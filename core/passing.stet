@@ -155,6 +155,57 @@ pub spec fn are_all_results<n, T: Plain, R: Plain>(
   }
 }
 
+// The steps after a lane's last item.
+spec fn padding_of<n>(lane: Int, schedule: Schedule<n>) -> Span {
+  require 0 <= lane < n
+
+  load = schedule.lanes.loads[lane]
+  Span { lane, start: load, length: schedule.lanes.steps - load }
+}
+
+// It's the lane's last sequence, or the caller's first if the lane has none.
+spec fn begins_padding<n>(sequence: Int, lane: Int, schedule: Schedule<n>) -> Bool {
+  require 0 <= lane < n
+
+  (span, load) = (schedule.span_of(sequence), schedule.lanes.loads[lane])
+  if load == 0 { sequence == 0 } else { span.lane == lane and span.start + span.length == load }
+}
+
+// In a lane's padding, the first call found the starting value of the sequence that begins it, and
+// each later one found what the call before left.
+pub spec fn restart_in_padding<n, T: Plain, R: Plain>(
+  calls: [Call<n, T, R>],
+  initials: [R],
+  schedule: Schedule<n>,
+) -> Bool {
+  opaque
+
+  every lane in 0..n {
+    every sequence, initial in initials {
+      if begins_padding(sequence, lane, schedule) {
+        is_followed(padding_of(lane, schedule), initial, calls)
+      }
+    }
+  }
+}
+
+// After an end, the next call found a starting value in that lane, whether an item or padding came
+// next. This doesn't mention spans or loads, so a mistake in those can't hide in it.
+pub spec fn carry_nothing_past_ends<n, T: Plain, R: Plain>(
+  calls: [Call<n, T, R>],
+  initials: [R],
+) -> Bool {
+  opaque
+
+  every step in 1..calls.size {
+    every lane in 0..n {
+      if has_bit(calls[step - 1].step.ends, lane) {
+        any initial in initials { identical(calls[step].found[lane], initial) }
+      }
+    }
+  }
+}
+
 // A call found this value beside this item, in a lane that was marked as a start.
 spec fn is_at_start<n, T: Plain, R: Plain>(value: R, item: T, calls: [Call<n, T, R>]) -> Bool {
   opaque
