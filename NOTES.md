@@ -1,10 +1,7 @@
 # Notes
 
 ## Open questions
-- What should a sequence get if a pass stops partway through it? The ticket only covers those that
-  were finished, never reached or empty. It gets none, since by rule 7 a result is the value at a
-  sequence's last item, and the hash of half a key could be mistaken for one. So its running value
-  is lost, unless the calculation keeps it.
+None.
 
 ## Rules that must always hold
 1. Each of my sequences stays whole and in order, in one lane.
@@ -20,6 +17,7 @@
 9. An end is marked at each sequence's last item, and nowhere else.
 10. Once my calculation says stop, it is never called again.
 11. If my calculation never says stop, I get just the results that a pass that can't stop gives.
+12. A value that one of my sequences has finished with is never carried into its lane's padding.
 
 ## Other rules
 - An empty sequence has no lane, no start and no end.
@@ -28,5 +26,3 @@
 - Of lanes with the same load, the one with the lowest number is chosen.
 - With no items at all there are no batches, and the lanes count as 100% full.
 - A printed percentage is rounded down, so lanes with any padding never show as 100% full.
-- In a pass, a lane's running value isn't reset in its padding. A lane that never has a sequence
-  begins from the first sequence's starting value.

@@ -64,7 +64,10 @@ fn main() {
 The call that says stop counts in full, and is the last. You get an entry for each sequence, which
 is its result, or none if the pass didn't reach its last item. An empty sequence needs no step, so it
 always has its starting value, and your calculation never sees it. Sequences start longest first, so
-the first match in a pass needn't be the first in your list.
+the first match to finish needn't be the first in your list, and a search doesn't stop for an empty key.
+
+A pass that has stopped can't be taken up again. Since the longest sequences go first, even a late
+stop may leave few results, or none.
 
 A walk gives you the same steps. You can stop at any of them, or go through two sets side by side:
 
@@ -130,9 +133,13 @@ For speed, put a loop over a walk or over batches in a `simd fn`, as bench/searc
 | `plan.fullness()` | The number of `items` and of `slots`, and their `fraction()`. |
 | `plan.placements()` | An iterator over the `sequence`, `length`, `lane` and `start` of each one that isn't empty, in the order that they start. Its `end()` is the step after its last item. |
 
-A lane's padding comes after all of its items, and results for it are dropped. So most calculations
-can ignore `valid`, so long as the padding can't make them panic. In a pass, a running value goes on
-through its lane's padding, where a total that ignores `valid` could overflow.
+A lane's padding comes after all of its items, and results for it are dropped. In every kind of
+pass, once a lane's last sequence has given its result, the lane goes back to that sequence's starting
+value. Your calculation finds that at the first step of padding, and at later ones whatever it left.
+A lane that never has a sequence begins from the first sequence's starting value.
+
+Padding alone can still make a calculation panic, as twenty 9s would overflow one that reads digits.
+So choose a padding that's harmless from the starting value, or test `valid`.
 
 ## Speed and memory
 Here is the hash above, in 32 lanes on one core of an AMD EPYC. "By hand" is weaving, calculating
@@ -203,6 +210,9 @@ below them. The claims are in loom.stet, and core/rules.stet defines most of the
   finds that sequence's starting value at its first item, and then whatever it left at the item
   before. The result is what it left at the last item, never a neighbor's value or padding's, and an
   empty sequence's is its starting value. Results are in your original order.
+- **Padding in a pass.** At a lane's first step of padding, the calculation finds the starting value
+  of the lane's last sequence, or of your first if the lane has none. At later steps it finds what it
+  left. So whatever follows an end, the lane holds a starting value there.
 - **Stopping.** A pass that can stop follows the same rules until it notices a `:stop`, and then
   makes no more calls. A sequence gets its result if it's empty or the pass reached its last item,
   and otherwise none. With no stop, every sequence gets its result. That the pass notices your

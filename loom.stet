@@ -135,7 +135,7 @@ pub fn Plan.walk<n, T: Addable>(self, sequences: [[T]], padding: T = 0) -> Walk<
 // Returns one result for each sequence, in the original order. It keeps a running value for each
 // lane, and calls `calculate` with each step of a walk to update them all. A lane is set to
 // `initial` before each start, and gives its sequence's result after each end. An empty sequence
-// gets `initial`.
+// gets `initial`. After a lane's last sequence, its padding begins from that one's starting value.
 pub fn Plan.pass<n, T: Addable, R: Plain>(
   self,
   sequences: [[T]],
@@ -191,6 +191,7 @@ pub fn Plan.pass_from_each<n, T: Addable, R: Plain>(
 
   var values = initials
   calls = passing.pass(@walk(sequences, padding), edit values, calculate)
+  proof passing.ends_carry_nothing(calls, old initials, sequences, @schedule, padding)
   prove every index, sequence in sequences {
     passing.is_own(values[index], (old initials)[index], sequence, calls)
   } by {
@@ -270,6 +271,7 @@ pub fn Plan.pass_from_each_until<n, T: Addable, R: Plain>(
 
   (entries, calls) = passing.pass_until(@walk(sequences, padding), :for_each(initials), calculate)
   proof passing.entries_are_results(entries, initials, calls, @schedule)
+  proof passing.ends_carry_nothing(calls, initials, sequences, @schedule, padding)
   prove every index, sequence in sequences {
     passing.is_own_or_none(entries[index], initials[index], sequence, calls)
   } by {

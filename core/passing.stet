@@ -268,6 +268,7 @@ pub fn pass<n, T: Plain, R: Plain>(
   claim result.size == old walk.schedule.lanes.steps
     and follow_walk(result, old walk.sequences, old walk.schedule, old walk.padding)
   claim are_results(values, old values, result, old walk.schedule)
+  claim restart_in_padding(result, old values, old walk.schedule)
 
   proof spans_are_within(walk.schedule)
   initials: ProofOnly<List<R>> = proof_only(values)
@@ -287,6 +288,7 @@ pub fn pass_until<n, T: Plain, R: Plain>(
   claim obey_flow(result.1, old walk.schedule.lanes.steps)
     and follow_walk(result.1, old walk.sequences, old walk.schedule, old walk.padding)
   claim are_entries(result.0, initials.list(old walk.sequences.size), result.1, old walk.schedule)
+  claim restart_in_padding(result.1, initials.list(old walk.sequences.size), old walk.schedule)
 
   // An empty sequence needs no step, so it has its result already.
   lengths = walk.schedule.sorted.short_lengths
@@ -337,6 +339,7 @@ simd fn run<n, T: Plain, R: Plain, Entry: Plain, Answer: Plain>(
     is_followed((old walk.schedule).span_of(sequence), initial, result)
   }
 
+  claim restart_in_padding(result, initials, old walk.schedule)
   claim every sequence, entry in old entries {
     left = left_at_end((old walk.schedule).span_of(sequence), result)
     identical(entries[sequence], if left is some(value) { entry_of(value) } else { entry })
@@ -442,9 +445,16 @@ simd fn run<n, T: Plain, R: Plain, Entry: Plain, Answer: Plain>(
     spec state = State { ..state, calls, running }
     if loads[lane] > walk.position { break }
 
-    if loads[lane] > 0 { entries[owners[lane]] = entry_of(running[lane]) }
+    if loads[lane] > 0 {
+      // The entry may hold the starting value, so that's read before the result replaces it.
+      owner = owners[lane]
+      initial = initial_of(owner, entries[owner])
+      (entries[owner], running[lane]) = (entry_of(running[lane]), initial)
+    }
+
     spec next = State {
       ..state,
+      running,
       results: state.results_with(lane),
       ends: state.ends.with_item_at(lane, schedule.lanes.steps + 1),
     }

@@ -59,6 +59,39 @@ spec fn is_on_track<n, T: Plain, R: Plain>(
     }
 }
 
+// A lane either hasn't reached its padding, or has carried this starting value through it so far.
+spec fn is_padding_on_track<n, T: Plain, R: Plain>(
+  state: State<n, T, R>,
+  padding: Span,
+  initial: R,
+) -> Bool {
+  opaque
+
+  (calls, lane) = (state.calls, padding.lane)
+  0 <= lane < n
+    and state.ends.size == n
+    and is_followed(padding, initial, calls)
+    and ((0 < padding.start and state.ends[lane] <= padding.start)
+      or (padding.start <= calls.size
+        and is_carried(state.running[lane], calls.size, padding, initial, calls)))
+}
+
+spec fn are_paddings_on_track<n, T: Plain, R: Plain>(
+  state: State<n, T, R>,
+  initials: [R],
+  schedule: Schedule<n>,
+) -> Bool {
+  opaque
+
+  every lane in 0..n {
+    every sequence, initial in initials {
+      if begins_padding(sequence, lane, schedule) {
+        is_padding_on_track(state, padding_of(lane, schedule), initial)
+      }
+    }
+  }
+}
+
 spec fn is_under_way<n, T: Plain, R: Plain>(
   state: State<n, T, R>,
   initials: [R],
@@ -79,6 +112,7 @@ spec fn is_under_way<n, T: Plain, R: Plain>(
             and span.length > 0
             and span.start + span.length == end))
     })
+    and are_paddings_on_track(state, initials, schedule)
     and every sequence, initial in initials {
       is_on_track(state, sequence, schedule.span_of(sequence), initial)
     }
@@ -180,8 +214,10 @@ proof fn beginning<n, T: Plain, R: Plain>(
   require state.calls.is_empty(), initials.size == schedule.sorted.lengths.size
   require state.results.size == initials.size, every entry in state.results { entry is none }
   require state.ends.size == n, every end in state.ends { end == 0 }
+  require initials.size > 0, every lane in 0..n { identical(state.running[lane], initials[0]) }
   claim is_under_way(state, initials, schedule)
 
+  prove are_paddings_on_track(state, initials, schedule)
   prove every sequence, initial in initials {
     is_on_track(state, sequence, schedule.span_of(sequence), initial)
   } by {
@@ -240,6 +276,18 @@ proof fn calculating<n, T: Plain, R: Plain>(
     span = schedule.span_of(sequence)
     prove is_followed(span, initial, calls)
   }
+
+  prove are_paddings_on_track(state, initials, schedule)
+  prove every lane in 0..n {
+    every sequence, initial in initials {
+      if begins_padding(sequence, lane, schedule) {
+        is_padding_on_track(next, padding_of(lane, schedule), initial)
+      }
+    }
+  } by {
+    prove is_padding_on_track(state, padding_of(lane, schedule), initial)
+    prove is_followed(padding_of(lane, schedule), initial, calls)
+  }
 }
 
 // The lane's latest sequence, if it has one, gets its result, and the other lanes are left alone.
@@ -286,6 +334,9 @@ proof fn starting<n, T: Plain, R: Plain>(
   } by {
     placing.spans_are_apart(schedule, sequence, other)
   }
+
+  placing.span_is_within_lane(schedule, sequence)
+  prove are_paddings_on_track(next, initials, schedule)
 }
 
 proof fn closing<n, T: Plain, R: Plain>(
@@ -298,6 +349,13 @@ proof fn closing<n, T: Plain, R: Plain>(
   require is_under_way(state, initials, schedule), gives_result(state, next, lane)
   require state.ends[lane] == schedule.lanes.loads[lane], state.calls.size == state.ends[lane]
   require next.ends[lane] > schedule.lanes.steps
+  require if state.ends[lane] > 0 {
+    state.owners[lane] < initials.size
+      and identical(next.running[lane], initials[state.owners[lane]])
+  } else {
+    identical(next.running[lane], state.running[lane])
+  }
+
   claim is_under_way(next, initials, schedule)
 
   prove every sequence, initial in initials {
@@ -305,6 +363,19 @@ proof fn closing<n, T: Plain, R: Plain>(
   } by {
     placing.span_is_within_lane(schedule, sequence)
   }
+
+  prove every sequence in 0..initials.size {
+    if state.ends[lane] > 0 and begins_padding(sequence, lane, schedule) {
+      sequence == state.owners[lane]
+    }
+  } by {
+    rules.spans_are_stacked(schedule.lanes.spans, n)
+    prove schedule.span_of(sequence).length > 0
+    placing.spans_are_apart(schedule, sequence, state.owners[lane])
+  }
+
+  prove are_paddings_on_track(state, initials, schedule)
+  prove are_paddings_on_track(next, initials, schedule)
 }
 
 proof fn finishing<n, T: Plain, R: Plain>(
@@ -315,6 +386,7 @@ proof fn finishing<n, T: Plain, R: Plain>(
   require is_under_way(state, initials, schedule),
     every end in state.ends { end > state.calls.size }
   claim state.results.size == initials.size
+  claim restart_in_padding(state.calls, initials, schedule)
   claim every sequence, initial in initials {
     span = schedule.span_of(sequence)
     is_followed(span, initial, state.calls)
@@ -386,6 +458,73 @@ pub proof fn entry_is_own<n, T: Plain, R: Plain>(
   placing.span_is_within_lane(schedule, index)
   if entries[index] is some(value) {
     result_is_own(value, initials[index], calls, sequences, schedule, padding, index)
+  }
+}
+
+pub proof fn ends_carry_nothing<n, T: Plain, R: Plain>(
+  calls: [Call<n, T, R>],
+  initials: [R],
+  sequences: [[T]],
+  schedule: Schedule<n>,
+  padding: T,
+) {
+  require follow_walk(calls, sequences, schedule, padding), calls.size <= schedule.lanes.steps
+  require initials.size == schedule.sorted.lengths.size,
+    restart_in_padding(calls, initials, schedule)
+  require every sequence, initial in initials {
+    is_followed(schedule.span_of(sequence), initial, calls)
+  }
+
+  claim carry_nothing_past_ends(calls, initials)
+
+  prove every step in 1..calls.size {
+    every lane in 0..n {
+      if has_bit(calls[step - 1].step.ends, lane) {
+        any initial in initials { identical(calls[step].found[lane], initial) }
+      }
+    }
+  } by {
+    unfold is_step(calls[step - 1].step, step - 1, sequences, schedule, padding)
+    end_is_followed(schedule, step, lane)
+    prove every sequence, initial in initials {
+      if sets_lane(sequence, step, lane, schedule) { identical(calls[step].found[lane], initial) }
+    }
+  }
+}
+
+// The sequence starts here, or else the padding that it begins does.
+spec fn sets_lane<n>(sequence: Int, step: Int, lane: Int, schedule: Schedule<n>) -> Bool {
+  opaque
+
+  require 0 <= lane < n
+
+  span = schedule.span_of(sequence)
+  (span.lane == lane and span.start == step and span.length > 0)
+    or (step == schedule.lanes.loads[lane] and begins_padding(sequence, lane, schedule))
+}
+
+proof fn end_is_followed<n>(schedule: Schedule<n>, step: Int, lane: Int) {
+  require 0 <= lane < n, rules.has_end(schedule.lanes.spans, step - 1, lane)
+  claim any sequence in 0..schedule.sorted.lengths.size {
+    sets_lane(sequence, step, lane, schedule)
+  }
+
+  spans = schedule.lanes.spans
+  rules.spans_are_stacked(spans, n)
+  if spans.find_where(span => span.lane == lane and span.start == step) is some(next) {
+    placing.span_of_turn(schedule, next)
+    prove sets_lane(schedule.order[next], step, lane, schedule)
+  } else {
+    prove step == schedule.lanes.loads[lane] by {
+      rules.ends_are_followed(spans, n, step - 1, lane)
+      rules.items_fill_load(spans, n, step, lane)
+    }
+
+    if spans.find_where(span => span.lane == lane and span.start + span.length == step)
+        is some(last) {
+      placing.span_of_turn(schedule, last)
+      prove sets_lane(schedule.order[last], step, lane, schedule)
+    }
   }
 }
 
