@@ -1,6 +1,7 @@
-// Plans one set of very uneven keys, as in `planning one_giant`, so that the rise in the process's
-// peak memory is that plan's. It fails if that's too much, or if an answer is wrong.
+// Plans one set of very uneven keys, so that the rise in the process's peak memory is that plan's.
+// It takes their name, or a seed to draw them from, and fails if the plan is too large or wrong.
 import loom { Plan }
+import random
 import unix
 
 type Keys = one_giant | four_giants
@@ -55,10 +56,42 @@ fn check_four_giants() {
   check_masks(plan, 300_000_000, starts: 0, valid: 1, ends: 0)
 }
 
+// Draws a number from 1 to 2^bits, with each order of magnitude about as likely.
+fn of_any_scale(edit rng: random.Rng, bits: Size) -> Int { 1 + rng.below(1 << rng.below(bits + 1)) }
+
+// Up to three crowds of keys, each of which may be one giant, a million tiny keys or anything
+// between.
+fn drawn_lengths(edit rng: random.Rng) -> List<Int> {
+  var lengths = List<Int>()
+  for _ in 0..=rng.below(3) {
+    count = of_any_scale(edit rng, if rng.below(2) == 0 { 7 } else { 20 })
+    longest = 200_000_000 / of_any_scale(edit rng, 4) / count
+    spread = longest / of_any_scale(edit rng, 3)
+    for _ in 0..count { lengths.push(longest - rng.below(spread + 1)) }
+  }
+
+  // A low mean length has the long keys copied in more pieces, and the plan lists each.
+  if rng.below(2) == 0 { lengths.grow_by(lengths.sum() / 300, rng.below(2)) }
+  if rng.below(2) == 0 { rng.shuffle(edit lengths) }
+  lengths
+}
+
+fn check_drawn(seed: u64) {
+  var rng = random.new(seed)
+  lengths = drawn_lengths(edit rng)
+  limit = lengths.sum() / 2 + 8 * lengths.size + 4_000_000
+  if rng.below(4) == 0 {
+    _ = plan_within<64>(lengths, limit)
+  } else {
+    _ = plan_within<32>(lengths, limit)
+  }
+}
+
 data Usage { keys: List<Keys> = Keys.all }
 
 fn main() {
   [name] = Env.args() else fail Usage {}
+  if name.to_u64() is some(seed) { return check_drawn(seed) }
   keys = Keys.from_name(name) else fail Usage {}
   match keys {
     :one_giant => check_one_giant()

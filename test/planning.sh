@@ -5,3 +5,6 @@ mkdir -p tmp
 stet build bench/planning.stet -o tmp/planning
 tmp/planning one_giant
 tmp/planning four_giants
+for seed in $(seq 200); do
+  tmp/planning "$seed"
+done
