@@ -18,6 +18,7 @@ None.
 10. Once my calculation says stop, it is never called again.
 11. If my calculation never says stop, I get just the results that a pass that can't stop gives.
 12. A value that one of my sequences has finished with is never carried into its lane's padding.
+13. One enormous sequence among short ones never makes a plan in 32 lanes larger than my input.
 
 ## Other rules
 - An empty sequence has no lane, no start and no end.

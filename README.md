@@ -147,9 +147,9 @@ and `last_results`. Times leave out planning, and memory is the whole program's 
 
 | Keys | A pass | By hand | A plain loop | Just the keys and their plan |
 |-|-:|-:|-:|-:|
-| 256 MB, of up to 300 bytes | 71 ms, 372 MB | 159 ms, 1,646 MB | 307 ms, 291 MB | 365 MB |
+| 256 MB, of up to 300 bytes | 71 ms, 372 MB | 159 ms, 1,646 MB | 307 ms, 291 MB | 366 MB |
 | 32 MB, of up to 16 bytes | 65 ms, 153 MB | 74 ms, 297 MB | 65 ms, 114 MB | 137 MB |
-| One of 20 MB, and 100,000 of up to 300 bytes | 89 ms, 203 MB | 303 ms, 3,403 MB | 44 ms, 38 MB | 202 MB |
+| One of 20 MB, and 100,000 of up to 300 bytes | 89 ms, 46 MB | 303 ms, 3,246 MB | 44 ms, 38 MB | 46 MB |
 
 Beyond the input and the plan, a walk uses up to about 300 KB for bytes and 2 MB for Ints, and a
 pass adds one result for each sequence. Where all of the batches would fit in the cache anyway, a
@@ -179,7 +179,15 @@ weaving.
 From about 16,000 sequences, 16,000 steps or 250,000 slots, a call may share its work among the
 cores, with the same answers on any number of them. `STET_CORES` limits how many. A smaller input
 usually stays on your thread, where 1,000 short words take about 10 microseconds to plan, weave and
-separate. A plan keeps about 7 bytes for each sequence and 10 for each step.
+separate.
+
+However uneven the lengths are, a plan in 32 lanes or more takes about half a byte for each item at
+most, beyond 7 bytes for each sequence and a few megabytes. That holds while it's being made too. For
+one key of 1 GB and 1,000 of 8 bytes, it takes about 80 MB. A plan keeps:
+- An 8-byte mask for each step up to about the mean load, which is 8 / n bytes for each item in n
+  lanes. Where some lanes stick out far beyond that, their steps share masks, for 8 bytes in 512 steps.
+- Up to 64 bytes for each piece in which a long sequence is copied. A piece is 1,024 items, or 320 if
+  the mean length is no more than that.
 
 `separate` is slowest when most of the items are in a few long sequences that are scattered among
 millions of short or empty ones. In 64 lanes, that can take four times as long as the long ones alone.
@@ -243,7 +251,8 @@ Where the proofs stop:
 - Writing a `Fullness` out as text, and a placement's `end()`.
 - That a call's time is in proportion to the number of sequences plus the number of slots, and that
   a walk or a pass which stops early doesn't weave the rest.
-- The memory of a walk and a pass, by test/memory.sh, and the speed of a pass, by slow/speed.sh.
+- The memory of a plan, by test/planning.sh, and that of a walk and a pass, by test/memory.sh.
+- The speed of a pass, by slow/speed.sh.
 - That a pass never calls your calculation before refusing its input.
 - That `pass_until` gives just what `pass` gives if your calculation never says stop. They run the
   same loop, but no claim compares two runs.

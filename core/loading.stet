@@ -13,12 +13,25 @@ pub type Lane = Int where 0 <= it < max_lanes
 // A list holds 2^48 entries, and some lists need a few more than there are items.
 pub const max_items = 1 << 47
 
+// The queue has masks for at most this many steps past the mean load. So they take a megabyte, plus
+// 8 / n bytes for each item, however far a few lanes stick out.
+const spare_masks = 1 << 17
+
+// Valid masks are looked up by pages of this many steps, so that pages can share them.
+const page_steps = 512
+
+// What to add to a step to get the index of its valid mask.
+type Shift = Int where -(1 << 57) <= it <= 1 << 57
+
 // Hands out lanes in order of their load, and then of their number.
 //
 // It's a bucket queue, in which `masks[step]` has the lanes whose load is that step. So lanes with
 // the same load move together, and the bits that they leave behind are the masks of starts.
 pub type LaneQueue<n> {
   masks: List<u64>,
+  // The loads that are too great to have a mask, and 0 for the other lanes. They're above the mean,
+  // so their lanes are never handed out again.
+  far_loads: [Size; n],
   // No lane's load is less than this step.
   pub readonly step: Size,
   // The lanes in this step's mask that haven't been handed out yet.
@@ -27,6 +40,13 @@ pub type LaneQueue<n> {
   pub readonly spans: ProofOnly<List<Span>> = proof_only([]),
 } where step < masks.size
   claim is_queue(@masks, @step, @waiting, @spans, n)
+  claim are_far_loads(@far_loads, @masks.size, @spans)
+
+spec fn are_far_loads(loads: [Size], first_far: Int, spans: [Span]) -> Bool {
+  every lane, load in loads {
+    load == if load_of(spans, lane) < first_far { 0 } else { load_of(spans, lane) }
+  }
+}
 
 spec fn is_queue(masks: [u64], step: Int, waiting: u64, spans: [Span], lane_count: Int) -> Bool {
   opaque
@@ -35,7 +55,7 @@ spec fn is_queue(masks: [u64], step: Int, waiting: u64, spans: [Span], lane_coun
     and are_least_loaded(spans, lane_count)
     and are_loaded_to(waiting, step, spans, lane_count)
     and (every span in spans { span.start <= step })
-    and (every lane in 0..lane_count { step <= load_of(spans, lane) < masks.size })
+    and (every lane in 0..lane_count { step <= load_of(spans, lane) })
     and every at in 0..masks.size {
       every lane in 0..max_lanes {
         has_bit(masks[at], lane)
@@ -51,21 +71,19 @@ spec fn are_loaded_to(mask: u64, load: Int, spans: [Span], lane_count: Int) -> B
   }
 }
 
-// It can take sequences of up to this length, until they have this many items in all.
-pub spec fn LaneQueue.has_room<n>(self, items: Int, longest: Int) -> Bool {
-  items + (n - 1) * longest < n * @masks.size
-}
+// It can take sequences until they have this many items in all.
+pub spec fn LaneQueue.has_room<n>(self, items: Int) -> Bool { items < n * @masks.size }
 
 // Makes empty lanes for sequences that have this many items in all, and this longest length.
 pub fn LaneQueue.new<n>(items: Size, longest: Size) -> LaneQueue<n> {
   require 1 <= n <= max_lanes, longest <= items, items <= max_items
   claim never panics
-  claim result.spans.is_empty() and result.has_room(items, longest)
+  claim result.spans.is_empty() and result.has_room(items)
 
-  // The least load is never above the mean of the loads.
-  var masks = List.filled((items - longest) / n + longest + 1, u64(0))
+  // The least load is never above the mean of the loads. `finish` needs room for one more mask.
+  var masks = List.filled(min((items - longest) / n + longest, items / n + spare_masks) + 2, u64(0))
   masks[0] = all_lanes<n>()
-  LaneQueue { masks, step: 0, waiting: all_lanes<n>() }
+  LaneQueue { masks, far_loads: [0; n], step: 0, waiting: all_lanes<n>() }
 }
 
 // Adds a length to the least loaded lane, `most` times, but stops once no load is below `limit`.
@@ -77,7 +95,7 @@ internal simd fn LaneQueue.add_to_least_loaded<n>(
   limit: Size,
 ) -> Size {
   require length > 0
-  proved require most > 0 and @has_room(items_of(@spans) + most * length, length)
+  proved require most > 0 and length <= max_items and @has_room(items_of(@spans) + most * length)
   claim never panics
   claim result <= most and old @step <= @step and (result == most or @step >= limit)
   claim @masks.size == old @masks.size and result <= max_lanes * max(limit - old @step, 0)
@@ -92,20 +110,20 @@ internal simd fn LaneQueue.add_to_least_loaded<n>(
   spec first_step = @step
   spec var spans = earlier
   edit masks = @masks[..]
+  edit far_loads = @far_loads[..]
   var step = @step, waiting = @waiting, left = most
   while step < limit {
     invariant first_step <= step and left <= most
     invariant left > 0 and most - left <= max_lanes * (step - first_step)
     invariant items_of(spans) + left * length == items_of(earlier) + most * length
     invariant is_queue(masks, step, waiting, spans, n) and spans.size == earlier.size + most - left
+    invariant step < masks.size and are_far_loads(far_loads, masks.size, spans)
 
-    proof least_load_is_below_mean(masks, step, waiting, spans, n)
-    prove step + length < masks.size
     if waiting.count_ones() >= left {
       lanes = first_lanes(waiting, left)
       proof handing_out(masks, step, waiting, spans, n, lanes, length)
       spec spans = with_spans(spans, lanes, max_lanes, step, length)
-      masks[step + length] |= lanes
+      enqueue(lanes, step + length, edit masks, edit far_loads)
       (waiting, left) = (waiting ^ lanes, 0)
       break
     }
@@ -114,7 +132,9 @@ internal simd fn LaneQueue.add_to_least_loaded<n>(
     spec spans = with_spans(spans, waiting, max_lanes, step, length)
 
     // Skipping an empty mask would cost a branch that's hard to predict.
-    masks[step + length] |= waiting
+    enqueue(waiting, step + length, edit masks, edit far_loads)
+    proof least_load_is_below_mean(masks, step, spans, n)
+    prove step + 1 < masks.size
     proof moving_on(masks, step, spans, n)
     left -= waiting.count_ones()
     step += 1
@@ -125,14 +145,27 @@ internal simd fn LaneQueue.add_to_least_loaded<n>(
   most - left
 }
 
+inline fn enqueue(lanes: u64, load: Size, edit masks: [u64], edit far_loads: [Size]) {
+  proved require every lane in far_loads.size..max_lanes { not has_bit(lanes, lane) }
+  claim never panics
+  claim masks == with_lanes(old masks, lanes, load)
+  claim every lane, far in far_loads {
+    far == if load >= masks.size and has_bit(lanes, lane) { load } else { (old far_loads)[lane] }
+  }
+
+  if load < masks.size { masks[load] |= lanes } else { set_loads(edit far_loads, lanes, load) }
+}
+
 pub fn LaneQueue.finish<n>(take self) -> Lanes<n> {
   require 1 <= n <= max_lanes
   claim never panics
   claim result.spans == old @spans
 
   spec (queued, spans, last_start, waiting) = (@masks, @spans, @step, @waiting)
-  var masks = take @masks, loads = [Size(0); n], step = @step, ending = @waiting
+  var masks = take @masks, loads = @far_loads, step = @step, ending = @waiting
   masks[step] ^= ending
+  far_lanes = lanes_past(loads, masks.size - 1)
+  prove are_loaded_past(far_lanes, masks.size - 1, spans, n)
   var unfinished = all_lanes<n>()
   loop {
     invariant masks.size == queued.size and last_start <= step < masks.size
@@ -141,25 +174,77 @@ pub fn LaneQueue.finish<n>(take self) -> Lanes<n> {
     }
 
     invariant masks[last_start] == queued[last_start] ^ waiting
-    invariant are_loaded_to(ending, step, spans, n) and unfinished != 0
+    invariant are_loaded_to(ending, step, spans, n)
     invariant are_loaded_past(unfinished, step - 1, spans, n)
     invariant every at in last_start..step { are_loaded_past(masks[at + 1], at, spans, n) }
     invariant every lane in 0..n {
-      if load_of(spans, lane) < step { loads[lane] == load_of(spans, lane) }
+      if not (step <= load_of(spans, lane) < masks.size) { loads[lane] == load_of(spans, lane) }
     }
 
     proof bits.bits_of_difference(unfinished, ending)
-    proof bits.lowest_bit(unfinished)
     unfinished ^= ending
     set_loads(edit loads, ending, step)
-    if unfinished == 0 { break }
+    if unfinished == far_lanes { break }
+    proof bits.bits_of_difference(unfinished, far_lanes)
+    proof bits.lowest_bit(unfinished ^ far_lanes)
     step += 1
     ending = replace(edit masks[step], unfinished)
   }
 
   proof rules.spans_are_stacked(spans, n)
   masks.truncate(step + 1)
-  Lanes { loads, steps: step, last_start: @step, masks, spans: @spans }
+  masks.push(far_lanes)
+  steps = loads.max() else panic("there is at least one lane")
+  prove every lane in 0..n { loads[lane] == load_of(spans, lane) }
+  shifts = add_pages(edit masks, loads, @step, steps)
+  Lanes { loads, steps, last_start: @step, masks, shifts, spans: @spans }
+}
+
+// Adds the valid masks that are missing, and returns each page's shift. A page shares the masks of
+// the one before unless a lane runs out in either, so few pages need their own.
+fn add_pages<n>(
+  edit masks: List<u64>,
+  loads: [Size; n],
+  last_start: Size,
+  steps: Size,
+) -> List<Shift> {
+  require n <= max_lanes
+  proved require are_valid(masks, 1, last_start, masks.size - 1, loads)
+  claim never panics
+  claim (old masks).is_prefix_of(masks) and result.size == steps / page_steps + 1
+  claim are_pages(masks, result, last_start, steps, loads)
+
+  queued = masks.size
+  var shifts = List<Shift>()
+  for page in 0..steps / page_steps + 1 {
+    invariant (old masks).is_prefix_of(masks) and shifts.size == page
+    invariant are_pages(masks, shifts, last_start, steps, loads)
+
+    (first, last) = (max(page * page_steps, last_start), min((page + 1) * page_steps, steps))
+    before = first - page_steps
+    if last + 1 < queued {
+      shifts.push(1)
+    } else if before >= last_start and lanes_past(loads, before) == lanes_past(loads, last) {
+      shifts.push(shifts[page - 1] - page_steps)
+    } else {
+      shifts.push(masks.size - first)
+      for step in first..last + 1 { masks.push(lanes_past(loads, step)) }
+    }
+  }
+
+  shifts
+}
+
+// Works a valid mask out from the loads, which is much slower than looking one up.
+fn lanes_past<n>(loads: [Size; n], step: Int) -> u64 {
+  require n <= max_lanes
+  claim never panics
+  claim every lane in 0..max_lanes { has_bit(result, lane) == (lane < n and step < loads[lane]) }
+
+  var lanes: u64 = 0
+  for lane in 0..n { lanes |= u64(step < loads[lane]) << lane }
+
+  lanes
 }
 
 inline fn set_loads(edit loads: [Size], lanes: u64, load: Size) {
@@ -185,6 +270,30 @@ inline fn set_loads(edit loads: [Size], lanes: u64, load: Size) {
   }
 }
 
+// For each of the steps `first..end`, `masks[step + shift]` is its valid mask.
+spec fn are_valid(masks: [u64], shift: Int, first: Int, end: Int, loads: [Size]) -> Bool {
+  every step in first..end {
+    0 <= step + shift < masks.size and every lane in 0..max_lanes {
+      has_bit(masks[step + shift], lane) == (lane < loads.size and step < loads[lane])
+    }
+  }
+}
+
+// The same, with a shift for each page.
+spec fn are_pages(masks: [u64], shifts: [Shift], first: Int, last: Int, loads: [Size]) -> Bool {
+  opaque
+
+  every page, shift in shifts {
+    are_valid(
+      masks,
+      shift,
+      max(page * page_steps, first),
+      min((page + 1) * page_steps, last) + 1,
+      loads,
+    )
+  }
+}
+
 // The lanes, once every sequence has been placed.
 pub type Lanes<n> {
   // The number of items in each lane.
@@ -193,10 +302,13 @@ pub type Lanes<n> {
   pub readonly steps: Size,
   // No sequence starts after this step, and there's no padding before it.
   pub readonly last_start: Size,
-  // The masks of starts up to `last_start`, and then the valid masks from `last_start` on.
+  // The masks of starts up to `last_start`, and then the pages of valid masks from `last_start` on.
   masks: List<u64>,
+  // A shift for each page. It holds for the first step of the next page too, which saves `ends` a
+  // second lookup.
+  shifts: List<Shift>,
   pub readonly spans: ProofOnly<List<Span>>,
-} where last_start <= steps and masks.size == steps + 1
+} where last_start <= steps and last_start < masks.size and shifts.size == steps / page_steps + 1
   claim 1 <= n <= max_lanes and are_least_loaded(@spans, n)
   claim every lane in 0..n { @loads[lane] == load_of(@spans, lane) }
   claim @loads.has(@steps)
@@ -205,11 +317,7 @@ pub type Lanes<n> {
   claim every step in 0..@last_start + 1 {
     every lane in 0..max_lanes { has_bit(@masks[step], lane) == has_start(@spans, step, lane) }
   }
-  claim every step in @last_start..@steps {
-    every lane in 0..max_lanes {
-      has_bit(@masks[step + 1], lane) == (lane < n and step < @loads[lane])
-    }
-  }
+  claim are_pages(@masks, @shifts, @last_start, @steps, @loads)
 
 pub fn Lanes.start_masks<n>(self) -> [u64] { @masks[..@last_start + 1] }
 
@@ -217,19 +325,25 @@ pub inline fn Lanes.starts<n>(self, step: Size) -> u64 {
   if step <= @last_start { @masks[step] } else { 0 }
 }
 
+// It also takes the step after the last, where no lane is valid.
 pub inline fn Lanes.valid<n>(self, step: Size) -> u64 {
-  require 1 <= n <= max_lanes, step < @steps
+  require 1 <= n <= max_lanes, step <= @steps
   claim never panics
+  claim every lane in 0..max_lanes { has_bit(result, lane) == (lane < n and step < @loads[lane]) }
 
-  if step < @last_start { all_lanes<n>() } else { @masks[step + 1] }
+  if step < @last_start { all_lanes<n>() } else { @masks[step + @shifts[step / page_steps]] }
 }
 
 pub inline fn Lanes.ends<n>(self, step: Size) -> u64 {
   require 1 <= n <= max_lanes, step < @steps
   claim never panics
 
-  continuing = if step + 1 < @steps { @valid(step + 1) & ~@starts(step + 1) } else { 0 }
-  @valid(step) & ~continuing
+  if step < @last_start {
+    return all_lanes<n>() & ~(@valid(step + 1) & ~@starts(step + 1))
+  }
+
+  at = step + @shifts[step / page_steps]
+  @masks[at] & ~@masks[at + 1]
 }
 
 fn all_lanes<n>() -> u64 {

@@ -231,7 +231,7 @@ simd fn place_runs<n>(
     }
 
     invariant placed == queue.spans.size and placed == runs[..index].sum(earlier => earlier.count)
-    invariant queue.has_room(items, longest)
+    invariant queue.has_room(items)
       and rules.items_of(queue.spans)
         == runs[..index].sum(earlier => earlier.length * earlier.count)
     invariant placed <= order.size
@@ -259,7 +259,7 @@ simd fn place_runs<n>(
       invariant placed == queue.spans.size
         and left <= run.count
         and placed + left == first_turn + run.count
-      invariant queue.has_room(items, longest)
+      invariant queue.has_room(items)
         and rules.items_of(queue.spans) + left * run.length == items_after
       decreases (left, Int.max_value() - queue.step)
 

@@ -478,6 +478,9 @@ simd fn pad<T: Plain, n>(lanes: Lanes<n>, first: Size, edit batches: [[T; n]], p
     is_padded(batch, (old batches)[i], first + i, lanes.loads, padding)
   }
 
+  // Unless a lane runs out in these steps, one lookup does for them all.
+  first_valid = lanes.valid(first)
+  is_steady = first_valid == lanes.valid(first + batches.size)
   spec before = batches
   for step in max(lanes.last_start, first)..first + batches.size {
     invariant every i, done in batches {
@@ -488,7 +491,7 @@ simd fn pad<T: Plain, n>(lanes: Lanes<n>, first: Size, edit batches: [[T; n]], p
       }
     }
 
-    valid = lanes.valid(step)
+    valid = if is_steady { first_valid } else { lanes.valid(step) }
     var batch = batches[step - first]
     for k in 0..n {
       batch[k] = if (valid & (u64(1) << k)) != 0 { batch[k] } else { padding }

@@ -75,6 +75,11 @@ proof fn new_loads(
   }
 }
 
+// Adds the lanes to the mask for this load, if there is one.
+spec fn with_lanes(masks: [u64], lanes: u64, load: Int) -> [u64] {
+  if 0 <= load < masks.size { masks.with_item_at(load, masks[load] | lanes) } else { masks }
+}
+
 proof fn handing_out(
   masks: [u64],
   step: Int,
@@ -92,23 +97,26 @@ proof fn handing_out(
 
   claim more.size == spans.size + lanes.count_ones()
   claim items_of(more) == items_of(spans) + lanes.count_ones() * length
-  claim if end < masks.size {
-    is_queue(masks.with_item_at(end, masks[end] | lanes), step, waiting ^ lanes, more, lane_count)
+  claim is_queue(with_lanes(masks, lanes, end), step, waiting ^ lanes, more, lane_count)
+  claim every lane in 0..max_lanes {
+    if has_bit(lanes, lane) {
+      lane < lane_count and load_of(spans, lane) == step and load_of(more, lane) == end
+    } else {
+      load_of(more, lane) == load_of(spans, lane)
+    }
   }
 
   bits.all_ones_are_counted(lanes)
-  if end < masks.size {
-    new_loads(spans, lanes, max_lanes, step, length, waiting, lane_count)
-    prove are_loaded_to(waiting ^ lanes, step, more, lane_count)
-    prove every span in more { span.start <= step }
-    prove every at in 0..masks.size {
-      every lane in 0..max_lanes {
-        has_start(more, at, lane)
-          == (has_start(spans, at, lane) or (at == step and has_bit(lanes, lane)))
-      }
-    } by {
-      new_starts(spans, lanes, max_lanes, step, length, at, lane)
+  new_loads(spans, lanes, max_lanes, step, length, waiting, lane_count)
+  prove are_loaded_to(waiting ^ lanes, step, more, lane_count)
+  prove every span in more { span.start <= step }
+  prove every at in 0..masks.size {
+    every lane in 0..max_lanes {
+      has_start(more, at, lane)
+        == (has_start(spans, at, lane) or (at == step and has_bit(lanes, lane)))
     }
+  } by {
+    new_starts(spans, lanes, max_lanes, step, length, at, lane)
   }
 }
 
@@ -119,17 +127,11 @@ proof fn moving_on(masks: [u64], step: Int, spans: [Span], lane_count: Int) {
   }
 }
 
-proof fn least_load_is_below_mean(
-  masks: [u64],
-  step: Int,
-  waiting: u64,
-  spans: [Span],
-  lane_count: Int,
-) {
-  require is_queue(masks, step, waiting, spans, lane_count)
-  claim step * lane_count <= items_of(spans)
+proof fn least_load_is_below_mean(masks: [u64], step: Int, spans: [Span], lane_count: Int) {
+  require is_queue(masks, step, 0, spans, lane_count)
+  claim (step + 1) * lane_count <= items_of(spans)
 
-  unfold is_queue(masks, step, waiting, spans, lane_count)
+  unfold is_queue(masks, step, 0, spans, lane_count)
   loads = range_list(0, lane_count).map(lane => load_of(spans, lane))
   rules.spans_are_stacked(spans, lane_count)
   rules.lanes_add_up(loads, spans)
