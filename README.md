@@ -64,7 +64,8 @@ fn main() {
 The call that says stop counts in full, and is the last. You get an entry for each sequence, which
 is its result, or none if the pass didn't reach its last item. An empty sequence needs no step, so it
 always has its starting value, and your calculation never sees it. Sequences start longest first, so
-the first match to finish needn't be the first in your list, and a search doesn't stop for an empty key.
+the first match to finish needn't be the first in your list, and a search doesn't stop for an empty
+key.
 
 A pass that has stopped can't be taken up again. Since the longest sequences go first, even a late
 stop may leave few results, or none.
@@ -134,9 +135,9 @@ For speed, put a loop over a walk or over batches in a `simd fn`, as bench/searc
 | `plan.placements()` | An iterator over the `sequence`, `length`, `lane` and `start` of each one that isn't empty, in the order that they start. Its `end()` is the step after its last item. |
 
 A lane's padding comes after all of its items, and results for it are dropped. In every kind of
-pass, once a lane's last sequence has given its result, the lane goes back to that sequence's starting
-value. Your calculation finds that at the first step of padding, and at later ones whatever it left.
-A lane that never has a sequence begins from the first sequence's starting value.
+pass, once a lane's last sequence has given its result, the lane goes back to that sequence's
+starting value. Your calculation finds that at the first step of padding, and at later ones whatever
+it left. A lane that never has a sequence begins from the first sequence's starting value.
 
 Padding alone can still make a calculation panic, as twenty 9s would overflow one that reads digits.
 So choose a padding that's harmless from the starting value, or test `valid`.
@@ -182,10 +183,11 @@ usually stays on your thread, where 1,000 short words take about 10 microseconds
 separate.
 
 However uneven the lengths are, a plan in 32 lanes or more takes about half a byte for each item at
-most, beyond 7 bytes for each sequence and a few megabytes. That holds while it's being made too. For
-one key of 1 GB and 1,000 of 8 bytes, it takes about 80 MB. A plan keeps:
+most, beyond a few bytes for each sequence and a few megabytes. That holds while it's being made too.
+For one key of 1 GB and 1,000 of 8 bytes, it takes about 80 MB. A plan keeps:
+- About 7 bytes for each sequence.
 - An 8-byte mask for each step up to about the mean load, which is 8 / n bytes for each item in n
-  lanes. Where some lanes stick out far beyond that, their steps share masks, for 8 bytes in 512 steps.
+  lanes. Steps far beyond that share their masks, and take 8 bytes for every 512.
 - Up to 64 bytes for each piece in which a long sequence is copied. A piece is 1,024 items, or 320 if
   the mean length is no more than that.
 
