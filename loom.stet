@@ -405,6 +405,7 @@ pub fn Plan.fullness<n>(self) -> Fullness {
   claim result.items == @lengths().sum()
 
   proof rules.loads_add_up(@loads, @spans(), @order(), @lengths())
+  prove @steps <= @loads.sum() <= loading.max_items  // So the slots fit in a Size.
   Fullness { items: @loads.sum(load => Int(load)), slots: @steps * n }
 }
 

@@ -134,6 +134,7 @@ internal simd fn LaneQueue.add_to_least_loaded<n>(
     // Skipping an empty mask would cost a branch that's hard to predict.
     enqueue(waiting, step + length, edit masks, edit far_loads)
     proof least_load_is_below_mean(masks, step, spans, n)
+    prove waiting.count_ones() * length <= left * length  // So those lanes had room.
     prove step + 1 < masks.size
     proof moving_on(masks, step, spans, n)
     left -= waiting.count_ones()
