@@ -114,7 +114,6 @@ internal simd fn LaneQueue.add_to_least_loaded<n>(
   var step = @step, waiting = @waiting, left = most
   while step < limit {
     invariant first_step <= step and left <= most
-    invariant left > 0 and most - left <= max_lanes * (step - first_step)
     invariant items_of(spans) + left * length == items_of(earlier) + most * length
     invariant is_queue(masks, step, waiting, spans, n) and spans.size == earlier.size + most - left
     invariant step < masks.size and are_far_loads(far_loads, masks.size, spans)
@@ -135,7 +134,6 @@ internal simd fn LaneQueue.add_to_least_loaded<n>(
     enqueue(waiting, step + length, edit masks, edit far_loads)
     proof least_load_is_below_mean(masks, step, spans, n)
     prove waiting.count_ones() * length <= left * length  // So those lanes had room.
-    prove step + 1 < masks.size
     proof moving_on(masks, step, spans, n)
     left -= waiting.count_ones()
     step += 1
@@ -165,8 +163,9 @@ pub fn LaneQueue.finish<n>(take self) -> Lanes<n> {
   spec (queued, spans, last_start, waiting) = (@masks, @spans, @step, @waiting)
   var masks = take @masks, loads = @far_loads, step = @step, ending = @waiting
   masks[step] ^= ending
+
+  // These lanes have their loads already, so the loop stops once only they are left.
   far_lanes = lanes_past(loads, masks.size - 1)
-  prove are_loaded_past(far_lanes, masks.size - 1, spans, n)
   var unfinished = all_lanes<n>()
   loop {
     invariant masks.size == queued.size and last_start <= step < masks.size
@@ -182,12 +181,9 @@ pub fn LaneQueue.finish<n>(take self) -> Lanes<n> {
       if not (step <= load_of(spans, lane) < masks.size) { loads[lane] == load_of(spans, lane) }
     }
 
-    proof bits.bits_of_difference(unfinished, ending)
     unfinished ^= ending
     set_loads(edit loads, ending, step)
     if unfinished == far_lanes { break }
-    proof bits.bits_of_difference(unfinished, far_lanes)
-    proof bits.lowest_bit(unfinished ^ far_lanes)
     step += 1
     ending = replace(edit masks[step], unfinished)
   }

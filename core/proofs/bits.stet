@@ -9,10 +9,6 @@ pub spec fn ones_below(mask: u64, lane: Int) -> Int {
 
 pub proof fn all_ones_are_counted(mask: u64) { claim mask.count_ones() == ones_below(mask, 64) }
 
-pub proof fn bits_of_difference(a: u64, b: u64) {
-  claim every k in 0..64 { has_bit(a ^ b, k) == (has_bit(a, k) != has_bit(b, k)) }
-}
-
 pub proof fn lowest_bit(mask: u64) {
   require mask != 0
   claim has_bit(mask, mask.trailing_zeros())

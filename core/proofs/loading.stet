@@ -131,7 +131,6 @@ proof fn least_load_is_below_mean(masks: [u64], step: Int, spans: [Span], lane_c
   require is_queue(masks, step, 0, spans, lane_count)
   claim (step + 1) * lane_count <= items_of(spans)
 
-  unfold is_queue(masks, step, 0, spans, lane_count)
   loads = range_list(0, lane_count).map(lane => load_of(spans, lane))
   rules.spans_are_stacked(spans, lane_count)
   rules.lanes_add_up(loads, spans)
@@ -145,7 +144,6 @@ pub proof fn masks_are_right<n>(lanes: Lanes<n>, step: Size) {
       and has_bit(lanes.ends(step), lane) == rules.has_end(lanes.spans, step, lane)
   } by {
     rules.ends_are_followed(lanes.spans, n, step, lane)
-    rules.items_fill_load(lanes.spans, n, step, lane)
     rules.items_fill_load(lanes.spans, n, step + 1, lane)
   }
 }

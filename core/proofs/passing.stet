@@ -217,7 +217,6 @@ proof fn beginning<n, T: Plain, R: Plain>(
   require initials.size > 0, every lane in 0..n { identical(state.running[lane], initials[0]) }
   claim is_under_way(state, initials, schedule)
 
-  prove are_paddings_on_track(state, initials, schedule)
   prove every sequence, initial in initials {
     is_on_track(state, sequence, schedule.span_of(sequence), initial)
   } by {
@@ -328,7 +327,6 @@ proof fn starting<n, T: Plain, R: Plain>(
 
   claim is_under_way(next, initials, schedule)
 
-  unfold is_under_way(state, initials, schedule)
   prove every other, initial in initials {
     is_on_track(next, other, schedule.span_of(other), initial)
   } by {
@@ -484,7 +482,6 @@ pub proof fn ends_carry_nothing<n, T: Plain, R: Plain>(
       }
     }
   } by {
-    unfold is_step(calls[step - 1].step, step - 1, sequences, schedule, padding)
     end_is_followed(schedule, step, lane)
     prove every sequence, initial in initials {
       if sets_lane(sequence, step, lane, schedule) { identical(calls[step].found[lane], initial) }
@@ -515,14 +512,10 @@ proof fn end_is_followed<n>(schedule: Schedule<n>, step: Int, lane: Int) {
     placing.span_of_turn(schedule, next)
     prove sets_lane(schedule.order[next], step, lane, schedule)
   } else {
-    prove step == schedule.lanes.loads[lane] by {
-      rules.ends_are_followed(spans, n, step - 1, lane)
-      rules.items_fill_load(spans, n, step, lane)
-    }
+    prove step == schedule.lanes.loads[lane] by { rules.items_fill_load(spans, n, step, lane) }
 
     if spans.find_where(span => span.lane == lane and span.start + span.length == step)
         is some(last) {
-      placing.span_of_turn(schedule, last)
       prove sets_lane(schedule.order[last], step, lane, schedule)
     }
   }
