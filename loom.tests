@@ -905,7 +905,7 @@ test "padding begins once from a starting value, which in an unused lane is the 
   expect found == [[30, 20, 10], [31, 20, 19]] and entries == [10, 25, none]
 }
 
-// The running values that `mix_lanes` should find at each step, by the rules in NOTES.md.
+// The running values that `mix_lanes` should find at each step, by the rules in README.md.
 fn plain_found<n>(plan: Plan<n>, sequences: [[Int]], initials: [Int]) -> List<[Int; n]> {
   first = initials.first() else return []
   var latest = [first; n], running = [first; n], found = List<[Int; n]>()

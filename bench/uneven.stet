@@ -37,7 +37,7 @@ fn lengths_of(shape: Shape) -> List<Int> {
 
 data WrongAnswer { shape: Shape, lanes: Int, call: Text }
 
-// The rule as SPEC.md words it, with NOTES.md's ties.
+// The rule as SPEC.md words it, with README.md's ties.
 fn plain_place(lengths: [Int], lane_count: Int) -> List<Placement> {
   var loads = List.filled(lane_count, 0), placements = List<Placement>()
   for sequence in lengths.sorted_indexes((a, b) => a > b) {

@@ -2,7 +2,7 @@ import random
 import sim
 import tasks
 
-// The rule as SPEC.md words it, with NOTES.md's ties.
+// The rule as SPEC.md words it, with README.md's ties.
 fn plain_place(lengths: [Size], lane_count: Int) -> List<Placement> {
   var loads = List.filled(lane_count, 0), placements = List<Placement>()
   for sequence in lengths.sorted_indexes((a, b) => a > b) {

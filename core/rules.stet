@@ -1,5 +1,5 @@
-// States the rules of SPEC.md and NOTES.md, for claims to use. None of this is compiled, and it
-// shares nothing with the code that it describes.
+// States the rules of SPEC.md, NOTES.md and README.md, for claims to use. None of this is compiled,
+// and it shares nothing with the code that it describes.
 
 pub spec fn lengths_of<T: Exact>(sequences: [[T]]) -> [Int] {
   claim result.size == sequences.size
