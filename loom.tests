@@ -1,3 +1,4 @@
+import masks
 import random
 import sim
 import tasks
@@ -951,4 +952,71 @@ test "a calculation finds the right value in every lane, padded or not" (seed: u
   lists = numbered(uneven_lengths(seed, count))
   expect_plain_found<5>(lists)
   expect_plain_found<17>(lists)
+}
+
+// README.md's search. It returns the number of calls, and the entries.
+fn search(keys: [[u8]], wanted: u32) -> (Int, List<u32?>) {
+  var calls = 0
+  hashes = Plan<32>.new(keys).pass_until(keys, u32(2166136261), (step, edit running) => {
+    calls += 1
+    hash_entries(step, edit running)
+    matching = masks.bitmask_x32(lane => running[lane] == wanted)
+    stop_if((matching & step.ends) != 0)
+  })
+
+  (calls, hashes)
+}
+
+test "of two keys with the same hash, a search finds the one that finishes first" {
+  expect search(["costarring", "liquid"], 1582148253) == (6, [none, 1582148253])
+}
+
+test "a search doesn't stop for an empty key" {
+  expect search(["", "foo"], 2166136261) == (3, [2166136261, 2851307223])
+}
+
+test "the longest sequences go first, so a late stop may leave no results" {
+  sequences: List<[Int]> = [[7], [1, 2, 3], [4, 5, 6]]
+  expect totals_until(sequences, 0, stop_at: 1) == [none, none, none]
+  expect totals_until(sequences, 0, stop_at: 2) == [none, 6, 15]
+}
+
+fn numbers_beside_zeros(zeros: Size, padding: Int) -> List<Int> {
+  long = List.filled(zeros, 0)
+  digits: List<[Int]> = [long, [1]]
+  Plan<2>.new(digits).pass(digits, 0, padding, (step, edit numbers) => {
+    for lane in 0..2 { numbers[lane] = numbers[lane] * 10 + step.batch[lane] }
+  })
+}
+
+test "enough padding can overflow a calculation by itself, unless it's harmless" {
+  sim.allow_panics(1)
+  expect numbers_beside_zeros(19, padding: 9) == [0, 1]
+  expect tasks.isolated(() => numbers_beside_zeros(21, padding: 9)) fails tasks.StopReport {
+    reason: :panic,
+    ..,
+  }
+
+  expect numbers_beside_zeros(21, padding: 0) == [0, 1]
+}
+
+test "separated results can go straight back into their plan" {
+  four = the_four()
+  plan = Plan<2>.new(four)
+  doubled = plan.separate(plan.weave(four, padding: 9).map(batch => [2 * batch[0], 2 * batch[1]]))
+  expect plan.weave(doubled.slices(), padding: 9) == [[20, 2], [40, 4], [60, 10], [80, 9]]
+  expect plan.pass(doubled.slices(), 0, padding: 9, add_entries<2>) == [6, 0, 200, 10]
+}
+
+test "two lanes that stick out far are totaled and walked to their ends" {
+  ones = List.filled(300_001, 1)
+  sequences: List<[Int]> = [ones[1..], [7], ones]
+  plan = Plan<8>.new(sequences)
+  expect "{plan.fullness()}" == "600002 of 2400008 slots filled (25.0%)"
+  expect plan.pass(sequences, 0, padding: 9, add_entries<8>) == [300_000, 7, 300_001]
+  expect plan.walk(sequences, padding: 9).filter(step => step.ends != 0) == [
+    Step { number: 0, batch: [1, 1, 7, 9, 9, 9, 9, 9], starts: 7, valid: 7, ends: 4 },
+    Step { number: 299_999, batch: [1, 1, 9, 9, 9, 9, 9, 9], starts: 0, valid: 3, ends: 2 },
+    Step { number: 300_000, batch: [1, 9, 9, 9, 9, 9, 9, 9], starts: 0, valid: 1, ends: 1 },
+  ]
 }
