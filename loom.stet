@@ -13,6 +13,7 @@ import ./core/separating
 import ./core/sorting
 import ./core/walking
 import ./core/weaving
+import ./core/pass_rules
 
 pub const max_lanes = loading.max_lanes
 
@@ -150,9 +151,9 @@ pub fn Plan.pass<n, T: Addable, R: Plain>(
   // `calls` records each call of the calculation, for proofs alone.
   claim any passing.pass<n, T, R>(_, _, _) returned calls {
     calls.size == @steps
-      and passing.follow_walk(calls, sequences, @schedule, padding)
-      and passing.are_results(result, sequences.map(_ => initial), calls, @schedule)
-      and passing.restart_in_padding(calls, sequences.map(_ => initial), @schedule)
+      and pass_rules.follow_walk(calls, sequences, @schedule, padding)
+      and pass_rules.are_results(result, sequences.map(_ => initial), calls, @schedule)
+      and pass_rules.restart_in_padding(calls, sequences.map(_ => initial), @schedule)
   }
 
   @pass_from_each(sequences, List.filled(sequences.size, initial), padding, calculate)
@@ -172,28 +173,28 @@ pub fn Plan.pass_from_each<n, T: Addable, R: Plain>(
   claim lengths_of(sequences) == @lengths()
   claim any passing.pass<n, T, R>(_, _, _) returned calls {
     calls.size == @steps
-      and passing.follow_walk(calls, sequences, @schedule, padding)
-      and passing.are_results(result, old initials, calls, @schedule)
-      and passing.restart_in_padding(calls, old initials, @schedule)
+      and pass_rules.follow_walk(calls, sequences, @schedule, padding)
+      and pass_rules.are_results(result, old initials, calls, @schedule)
+      and pass_rules.restart_in_padding(calls, old initials, @schedule)
   }
 
   // No result comes from padding, or from anywhere but beside its sequence's last item.
   claim any passing.pass<n, T, R>(_, _, _) returned calls {
     every index, sequence in sequences {
-      passing.is_own(result[index], (old initials)[index], sequence, calls)
+      pass_rules.is_own(result[index], (old initials)[index], sequence, calls)
     }
   }
 
   // A value that a sequence has finished with is never carried on, even into padding.
   claim any passing.pass<n, T, R>(_, _, _) returned calls {
-    passing.carry_nothing_past_ends(calls, old initials)
+    pass_rules.carry_nothing_past_ends(calls, old initials)
   }
 
   var values = initials
   calls = passing.pass(@walk(sequences, padding), edit values, calculate)
   proof passing.ends_carry_nothing(calls, old initials, sequences, @schedule, padding)
   prove every index, sequence in sequences {
-    passing.is_own(values[index], (old initials)[index], sequence, calls)
+    pass_rules.is_own(values[index], (old initials)[index], sequence, calls)
   } by {
     passing.result_is_own(
       values[index],
@@ -223,10 +224,10 @@ pub fn Plan.pass_until<n, T: Addable, R: Plain>(
   claim never panics except [refuse_misfit]
   claim lengths_of(sequences) == @lengths()
   claim any passing.pass_until<n, T, R>(_, _, _) returned (_, calls) {
-    passing.obey_flow(calls, @steps)
-      and passing.follow_walk(calls, sequences, @schedule, padding)
-      and passing.are_entries(result, sequences.map(_ => initial), calls, @schedule)
-      and passing.restart_in_padding(calls, sequences.map(_ => initial), @schedule)
+    pass_rules.obey_flow(calls, @steps)
+      and pass_rules.follow_walk(calls, sequences, @schedule, padding)
+      and pass_rules.are_entries(result, sequences.map(_ => initial), calls, @schedule)
+      and pass_rules.restart_in_padding(calls, sequences.map(_ => initial), @schedule)
   }
 
   passing.pass_until(@walk(sequences, padding), :for_all(initial), calculate).0
@@ -245,35 +246,35 @@ pub fn Plan.pass_from_each_until<n, T: Addable, R: Plain>(
   claim never panics except [refuse_misfit]
   claim lengths_of(sequences) == @lengths()
   claim any passing.pass_until<n, T, R>(_, _, _) returned (_, calls) {
-    passing.obey_flow(calls, @steps)
-      and passing.follow_walk(calls, sequences, @schedule, padding)
-      and passing.are_entries(result, initials, calls, @schedule)
-      and passing.restart_in_padding(calls, initials, @schedule)
+    pass_rules.obey_flow(calls, @steps)
+      and pass_rules.follow_walk(calls, sequences, @schedule, padding)
+      and pass_rules.are_entries(result, initials, calls, @schedule)
+      and pass_rules.restart_in_padding(calls, initials, @schedule)
   }
 
   // A calculation that never says stop gets all that `pass_from_each` claims.
   claim any passing.pass_until<n, T, R>(_, _, _) returned (_, calls) {
     (any call in calls { call.flow is :stop })
-      or (calls.size == @steps and passing.are_all_results(result, initials, calls, @schedule))
+      or (calls.size == @steps and pass_rules.are_all_results(result, initials, calls, @schedule))
   }
 
   // A stop never passes off a half-finished value, or padding's, as a result.
   claim any passing.pass_until<n, T, R>(_, _, _) returned (_, calls) {
     every index, sequence in sequences {
-      passing.is_own_or_none(result[index], initials[index], sequence, calls)
+      pass_rules.is_own_or_none(result[index], initials[index], sequence, calls)
     }
   }
 
   // A value that a sequence has finished with is never carried on, even into padding.
   claim any passing.pass_until<n, T, R>(_, _, _) returned (_, calls) {
-    passing.carry_nothing_past_ends(calls, initials)
+    pass_rules.carry_nothing_past_ends(calls, initials)
   }
 
   (entries, calls) = passing.pass_until(@walk(sequences, padding), :for_each(initials), calculate)
   proof passing.entries_are_results(entries, initials, calls, @schedule)
   proof passing.ends_carry_nothing(calls, initials, sequences, @schedule, padding)
   prove every index, sequence in sequences {
-    passing.is_own_or_none(entries[index], initials[index], sequence, calls)
+    pass_rules.is_own_or_none(entries[index], initials[index], sequence, calls)
   } by {
     passing.entry_is_own(entries, initials, calls, sequences, @schedule, padding, index)
   }

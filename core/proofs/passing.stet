@@ -118,6 +118,13 @@ spec fn is_under_way<n, T: Plain, R: Plain>(
     }
 }
 
+// No call came after one that said stop, and the latest said this.
+spec fn end_with<n, T: Plain, R: Plain>(calls: [Call<n, T, R>], flow: Flow) -> Bool {
+  (flow is :go_on or calls.size > 0) and every number, call in calls {
+    call.flow == if number == calls.size - 1 { flow } else { :go_on }
+  }
+}
+
 // The calls go on from the earlier ones, and nothing else has changed the running values since.
 spec fn carry_on<n, T: Plain, R: Plain>(
   calls: [Call<n, T, R>],
