@@ -149,7 +149,7 @@ pub fn Plan.pass<n, T: Addable, R: Plain>(
   claim lengths_of(sequences) == @lengths()
 
   // `calls` records each call of the calculation, for proofs alone.
-  claim any passing.pass<n, T, R>(_, _, _) returned calls {
+  claim any passing.pass<n, T, R>(_, _, _) returned (_, calls) {
     calls.size == @steps
       and pass_rules.follow_walk(calls, sequences, @schedule, padding)
       and pass_rules.are_results(result, sequences.map(_ => initial), calls, @schedule)
@@ -171,7 +171,7 @@ pub fn Plan.pass_from_each<n, T: Addable, R: Plain>(
   require 1 <= n <= max_lanes, initials.size == sequences.size
   claim never panics except [refuse_misfit]
   claim lengths_of(sequences) == @lengths()
-  claim any passing.pass<n, T, R>(_, _, _) returned calls {
+  claim any passing.pass<n, T, R>(_, _, _) returned (_, calls) {
     calls.size == @steps
       and pass_rules.follow_walk(calls, sequences, @schedule, padding)
       and pass_rules.are_results(result, old initials, calls, @schedule)
@@ -179,19 +179,18 @@ pub fn Plan.pass_from_each<n, T: Addable, R: Plain>(
   }
 
   // No result comes from padding, or from anywhere but beside its sequence's last item.
-  claim any passing.pass<n, T, R>(_, _, _) returned calls {
+  claim any passing.pass<n, T, R>(_, _, _) returned (_, calls) {
     every index, sequence in sequences {
       pass_rules.is_own(result[index], (old initials)[index], sequence, calls)
     }
   }
 
   // A value that a sequence has finished with is never carried on, even into padding.
-  claim any passing.pass<n, T, R>(_, _, _) returned calls {
+  claim any passing.pass<n, T, R>(_, _, _) returned (_, calls) {
     pass_rules.carry_nothing_past_ends(calls, old initials)
   }
 
-  var values = initials
-  calls = passing.pass(@walk(sequences, padding), edit values, calculate)
+  (values, calls) = passing.pass(@walk(sequences, padding), initials, calculate)
   proof passing.ends_carry_nothing(calls, old initials, sequences, @schedule, padding)
   prove every index, sequence in sequences {
     pass_rules.is_own(values[index], (old initials)[index], sequence, calls)
@@ -230,7 +229,7 @@ pub fn Plan.pass_until<n, T: Addable, R: Plain>(
       and pass_rules.restart_in_padding(calls, sequences.map(_ => initial), @schedule)
   }
 
-  passing.pass_until(@walk(sequences, padding), :for_all(initial), calculate).0
+  passing.pass_until(@walk(sequences, padding), initial, calculate).0
 }
 
 // Like `pass_until`, but each sequence has its own starting value. It panics before the first call
@@ -245,7 +244,7 @@ pub fn Plan.pass_from_each_until<n, T: Addable, R: Plain>(
   require 1 <= n <= max_lanes, initials.size == sequences.size
   claim never panics except [refuse_misfit]
   claim lengths_of(sequences) == @lengths()
-  claim any passing.pass_until<n, T, R>(_, _, _) returned (_, calls) {
+  claim any passing.pass_from_each_until<n, T, R>(_, _, _) returned (_, calls) {
     pass_rules.obey_flow(calls, @steps)
       and pass_rules.follow_walk(calls, sequences, @schedule, padding)
       and pass_rules.are_entries(result, initials, calls, @schedule)
@@ -253,24 +252,24 @@ pub fn Plan.pass_from_each_until<n, T: Addable, R: Plain>(
   }
 
   // A calculation that never says stop gets all that `pass_from_each` claims.
-  claim any passing.pass_until<n, T, R>(_, _, _) returned (_, calls) {
+  claim any passing.pass_from_each_until<n, T, R>(_, _, _) returned (_, calls) {
     (any call in calls { call.flow is :stop })
       or (calls.size == @steps and pass_rules.are_all_results(result, initials, calls, @schedule))
   }
 
   // A stop never passes off a half-finished value, or padding's, as a result.
-  claim any passing.pass_until<n, T, R>(_, _, _) returned (_, calls) {
+  claim any passing.pass_from_each_until<n, T, R>(_, _, _) returned (_, calls) {
     every index, sequence in sequences {
       pass_rules.is_own_or_none(result[index], initials[index], sequence, calls)
     }
   }
 
   // A value that a sequence has finished with is never carried on, even into padding.
-  claim any passing.pass_until<n, T, R>(_, _, _) returned (_, calls) {
+  claim any passing.pass_from_each_until<n, T, R>(_, _, _) returned (_, calls) {
     pass_rules.carry_nothing_past_ends(calls, initials)
   }
 
-  (entries, calls) = passing.pass_until(@walk(sequences, padding), :for_each(initials), calculate)
+  (entries, calls) = passing.pass_from_each_until(@walk(sequences, padding), initials, calculate)
   proof passing.entries_are_results(entries, initials, calls, @schedule)
   proof passing.ends_carry_nothing(calls, initials, sequences, @schedule, padding)
   prove every index, sequence in sequences {

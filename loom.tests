@@ -646,7 +646,7 @@ fn expect_plain_pass<n>(
   walk =
     walking.walk(sequences, plan.schedule, -1, :by_section, buffer_steps) else panic("they fit")
   var seen = List<Step<n, Int>>()
-  (entries, _) = passing.pass_until(walk, :for_each(initials), (step, edit digests) => {
+  (entries, _) = passing.pass_from_each_until(walk, initials, (step, edit digests) => {
     seen.push(step)
     digest_entries(step, edit digests)
     stop_if(step.number == stop_at)

@@ -12,13 +12,113 @@ spec data State<n, T: Plain, R: Plain> {
   ends: List<Int>,
 }
 
-spec fn State.has<n, T: Plain, R: Plain>(
+// What a pass keeps for the proofs alone, apart from its calls. `given` is its ledger as it began.
+spec data Progress<n, R: Plain, L: Ledger<R>> { given: L, results: List<R?>, ends: List<Int> }
+
+spec fn no_progress<n, R: Plain, L: Ledger<R>>(given: L) -> Progress<n, R, L> {
+  results: List<R?> = given.initials().map(_ => none)
+  Progress { given, results, ends: range_list(0, n).map(_ => 0) }
+}
+
+spec fn Progress.initials(self) -> [R] { @given.initials() }
+
+spec fn Progress.after_restart<n, R: Plain, L: Ledger<R>, T: Plain>(
   self,
-  calls: [Call<n, T, R>],
-  running: [R; n],
-  owners: [Size; n],
+  state: State<n, T, R>,
+  schedule: Schedule<n>,
+  lane: Int,
+  sequence: Int,
+) -> Progress<n, R, L> {
+  require 0 <= lane < n, state.ends.size == n
+  require state.ends[lane] <= 0 or state.owners[lane] < state.results.size
+
+  Progress {
+    ..self,
+    results: state.results_with(lane),
+    ends: ends_after(state.ends, schedule, lane, sequence),
+  }
+}
+
+spec fn Pass.state(self, running: [R; n]) -> State<n, T, R> {
+  State {
+    calls: @calls,
+    running,
+    owners: @owners,
+    results: @progress.results,
+    ends: @progress.ends,
+  }
+}
+
+// Every sequence and every lane's padding has had the right values so far.
+spec fn Pass.is_sound(self, running: [R; n]) -> Bool {
+  is_under_way(@state(running), @progress.initials(), @walk.schedule)
+}
+
+spec fn Pass.is_same_pass(self, earlier: Pass<n, T, R, L>) -> Bool {
+  is_over(@walk, earlier.walk.sequences, earlier.walk.schedule, earlier.walk.padding)
+    and identical(@progress.given, earlier.progress.given)
+}
+
+// Just the sequences before this turn have started, and no lane has reached its padding.
+spec fn Pass.has_started(self, turn: Int) -> Bool {
+  are_loads_at(@progress.ends, turn, @walk.schedule)
+}
+
+// A lane has to restart at this step, and none has to before it.
+spec fn Pass.is_next_end(self, step: Int) -> Bool {
+  step <= @walk.schedule.lanes.steps
+    and @progress.ends.has(step)
+    and every end in @progress.ends { step <= end }
+}
+
+// The lane has given its last result.
+spec fn Pass.is_padding(self, lane: Int) -> Bool {
+  0 <= lane < n
+    and @progress.ends.get(lane) == @walk.schedule.lanes.steps + 1
+    and @walk.schedule.lanes.loads[lane] <= @calls.size
+}
+
+// The calculation has said stop with steps to go, and no result is due.
+spec fn Pass.is_stopped(self) -> Bool {
+  @flow is :stop and every end in @progress.ends { end > @calls.size }
+}
+
+spec fn Pass.is_complete(self) -> Bool {
+  @calls.size == @walk.schedule.lanes.steps and every end in @progress.ends { end > @calls.size }
+}
+
+// The pass has reached the end of the lane's latest sequence. Either this sequence starts there,
+// or the padding does, and it's the lane's owner.
+spec fn can_restart<n, T: Plain, R: Plain>(
+  state: State<n, T, R>,
+  schedule: Schedule<n>,
+  lane: Int,
+  sequence: Int,
 ) -> Bool {
-  identical(@calls, calls) and identical(@running, running) and identical(@owners, owners)
+  span = schedule.span_of(sequence)
+  0 <= lane < n
+    and state.ends.get(lane) == state.calls.size
+    and if state.calls.size == schedule.lanes.loads[lane] {
+      sequence == state.owners[lane]
+    } else {
+      0 <= sequence < schedule.sorted.lengths.size
+        and span.lane == lane
+        and span.start == state.calls.size
+        and span.length > 0
+    }
+}
+
+spec fn ends_after<n>(ends: [Int], schedule: Schedule<n>, lane: Int, sequence: Int) -> [Int] {
+  require 0 <= lane < n, lane < ends.size
+
+  ends.with_item_at(
+    lane,
+    if ends[lane] == schedule.lanes.loads[lane] {
+      schedule.lanes.steps + 1
+    } else {
+      ends[lane] + schedule.span_of(sequence).length
+    },
+  )
 }
 
 // The results once the lane's latest sequence, if it has one, has been given its own.
@@ -102,10 +202,11 @@ spec fn is_under_way<n, T: Plain, R: Plain>(
   state.ends.size == n
     and state.results.size == initials.size
     and initials.size == schedule.sorted.lengths.size
+    and initials.size > 0
     and (every lane, end in state.ends {
       span = schedule.span_of(state.owners[lane])
       state.calls.size <= end
-        and (end == 0
+        and ((end == 0 and state.owners[lane] == 0)
           or end > schedule.lanes.steps
           or (state.owners[lane] < initials.size
             and span.lane == lane
@@ -202,6 +303,7 @@ proof fn taking_turn<n>(
     and schedule.span_of(sequence) == Span { lane, start, length: group.length }
   claim lane < n
     and start < schedule.lanes.steps
+    and start < schedule.lanes.loads[lane]
     and loads[lane] == start
     and every load in loads { start <= load }
   claim are_loads_at(loads.with_item_at(lane, start + group.length), turn + 1, schedule)
@@ -222,6 +324,7 @@ proof fn beginning<n, T: Plain, R: Plain>(
   require state.results.size == initials.size, every entry in state.results { entry is none }
   require state.ends.size == n, every end in state.ends { end == 0 }
   require initials.size > 0, every lane in 0..n { identical(state.running[lane], initials[0]) }
+  require every owner in state.owners { owner == 0 }
   claim is_under_way(state, initials, schedule)
 
   prove every sequence, initial in initials {
@@ -231,34 +334,30 @@ proof fn beginning<n, T: Plain, R: Plain>(
   }
 }
 
-proof fn lane_is_ready<n, T: Plain, R: Plain>(
+proof fn ends_are_ahead<n, T: Plain, R: Plain>(
   state: State<n, T, R>,
   initials: [R],
   schedule: Schedule<n>,
-  lane: Int,
 ) {
-  require is_under_way(state, initials, schedule), 0 <= lane < n
-  claim state.ends.size == n
-    and state.results.size == initials.size
-    and state.calls.size <= state.ends[lane]
-  claim if 0 < state.ends[lane] <= schedule.lanes.steps { state.owners[lane] < initials.size }
+  require is_under_way(state, initials, schedule)
+  claim every end in state.ends { state.calls.size <= end }
 }
 
+// The sequence that a lane restarts from has no result yet, so its entry is as it was given.
 proof fn is_waiting<n, T: Plain, R: Plain>(
   state: State<n, T, R>,
   initials: [R],
   schedule: Schedule<n>,
+  lane: Int,
   sequence: Int,
 ) {
-  spec span = schedule.span_of(sequence)
+  require is_under_way(state, initials, schedule), can_restart(state, schedule, lane, sequence)
+  claim state.ends.size == n and state.results.size == initials.size
+  claim 0 <= sequence < initials.size and state.results[sequence] is none
+  claim state.owners[lane] < initials.size
 
-  require is_under_way(state, initials, schedule), 0 <= sequence < initials.size
-  require 0 <= span.lane < n, state.ends.get(span.lane) == span.start
-
-  claim state.results[sequence] is none
-    and (span.start == 0
-      or span.start > schedule.lanes.steps
-      or state.owners[span.lane] != sequence)
+  placing.span_is_within_lane(schedule, sequence)
+  prove is_on_track(state, sequence, schedule.span_of(sequence), initials[sequence])
 }
 
 proof fn calculating<n, T: Plain, R: Plain>(
@@ -316,6 +415,29 @@ spec fn gives_result<n, T: Plain, R: Plain>(
     }
 }
 
+proof fn restarting<n, T: Plain, R: Plain>(
+  state: State<n, T, R>,
+  next: State<n, T, R>,
+  initials: [R],
+  schedule: Schedule<n>,
+  lane: Int,
+  sequence: Int,
+) {
+  require is_under_way(state, initials, schedule), can_restart(state, schedule, lane, sequence)
+  require gives_result(state, next, lane),
+    next.ends == ends_after(state.ends, schedule, lane, sequence)
+  require 0 <= sequence < initials.size,
+    next.owners[lane] == sequence,
+    identical(next.running[lane], initials[sequence])
+  claim is_under_way(next, initials, schedule)
+
+  if state.calls.size == schedule.lanes.loads[lane] {
+    closing(state, next, initials, schedule, lane)
+  } else {
+    starting(state, next, initials, schedule, sequence)
+  }
+}
+
 proof fn starting<n, T: Plain, R: Plain>(
   state: State<n, T, R>,
   next: State<n, T, R>,
@@ -354,12 +476,8 @@ proof fn closing<n, T: Plain, R: Plain>(
   require is_under_way(state, initials, schedule), gives_result(state, next, lane)
   require state.ends[lane] == schedule.lanes.loads[lane], state.calls.size == state.ends[lane]
   require next.ends[lane] > schedule.lanes.steps
-  require if state.ends[lane] > 0 {
-    state.owners[lane] < initials.size
-      and identical(next.running[lane], initials[state.owners[lane]])
-  } else {
-    identical(next.running[lane], state.running[lane])
-  }
+  require state.owners[lane] < initials.size,
+    identical(next.running[lane], initials[state.owners[lane]])
 
   claim is_under_way(next, initials, schedule)
 
@@ -370,9 +488,7 @@ proof fn closing<n, T: Plain, R: Plain>(
   }
 
   prove every sequence in 0..initials.size {
-    if state.ends[lane] > 0 and begins_padding(sequence, lane, schedule) {
-      sequence == state.owners[lane]
-    }
+    if begins_padding(sequence, lane, schedule) { sequence == state.owners[lane] }
   } by {
     rules.spans_are_stacked(schedule.lanes.spans, n)
     prove schedule.span_of(sequence).length > 0
