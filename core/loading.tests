@@ -29,15 +29,15 @@ test "masks are right where lanes that stick out far run out, together or apart"
   var rng = random.new(seed)
   spread = 1 << rng.below(18)
   expect_plain_masks<8>(
-    List.filled_by(1 + rng.below(5), _ => 2 * spare_masks + 1 - rng.below(spread))
+    List.filled_by(1 + rng.below(5), _ => 2 * spare_buckets + 1 - rng.below(spread))
       + List.filled_by(rng.below(20), _ => 1 + rng.below(300))
   )
 }
 
-test "masks are right for a load at, before and after the last one that the queue has a mask for" {
-  expect_plain_masks<2>([2 * spare_masks + each(0..10), 1])
+test "masks are right for a load at, before and after the last one that has a bucket" {
+  expect_plain_masks<2>([2 * spare_buckets + each(0..10), 1])
 }
 
 test "masks are right when most of 64 lanes stick out far" {
-  expect_plain_masks<64>(List.filled_by(40, i => 3 * spare_masks + 100 * i) + [5])
+  expect_plain_masks<64>(List.filled_by(40, i => 3 * spare_buckets + 100 * i) + [5])
 }

@@ -19,6 +19,22 @@ spec fn are_loaded_past(mask: u64, load: Int, spans: [Span], lane_count: Int) ->
   }
 }
 
+// No load is below this step. The lanes are `waiting` at it, and in their buckets after it.
+spec fn are_buckets_from(
+  buckets: [u64],
+  step: Int,
+  waiting: u64,
+  spans: [Span],
+  lane_count: Int,
+) -> Bool {
+  step >= 0
+    and (every lane in 0..lane_count { step <= load_of(spans, lane) })
+    and are_loaded_to(waiting, step, spans, lane_count)
+    and every load in step + 1..buckets.size {
+      are_loaded_to(buckets[load], load, spans, lane_count)
+    }
+}
+
 // Adds a span for each of a mask's lanes below `end`.
 spec fn with_spans(spans: [Span], lanes: u64, end: Int, start: Int, length: Int) -> [Span] {
   decreases end
@@ -75,13 +91,13 @@ proof fn new_loads(
   }
 }
 
-// Adds the lanes to the mask for this load, if there is one.
-spec fn with_lanes(masks: [u64], lanes: u64, load: Int) -> [u64] {
-  if 0 <= load < masks.size { masks.with_item_at(load, masks[load] | lanes) } else { masks }
+// Adds the lanes to the bucket for this load, if there is one.
+spec fn with_lanes(buckets: [u64], lanes: u64, load: Int) -> [u64] {
+  if 0 <= load < buckets.size { buckets.with_item_at(load, buckets[load] | lanes) } else { buckets }
 }
 
 proof fn handing_out(
-  masks: [u64],
+  buckets: [u64],
   step: Int,
   waiting: u64,
   spans: [Span],
@@ -92,12 +108,12 @@ proof fn handing_out(
   spec more = with_spans(spans, lanes, max_lanes, step, length)
   spec end = step + length
 
-  require is_queue(masks, step, waiting, spans, lane_count), are_lowest(lanes, waiting)
+  require is_queue(buckets, step, waiting, spans, lane_count), are_lowest(lanes, waiting)
   require step >= 0, length > 0
 
   claim more.size == spans.size + lanes.count_ones()
   claim items_of(more) == items_of(spans) + lanes.count_ones() * length
-  claim is_queue(with_lanes(masks, lanes, end), step, waiting ^ lanes, more, lane_count)
+  claim is_queue(with_lanes(buckets, lanes, end), step, waiting ^ lanes, more, lane_count)
   claim every lane in 0..max_lanes {
     if has_bit(lanes, lane) {
       lane < lane_count and load_of(spans, lane) == step and load_of(more, lane) == end
@@ -110,7 +126,7 @@ proof fn handing_out(
   new_loads(spans, lanes, max_lanes, step, length, waiting, lane_count)
   prove are_loaded_to(waiting ^ lanes, step, more, lane_count)
   prove every span in more { span.start <= step }
-  prove every at in 0..masks.size {
+  prove every at in 0..buckets.size {
     every lane in 0..max_lanes {
       has_start(more, at, lane)
         == (has_start(spans, at, lane) or (at == step and has_bit(lanes, lane)))
@@ -120,15 +136,15 @@ proof fn handing_out(
   }
 }
 
-proof fn moving_on(masks: [u64], step: Int, spans: [Span], lane_count: Int) {
-  require step >= 0, is_queue(masks, step, 0, spans, lane_count)
-  claim if step + 1 < masks.size {
-    is_queue(masks, step + 1, masks[step + 1], spans, lane_count)
+proof fn moving_on(buckets: [u64], step: Int, spans: [Span], lane_count: Int) {
+  require step >= 0, is_queue(buckets, step, 0, spans, lane_count)
+  claim if step + 1 < buckets.size {
+    is_queue(buckets, step + 1, buckets[step + 1], spans, lane_count)
   }
 }
 
-proof fn least_load_is_below_mean(masks: [u64], step: Int, spans: [Span], lane_count: Int) {
-  require is_queue(masks, step, 0, spans, lane_count)
+proof fn least_load_is_below_mean(buckets: [u64], step: Int, spans: [Span], lane_count: Int) {
+  require is_queue(buckets, step, 0, spans, lane_count)
   claim (step + 1) * lane_count <= items_of(spans)
 
   loads = range_list(0, lane_count).map(lane => load_of(spans, lane))
