@@ -6,6 +6,7 @@
 pub module
 
 import ./core/loading
+import ./core/pass_rules
 import ./core/passing
 import ./core/placing
 import ./core/rules { has_end, has_item, has_start, is_at, lengths_of, load_of }
@@ -13,7 +14,6 @@ import ./core/separating
 import ./core/sorting
 import ./core/walking
 import ./core/weaving
-import ./core/pass_rules
 
 pub const max_lanes = loading.max_lanes
 
@@ -24,7 +24,8 @@ pub type Placements = placing.Placements
 pub type Step<n, T: Plain> = walking.Step<n, T>
 pub type Walk<n, T: Plain> = walking.Walk<n, T>
 
-// Only claims use this.
+// No caller needs this at run time. It has to be public because `Placements.remaining` returns it,
+// and that's how a caller's own proofs follow a loop over `placements`.
 pub type Span = rules.Span
 
 // Says which lane each sequence goes in, and when. It depends only on the sequences' lengths.
@@ -83,7 +84,7 @@ pub fn Plan.fits<n, T: Plain>(self, sequences: [[T]]) -> Bool {
   claim never panics
   claim result == (lengths_of(sequences) == @lengths())
 
-  @schedule.sorted.matches(sequences, Int.max_value())
+  @schedule.sorted.matches(sequences, :all_sequences)
 }
 
 // Returns a batch for each step. The sequences needn't be the ones that were planned for, so long
@@ -108,7 +109,9 @@ pub fn Plan.weave<n, T: Addable>(self, sequences: [[T]], padding: T = 0) -> List
   spec is_fitting = lengths_of(sequences) == @lengths()
 
   // The sequences that aren't empty are checked as they're copied.
-  if not @schedule.sorted.matches(sequences, 0) { refuse_misfit(proof_only(is_fitting)) }
+  if not @schedule.sorted.matches(sequences, :empty_sequences) {
+    refuse_misfit(proof_only(is_fitting))
+  }
 
   // As a `require`, this would be asked of every caller that's generic in n.
   if n > 0 {

@@ -342,7 +342,7 @@ test "each sequence gets its last result, or the one for an empty sequence" (see
 fn expect_same_in_parts<n>(lists: [List<Int>], section_size: Size, part_steps: Size) {
   sequences = lists.map(list => list[..])
   schedule = placing.place<n, Int>(sequences, section_size)
-  expect schedule.sorted.matches(sequences, Int.max_value())
+  expect schedule.sorted.matches(sequences, :all_sequences)
   var batches = List.filled(schedule.lanes.steps, [-1; n])
   for lane, items in plain_lanes(sequences, n) {
     for step, (item, _, _) in items { batches[step][lane] = item }
@@ -385,7 +385,7 @@ test "one sequence of another length is noticed however the work is divided amon
   if rng.below(2) == 0 { lists[misfit].push(0) } else { _ = lists[misfit].pop() }
 
   sequences = lists.map(list => list[..])
-  expect not schedule.sorted.matches(sequences, Int.max_value())
+  expect not schedule.sorted.matches(sequences, :all_sequences)
   for access in placing.Access.all {
     expect weaving.weave(sequences, schedule, -1, access, 1 + Int(part_steps)) is none
   }

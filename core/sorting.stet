@@ -399,19 +399,24 @@ pub fn section_size_for<T: Plain>(sequences: [[T]], lanes: u8) -> SectionSize {
     .clamp(1, 1 << 20)
 }
 
-// Says whether there are as many sequences as were sorted, and each whose length was at most
-// `longest` has the same length here.
-pub fn Sorted.matches<T: Plain>(self, sequences: [[T]], longest: Int) -> Bool {
+// Which sequences to compare with those that were sorted.
+pub type Scope = all_sequences | empty_sequences
+
+pub inline fn Scope.skips(self, length: Int) -> Bool { self is :empty_sequences and length > 0 }
+
+// Says whether there are as many sequences as were sorted, and each that's in the scope has the
+// length that it had then.
+pub fn Sorted.matches<T: Plain>(self, sequences: [[T]], scope: Scope) -> Bool {
   claim never panics
   claim result
     == (sequences.size == @lengths.size
-      and every i, length in @lengths { length > longest or sequences[i].size == length })
+      and every i, length in @lengths { scope.skips(length) or sequences[i].size == length })
 
   if sequences.size != @members.size { return false }
   answers =
-    parallel.filled_by(@sections.size, section => @section_matches(section, sequences, longest))
+    parallel.filled_by(@sections.size, section => @section_matches(section, sequences, scope))
   prove every i, length in @lengths {
-    answers.has(false) or length > longest or sequences[i].size == length
+    answers.has(false) or scope.skips(length) or sequences[i].size == length
   } by {
     prove answers.has(false) or answers[i / @section_size]
   }
@@ -423,19 +428,19 @@ inline fn Sorted.section_matches<T: Plain>(
   self,
   section: Size,
   sequences: [[T]],
-  longest: Int,
+  scope: Scope,
 ) -> Bool {
   require section < @sections.size, sequences.size == @members.size
   claim never panics
   claim result == every i in @bound(section)..@bound(section + 1) {
-    @lengths[i] > longest or sequences[i].size == @lengths[i]
+    scope.skips(@lengths[i]) or sequences[i].size == @lengths[i]
   }
 
   proof section_is_covered(self, section)
   own = @from_section(sequences, section)
 
   // If every short length matters, it's several times faster to read them in their original order.
-  is_scanned = longest >= max_short_length
+  is_scanned = scope is :all_sequences
   if is_scanned
       and not have_short_lengths(own, @short_lengths.chunk_up_to(section, @section_size)) {
     return false
@@ -443,11 +448,11 @@ inline fn Sorted.section_matches<T: Plain>(
 
   for done, run in @sections[section] {
     invariant every earlier in @sections[section][..done] {
-      earlier.length > longest
+      scope.skips(earlier.length)
         or every i in @sequences_of(earlier) { sequences.get(i)?.size == earlier.length }
     }
 
-    if run.length > longest { continue }
+    if scope.skips(run.length) { continue }
     proof run_has_sequences(self, run)
     if is_scanned and run.length < max_short_length { continue }
     for at, member in @members_of(run) {

@@ -81,7 +81,7 @@ pub fn walk<n, T: Plain>(
     begun.position == 0 and is_over(begun, sequences, schedule, padding)
   }
 
-  if not schedule.sorted.matches(sequences, Int.max_value()) { return none }
+  if not schedule.sorted.matches(sequences, :all_sequences) { return none }
   if access is :cached { weaving.prefetch_all(sequences, schedule) }
   buffer = List.filled(min(buffer_steps, schedule.lanes.steps), [padding; n])
   Walk { sequences, schedule, padding, access, buffer }
