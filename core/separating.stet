@@ -13,8 +13,25 @@ import ./spots { Spot, block_steps, cell_of, lane_of, step_of }
 import ./tiles { Stride, tile_steps }
 import ./window { Window }
 
-// A cache line has this many 32-bit results.
-const prefetch_gap = 16
+// The numbers here were tuned by timing, mostly on 32-bit results, and affect only speed.
+
+// A cache line holds this many, so one prefetch for each is enough.
+const results_per_line = 16
+const offsets_per_line = 8
+
+// The most results that one copy moves. It's fewer than weaving's, since results are usually wider
+// than their items, and this many already fill a cache line.
+const max_copy = 16
+
+// A window can slide this many times its reach before it has to start again, and transpose some
+// batches a second time. A longer slide would take more of the cache.
+const reaches_per_slide = 16
+
+// A window begins up to a block before a group, and needs room for that block and the group's own.
+const min_slide = 2 * block_steps
+
+// In a group of sequences that are no longer than this, most batches hold a last result.
+const max_dense_length = 16
 
 // The number of items in the sequences before this one.
 pub spec fn offset_of(sorted: Sorted, sequence: Int) -> Int {
@@ -213,13 +230,13 @@ fn separate_section<T: Plain, n>(
   claim never panics
   claim has_section(items, batches, schedule, section)
 
-  slide = 2 * block_steps + min(batches.size, 16 * Int(schedule.reach))
+  slide = min_slide + min(batches.size, reaches_per_slide * Int(schedule.reach))
   var window = Window.new(n, schedule.reach, 0, slide, batches[0][0]), done: Size = 0
   stride = window.stride
   indexes = schedule.section_groups[section]
   if access is :by_section {
-    for i in 0..items.size by prefetch_gap { items.prefetch(i) }
-    for i in 0..schedule.sorted.section_size by 8 { offsets.prefetch(i) }
+    for i in 0..items.size by results_per_line { items.prefetch(i) }
+    for i in 0..schedule.sorted.section_size by offsets_per_line { offsets.prefetch(i) }
   }
 
   spec var from = 0
@@ -295,7 +312,7 @@ fn prefetch_after<T: Plain, n>(
     near = schedule.groups[index]
     proof group_is_within_items(schedule, near, offsets, items.size)
     for member in schedule.members_of(near) {
-      prefetch_range(items, offsets[member] - offsets[0] + near.offset, near.size, prefetch_gap)
+      prefetch_range(items, offsets[member] - offsets[0] + near.offset, near.size, results_per_line)
     }
   }
 }
@@ -314,12 +331,13 @@ inline fn copy_group<T: Plain>(
   claim never panics
   claim has_pieces(items, old items, rows, stride, size, members, spots, offsets, spots.size)
 
+  // Below `max_copy`, two copies of one width cover a piece.
   match size {
     0..=1 => copy_group_by<T, 1>(rows, stride, size, members, spots, offsets, edit items)
     2..=3 => copy_group_by<T, 2>(rows, stride, size, members, spots, offsets, edit items)
     4..=7 => copy_group_by<T, 4>(rows, stride, size, members, spots, offsets, edit items)
     8..=16 => copy_group_by<T, 8>(rows, stride, size, members, spots, offsets, edit items)
-    else => copy_group_by<T, 16>(rows, stride, size, members, spots, offsets, edit items)
+    else => copy_group_by<T, max_copy>(rows, stride, size, members, spots, offsets, edit items)
   }
 }
 
@@ -332,7 +350,7 @@ simd fn copy_group_by<T: Plain, width>(
   offsets: [Size],
   edit items: [T],
 ) {
-  require 0 < width <= size, width == 16 or size <= 2 * width
+  require 0 < width <= size, width == max_copy or size <= 2 * width
   require members.size == spots.size, offsets.size > 0
   proved require are_in_bounds(rows.size, stride, size, members, spots, offsets, items.size)
   claim never panics
@@ -341,7 +359,7 @@ simd fn copy_group_by<T: Plain, width>(
   start = offsets[0]
   for i, spot in spots {
     (at, to) = (lane_of(spot) * stride + step_of(spot), offsets[members[i]] - start)
-    copy_by<T, width, 16>(rows[at..at + size], edit items[to..to + size], size)
+    copy_by<T, width, max_copy>(rows[at..at + size], edit items[to..to + size], size)
   }
 }
 
@@ -417,7 +435,7 @@ fn write_lasts<T: Plain, n>(
 
     if access is not :cached and indexes.get(position + 1) is some(next) {
       near = schedule.groups[next]
-      if near.length <= 16 {  // Then most of its batches have a result that's wanted.
+      if near.length <= max_dense_length {
         for step in near.first_step + near.size - 1..near.end_step() { batches.prefetch(step) }
       }
     }

@@ -170,7 +170,7 @@ pub inline fn Sorted.from_section<T: Any>(self, entries: [T], section: Size) -> 
 // Lengths from here up share one bucket of the counting sort, which keeps its table in the cache.
 pub const max_buckets = 4096
 
-// A page of sequences is over before the processor would notice that it's read in order.
+// A memory page of slices is over before the processor would notice that it's read in order.
 const read_ahead = 256
 
 fn sort_section<T: Plain>(

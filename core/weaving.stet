@@ -12,6 +12,31 @@ import ./spots { Spot, block_steps, cell_of, lane_of, step_of }
 import ./tiles { Stride, tile_steps }
 import ./window { Window }
 
+// The numbers here were tuned by timing, mostly on bytes, and affect only speed.
+
+// A core takes this many steps at a time. A piece that crosses a part's edge is copied twice, so a
+// part is many times as long as a piece.
+const usual_part_steps = 1 << 14
+
+// The most items that one copy moves. That many bytes fill a vector.
+const max_copy = 32
+
+// Sequences that are taken by section are so short that about this many share a cache line.
+const short_sequences_per_line = 4
+
+// The sequences that cross a cut between stretches are copied twice. So a stretch is only worth one
+// if it's this many times as long as they are.
+const min_lengths_per_stretch = 8
+
+// The number of items from one prefetch to the next. Callers choose enough lanes to fill a vector,
+// so it's about half a cache line, and with fewer lanes it's a line of Ints. Asking twice for each
+// line is faster, probably because a busy processor drops some prefetches.
+fn items_per_prefetch<n>() -> Size { max(n / 2, 8) }
+
+// A sequence's items can't be prefetched until its slice has arrived. So if that's asked for
+// `ahead` turns early, they're asked for a little over halfway through the wait.
+inline fn turns_ahead_for_items<ahead>() -> Size { ahead * 3 / 8 }
+
 // Returns batches that hold each sequence at its placement, and padding after each lane's load. It
 // returns none if a sequence that's placed has another length, and each helper that meets one
 // returns false. They don't panic, since a claim can't allow that inside a parallel loop.
@@ -20,7 +45,7 @@ pub fn weave<T: Plain, n>(
   schedule: Schedule<n>,
   padding: T,
   access: Access,
-  part_steps: Size = 1 << 14,
+  part_steps: Size = usual_part_steps,
 ) -> List<[T; n]>? {
   require 1 <= n <= max_lanes, part_steps > 0, sequences.size == schedule.sorted.members.size
   claim never panics
@@ -187,7 +212,7 @@ fn weave_by_section<T: Plain, n>(
     if loaded != stretch.section {
       section = schedule.sorted.from_section(sequences, stretch.section)
         .first_items(schedule.sorted.section_size)
-      for i in 0..section.size by 4 { section[i].prefetch(0) }
+      for i in 0..section.size by short_sequences_per_line { section[i].prefetch(0) }
       loaded = stretch.section
     }
 
@@ -221,8 +246,8 @@ fn stretches_in<n>(schedule: Schedule<n>, first: Size, end: Size) -> List<Stretc
   for group in schedule.groups_in(first, end) {
     proof placing.group_is_within(schedule, group)
 
-    // The sequences that cross a cut are copied twice, so a short stretch isn't worth one.
-    if group.section != section and group.first_step - start >= 8 * group.length {
+    if group.section != section
+        and group.first_step - start >= min_lengths_per_stretch * group.length {
       stretches.push(Stretch { section, first: start, end: group.first_step })
       start = group.first_step
     }
@@ -349,9 +374,12 @@ internal fn prefetch_all<T: Plain, n>(sequences: [[T]], schedule: Schedule<n>) {
   proved require sequences.size == schedule.sorted.members.size
   claim never panics
 
-  (gap, length) = (prefetch_gap<n>(), schedule.usual_length())
+  (gap, length) = (items_per_prefetch<n>(), schedule.usual_length())
+
+  // Sequences far longer than the usual are few, so each of their pieces is asked for exactly.
+  far_longer = 2 * max(length, gap)
   for group in schedule.groups {
-    if group.length > 2 * max(length, gap) { prefetch_items(sequences, schedule, group) }
+    if group.length > far_longer { prefetch_items(sequences, schedule, group) }
   }
 
   // Planning has already asked for each sequence's first items.
@@ -359,7 +387,8 @@ internal fn prefetch_all<T: Plain, n>(sequences: [[T]], schedule: Schedule<n>) {
 
   // The rest all get the same count, since a wasted prefetch costs less than a mispredicted branch.
   // But empty ones get none, as there can be any number of those without lowering the usual length.
-  count = length * 3 / 2 / gap + 1
+  covered = length * 3 / 2  // This takes in most of those that are above the mean.
+  count = covered / gap + 1
   for sequence in sequences {
     if sequence.is_empty() { continue }
     for i in 0..count { sequence.prefetch(i * gap) }
@@ -394,13 +423,9 @@ fn prefetch_items<T: Plain, n>(sequences: [[T]], schedule: Schedule<n>, group: G
   proof placing.group_is_within(schedule, group)
   section = schedule.sorted.from_section(sequences, group.section)
   for member in schedule.members_of(group) {
-    prefetch_range(section[member], group.offset, group.size, prefetch_gap<n>())
+    prefetch_range(section[member], group.offset, group.size, items_per_prefetch<n>())
   }
 }
-
-// Callers choose enough lanes to fill a vector, so this is about half a cache line. Asking twice
-// for each line is faster, probably because a busy processor drops some prefetches.
-fn prefetch_gap<n>() -> Size { max(n / 2, 8) }
 
 // `upcoming` is only for prefetching. It begins with the members, and may go on past them.
 inline fn copy_group<T: Plain, ahead>(
@@ -420,6 +445,7 @@ inline fn copy_group<T: Plain, ahead>(
     has_pieces(rows, old rows, section, group, members, spots, stride, spots.size)
   }
 
+  // Below `max_copy`, two copies of one width cover a piece.
   match group.size {
     0..=1 => copy_group_by<T, 1, ahead>(section, group, members, spots, upcoming, edit rows, stride)
     2..=3 => copy_group_by<T, 2, ahead>(section, group, members, spots, upcoming, edit rows, stride)
@@ -428,7 +454,8 @@ inline fn copy_group<T: Plain, ahead>(
       copy_group_by<T, 8, ahead>(section, group, members, spots, upcoming, edit rows, stride)
     17..=32 =>
       copy_group_by<T, 16, ahead>(section, group, members, spots, upcoming, edit rows, stride)
-    else => copy_group_by<T, 32, ahead>(section, group, members, spots, upcoming, edit rows, stride)
+    else =>
+      copy_group_by<T, max_copy, ahead>(section, group, members, spots, upcoming, edit rows, stride)
   }
 }
 
@@ -441,7 +468,7 @@ simd fn copy_group_by<T: Plain, width, ahead>(
   edit rows: [T],
   stride: Stride,
 ) -> Bool {
-  require 0 < width <= group.size, width == 32 or group.size <= 2 * width
+  require 0 < width <= group.size, width == max_copy or group.size <= 2 * width
   require members.size == spots.size
   proved require are_in_bounds(section.size, group, members, spots, rows.size, stride)
   claim never panics
@@ -454,7 +481,7 @@ simd fn copy_group_by<T: Plain, width, ahead>(
   for i, spot in spots {
     if ahead > 0 and i + ahead < upcoming.size {
       section.prefetch(upcoming[i + ahead])
-      if section.get(upcoming[i + ahead * 3 / 8]) is some(near) {
+      if section.get(upcoming[i + turns_ahead_for_items<ahead>()]) is some(near) {
         near.prefetch(0)
         near.prefetch(size - 1)
       }
@@ -463,7 +490,7 @@ simd fn copy_group_by<T: Plain, width, ahead>(
     sequence = section[members[i]]
     if sequence.size != length { return false }
     at = lane_of(spot) * stride + step_of(spot)
-    copy_by<T, width, 32>(sequence[offset..offset + size], edit rows[at..at + size], size)
+    copy_by<T, width, max_copy>(sequence[offset..offset + size], edit rows[at..at + size], size)
   }
 
   true
