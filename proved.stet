@@ -112,6 +112,10 @@ fn pass_by_script<n, T: Addable, R: Plain>(
     _ = follow(script, last, step, edit running)
   })
 
+  _ = plan.pass_from_each(sequences, initials, padding, (step, edit running) => {
+    _ = follow(script, last, step, edit running)
+  })
+
   _ = plan.pass_until(sequences, initial, padding, (step, edit running) => {
     follow(script, last, step, edit running)
   })
@@ -161,16 +165,25 @@ fn widen<n>(bytes: [u8; n]) -> [u32; n] {
 fn call_everything<n, T: Addable>(sequences: [[T]], item: T, last: Int) {
   require 1 <= n <= loom.max_lanes
 
-  _ = round_trip<n, T>(sequences, item)
+  _ = round_trip<n, T>(sequences, item).slices()
   _ = last_items<n, T>(sequences, item, item)
   plan = Plan<n>.new(sequences)
-  _ = (plan.fits(sequences), plan.fullness(), plan.placements().list())
+  _ = (plan.fits(sequences), plan.fullness().fraction(), plan.placements().list())
   for step in 0..plan.steps { _ = (masks_at(plan, step), ends_at(plan, step)) }
   _ = walk_and_weave(plan, sequences, item)
   pass_by_script<n, T, T>(sequences, item, item, sequences[1], sequences[0], last)
 }
 
-// Generic code is proved for the types and sizes that it's called with. README.md lists these.
+// The calls that take or give results, for 32-bit results from bytes, which most callers want.
+fn call_with_wide_results<n>(bytes: [[u8]], words: [[u32]], last: Int) {
+  require 1 <= n <= loom.max_lanes
+
+  _ = widened<n>(bytes).0.slices()
+  pass_by_script<n, u8, u32>(bytes, 0, 0, words[1], words[0], last)
+}
+
+// Generic code is proved for the types and sizes that it's called with. These are all of the shapes
+// that README.md promises, so none depends on what another program here happens to call.
 pub fn call_with_each_shape(
   bytes: [[u8]],
   shorts: [[u16]],
@@ -180,14 +193,11 @@ pub fn call_with_each_shape(
 ) {
   call_everything<32, u8>(bytes, 0, last)
   call_everything<64, u8>(bytes, 0, last)
+  call_everything<12, u16>(shorts, 0, last)
   call_everything<16, u32>(words, 0, last)
   call_everything<1, Int>(numbers, 0, last)
   call_everything<4, Int>(numbers, 0, last)
   call_everything<17, Int>(numbers, 0, last)
-  pass_by_script<12, u16, u16>(shorts, 0, 0, shorts[1], shorts[0], last)
-
-  // Most callers want 32-bit results from bytes.
-  pass_by_script<32, u8, u32>(bytes, 0, 0, words[1], words[0], last)
-  pass_by_script<64, u8, u32>(bytes, 0, 0, words[1], words[0], last)
-  _ = (widened<32>(bytes), widened<64>(bytes))
+  call_with_wide_results<32>(bytes, words, last)
+  call_with_wide_results<64>(bytes, words, last)
 }
