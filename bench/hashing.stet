@@ -1,16 +1,12 @@
 // Hashes one set of keys in one way, as in `hashing usual pass`, so that the process's peak memory
 // is that way's. It prints a digest of the hashes, the peak in MB, and the best time in ms.
-import loom { Plan, has_lane }
-import masks
+import loom { Plan }
 import random
-import unix
+import ../support/cutting { cut }
+import ../support/fnv { lanes }
+import ../support/measuring { best_time, peak_memory }
 
-pub const lanes = 32
 const rounds = 3
-
-// The constants of the 32-bit FNV-1a hash.
-const basis: u32 = 0x811c_9dc5
-const prime: u32 = 0x0100_0193
 
 // None of the keys has this hash, so a search for it goes through them all.
 const absent_hash: u32 = 1
@@ -24,99 +20,36 @@ table Keys | giant: Int | count: Int | longest: Int {
 
 type Way = plain | plan_only | by_hand | walk | pass | pass_until | search
 
-inline fn mixed(hash: u32, byte: u8) -> u32 { (hash ^ byte) *% prime }
-
-pub fn one_by_one(keys: [[u8]]) -> List<u32> {
-  keys.map(key => {
-    var hash = basis
-    for byte in key { hash = mixed(hash, byte) }
-    hash
-  })
-}
-
-fn by_pass(plan: Plan<lanes>, keys: [[u8]]) -> List<u32> {
-  plan.pass(keys, basis, (step, edit hashes) => {
-    for lane in 0..lanes { hashes[lane] = mixed(hashes[lane], step.batch[lane]) }
-  })
-}
-
-pub fn until_step(plan: Plan<lanes>, keys: [[u8]], last: Size) -> List<u32?> {
-  plan.pass_until(keys, basis, (step, edit hashes) => {
-    for lane in 0..lanes { hashes[lane] = mixed(hashes[lane], step.batch[lane]) }
-    if step.number == last { :stop } else { :go_on }
-  })
-}
-
-fn until_found(plan: Plan<lanes>, keys: [[u8]], wanted: u32) -> List<u32?> {
-  plan.pass_until(keys, basis, (step, edit hashes) => {
-    for lane in 0..lanes { hashes[lane] = mixed(hashes[lane], step.batch[lane]) }
-    matching = masks.bitmask_x32(lane => hashes[lane] == wanted)
-    if (matching & step.ends) != 0 { :stop } else { :go_on }
-  })
-}
-
-fn by_hand(plan: Plan<lanes>, keys: [[u8]]) -> List<u32> {
-  plan.last_results(running_hashes(plan, plan.weave(keys)), if_empty: basis)
-}
-
-simd fn running_hashes(plan: Plan<lanes>, batches: [[u8; lanes]]) -> List<[u32; lanes]> {
-  var hashes = [basis; lanes], results = List<[u32; lanes]>()
-  results.reserve_exact(batches.size)
-  for step, batch in batches {
-    starts = plan.starts(step)
-    for lane in 0..lanes {
-      hashes[lane] = mixed(if has_lane(starts, lane) { basis } else { hashes[lane] }, batch[lane])
-    }
-
-    results.push(hashes)
-  }
-
-  results
-}
-
-// Hashes each whole lane, and not each key.
-simd fn hashes_of_lanes(plan: Plan<lanes>, keys: [[u8]]) -> List<u32> {
-  var hashes = [basis; lanes]
-  for step in plan.walk(keys) {
-    for lane in 0..lanes { hashes[lane] = mixed(hashes[lane], step.batch[lane]) }
-  }
-
-  hashes[..].list()
-}
-
 // Returns a digest of the hashes, and the time that they took after planning.
 fn timed(way: Way, keys: [[u8]]) -> (u32, Duration) {
-  if way is :plain { return digested(() => one_by_one(keys), hash => hash) }
-  plan = Plan<lanes>.new(keys)
   match way {
-    :by_hand => digested(() => by_hand(plan, keys), hash => hash)
-    :walk => digested(() => hashes_of_lanes(plan, keys), hash => hash)
-    :pass => digested(() => by_pass(plan, keys), hash => hash)
-    :pass_until => digested(() => until_step(plan, keys, plan.steps), finished)
-    :search => digested(() => until_found(plan, keys, absent_hash), finished)
-    else => digested(() => List.filled(1, u32(plan.steps)), hash => hash)
+    :plain => digested(() => fnv.one_by_one(keys), hash => hash)
+    // It hashes nothing, and shows the memory that the keys and their plan take by themselves.
+    :plan_only => planned(keys, plan => List.filled(1, u32(plan.steps)), hash => hash)
+    :by_hand => planned(keys, plan => fnv.by_hand(plan, keys), hash => hash)
+    :walk => planned(keys, plan => fnv.hashes_of_lanes(plan, keys), hash => hash)
+    :pass => planned(keys, plan => fnv.by_pass(plan, keys), hash => hash)
+    :pass_until => planned(keys, plan => fnv.until_step(plan, keys, plan.steps), finished)
+    :search => planned(keys, plan => fnv.until_found(plan, keys, absent_hash), finished)
   }
 }
 
 fn finished(entry: u32?) -> u32 { entry else panic("the pass never stops") }
 
-fn digested<Entry: Plain>(work: fn() -> List<Entry>, hash_of: fn(Entry) -> u32) -> (u32, Duration) {
-  (entries, time) = best_of_rounds(work)
-  var digest = basis
-  for entry in entries { digest = (digest ^ hash_of(entry)) *% prime }
-  (digest, time)
+fn planned<Entry: Plain>(
+  keys: [[u8]],
+  work: fn(Plan<lanes>) -> List<Entry>,
+  hash_of: fn(Entry) -> u32,
+) -> (u32, Duration) {
+  plan = Plan<lanes>.new(keys)
+  digested(() => work(plan), hash_of)
 }
 
-pub fn best_of_rounds<Entry: Plain>(work: fn() -> List<Entry>) -> (List<Entry>, Duration) {
-  var hashes = List<Entry>(), times = List<Duration>()
-  for _ in 0..rounds {
-    hashes = []  // The last round's memory is free again before the next begins.
-    start = Clock.monotonic()
-    hashes = work()
-    times.push(Clock.monotonic() - start)
-  }
-
-  (hashes, times.min() else panic("there is at least one round"))
+fn digested<Entry: Plain>(work: fn() -> List<Entry>, hash_of: fn(Entry) -> u32) -> (u32, Duration) {
+  (entries, time) = best_time(rounds, work)
+  var digest = fnv.basis
+  for entry in entries { digest = (digest ^ hash_of(entry)) *% fnv.prime }
+  (digest, time)
 }
 
 data Usage { keys: List<Keys> = Keys.all, ways: List<Way> = Way.all }
@@ -132,17 +65,10 @@ fn main() {
   bytes = List.filled_by(size, _ => u8(rng.below(256)))
 
   rng = random.new(1)
-  var keys = List<[u8]>(), at = 0
-  keys.reserve_exact(shape.count + 1)
-  for _ in 0..shape.count {
-    length = rng.below(shape.longest + 1)
-    keys.push(bytes[at..at + length])
-    at += length
-  }
-
-  keys.push(bytes[at..])
+  keys = cut(bytes, shape.count + 1, index => {
+    if index < shape.count { rng.below(shape.longest + 1) } else { shape.giant }
+  })
 
   (digest, time) = timed(way, keys)
-  :ok(_, _, peak) = Process.resource_usage() else panic("the system reports its peak memory")
-  Console.print("{digest.hex(8)} {peak / 1_000_000} {time.ms()}")
+  Console.print("{digest.hex(8)} {peak_memory() / 1_000_000} {time.ms()}")
 }

@@ -1,37 +1,24 @@
 // Times each stage on large inputs, and then a whole calculation. It fails if any answer is wrong.
 import loom { Placement, Plan, has_lane }
 import random
+import ../support/cutting { cut_to_lengths }
+import ../support/measuring { best_time, milliseconds }
 import ./search
 
 const rounds = 5
 
 data WrongAnswer { stage: Text }
 
-// Returns the least time that `work` took, in milliseconds, and its answer.
-fn best_time<R: Owned>(work: fn() -> R) -> (Text, R) {
-  var best: Duration? = none, answer: R? = none
-  for _ in 0..rounds {
-    answer = none  // The last answer's memory is free again before the next is made.
-    start = Clock.monotonic()
-    answer = work()
-    elapsed = Clock.monotonic() - start
-    best = min(best else elapsed, elapsed)
+// Draws lengths evenly from 0 to `longest`, until they add up to this many items.
+fn drawn_lengths(items: Size, longest: Size) -> List<Int> {
+  var rng = random.new(1), lengths = List<Int>(), left: Int = items
+  while left > 0 {
+    length = min(rng.below(longest + 1), left)
+    lengths.push(length)
+    left -= length
   }
 
-  time = best else panic("there is at least one round")
-  ((time.float_seconds() * 1000.0).to_fixed(1), answer else panic("there is at least one round"))
-}
-
-// Cuts items into sequences whose lengths are drawn evenly from 0 to `longest`.
-fn cut<T: Plain>(items: [T], longest: Size) -> List<[T]> {
-  var rng = random.new(1), sequences = List<[T]>(), at = 0
-  while at < items.size {
-    end = min(at + rng.below(longest + 1), items.size)
-    sequences.push(items[at..end])
-    at = end
-  }
-
-  sequences
+  lengths
 }
 
 // Each item has to be where the plan says and be marked, and nothing else may be marked.
@@ -53,28 +40,30 @@ fn check_batches<n, T: Addable>(plan: Plan<n>, sequences: [[T]], batches: [[T; n
   if marked != sequences.sum(sequence => sequence.size) { fail WrongAnswer { stage: "padding" } }
 }
 
+fn shown(time: Duration) -> Text { "{milliseconds(time)} ms" }
+
 fn time_stages<n, T: Addable>(name: Str, items: [T], longest: Size) {
-  sequences = cut(items, longest)
-  (planning, plan) = best_time(() => Plan<n>.new(sequences))
-  (weaving, batches) = best_time(() => plan.weave(sequences))
+  sequences = cut_to_lengths(items, drawn_lengths(items.size, longest))
+  (plan, planning) = best_time(rounds, () => Plan<n>.new(sequences))
+  (batches, weaving) = best_time(rounds, () => plan.weave(sequences))
   check_batches(plan, sequences, batches)
-  (separating, separated) = best_time(() => plan.separate(batches))
+  (separated, separating) = best_time(rounds, () => plan.separate(batches))
   if separated.slices() != sequences { fail WrongAnswer { stage: "separate" } }
 
   Console.print(
     "{sequences.size} sequences of up to {longest} {name}, in {n} lanes: {plan.fullness()}"
   )
-  Console.print("  plan {planning} ms, weave {weaving} ms, separate {separating} ms")
+  Console.print("  plan {shown(planning)}, weave {shown(weaving)}, separate {shown(separating)}")
 }
 
 fn time_search(bases: [u8], longest: Size) {
-  strands = cut(bases, longest)
-  (plain, expected) = best_time(() => search.one_by_one(strands))
-  (woven, found) = best_time(() => search.side_by_side(strands))
+  strands = cut_to_lengths(bases, drawn_lengths(bases.size, longest))
+  (expected, plain) = best_time(rounds, () => search.one_by_one(strands))
+  (found, woven) = best_time(rounds, () => search.side_by_side(strands))
   if found != expected { fail WrongAnswer { stage: "search" } }
 
   Console.print("A search of {strands.size} strands of up to {longest} bases")
-  Console.print("  one by one {plain} ms, side by side {woven} ms with every stage")
+  Console.print("  one by one {shown(plain)}, side by side {shown(woven)} with every stage")
 }
 
 fn main() {

@@ -2,17 +2,12 @@
 // It takes their name, or a seed to draw them from, and fails if the plan is too large or wrong.
 import loom { Plan }
 import random
-import unix
+import ../support/measuring { peak_memory }
 
 type Keys = one_giant | four_giants
 
 data WrongAnswer { call: Text, step: Int? = none }
 data TooLarge { bytes: Int, limit: Int }
-
-fn peak_memory() -> Int {
-  :ok(_, _, peak) = Process.resource_usage() else panic("the system reports its peak memory")
-  peak
-}
 
 // A plan depends only on the lengths, so the keys can share their bytes.
 fn plan_within<n>(lengths: [Int], limit: Int) -> Plan<n> {

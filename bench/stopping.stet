@@ -2,8 +2,10 @@
 // takes a tenth of the time of a pass that never stops.
 import loom { Plan }
 import random
-import ./hashing { best_of_rounds, lanes, one_by_one, until_step }
+import ../support/fnv { lanes, one_by_one, until_step }
+import ../support/measuring { best_time }
 
+const rounds = 3
 const count = 64_000
 const length = 4000
 
@@ -15,8 +17,8 @@ fn main() {
   bytes = List.filled_by(count * length, _ => u8(rng.below(256)))
   keys = bytes.chunks(length).list()
   plan = Plan<lanes>.new(keys)
-  (early, stopped) = best_of_rounds(() => until_step(plan, keys, length - 1))
-  (all, whole) = best_of_rounds(() => until_step(plan, keys, plan.steps))
+  (early, stopped) = best_time(rounds, () => until_step(plan, keys, length - 1))
+  (all, whole) = best_time(rounds, () => until_step(plan, keys, plan.steps))
   Console.print("{stopped.micros()} us with a stop, {whole.micros()} us without")
 
   for key, hash in one_by_one(keys) {

@@ -2,6 +2,8 @@
 // whole and once in pages, and all of that is done five times.
 import loom { Plan, has_lane }
 import random
+import ../support/cutting { cut_to_lengths }
+import ../support/measuring { milliseconds }
 
 const rounds = 5
 const page_size = 1000
@@ -58,7 +60,7 @@ fn total_page<n, T: Addable, R: Addable>(
 
 data WrongTotal { kind: Text }
 
-fn milliseconds(time: Duration) -> Text { (time.float_seconds() * 1000.0).to_fixed(1).pad_start(9) }
+fn column(time: Duration) -> Text { milliseconds(time).pad_start(9) }
 
 // Prints the time that each stage took, over all of the rounds, and returns their sum.
 fn time_kind<n, T: Addable, R: Addable>(
@@ -68,13 +70,8 @@ fn time_kind<n, T: Addable, R: Addable>(
   widen: fn(T) -> R,
 ) -> Duration {
   items = List.filled_by(lengths.sum(), _ => next_item())
-  var sequences = List<[T]>(), at = 0, sum = 0s
-  sequences.reserve_exact(lengths.size)
-  for length in lengths {
-    sequences.push(items[at..at + length])
-    at += length
-  }
-
+  sequences = cut_to_lengths(items, lengths)
+  var sum = 0s
   for size in [sequences.size, page_size] {
     var watch = Stopwatch { since: Clock.monotonic() }
     for _ in 0..rounds {
@@ -87,7 +84,7 @@ fn time_kind<n, T: Addable, R: Addable>(
     }
 
     name = "{kind}, {if size == page_size { "in pages" } else { "whole" }}"
-    Console.print(name.pad_end(16) + watch.times.map(milliseconds).join(""))
+    Console.print(name.pad_end(16) + watch.times.map(column).join(""))
     sum += watch.times.sum()
   }
 
@@ -111,5 +108,5 @@ fn main() {
   lengths = List.filled_by(500_000, _ => rng.below(65))
   sum += time_kind<16, i32, Int>("lists", lengths, () => i32.wrap(rng.below(1 << 32)), n => n)
 
-  Console.print("in all".pad_end(16) + milliseconds(sum))
+  Console.print("in all".pad_end(16) + column(sum))
 }

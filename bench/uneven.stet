@@ -2,6 +2,7 @@
 // enough to be shared among cores. test/large.sh runs it.
 import loom { Placement, Plan, Step }
 import random
+import ../support/cutting { cut_to_lengths }
 
 type Shape =
   | long_tail
@@ -106,12 +107,7 @@ fn wrong_call<n, T: Addable>(sequences: [[T]], padding: T) -> Text? {
 fn check<n, T: Addable>(shape: Shape, padding: T, item_at: fn(Int) -> T) {
   lengths = lengths_of(shape)
   items = List.filled_by(lengths.sum(), item_at)
-  var sequences = List<[T]>(), at = 0
-  for length in lengths {
-    sequences.push(items[at..at + length])
-    at += length
-  }
-
+  sequences = cut_to_lengths(items, lengths)
   if wrong_call<n, T>(sequences, padding) is some(call) {
     fail WrongAnswer { shape, lanes: n, call }
   }
