@@ -260,7 +260,7 @@ Where the proofs stop:
   same loop, but no claim compares two runs.
 - Other types and lane counts, and the real vector instructions and threads. The tests compare the
   calls with plain versions on generated inputs, with the work divided in many ways. test/large.sh
-  runs millions of sequences through optimized builds, and bench/uneven.stet checks every answer on
+  runs millions of sequences through optimized builds, and checks/uneven.stet checks every answer on
   large inputs with long tails, one giant sequence, and long stretches of empty ones.
 
 ## What's checked at run time
