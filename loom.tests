@@ -1,3 +1,4 @@
+import arrays
 import masks
 import random
 import sim
@@ -511,11 +512,10 @@ test "a pass sets a lane to its sequence's starting value, and takes the result 
 }
 
 test "a pass keeps apart sequences that follow each other, even those of one item" {
-  sequences: List<[Int]> = [[1, 2], [3, 4], [5, 6], [7], [8]]
-  results = Plan<2>.new(sequences)
-    .pass_from_each(sequences, [9, 8, 7, 6, 5], (step, edit numbers) => {
-      for lane in 0..2 { numbers[lane] = numbers[lane] * 10 + step.batch[lane] }
-    })
+  five = the_five()
+  results = Plan<2>.new(five).pass_from_each(five, [9, 8, 7, 6, 5], (step, edit numbers) => {
+    read_digits(step.batch, edit numbers)
+  })
 
   expect results == [912, 834, 756, 67, 58]
 }
@@ -569,9 +569,31 @@ test "a panic in the calculation ends the pass" with Witness = FakeWitness {} {
   expect Witness.see.calls.size == 2
 }
 
+type Way = walk | pass | pass_from_each | pass_until | pass_from_each_until
+
+fn see(_step: Step<2, Int>, edit _running: [Int; 2]) { Witness.see() }
+
+fn see_until_step_1(step: Step<2, Int>, edit _running: [Int; 2]) -> Flow {
+  Witness.see()
+  stop_if(step.number == 1)
+}
+
+fn expect_refusal_before_any_step(way: Way, plan: Plan<2>, sequences: [[Int]], initials: [Int]) {
+  sim.allow_panics(1)
+  expect tasks.isolated(() => {
+    match way {
+      :walk => for _ in plan.walk(sequences) { Witness.see() }
+      :pass => _ = plan.pass(sequences, 0, see)
+      :pass_from_each => _ = plan.pass_from_each(sequences, initials, see)
+      :pass_until => _ = plan.pass_until(sequences, 0, see_until_step_1)
+      :pass_from_each_until => _ = plan.pass_from_each_until(sequences, initials, see_until_step_1)
+    }
+  }) fails tasks.StopReport { .. }
+
+  expect Witness.see never called
+}
+
 test "a walk and a pass refuse a misfit before any batch is seen" with Witness = FakeWitness {} {
-  sim.allow_panics(3)
-  plan = Plan<2>.new(the_four())
   misfits: List<List<[Int]>> = [
     [[1, 2], [], [10, 20, 30, 40], [5, 6]],
     [[1, 2], [3], [10, 20, 30, 40], [5]],
@@ -580,30 +602,21 @@ test "a walk and a pass refuse a misfit before any batch is seen" with Witness =
     [],
   ]
   sequences = misfits[each(0..misfits.size)]
-  initials = List.filled(sequences.size, 0)
-  expect tasks.isolated(() => {
-    for _ in plan.walk(sequences) { Witness.see() }
-  }) fails tasks.StopReport { .. }
+  plan = Plan<2>.new(the_four())
+  expect_refusal_before_any_step(each(Way.all), plan, sequences, List.filled(sequences.size, 0))
+}
 
-  expect tasks.isolated(
-    () => plan.pass(sequences, 0, (_, edit _) => Witness.see())
-  ) fails tasks.StopReport { .. }
-  expect tasks.isolated(
-    () => plan.pass_from_each(sequences, initials, (_, edit _) => Witness.see())
-  ) fails tasks.StopReport { .. }
-  expect Witness.see never called
+test "a misfit is refused even if the pass would stop before it" with Witness = FakeWitness {} {
+  misfits: List<[Int]> = [[1, 2], [3, 4], [5, 6], [7], [8, 9]]
+  expect_refusal_before_any_step(each(Way.all), Plan<2>.new(the_five()), misfits, [9, 8, 7, 6, 5])
 }
 
 test "a pass refuses too few or too many starting values before any batch is seen"
     with Witness = FakeWitness {} {
-  sim.allow_panics(1)
-  four = the_four()
-  plan = Plan<2>.new(four)
-  initials = List.filled(each(0, 3, 5), 0)
-  expect tasks.isolated(
-    () => plan.pass_from_each(four, initials, (_, edit _) => Witness.see())
-  ) fails tasks.StopReport { .. }
-  expect Witness.see never called
+  way = each(Way.pass_from_each, :pass_from_each_until)
+  sequences = if each(true, false) { the_four() } else { the_five() }
+  initials = List.filled(each(0, 1, sequences.size - 1, sequences.size + 1), 0)
+  expect_refusal_before_any_step(way, Plan<2>.new(sequences), sequences, initials)
 }
 
 // A running value that isn't a number, and that depends on the order of the items.
@@ -708,7 +721,7 @@ fn digits_of_five(plan: Plan<2>, stop_at: Int?) -> (Int, List<Int?>) {
   var calls = 0
   entries = plan.pass_from_each_until(the_five(), [9, 8, 7, 6, 5], (step, edit numbers) => {
     calls += 1
-    for lane in 0..2 { numbers[lane] = numbers[lane] * 10 + step.batch[lane] }
+    read_digits(step.batch, edit numbers)
     stop_if(step.number == stop_at)
   })
 
@@ -785,35 +798,6 @@ test "with no items, a calculation that would stop at once is never called" {
   expect calls == 0 and entries == initials.map(initial => some(initial))
 }
 
-fn see_until_step_1(step: Step<2, Int>, edit _running: [Int; 2]) -> Flow {
-  Witness.see()
-  stop_if(step.number == 1)
-}
-
-test "a misfit is refused even if the pass would stop before it" with Witness = FakeWitness {} {
-  sim.allow_panics(2)
-  plan = Plan<2>.new(the_five())
-  misfits: List<[Int]> = [[1, 2], [3, 4], [5, 6], [7], [8, 9]]
-  expect tasks.isolated(
-    () => plan.pass_until(misfits, 0, see_until_step_1)
-  ) fails tasks.StopReport { .. }
-  expect tasks.isolated(
-    () => plan.pass_from_each_until(misfits, [9, 8, 7, 6, 5], see_until_step_1)
-  ) fails tasks.StopReport { .. }
-  expect Witness.see never called
-}
-
-test "a pass that would stop refuses too few or too many starting values"
-    with Witness = FakeWitness {} {
-  sim.allow_panics(1)
-  five = the_five()
-  initials = List.filled(each(0, 1, 4, 6), 0)
-  expect tasks.isolated(
-    () => Plan<2>.new(five).pass_from_each_until(five, initials, see_until_step_1)
-  ) fails tasks.StopReport { .. }
-  expect Witness.see never called
-}
-
 // Each lane also reads the next, so the results depend on the padding and on the unused lanes.
 fn mix_lanes<n>(step: Step<n, Int>, edit running: [Int; n]) {
   for lane in 0..n {
@@ -850,10 +834,12 @@ test "a pass that stops early doesn't weave the rest" {
     == [none, 0]
 }
 
-fn read_digits(step: Step<32, u8>, edit numbers: [Int; 32]) {
-  for lane in 0..32 {
-    numbers[lane] = numbers[lane] * 10 + (step.batch[lane] - '0')
-  }
+fn read_digits<n>(digits: [Int; n], edit numbers: [Int; n]) {
+  for lane in 0..n { numbers[lane] = numbers[lane] * 10 + digits[lane] }
+}
+
+fn read_text(step: Step<32, u8>, edit numbers: [Int; 32]) {
+  read_digits(arrays.map(step.batch, byte => Int(byte - '0')), edit numbers)
 }
 
 test "timestamps are read whether or not they fill the last batches" {
@@ -861,20 +847,19 @@ test "timestamps are read whether or not they fill the last batches" {
   texts = numbers.map(number => "{number}")
   sequences = texts.map(text => text.bytes)
   plan = Plan<32>.new(sequences)
-  expect plan.pass(sequences, 0, padding: '0', read_digits) == numbers
+  expect plan.pass(sequences, 0, padding: '0', read_text) == numbers
 
   entries = plan.pass_until(sequences, 0, padding: '0', (step, edit running) => {
-    read_digits(step, edit running)
+    read_text(step, edit running)
     :go_on
   })
 
   expect entries == numbers.map(number => some(number))
 }
 
-fn numbers_of<n>(digits: [[Int]]) -> List<Int> {
-  Plan<n>.new(digits).pass(digits, 0, (step, edit numbers) => {
-    for lane in 0..n { numbers[lane] = numbers[lane] * 10 + step.batch[lane] }
-  })
+fn numbers_of<n>(digits: [[Int]], padding: Int = 0) -> List<Int> {
+  Plan<n>.new(digits)
+    .pass(digits, 0, padding, (step, edit numbers) => { read_digits(step.batch, edit numbers) })
 }
 
 test "a number that fits doesn't overflow in its lane's padding" {
@@ -981,23 +966,16 @@ test "the longest sequences go first, so a late stop may leave no results" {
   expect totals_until(sequences, 0, stop_at: 2) == [none, 6, 15]
 }
 
-fn numbers_beside_zeros(zeros: Size, padding: Int) -> List<Int> {
-  long = List.filled(zeros, 0)
-  digits: List<[Int]> = [long, [1]]
-  Plan<2>.new(digits).pass(digits, 0, padding, (step, edit numbers) => {
-    for lane in 0..2 { numbers[lane] = numbers[lane] * 10 + step.batch[lane] }
-  })
-}
-
 test "enough padding can overflow a calculation by itself, unless it's harmless" {
   sim.allow_panics(1)
-  expect numbers_beside_zeros(19, padding: 9) == [0, 1]
-  expect tasks.isolated(() => numbers_beside_zeros(21, padding: 9)) fails tasks.StopReport {
+  zeros = List.filled(21, 0)
+  expect numbers_of<2>([zeros[..19], [1]], padding: 9) == [0, 1]
+  expect tasks.isolated(() => numbers_of<2>([zeros, [1]], padding: 9)) fails tasks.StopReport {
     reason: :panic,
     ..,
   }
 
-  expect numbers_beside_zeros(21, padding: 0) == [0, 1]
+  expect numbers_of<2>([zeros, [1]], padding: 0) == [0, 1]
 }
 
 test "separated results can go straight back into their plan" {
