@@ -3,11 +3,11 @@ import masks
 import random
 import sim
 import tasks
-
-fn blank_plan<n>(lengths: [Int]) -> Plan<n> {
-  sequences = lengths.map(length => List.filled(length, u8(0)))
-  Plan<n>.new(sequences.map(sequence => sequence[..]))
+import ./tests/helpers {
+  Digest, add_entries, blank_plan, digest_entries, hash_entries, mix_and_go_on, mix_lanes, numbered,
+  read_digits, stop_if, the_five, the_four, uneven_lengths,
 }
+import ./tests/plain { plain_found, plain_lanes }
 
 test "masks mark where sequences start, and which entries are items" {
   plan = Plan<2>.new<u8>(["ab", "", "cdefgh", "ijk"])
@@ -15,8 +15,6 @@ test "masks mark where sequences start, and which entries are items" {
   expect List.filled_by(6, step => plan.starts(step)) == [0b11, 0, 0, 0b10, 0, 0]
   expect List.filled_by(6, step => plan.valid(step)) == [0b11, 0b11, 0b11, 0b11, 0b11, 0b01]
 }
-
-fn the_four() -> List<[Int]> { [[1, 2], [], [10, 20, 30, 40], [5]] }
 
 test "masks mark where sequences end, and one of a single item ends as it starts" {
   four = Plan<2>.new(the_four())
@@ -54,13 +52,6 @@ test "with no items there are no batches, and nothing is wasted" {
   plan = blank_plan<8>(List.filled(each(0, 1, 20), 0))
   expect plan.steps == 0 and plan.fullness().fraction() == 1.0
   expect "{plan.fullness()}" == "0 of 0 slots filled (100.0%)"
-}
-
-// Up to 255 lengths, which are mostly short. Some are 0, and a few are far longer than the rest.
-fn uneven_lengths(seed: u64, count: u8) -> List<Int> {
-  var rng = random.new(seed)
-  longest = 1 + rng.below(40)
-  List.filled_by(count, _ => rng.below(if rng.below(60) == 0 { 1200 } else { longest + 1 }))
 }
 
 // Reads each lane by its masks alone, as a caller's calculation does.
@@ -190,26 +181,6 @@ test "a lane that's out of range is refused" {
   sim.allow_panics(1)
   lane = each(-1, max_lanes)
   expect tasks.isolated(() => has_lane(u64.max_value(), lane)) fails tasks.StopReport { .. }
-}
-
-// Sequences in which no two items are the same, and none is negative.
-fn numbered(lengths: [Int]) -> List<List<Int>> {
-  List.filled_by(
-    lengths.size,
-    sequence => List.filled_by(lengths[sequence], i => sequence * 1_000_000 + i),
-  )
-}
-
-// SPEC.md's rule, an item at a time. Each lane lists its items, and whether each is a start and
-// whether it's an end.
-fn plain_lanes<T: Plain>(sequences: [[T]], lane_count: Int) -> List<List<(T, Bool, Bool)>> {
-  var lanes = List.filled(lane_count, List<(T, Bool, Bool)>())
-  for sequence in sequences.sorted_by(sequence => -sequence.size) {
-    least = lanes.find_min_by(lane => lane.size) else panic("there is at least one lane")
-    for i, item in sequence { lanes[least].push((item, i == 0, i == sequence.size - 1)) }
-  }
-
-  lanes
 }
 
 fn steps_of<n, T: Plain>(plan: Plan<n>, batches: [[T; n]]) -> List<Step<n, T>> {
@@ -493,10 +464,6 @@ test "a walk that stops early doesn't weave the rest" {
   expect tasks.isolated(limits: limits, () => plan.walk([long[..]]).first()?.valid) == 1
 }
 
-fn add_entries<n>(step: Step<n, Int>, edit totals: [Int; n]) {
-  for lane in 0..n { totals[lane] += step.batch[lane] }
-}
-
 test "a pass sets a lane to its sequence's starting value, and takes the result at its end" {
   four = the_four()
   plan = Plan<2>.new(four)
@@ -518,10 +485,6 @@ test "a pass keeps apart sequences that follow each other, even those of one ite
   })
 
   expect results == [912, 834, 756, 67, 58]
-}
-
-fn hash_entries<n>(step: Step<n, u8>, edit hashes: [u32; n]) {
-  for lane in 0..n { hashes[lane] = (hashes[lane] ^ step.batch[lane]) *% 16777619 }
 }
 
 test "one pass's results can be the next one's starting values" {
@@ -619,22 +582,6 @@ test "a pass refuses too few or too many starting values before any batch is see
   expect_refusal_before_any_step(way, Plan<2>.new(sequences), sequences, initials)
 }
 
-// A running value that isn't a number, and that depends on the order of the items.
-data Digest { hash: Int, count: u16 }
-
-fn Digest.with_item(self, item: Int) -> Digest {
-  Digest { hash: @hash *% 31 +% item, count: @count +% 1 }
-}
-
-fn stop_if(is_done: Bool) -> Flow {
-  if is_done { :stop } else { :go_on }
-}
-
-// It ignores the masks, so it also changes the lanes that hold padding.
-fn digest_entries<n>(step: Step<n, Int>, edit digests: [Digest; n]) {
-  for lane in 0..n { digests[lane] = digests[lane].with_item(step.batch[lane]) }
-}
-
 fn expect_plain_pass<n>(
   lists: [List<Int>],
   section_size: Size,
@@ -713,8 +660,6 @@ test "a pass can stop at any step, with lanes starting, ending, padded or unused
   expect_plain_pass<3>(lists, 50, 3, stop_at)
   expect_plain_pass<64>(lists, 50, 3, stop_at)
 }
-
-fn the_five() -> List<[Int]> { [[1, 2], [3, 4], [5, 6], [7], [8]] }
 
 // Returns the number of calls, and the entries.
 fn digits_of_five(plan: Plan<2>, stop_at: Int?) -> (Int, List<Int?>) {
@@ -798,18 +743,6 @@ test "with no items, a calculation that would stop at once is never called" {
   expect calls == 0 and entries == initials.map(initial => some(initial))
 }
 
-// Each lane also reads the next, so the results depend on the padding and on the unused lanes.
-fn mix_lanes<n>(step: Step<n, Int>, edit running: [Int; n]) {
-  for lane in 0..n {
-    running[lane] = running[lane] *% 31 +% running[(lane + 1) % n] +% step.batch[lane]
-  }
-}
-
-fn mix_and_go_on<n>(step: Step<n, Int>, edit running: [Int; n]) -> Flow {
-  mix_lanes(step, edit running)
-  :go_on
-}
-
 test "a calculation that never says stop gets what a pass gives, even if it mixes the lanes" (
   lists: List<List<Int>>,
   initial: Int,
@@ -832,10 +765,6 @@ test "a pass that stops early doesn't weave the rest" {
   limits = tasks.Limits { cpu: :total(50ms) }
   expect tasks.isolated(limits: limits, () => plan.pass_until(sequences, 0, (_, edit _) => :stop))
     == [none, 0]
-}
-
-fn read_digits<n>(digits: [Int; n], edit numbers: [Int; n]) {
-  for lane in 0..n { numbers[lane] = numbers[lane] * 10 + digits[lane] }
 }
 
 fn read_text(step: Step<32, u8>, edit numbers: [Int; 32]) {
@@ -889,29 +818,6 @@ test "padding begins once from a starting value, which in an unused lane is the 
   })
 
   expect found == [[30, 20, 10], [31, 20, 19]] and entries == [10, 25, none]
-}
-
-// The running values that `mix_lanes` should find at each step, by the rules in README.md.
-fn plain_found<n>(plan: Plan<n>, sequences: [[Int]], initials: [Int]) -> List<[Int; n]> {
-  first = initials.first() else return []
-  var latest = [first; n], running = [first; n], found = List<[Int; n]>()
-  var placements = plan.placements()
-  for step in plan.walk(sequences, -1) {
-    for lane in 0..n {
-      if not has_lane(step.starts, lane) { continue }
-      placement = placements.next() else panic("each start has a placement")
-      latest[lane] = initials[placement.sequence]
-      running[lane] = latest[lane]
-    }
-
-    found.push(running)
-    mix_lanes(step, edit running)
-    for lane in 0..n {
-      if has_lane(step.ends, lane) { running[lane] = latest[lane] }
-    }
-  }
-
-  found
 }
 
 fn expect_plain_found<n>(lists: [List<Int>]) {
