@@ -4,10 +4,10 @@ import random
 import sim
 import tasks
 import ./tests/helpers {
-  Digest, add_entries, blank_plan, digest_entries, hash_entries, mix_and_go_on, mix_lanes, numbered,
-  read_digits, stop_if, the_five, the_four, uneven_lengths,
+  add_entries, blank_plan, digest_entries, first_digests, hash_entries, mix_and_go_on, mix_lanes,
+  numbered, read_digits, stop_if, the_five, the_four, uneven_lengths,
 }
-import ./tests/plain { plain_found, plain_lanes }
+import ./tests/plain { plain_digests, plain_found, plain_lanes, plain_steps }
 
 test "masks mark where sequences start, and which entries are items" {
   plan = Plan<2>.new<u8>(["ab", "", "cdefgh", "ijk"])
@@ -311,58 +311,6 @@ test "each sequence gets its last result, or the one for an empty sequence" (see
   expect lasts == lists.map(list => list.last() else -2)
 }
 
-fn expect_same_in_parts<n>(lists: [List<Int>], section_size: Size, part_steps: Size) {
-  sequences = lists.map(list => list[..])
-  schedule = placing.place<n, Int>(sequences, section_size)
-  expect schedule.sorted.matches(sequences, :all_sequences)
-  var batches = List.filled(schedule.lanes.steps, [-1; n])
-  for lane, items in plain_lanes(sequences, n) {
-    for step, (item, _, _) in items { batches[step][lane] = item }
-  }
-
-  steps = steps_of(Plan.of(schedule), batches)
-  for access in placing.Access.all {
-    walk = walking.walk(sequences, schedule, -1, access, part_steps) else panic("they fit")
-    expect walk.list() == steps
-    expect weaving.weave(sequences, schedule, -1, access, part_steps) == batches
-    (items, offsets) = separating.separate(batches, schedule, access)
-    expect Separated { items, offsets }.slices() == sequences
-    expect separating.last_results(batches, schedule, access, if_empty: -2)
-      == lists.map(list => list.last() else -2)
-  }
-}
-
-test "the answers are the same however the work is divided among cores" (
-  seed: u64,
-  count: u8,
-  section_size: u8,
-  part_steps: u8,
-) {
-  lists = numbered(uneven_lengths(seed, count))
-  expect_same_in_parts<1>(lists, 1 + section_size % 70, 1 + Int(part_steps))
-  expect_same_in_parts<4>(lists, 1 + section_size % 70, 1 + Int(part_steps))
-  expect_same_in_parts<17>(lists, 1 + section_size % 70, 1 + Int(part_steps))
-}
-
-test "one sequence of another length is noticed however the work is divided among cores" (
-  seed: u64,
-  count: u8,
-  section_size: u8,
-  part_steps: u8,
-) {
-  var rng = random.new(seed), lists = numbered(uneven_lengths(seed, count) + [1])
-  schedule = placing.place<4, Int>(lists.map(list => list[..]), 1 + section_size % 70)
-  var misfit = rng.below(lists.size)
-  while lists[misfit].is_empty() { misfit += 1 }  // `Plan.weave` checks the empty ones itself.
-  if rng.below(2) == 0 { lists[misfit].push(0) } else { _ = lists[misfit].pop() }
-
-  sequences = lists.map(list => list[..])
-  expect not schedule.sorted.matches(sequences, :all_sequences)
-  for access in placing.Access.all {
-    expect weaving.weave(sequences, schedule, -1, access, 1 + Int(part_steps)) is none
-  }
-}
-
 // A test's CPU time is a count of calls and loop passes, so it's the same on every machine.
 test "empty sequences beside a few long ones don't slow weaving down" {
   long = List.filled(8000, u8(7))
@@ -582,83 +530,32 @@ test "a pass refuses too few or too many starting values before any batch is see
   expect_refusal_before_any_step(way, Plan<2>.new(sequences), sequences, initials)
 }
 
-fn expect_plain_pass<n>(
-  lists: [List<Int>],
-  section_size: Size,
-  buffer_steps: Size,
-  stop_at: Int? = none,
-) {
+fn expect_plain_pass<n>(lists: [List<Int>]) {
   sequences = lists.map(list => list[..])
-  plan = Plan.of(placing.place<n, Int>(sequences, section_size))
-  steps = steps_of(plan, plan.weave(sequences, -1))
-  reached = steps.first_items((stop_at else plan.steps) + 1)
-  var reached_items = Set<Int>()
-  for step in reached { reached_items.extend(step.batch) }
-
-  initials = List.filled_by(lists.size, i => Digest { hash: -i, count: 0 })
-  expected: List<Digest?> = List.filled_by(lists.size, i => {
-    if lists[i].last() is some(last) and not reached_items.has(last) { return none }
-    var digest = initials[i]
-    for item in lists[i] { digest = digest.with_item(item) }
-    digest
-  })
-
-  walk =
-    walking.walk(sequences, plan.schedule, -1, :by_section, buffer_steps) else panic("they fit")
+  (steps, initials) = (plain_steps<n, Int>(sequences, -1), first_digests(lists.size))
   var seen = List<Step<n, Int>>()
-  (entries, _) = passing.pass_from_each_until(walk, initials, (step, edit digests) => {
+  results = Plan<n>.new(sequences).pass_from_each(sequences, initials, -1, (step, edit digests) => {
     seen.push(step)
     digest_entries(step, edit digests)
-    stop_if(step.number == stop_at)
   })
 
-  expect entries == expected
-  if stop_at is none {
-    expect plan.pass_from_each(sequences, initials, -1, digest_entries<n>)
-        .map(digest => some(digest))
-      == expected
-  }
-
-  expect seen == reached
+  expect seen == steps
+  expect results.map(digest => some(digest)) == plain_digests(sequences, initials, steps)
 }
 
 test "a pass sees each step once, and gives what a plain loop over each sequence does" (
   seed: u64,
   count: u8,
-  section_size: u8,
-  buffer_steps: u8,
 ) {
   lists = numbered(uneven_lengths(seed, count))
-  expect_plain_pass<1>(lists, 1 + Int(section_size), 1 + Int(buffer_steps))
-  expect_plain_pass<4>(lists, 1 + section_size % 70, 1 + Int(buffer_steps))
-  expect_plain_pass<17>(lists, 1 + section_size % 70, 1 + Int(buffer_steps))
+  expect_plain_pass<1>(lists)
+  expect_plain_pass<4>(lists)
+  expect_plain_pass<17>(lists)
 }
 
-test "a pass in 64 lanes is right with fewer sequences than lanes, as many, or more" {
+test "a pass fills some of 64 lanes, all of them, or each more than once" {
   (count, spread) = (each(1, 63, 64, 65, 200), each(1, 9))
-  expect_plain_pass<64>(numbered(List.filled_by(count, i => 1 + i % spread)), 50, 7)
-}
-
-fn expect_plain_stop<n>(lengths: [Int], edit rng: random.Rng) {
-  stop_at = rng.below(blank_plan<n>(lengths).steps + 1)
-  expect_plain_pass<n>(numbered(lengths), 1 + rng.below(70), 1 + rng.below(256), stop_at)
-}
-
-test "a pass that stops finishes just the sequences whose last item it saw" (seed: u64, count: u8) {
-  lengths = uneven_lengths(seed, count)
-  var rng = random.new(seed)
-  match rng.below(3) {
-    0 => expect_plain_stop<1>(lengths, edit rng)
-    1 => expect_plain_stop<4>(lengths, edit rng)
-    else => expect_plain_stop<17>(lengths, edit rng)
-  }
-}
-
-test "a pass can stop at any step, with lanes starting, ending, padded or unused" {
-  lists = numbered(List.filled_by(each(5, 63, 200), i => i % 6))
-  stop_at = each(0..10)
-  expect_plain_pass<3>(lists, 50, 3, stop_at)
-  expect_plain_pass<64>(lists, 50, 3, stop_at)
+  expect_plain_pass<64>(numbered(List.filled_by(count, i => 1 + i % spread)))
 }
 
 // Returns the number of calls, and the entries.

@@ -61,6 +61,11 @@ pub fn Digest.with_item(self, item: Int) -> Digest {
   Digest { hash: @hash *% 31 +% item, count: @count +% 1 }
 }
 
+// A different starting value for each sequence.
+pub fn first_digests(count: Size) -> List<Digest> {
+  List.filled_by(count, i => Digest { hash: -i, count: 0 })
+}
+
 // It ignores the masks, so it also changes the lanes that hold padding.
 pub fn digest_entries<n>(step: Step<n, Int>, edit digests: [Digest; n]) {
   for lane in 0..n { digests[lane] = digests[lane].with_item(step.batch[lane]) }
