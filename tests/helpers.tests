@@ -1,4 +1,4 @@
-// Inputs and calculations that several files of tests use.
+// Inputs, calculations and checks that several files of tests use.
 import loom { Flow, Plan, Step }
 import random
 
@@ -69,4 +69,10 @@ pub fn first_digests(count: Size) -> List<Digest> {
 // It ignores the masks, so it also changes the lanes that hold padding.
 pub fn digest_entries<n>(step: Step<n, Int>, edit digests: [Digest; n]) {
   for lane in 0..n { digests[lane] = digests[lane].with_item(step.batch[lane]) }
+}
+
+pub fn expect_round_trip<n, T: Addable>(lists: [List<T>], padding: T) {
+  sequences = lists.map(list => list[..])
+  plan = Plan<n>.new(sequences)
+  expect plan.separate(plan.weave(sequences, padding)).slices() == sequences
 }
