@@ -2,6 +2,7 @@
 // lane as the previous one ends.
 //
 // A batch has one item for each of n lanes, and its step is its index in the list of batches.
+// core/README.md shows how the files behind these calls fit together.
 
 pub module
 
