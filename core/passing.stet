@@ -205,15 +205,17 @@ inline fn Pass.pad_lanes(
 
   loads = @walk.schedule.lanes.loads
   by_load = loads.sorted_indexes((a, b) => a < b)
+  proof none_are_padded(@progress.ends, @calls.size, by_load, @walk.schedule)
   for done, lane in by_load {
     invariant @is_same_pass(old self) and @is_sound(running)
-    invariant @progress.ends.size == n and every k, other in by_load {
-      if k < done { @is_padding(other) } else { @progress.ends[other] == loads[other] }
-    }
+    invariant are_padded(@progress.ends, @calls.size, by_load, done, @walk.schedule)
 
+    proof padding_next(@progress.ends, @calls.size, by_load, done, @walk.schedule)
     if not @advance_to(loads[lane], edit running, calculate) { return }
     @restart(lane, @owners[lane], edit running)
   }
+
+  proof all_are_padded(@progress.ends, @calls.size, by_load, @walk.schedule)
 }
 
 // Stores the result of the lane's latest sequence, if it has one, and sets the lane to this
@@ -230,7 +232,8 @@ inline fn Pass.restart(edit self, lane: Lane, sequence: Int, edit running: [R; n
   initial = @ledger.initial(sequence)
   if @walk.position > 0 { @ledger.store(@owners[lane], running[lane]) }
   (running[lane], @owners[lane]) = (initial, sequence)
-  @progress = proof_only(@progress.after_restart(before, schedule, lane, sequence))
+  spec ends = ends_after(before.ends, schedule, lane, sequence)
+  @progress = proof_only(Progress { ..@progress, results: before.results_with(lane), ends })
   proof restarting(before, @state(running), initials, schedule, lane, sequence)
 }
 

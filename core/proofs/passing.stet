@@ -22,23 +22,6 @@ spec fn no_progress<n, R: Plain, L: Ledger<R>>(given: L) -> Progress<n, R, L> {
 
 spec fn Progress.initials(self) -> [R] { @given.initials() }
 
-spec fn Progress.after_restart<n, R: Plain, L: Ledger<R>, T: Plain>(
-  self,
-  state: State<n, T, R>,
-  schedule: Schedule<n>,
-  lane: Int,
-  sequence: Int,
-) -> Progress<n, R, L> {
-  require 0 <= lane < n, state.ends.size == n
-  require state.ends[lane] <= 0 or state.owners[lane] < state.results.size
-
-  Progress {
-    ..self,
-    results: state.results_with(lane),
-    ends: ends_after(state.ends, schedule, lane, sequence),
-  }
-}
-
 spec fn Pass.state(self, running: [R; n]) -> State<n, T, R> {
   State {
     calls: @calls,
@@ -69,13 +52,6 @@ spec fn Pass.is_next_end(self, step: Int) -> Bool {
   step <= @walk.schedule.lanes.steps
     and @progress.ends.has(step)
     and every end in @progress.ends { step <= end }
-}
-
-// The lane has given its last result.
-spec fn Pass.is_padding(self, lane: Int) -> Bool {
-  0 <= lane < n
-    and @progress.ends.get(lane) == @walk.schedule.lanes.steps + 1
-    and @walk.schedule.lanes.loads[lane] <= @calls.size
 }
 
 // The calculation has said stop with steps to go, and no result is due.
@@ -313,6 +289,64 @@ proof fn taking_turn<n>(
   placing.span_of_turn(schedule, turn)
   placing.span_is_within_lane(schedule, sequence)
   prove rules.is_least_loaded(spans[..turn], spans[turn], n)
+}
+
+// These are all of the lanes, once each, from the least load to the greatest.
+spec fn are_by_load<n>(lanes: [Int], schedule: Schedule<n>) -> Bool {
+  loads = schedule.lanes.loads
+  (every lane in lanes { 0 <= lane < n })
+    and (every lane in 0..n { lanes.has(lane) })
+    and every j in 0..lanes.size {
+      every i in 0..j { lanes[i] != lanes[j] and loads[lanes[i]] <= loads[lanes[j]] }
+    }
+}
+
+// By this step, the first `done` lanes have given their last results, and the rest are in their
+// last sequences.
+spec fn are_padded<n>(
+  ends: [Int],
+  step: Int,
+  lanes: [Int],
+  done: Int,
+  schedule: Schedule<n>,
+) -> Bool {
+  opaque
+
+  loads = schedule.lanes.loads
+  ends.size == n and are_by_load(lanes, schedule) and every k, lane in lanes {
+    if k < done {
+      ends[lane] == schedule.lanes.steps + 1 and loads[lane] <= step
+    } else {
+      ends[lane] == loads[lane]
+    }
+  }
+}
+
+proof fn none_are_padded<n>(ends: [Int], step: Int, lanes: [Int], schedule: Schedule<n>) {
+  require are_loads_at(ends, schedule.lanes.spans.size, schedule), are_by_load(lanes, schedule)
+  claim are_padded(ends, step, lanes, 0, schedule)
+}
+
+// The next lane's load comes before any other lane's end.
+proof fn padding_next<n>(ends: [Int], step: Int, lanes: [Int], done: Int, schedule: Schedule<n>) {
+  spec lane = lanes[done]
+
+  require 0 <= done < lanes.size, are_padded(ends, step, lanes, done, schedule)
+
+  claim ends.size == n and 0 <= lane < n and ends[lane] == schedule.lanes.loads[lane]
+  claim ends[lane] <= schedule.lanes.steps and every end in ends { ends[lane] <= end }
+  claim are_padded(
+    ends.with_item_at(lane, schedule.lanes.steps + 1),
+    ends[lane],
+    lanes,
+    done + 1,
+    schedule,
+  )
+}
+
+proof fn all_are_padded<n>(ends: [Int], step: Int, lanes: [Int], schedule: Schedule<n>) {
+  require are_padded(ends, step, lanes, lanes.size, schedule)
+  claim schedule.lanes.steps <= step and every end in ends { end > schedule.lanes.steps }
 }
 
 proof fn beginning<n, T: Plain, R: Plain>(
