@@ -237,9 +237,8 @@ inline fn Pass.restart(edit self, lane: Lane, sequence: Int, edit running: [R; n
   proof restarting(before, @state(running), initials, schedule, lane, sequence)
 }
 
-// Calculates each step before `end`, and returns false if the calculation stopped short of that.
-// After a stop it still returns true if no step is needed, so the results that are due get taken.
-// This is the only place that calls the calculation, so that `calls` has every call.
+// Takes the pass to this step, and returns false if the calculation stopped short of it. After a
+// stop it still returns true if no step is needed, so the results that are due get taken.
 inline fn Pass.advance_to(
   edit self,
   end: Int,
@@ -254,13 +253,32 @@ inline fn Pass.advance_to(
   spec before = @state(running)
   proof ends_are_ahead(before, @progress.initials(), @walk.schedule)
 
-  // Even a loop with no steps would load the running values, and wait for the last one set.
+  // Even a call with no steps would load the running values, and wait for the last one set.
   if end <= @walk.position { return true }
+  @calculate_steps_before(end, edit running, calculate)
+  proof calculating(before, @progress.initials(), @walk.schedule, @calls, running)
+  @walk.position == end
+}
+
+// Calculates each step before `end`, unless the calculation has said stop.
+// This is the only place that calls the calculation, so that `calls` has every call.
+inline fn Pass.calculate_steps_before(
+  edit self,
+  end: Int,
+  edit running: [R; n],
+  calculate: fn(Step<n, T>, edit [R; n]) -> Flow,
+) {
+  proved require @walk.position <= end <= @walk.schedule.lanes.steps
+  claim never panics
+  claim @walk.position <= end and (@flow is :stop or @walk.position == end)
+  claim identical(@progress, old @progress) and identical(@owners, old @owners)
+  claim carry_on(@calls, running, old @calls, old running)
+
   while @flow is :go_on and @walk.position < end {
     invariant @is_same_pass(old self) and @walk.position <= end
 
     // Each call finds what the one before it left.
-    invariant carry_on(@calls, running, before.calls, before.running)
+    invariant carry_on(@calls, running, old @calls, old running)
     decreases end - @walk.position
 
     // With this call in the inner loop, the running values wouldn't stay in registers.
@@ -276,11 +294,8 @@ inline fn Pass.advance_to(
       @calls = proof_only(@calls + [Call { step, found, left: running, flow }])
       if flow is :stop {
         @flow = flow
-        break
+        return
       }
     }
   }
-
-  proof calculating(before, @progress.initials(), @walk.schedule, @calls, running)
-  @walk.position == end
 }
