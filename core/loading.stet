@@ -212,6 +212,8 @@ inline fn buckets_to_valid_masks<n>(
   var step = last_start, ending = waiting, unfinished = all_lanes<n>()
   loop {
     invariant masks.size == buckets.size and last_start <= step < masks.size
+
+    // The masks of starts, and the buckets that are yet to be read, are untouched.
     invariant every at in 0..masks.size {
       if at <= last_start or at > step { masks[at] == buckets[at] }
     }

@@ -166,6 +166,8 @@ inline fn Pass.start_sequences(
   var turn: Size = 0
   for index, group in schedule.groups {
     invariant @is_same_pass(old self) and @is_sound(running) and @has_started(turn)
+
+    // Every sequence of the earlier groups has started.
     invariant every k in 0..index {
       schedule.groups[k].first_spot + schedule.groups[k].count <= turn
     }
@@ -177,9 +179,6 @@ inline fn Pass.start_sequences(
     (members, spots) = (schedule.sorted.members[group.first_member..], schedule.spots_of(group))
     (first, origin) = (group.section * schedule.sorted.section_size, group.origin())
     for i in turn - group.first_spot..spots.size {
-      invariant @is_same_pass(old self) and @is_sound(running)
-      invariant @has_started(group.first_spot + i)
-
       if members.get(i + turns_ahead) is some(later) { @ledger.prefetch(first + later) }
       (sequence, lane, start) = (first + members[i], lane_of(spots[i]), origin + step_of(spots[i]))
       proof taking_turn(@progress.ends, schedule, group, i, sequence, lane, start)
@@ -205,9 +204,8 @@ inline fn Pass.pad_lanes(
 
   loads = @walk.schedule.lanes.loads
   by_load = loads.sorted_indexes((a, b) => a < b)
-  proof none_are_padded(@progress.ends, @calls.size, by_load, @walk.schedule)
   for done, lane in by_load {
-    invariant @is_same_pass(old self) and @is_sound(running)
+    // The lanes so far have given their last results, and the others are still at work.
     invariant are_padded(@progress.ends, @calls.size, by_load, done, @walk.schedule)
 
     proof padding_next(@progress.ends, @calls.size, by_load, done, @walk.schedule)
@@ -251,7 +249,6 @@ inline fn Pass.advance_to(
   claim if result { @walk.position == end } else { @flow is :stop and @walk.position < end }
 
   spec before = @state(running)
-  proof ends_are_ahead(before, @progress.initials(), @walk.schedule)
 
   // Even a call with no steps would load the running values, and wait for the last one set.
   if end <= @walk.position { return true }
@@ -275,8 +272,6 @@ inline fn Pass.calculate_steps_before(
   claim carry_on(@calls, running, old @calls, old running)
 
   while @flow is :go_on and @walk.position < end {
-    invariant @is_same_pass(old self) and @walk.position <= end
-
     // Each call finds what the one before it left.
     invariant carry_on(@calls, running, old @calls, old running)
     decreases end - @walk.position

@@ -322,11 +322,6 @@ spec fn are_padded<n>(
   }
 }
 
-proof fn none_are_padded<n>(ends: [Int], step: Int, lanes: [Int], schedule: Schedule<n>) {
-  require are_loads_at(ends, schedule.lanes.spans.size, schedule), are_by_load(lanes, schedule)
-  claim are_padded(ends, step, lanes, 0, schedule)
-}
-
 // The next lane's load comes before any other lane's end.
 proof fn padding_next<n>(ends: [Int], step: Int, lanes: [Int], done: Int, schedule: Schedule<n>) {
   spec lane = lanes[done]
@@ -368,15 +363,6 @@ proof fn beginning<n, T: Plain, R: Plain>(
   }
 }
 
-proof fn ends_are_ahead<n, T: Plain, R: Plain>(
-  state: State<n, T, R>,
-  initials: [R],
-  schedule: Schedule<n>,
-) {
-  require is_under_way(state, initials, schedule)
-  claim every end in state.ends { state.calls.size <= end }
-}
-
 // The sequence that a lane restarts from has no result yet, so its entry is as it was given.
 proof fn is_waiting<n, T: Plain, R: Plain>(
   state: State<n, T, R>,
@@ -389,9 +375,6 @@ proof fn is_waiting<n, T: Plain, R: Plain>(
   claim state.ends.size == n and state.results.size == initials.size
   claim 0 <= sequence < initials.size and state.results[sequence] is none
   claim state.owners[lane] < initials.size
-
-  placing.span_is_within_lane(schedule, sequence)
-  prove is_on_track(state, sequence, schedule.span_of(sequence), initials[sequence])
 }
 
 proof fn calculating<n, T: Plain, R: Plain>(
