@@ -244,6 +244,6 @@ above.
 - `stet test` runs the tests. Those of the public calls are in tests/.
 - `stet test --scripts` also runs the scripts in test/, which check large inputs and memory with the
   programs in checks/ and bench/. slow/speed.sh checks the speed of a pass.
-- `stet prove --thorough` proves everything, which takes about half an hour the first time.
+- `stet prove --thorough` proves everything, which takes 20 to 30 minutes the first time.
 - The programs in bench/ give timings, as in `stet build bench/main.stet -o tmp/bench && tmp/bench`.
   They share the helpers in support/ with those in checks/.

@@ -1,5 +1,4 @@
 // What a calculation finds in padding, in every kind of pass.
-import arrays
 import loom { Plan, Step }
 import sim
 import tasks
@@ -56,7 +55,9 @@ test "a calculation finds the right value in every lane, padded or not" (seed: u
 }
 
 fn read_text(step: Step<32, u8>, edit numbers: [Int; 32]) {
-  read_digits(arrays.map(step.batch, byte => Int(byte - '0')), edit numbers)
+  var digits = [0; 32]
+  for lane in 0..32 { digits[lane] = step.batch[lane] - '0' }
+  read_digits(digits, edit numbers)
 }
 
 test "timestamps are read whether or not they fill the last batches" {
